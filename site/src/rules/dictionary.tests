@@ -1,0 +1,18 @@
+expect is_word("ICE") and is_word("GLACIER") and is_word("THAWED")
+expect not is_word("") and not is_word("AT") and not is_word("ICEB") and not is_word("ZZZZ")
+expect not is_word("MPH") and not is_word("XVII") and not is_word("PARIS")
+
+expect starts_a_word("") and starts_a_word("ICEB") and starts_a_word("ICEBERG")
+expect not starts_a_word("ICEQ") and not starts_a_word("ICEBERGS") and not starts_a_word("ZZ")
+
+expect is_everyday("SNOW") and is_word("ADZE") and not is_everyday("ADZE")
+
+test "every word has three to seven capitals, and can be found" {
+  for word in all_words {
+    expect shortest_word <= word.size <= longest_word
+    expect word.bytes.all(letter => letter is 'A'..='Z')
+    expect is_word(word) and starts_a_word(word[..2])
+  }
+}
+
+test "every everyday word is accepted" { expect everyday_words.all(word => is_word(word)) }
