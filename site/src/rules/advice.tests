@@ -1,0 +1,48 @@
+import random { Rng }
+import ./atlas { first_slabs }
+import ./dictionary
+import ./puzzle { BridgeName, build }
+import ./strait { Strait }
+
+// Walks up to `count` words at random, lightest traveler first, as a careless player might.
+fn wander(atlas: Atlas, edit crossing: Crossing, count: Int, edit rng: Rng) {
+  for _ in 0..count {
+    traveler = Traveler.all.first_where(it => crossing.may_move(it)) else return
+    open_words = atlas.open_words(crossing, traveler)
+    choices = first_slabs(crossing, traveler).flat_map(slab => open_words[slab])
+    word = rng.sample(choices, 4).max_by(it => it.end()) else return
+    crossing.walk(Move { traveler, path: word.path }) catch e { panic("an open word was refused") }
+  }
+}
+
+test "after any start, following the hints gets everyone over, and only goes back once" {
+  name = BridgeName { strait: each(Strait.all), number: each(1..=3) }
+  puzzle = build(name)
+  atlas = Atlas(puzzle.bridge())
+  var crossing = Crossing(puzzle.bridge()), rng = random.new(name.number)
+  wander(atlas, edit crossing, each(0, 2, 7, 20), edit rng)
+
+  var advice = advise(puzzle, atlas, crossing, [], :bear)
+  while crossing.moves.size > advice.kept { crossing.take_back() }
+  while not crossing.is_complete() {
+    advice = advise(puzzle, atlas, crossing, advice.plan.moves, :wolf)
+    expect advice.kept == crossing.moves.size
+    crossing.walk(advice.plan.moves[advice.kept])
+  }
+}
+
+test "the first hint is an everyday word, for whoever the player has chosen" {
+  puzzle = build(BridgeName { strait: :jaws, number: 1 })
+  next = each(Traveler.all)
+  advice = advise(puzzle, Atlas(puzzle.bridge()), Crossing(puzzle.bridge()), [], next)
+  expect advice.plan.moves[0].traveler == next
+  expect dictionary.is_everyday(puzzle.bridge().letters(advice.plan.moves[0].path))
+}
+
+test "a player's own first word isn't taken back where there's ice to spare" {
+  puzzle = build(BridgeName { strait: :sound, number: each(1..=10) })
+  atlas = Atlas(puzzle.bridge())
+  var crossing = Crossing(puzzle.bridge()), rng = random.new(1)
+  wander(atlas, edit crossing, 1, edit rng)
+  expect advise(puzzle, atlas, crossing, [], :bear).kept == 1
+}
