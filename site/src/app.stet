@@ -1,5 +1,13 @@
+// The Melting Crossing: lead five travelers over lettered ice by spelling their paths.
+import ./game
+import ./stage { Stage }
+
 view Page() {
-  <main class="flow narrow">
-    <h1>"The Melting Crossing"</h1>
+  <main class="game dark">
+    <header>
+      <h1>"The Melting Crossing"</h1>
+      <p class="bridge-name">"{game.name.strait.title}, bridge {game.name.number}"</p>
+    </header>
+    <Stage/>
   </main>
 }
