@@ -41,3 +41,34 @@ body { margin: 0; background: var(--night); }
 /* The canvas is out of the flow, so that its own size never feeds back into the grid's. */
 .stage { grid-area: stage; position: relative; }
 .stage canvas { position: absolute; inset: 0; width: 100%; height: 100%; touch-action: none; }
+
+.dock {
+  grid-area: dock;
+  display: flex;
+  gap: 0.5rem 1rem;
+  align-items: center;
+  min-height: 5.75rem;
+  padding: 0.5rem 1rem;
+  background: var(--panel);
+  border-top: 1px solid var(--edge);
+}
+.spelling { flex: 1; min-width: 0; }
+.controls { display: flex; gap: 0.5rem; }
+.controls button { min-height: 2.75rem; }
+
+.word { display: flex; gap: 0.25rem; height: 2.4rem; margin: 0 0 0.25rem; }
+.word span, .word:empty::before {
+  display: grid;
+  place-items: center;
+  width: 2.2rem;
+  font-size: 1.35rem;
+  font-weight: 700;
+  color: #10294a;
+  background: #cfe6f5;
+  border-radius: 7px;
+}
+.word:empty::before { content: ""; background: none; border: 2px dashed var(--edge); }
+.word.ready span { color: #3d2600; background: var(--lamp); }
+
+.prompt { margin: 0; font-size: 0.95rem; line-height: 1.25; color: var(--haze); }
+.prompt.refused { color: #ffb9a8; }

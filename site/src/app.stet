@@ -1,4 +1,5 @@
 // The Melting Crossing: lead five travelers over lettered ice by spelling their paths.
+import ./dock { Dock }
 import ./game
 import ./stage { Stage }
 
@@ -9,5 +10,6 @@ view Page() {
       <p class="bridge-name">"{game.name.strait.title}, bridge {game.name.number}"</p>
     </header>
     <Stage/>
+    if game.draft is some(draft) { <Dock draft={draft}/> }
   </main>
 }

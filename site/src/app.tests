@@ -1,19 +1,11 @@
-import test_tabs { css, open_tab, wait }
-import ./rules/puzzle { BridgeName, build }
-import ./scene/layout { Layout }
+import test_tabs { css }
+import ./player { color_at, first_bridge, layout_of, look_of, open_game }
 
-test "the canvas has pale ice wherever there's a slab, and dark sea beside the narrows"
-    with test_tabs {
-  tab = open_tab("/")
-  wait(100ms)
-  bridge = build(BridgeName { strait: :sound, number: 1 }).bridge()
-  box = tab.bounding_box(css("canvas"))
-  layout = Layout(bridge, box.width, box.height)
-  for slab in bridge.all_slabs() {
-    center = layout.center(bridge, slab)
-    expect tab.color_at(css("canvas"), center.x + 0.5 * layout.radius, center.y).b > 160
-  }
+with test_tabs
 
-  sea = layout.at(layout.span / 2.0, 5.0)
-  expect tab.color_at(css("canvas"), sea.x, sea.y).r < 60
+test "the canvas shows which slabs would hold the bear, and sea beside the narrows" {
+  tab = open_game()
+  expect [0, 10, 21, 42].all(slab => look_of(tab, slab) == :ice)  // Slab 10 has exactly 5.
+  expect look_of(tab, 16) == :dim and look_of(tab, 20) == :dim
+  expect color_at(tab, layout_of(tab).at(6.0, 4.0)).r < 60
 }

@@ -1,7 +1,63 @@
-// The game that's being played.
-import ./rules/crossing { Crossing }
+// The game that's being played, and the things that a player can do to it.
+import ./rules/crossing { Crossing, Move }
+import ./rules/draft { Obstacle, after_drag, after_press }
+import ./rules/party { Traveler }
 import ./rules/puzzle { BridgeName, build }
+
+// The answer to the last thing that the player tried. It lasts until the word changes.
+pub type Notice = blocked(Obstacle) | not_a_word
 
 pub var name = BridgeName { strait: :sound, number: 1 }
 pub var puzzle = build(@name)
 pub var crossing = Crossing(@puzzle.bridge())
+pub var notice: Notice? = none
+var path = List<Int>()
+
+// Whose turn it is. It's none once everyone is over.
+pub live traveler = Traveler.all.last_where(it => @crossing.may_move(it))
+
+pub live draft = @traveler.map(it => Move { traveler: it, path: @path })
+
+fn spell(slabs: [Int]) {
+  @path = slabs
+  @notice = none
+}
+
+pub fn clear() { spell([]) }
+pub fn rub_out() { spell(@path.first_items(max(@path.size - 1, 0))) }
+
+// Returns false if the slab can't be part of the word.
+pub fn press(slab: Int) -> Bool {
+  move = @draft else return false
+  spell(after_press(@crossing, move, slab) catch obstacle {
+    @notice = :blocked(obstacle)
+    return false
+  })
+
+  true
+}
+
+// Returns false if that leaves the word as it was.
+pub fn drag_to(slab: Int) -> Bool {
+  move = @draft else return false
+  dragged = after_drag(@crossing, move, slab)
+  if dragged == move.path { return false }
+  spell(dragged)
+  true
+}
+
+pub fn walk() {
+  move = @draft else return
+  if move.path.is_empty() { return }
+  @crossing.walk(move) catch refusal {
+    @notice = if refusal == :not_a_word { :not_a_word } else { none }
+    return
+  }
+
+  clear()
+}
+
+pub fn undo() {
+  @crossing.take_back()
+  clear()
+}

@@ -1,8 +1,9 @@
 // The canvas, and the loop that paints it.
 import browser
 import ./game
+import ./pointer
 import ./scene/layout { Layout }
-import ./scene/picture
+import ./scene/picture { Scene }
 
 fn animate(canvas: HTMLCanvasElement) {
   pen = canvas.get_context("2d") else return
@@ -12,7 +13,8 @@ fn animate(canvas: HTMLCanvasElement) {
     if width == 0.0 or height == 0.0 { continue }
     match_screen(canvas, width, height)
     pen.set_transform(F64(canvas.width) / width, 0, 0, F64(canvas.height) / height, 0, 0)
-    picture.paint(pen, Layout(game.crossing.bridge, width, height), game.crossing, now / 1000.0)
+    scene = Scene { crossing: game.crossing, draft: game.draft, time: now / 1000.0 }
+    scene.paint(pen, Layout(game.crossing.bridge, width, height))
   }
 }
 
@@ -27,6 +29,14 @@ fn match_screen(canvas: HTMLCanvasElement, width: F64, height: F64) {
 
 pub view Stage() {
   <div class="stage">
-    <canvas role="img" aria-label="The ice bridge" on.mount={await animate(element)}></canvas>
+    <canvas
+      role="img"
+      aria-label="The ice bridge"
+      on.mount={await animate(element)}
+      on.pointerdown={pointer.press(event)}
+      on.pointermove={pointer.move(event)}
+      on.pointerup={pointer.release(event)}
+      on.pointercancel={pointer.cancel(event)}
+    ></canvas>
   </div>
 }

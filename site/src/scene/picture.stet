@@ -1,23 +1,50 @@
 // Paints one frame, from the back to the front.
 import browser
-import ../rules/crossing { Crossing }
+import ../rules/crossing { Crossing, Move }
+import ../rules/draft { obstacle }
 import ./layout { Layout }
-import ./shapes { Pen }
 import ./scenery { draw_scenery, draw_snowfall }
-import ./slabs { SlabLook, draw_lettering, draw_slab }
+import ./shapes { Pen, stroke, trace_line }
+import ./slabs { Role, SlabLook, draw_lettering, draw_slab }
 
-pub fn paint(pen: Pen, layout: Layout, crossing: Crossing, time: F64) {
+// `time` is in seconds, and only moves the weather.
+pub data Scene { crossing: Crossing, draft: Move?, time: F64 }
+
+pub fn Scene.paint(self, pen: Pen, layout: Layout) {
   pen.line_cap = :round
   pen.line_join = :round
-  draw_scenery(pen, layout, time)
-  looks = crossing.bridge.all_slabs().map(slab => SlabLook {
-    slab,
-    center: layout.center(crossing.bridge, slab),
-    letter: crossing.bridge.slabs[slab].letter,
-    thickness: crossing.ice[slab],
-  })
-
+  draw_scenery(pen, layout, @time)
+  looks = @crossing.bridge.all_slabs().map(slab => @look(layout, slab))
   for look in looks.sorted_by(it => it.center.y) { draw_slab(pen, layout, look) }
+  @draw_draft(pen, layout)
   for look in looks { draw_lettering(pen, layout, look) }
-  draw_snowfall(pen, layout, time)
+  draw_snowfall(pen, layout, @time)
+}
+
+fn Scene.look(self, layout: Layout, slab: Int) -> SlabLook {
+  SlabLook {
+    slab,
+    center: layout.center(@crossing.bridge, slab),
+    letter: @crossing.bridge.slabs[slab].letter,
+    thickness: @crossing.ice[slab],
+    role: @role(slab),
+  }
+}
+
+fn Scene.role(self, slab: Int) -> Role {
+  draft = @draft else return :plain
+  if draft.path.has(slab) { return :spelled(@crossing.ice[slab] - draft.traveler.weight) }
+  if not @crossing.can_carry(slab, draft.traveler) { return :too_thin }
+  if obstacle(@crossing, draft, slab) is none { :next } else { :plain }
+}
+
+// Short planks join the letters, so that their order can be seen without covering them.
+fn Scene.draw_draft(self, pen: Pen, layout: Layout) {
+  draft = @draft else return
+  centers = draft.path.map(slab => layout.center(@crossing.bridge, slab))
+  for i in 1..centers.size {
+    (from, to) = (centers[i - 1], centers[i])
+    trace_line(pen, [from.toward(to, 0.42), from.toward(to, 0.58)])
+    stroke(pen, "#e8920c", 0.22 * layout.radius)
+  }
 }

@@ -2,21 +2,22 @@
 import browser
 import math { tau }
 import ./layout { Layout }
-import ./shapes { Pen, fill, stroke, trace_line, trace_polygon, write }
 import ./point { Point, scatter }
-
-const ink = "#10294a"
+import ./shapes { Pen, fill, stroke, trace_line, trace_polygon, write }
 
 // Ice that's thicker than this looks no different.
 const thickest_look = 14.0
 
-pub data SlabLook { slab: Int, center: Point, letter: u8, thickness: Int }
+// What a slab is to the traveler whose turn it is.
+pub type Role = plain | next | too_thin | spelled(left_after: Int)
+
+pub data SlabLook { slab: Int, center: Point, letter: u8, thickness: Int, role: Role }
 
 fn SlabLook.fullness(self) -> F64 { min(F64(@thickness) / thickest_look, 1.0) }
 
 // A hexagon with its corners chipped, in a way that's this slab's own.
 fn outline(layout: Layout, look: SlabLook) -> List<Point> {
-  size = 0.8 + 0.1 * look.fullness()
+  size = 0.77 + 0.12 * look.fullness()
   List.filled_by(12, corner => {
     chip = 0.04 + 0.09 * scatter(look.slab, corner)
     angle = tau * F64(corner / 2) / 6.0 + (if corner % 2 == 0 { -chip } else { chip })
@@ -26,9 +27,14 @@ fn outline(layout: Layout, look: SlabLook) -> List<Point> {
 }
 
 pub fn draw_slab(pen: Pen, layout: Layout, look: SlabLook) {
-  fullness = look.fullness()
   corners = outline(layout, look)
-  depth = layout.radius * (0.04 + 0.24 * fullness)
+  if look.thickness == 0 {
+    trace_polygon(pen, corners)
+    stroke(pen, "rgb(150 215 240 / 0.14)", 1.5)
+    return
+  }
+
+  depth = layout.radius * (0.04 + 0.24 * look.fullness())
   trace_polygon(pen, corners.map(corner => corner.raised(-depth)))
   stroke(pen, "rgb(120 210 235 / 0.14)", 0.14 * layout.radius)
   fill(pen, "#2f76a8")
@@ -36,12 +42,23 @@ pub fn draw_slab(pen: Pen, layout: Layout, look: SlabLook) {
   fill(pen, "#56a3cf")
 
   trace_polygon(pen, corners)
-  fill(
-    pen,
-    "hsl(198 {(52.0 + 40.0 * fullness).round()}% {(66.0 + 31.0 * fullness.sqrt()).round()}%)",
-  )
-  stroke(pen, "rgb(255 255 255 / 0.6)", 1.2)
+  fill(pen, top_color(look))
+  if look.role == :next {
+    stroke(pen, "#ffbe3d", 0.09 * layout.radius)
+  } else {
+    stroke(pen, "rgb(255 255 255 / 0.5)", 1.2)
+  }
+
   draw_cracks(pen, look, corners)
+}
+
+fn top_color(look: SlabLook) -> Text {
+  fullness = look.fullness()
+  match look.role {
+    :spelled(_) => "#ffdf94"
+    :too_thin => "#3d6f94"
+    :plain | :next => "hsl(198 {52.0 + 40.0 * fullness}% {62.0 + 35.0 * fullness.sqrt()}%)"
+  }
 }
 
 // A slab that can't take the bear has one crack, and it gets another for each point that it loses.
@@ -51,18 +68,26 @@ fn draw_cracks(pen: Pen, look: SlabLook, corners: [Point]) {
     beside = corners[(look.slab + 5 * crack + 2) % 12]
     bend = edge.toward(look.center, 0.22).toward(beside, 0.14)
     trace_line(pen, [edge, bend, edge.toward(look.center, 0.36), bend.toward(look.center, 0.4)])
-    stroke(pen, "rgb(25 80 125 / 0.4)", 1.0)
+    stroke(pen, "rgb(20 60 100 / 0.45)", 1.0)
   }
 }
 
 pub fn draw_lettering(pen: Pen, layout: Layout, look: SlabLook) {
   radius = layout.radius
-  write(pen, "{Char(look.letter)}", look.center.raised(0.13 * radius), 0.74 * radius, ink)
-  write(
-    pen,
-    "{look.thickness}",
-    look.center.raised(-0.43 * radius),
-    max(0.33 * radius, 10.0),
-    "#2b5c86",
-  )
+  (letter_color, number_color) = inks(look)
+  write(pen, "{Char(look.letter)}", look.center.raised(0.13 * radius), 0.72 * radius, letter_color)
+  if look.thickness == 0 { return }
+  number = if look.role is :spelled(left) { "{look.thickness}›{left}" } else { "{look.thickness}" }
+  write(pen, number, look.center.raised(-0.41 * radius), max(0.31 * radius, 10.0), number_color)
+}
+
+// The colors of the letter and of the thickness.
+fn inks(look: SlabLook) -> (Text, Text) {
+  match look.role {
+    _ if look.thickness == 0 => ("rgb(150 215 240 / 0.22)", "transparent")
+    :too_thin => ("#b4d2e6", "#ffd0c4")
+    :spelled(0) => ("#3d2600", "#b3200c")
+    :spelled(_) => ("#3d2600", "#6e4600")
+    :plain | :next => ("#10294a", "#24527c")
+  }
 }

@@ -1,0 +1,34 @@
+// The bar under the bridge, with the word that's being spelled and the buttons that act on it.
+import icons { Icon }
+import ./game
+import ./prompts { prompt }
+import ./rules/crossing { Move }
+import ./rules/draft { verdict }
+
+pub view Dock(draft: Move) {
+  live is_ready = verdict(game.crossing, draft) == :ready
+
+  <section class="dock" aria-label="Your word">
+    <div class="spelling">
+      <p class="word" class.ready={@is_ready}>
+        for place, letter in game.crossing.bridge.letters(draft.path) key place {
+          <span>"{Char(letter)}"</span>
+        }
+      </p>
+      <p class="prompt" class.refused={game.notice is not none} role="status">
+        {prompt(game.crossing, draft, game.notice)}
+      </p>
+    </div>
+    <div class="controls">
+      <button disabled={game.crossing.moves.is_empty()} on.click={game.undo()}>
+        <Icon name={icons.undo_2}/>"Undo"
+      </button>
+      <button disabled={draft.path.is_empty()} on.click={game.clear()}>
+        <Icon name={icons.eraser}/>"Clear"
+      </button>
+      <button class="primary" disabled={not @is_ready} on.click={game.walk()}>
+        <Icon name={icons.paw_print}/>"Walk"
+      </button>
+    </div>
+  </section>
+}

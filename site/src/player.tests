@@ -1,0 +1,74 @@
+// Helpers for the page tests, which mostly play on the first bridge of Still Sound. Each slab is
+// shown here as its number, its letter and its thickness.
+//
+//            5 O 6           16 E 4            23 G 6            32 S 7
+//     0 G 9          11 A 7           20 A 3            27 E 9            38 T 7
+//            6 R 11          17 V 8            24 N 12           33 A 7
+//     1 C 8          12 I 12          21 A 16           28 T 11           39 R 13
+//            7 A 8           18 T 13           25 L 19           34 A 10
+//     2 W 9          13 S 10          22 E 7            29 O 7            40 M 7
+//            8 E 9           19 S 9            26 F 9            35 D 7
+//     3 V 8          14 A 14                            30 L 9            41 A 8
+//            9 O 8                                               36 C 10
+//     4 C 11         15 S 7                             31 A 8            42 T 9
+//           10 N 5                                               37 T 10
+import test_tabs { BrowserTab, TestColor, css, open_tab, wait }
+import ./rules/bridge { Bridge }
+import ./rules/puzzle { BridgeName, build }
+import ./scene/layout { Layout }
+import ./scene/point { Point }
+
+pub const first_bridge: Bridge = build(BridgeName { strait: :sound, number: 1 }).bridge()
+
+pub const grit: List<Int> = [0, 6, 12, 18]
+pub const altar: List<Int> = [21, 25, 28, 34, 39]
+
+pub fn open_game() -> BrowserTab {
+  tab = open_tab("/")
+  tab.set_frame_rate(5)
+  tab
+}
+
+pub fn layout_of(tab: BrowserTab) -> Layout {
+  box = tab.bounding_box(css("canvas"))
+  Layout(first_bridge, box.width, box.height)
+}
+
+pub fn center_of(tab: BrowserTab, slab: Int) -> Point { layout_of(tab).center(first_bridge, slab) }
+
+pub fn point_at(tab: BrowserTab, slab: Int) {
+  center = center_of(tab, slab)
+  tab.point_at(css("canvas"), center.x, center.y)
+}
+
+// Presses on the first slab, moves through the rest, and lets go.
+pub fn drag(tab: BrowserTab, path: [Int]) {
+  for i, slab in path {
+    point_at(tab, slab)
+    if i == 0 { tab.pointer_down() }
+  }
+
+  tab.pointer_up()
+}
+
+pub fn tap(tab: BrowserTab, slabs: [Int]) {
+  for slab in slabs { drag(tab, [slab]) }
+}
+
+pub fn word(tab: BrowserTab) -> Text { tab.texts(css(".word span")).join("") }
+pub fn prompt(tab: BrowserTab) -> Text { tab.texts(css(".prompt")).join("") }
+
+// The color of the next frame at this point.
+pub fn color_at(tab: BrowserTab, point: Point) -> TestColor {
+  wait(250ms)
+  tab.color_at(css("canvas"), point.x, point.y)
+}
+
+pub type Look = ice | gold | dim | water
+
+// How a slab's top looks, just to the right of its letter.
+pub fn look_of(tab: BrowserTab, slab: Int) -> Look {
+  color = color_at(tab, center_of(tab, slab) + Point { x: 0.52 * layout_of(tab).radius })
+  if color.r > color.b + 60 { return :gold }
+  if color.b > 190 { :ice } else if color.b > 130 { :dim } else { :water }
+}

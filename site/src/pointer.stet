@@ -1,0 +1,54 @@
+// Spelling with a mouse or a finger, by dragging through the slabs or by tapping them in turn.
+import ./game
+import ./rules/draft { verdict }
+import ./scene/layout { Layout }
+import ./scene/point { Point }
+
+// A drag has to come this near a slab's middle, in radii, so that it can cut a corner.
+const drag_reach = 0.68
+const press_reach = 1.0
+
+// What letting go will do. A second tap on a word's last letter walks it, or else rubs that out.
+type Gesture = tap | second_tap | drag
+
+// The one pointer that's spelling. Any other finger is ignored until it lifts.
+data Hold { id: Int, gesture: Gesture }
+
+var hold: Hold? = none
+
+fn slab_under(event: PointerEvent, reach: F64) -> Int? {
+  bridge = game.crossing.bridge
+  Layout(bridge, event.width, event.height).slab_at(bridge, Point { x: event.x, y: event.y }, reach)
+}
+
+pub fn press(event: PointerEvent) {
+  if event.button != 0 or (@hold is some(hold) and hold.id != event.id) { return }
+  @hold = none
+  slab = slab_under(event, press_reach) else return
+  gesture: Gesture = if game.draft?.path.last() == slab { :second_tap } else { :tap }
+  if game.press(slab) { @hold = Hold { id: event.id, gesture } }
+}
+
+pub fn move(event: PointerEvent) {
+  if @hold?.id != event.id { return }
+  slab = slab_under(event, drag_reach) else return
+  if game.drag_to(slab) { @hold = Hold { id: event.id, gesture: :drag } }
+}
+
+pub fn release(event: PointerEvent) {
+  if @hold?.id != event.id { return }
+  gesture = @hold.take()?.gesture else return
+  draft = game.draft else return
+  is_ready = verdict(game.crossing, draft) == :ready
+  match gesture {
+    :tap => {}
+    :second_tap | :drag if is_ready => game.walk()
+    :second_tap => game.rub_out()
+    :drag => {}
+  }
+}
+
+// A touch that's interrupted leaves its letters where they are, and walks nothing.
+pub fn cancel(event: PointerEvent) {
+  if @hold?.id == event.id { @hold = none }
+}

@@ -1,0 +1,87 @@
+import test_tabs { css }
+import ./player { altar, center_of, drag, grit, look_of, open_game, point_at, prompt, tap, word }
+
+with test_tabs
+
+test "dragging through a word walks it, and the next starts beside its end" {
+  tab = open_game()
+  drag(tab, grit)
+  expect word(tab) == "" and prompt(tab) == "Start the next word on a slab beside Bear."
+  tap(tab, [25])
+  expect word(tab) == "" and prompt(tab) == "Each word starts next to where the last one ended."
+  drag(tab, altar)
+  expect prompt(tab) == "Spell a word for Reindeer, starting on a slab by the shore."
+}
+
+test "taps spell a word, which waits for Walk or for a second tap" {
+  tab = open_game()
+  tap(tab, [0, 6, 12])
+  expect word(tab) == "GRI" and prompt(tab) == "Keep spelling." and tab.is_disabled("Walk")
+  expect look_of(tab, 12) == :gold and look_of(tab, 18) == :ice
+  tap(tab, [18])
+  expect prompt(tab) == "Takes 5 from each slab."
+  tab.click("Walk")
+  tap(tab, altar)
+  expect prompt(tab) == "Takes 5 from each slab. Bear gets across!"
+  tap(tab, [39])
+  expect prompt(tab) == "Spell a word for Reindeer, starting on a slab by the shore."
+}
+
+test "letters can be rubbed out by dragging back, by tapping, or all at once" {
+  tab = open_game()
+  drag(tab, [0, 6, 12, 17, 12])
+  expect word(tab) == "GRI"
+  tap(tab, [12])
+  expect word(tab) == "GR"
+  tap(tab, [0])
+  expect word(tab) == "G"
+  tab.click("Clear")
+  expect word(tab) == "" and tab.is_disabled("Clear") and tab.is_disabled("Undo")
+}
+
+test "each mistake is explained" {
+  tab = open_game()
+  tap(tab, [12])
+  expect prompt(tab) == "A first word starts by the shore where Bear is waiting."
+  tap(tab, [0, 18])
+  expect word(tab) == "G" and prompt(tab) == "Each letter has to touch the one before it."
+  tap(tab, [1])
+  expect prompt(tab) == "No word in the list starts with GC."
+  tap(tab, [6, 11, 16])
+  expect word(tab) == "GCRA" and prompt(tab) == "That slab has 4 left, and Bear weighs 5."
+}
+
+test "a slab that's worn out sinks, and Undo brings it back" {
+  tab = open_game()
+  tap(tab, [4, 9, 10])
+  expect word(tab) == "CON" and prompt(tab) == "Takes 5 from each slab, and sinks 1."
+  tab.click("Walk")
+  tap(tab, [10])
+  expect look_of(tab, 10) == :water and look_of(tab, 9) == :dim
+  tab.click("Undo")
+  expect look_of(tab, 10) == :ice and look_of(tab, 9) == :ice and tab.is_disabled("Undo")
+}
+
+test "a spent word can't be walked again" {
+  tab = open_game()
+  drag(tab, grit)
+  drag(tab, altar)
+  drag(tab, grit)
+  expect prompt(tab) == "GRIT has been spent. Each word works once." and tab.is_disabled("Walk")
+}
+
+test "a second finger is ignored, and an interrupted touch walks nothing" {
+  tab = open_game()
+  canvas = css("canvas")
+  tab.finger_down(canvas, center_of(tab, 0).x, center_of(tab, 0).y)
+  tab.finger_down(canvas, center_of(tab, 4).x, center_of(tab, 4).y, finger: 2)
+  tab.finger_up(finger: 2)
+  for slab in grit[1..] {
+    tab.finger_move(canvas, center_of(tab, slab).x, center_of(tab, slab).y)
+  }
+
+  tab.cancel_touch()
+  expect word(tab) == "GRIT" and tab.is_disabled("Undo")
+  point_at(tab, 21)
+  expect word(tab) == "GRIT"
+}

@@ -1,0 +1,56 @@
+// The sentence under the word, which says what to do next or what's wrong.
+import ./game { Notice }
+import ./rules/crossing { Crossing, Move }
+import ./rules/dictionary { longest_word, shortest_word }
+import ./rules/draft { Obstacle, slabs_sunk, verdict }
+
+pub fn prompt(crossing: Crossing, draft: Move, notice: Notice?) -> Text {
+  word = crossing.bridge.word(draft.path)
+  match notice {
+    some(:blocked(obstacle)) => explain(crossing, draft, obstacle)
+    some(:not_a_word) if word.size < shortest_word =>
+      "A word needs {shortest_word} letters or more."
+    some(:not_a_word) => "{word} isn’t in the word list."
+    none => match verdict(crossing, draft) {
+      :empty => invitation(crossing, draft)
+      :unfinished => "Keep spelling."
+      :dead_end => "No word in the list starts with {word}."
+      :spent => "{word} has been spent. Each word works once."
+      :ready => forecast(crossing, draft)
+    }
+  }
+}
+
+fn invitation(crossing: Crossing, draft: Move) -> Text {
+  title = draft.traveler.title
+  if crossing.walker() is not none { return "Start the next word on a slab beside {title}." }
+  "Spell a word for {title}, starting on a slab by the shore."
+}
+
+// What walking this word would do.
+fn forecast(crossing: Crossing, draft: Move) -> Text {
+  sunk = slabs_sunk(crossing, draft)
+  cost = "Takes {draft.traveler.weight} from each slab"
+  sinking = if sunk > 0 { ", and sinks {sunk}" } else { "" }
+  landing = if crossing.bridge.lands(draft.path) {
+    " {draft.traveler.title} gets across!"
+  } else {
+    ""
+  }
+
+  "{cost}{sinking}.{landing}"
+}
+
+fn explain(crossing: Crossing, draft: Move, obstacle: Obstacle) -> Text {
+  title = draft.traveler.title
+  match obstacle {
+    :out_of_reach if crossing.walker() is none =>
+      "A first word starts by the shore where {title} is waiting."
+    :out_of_reach => "Each word starts next to where the last one ended."
+    :not_adjacent => "Each letter has to touch the one before it."
+    :too_long => "A word has {longest_word} letters at most."
+    :too_thin(slab) if crossing.ice[slab] == 0 => "That slab has sunk."
+    :too_thin(slab) =>
+      "That slab has {crossing.ice[slab]} left, and {title} weighs {draft.traveler.weight}."
+  }
+}
