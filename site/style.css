@@ -54,7 +54,11 @@ body { margin: 0; background: var(--night); }
 }
 .spelling { flex: 1; min-width: 0; }
 .controls { display: flex; gap: 0.5rem; }
-.controls button { min-height: 2.75rem; }
+.controls button { min-height: 2.75rem; color: var(--frost); background: #1c3560; }
+.controls button:hover:enabled { background: #27467c; }
+.controls button.primary { font-weight: 700; color: #3d2600; background: var(--lamp); }
+.controls button.primary:hover:enabled { background: #ffe5ad; }
+.controls button:disabled { color: var(--haze); background: #162a4d; opacity: 0.55; }
 
 .word { display: flex; gap: 0.25rem; height: 2.4rem; margin: 0 0 0.25rem; }
 .word span, .word:empty::before {
@@ -72,3 +76,45 @@ body { margin: 0; background: var(--night); }
 
 .prompt { margin: 0; font-size: 0.95rem; line-height: 1.25; color: var(--haze); }
 .prompt.refused { color: #ffb9a8; }
+
+.party {
+  grid-area: party;
+  display: flex;
+  flex-direction: column;
+  gap: 0.75rem;
+  padding: 0.75rem;
+  overflow-y: auto;
+  border-left: 1px solid var(--edge);
+}
+.party ul { display: grid; gap: 0.5rem; margin: 0; padding: 0; list-style: none; }
+
+.traveler {
+  display: grid;
+  grid-template:
+    "portrait name whereabouts" auto
+    "portrait weight weight" auto
+    "portrait words words" 1fr / 3.25rem 1fr auto;
+  gap: 0 0.65rem;
+  align-items: baseline;
+  width: 100%;
+  min-height: 5rem;
+  padding: 0.55rem 0.7rem 0.55rem 0.55rem;
+  text-align: left;
+  line-height: 1.3;
+  background: var(--panel);
+  border: 1px solid var(--edge);
+  border-radius: 12px;
+  transition: background 150ms, border-color 150ms;
+}
+.traveler:hover { background: #14294b; }
+.traveler[aria-pressed="true"] { background: #19325a; border-color: var(--trail); }
+.portrait { grid-area: portrait; align-self: center; width: 100%; }
+.name { grid-area: name; font-weight: 700; }
+.weight { grid-area: weight; font-size: 0.85rem; color: var(--haze); }
+.whereabouts { grid-area: whereabouts; font-size: 0.8rem; color: var(--haze); }
+.words {
+  grid-area: words;
+  font-size: 0.78rem;
+  font-weight: 700;
+  color: color-mix(in srgb, var(--trail), white 25%);
+}

@@ -1,6 +1,7 @@
 // The Melting Crossing: lead five travelers over lettered ice by spelling their paths.
 import ./dock { Dock }
 import ./game
+import ./party_list { PartyList }
 import ./stage { Stage }
 
 view Page() {
@@ -10,6 +11,7 @@ view Page() {
       <p class="bridge-name">"{game.name.strait.title}, bridge {game.name.number}"</p>
     </header>
     <Stage/>
+    <PartyList/>
     if game.draft is some(draft) { <Dock draft={draft}/> }
   </main>
 }

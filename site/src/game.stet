@@ -5,16 +5,18 @@ import ./rules/party { Traveler }
 import ./rules/puzzle { BridgeName, build }
 
 // The answer to the last thing that the player tried. It lasts until the word changes.
-pub type Notice = blocked(Obstacle) | not_a_word
+pub type Notice = blocked(Obstacle) | not_a_word | unavailable(Traveler)
 
 pub var name = BridgeName { strait: :sound, number: 1 }
 pub var puzzle = build(@name)
 pub var crossing = Crossing(@puzzle.bridge())
 pub var notice: Notice? = none
+var chosen = Traveler.bear
 var path = List<Int>()
 
-// Whose turn it is. It's none once everyone is over.
-pub live traveler = Traveler.all.last_where(it => @crossing.may_move(it))
+// Whose turn it is. Unless the player says otherwise that's the heaviest, who needs the best ice.
+// It's none once everyone is over.
+pub live traveler = ([@chosen] + Traveler.all.reversed()).first_where(it => @crossing.may_move(it))
 
 pub live draft = @traveler.map(it => Move { traveler: it, path: @path })
 
@@ -25,6 +27,17 @@ fn spell(slabs: [Int]) {
 
 pub fn clear() { spell([]) }
 pub fn rub_out() { spell(@path.first_items(max(@path.size - 1, 0))) }
+
+// The word so far is kept, as far as it would hold them.
+pub fn choose(next: Traveler) {
+  if not @crossing.may_move(next) {
+    @notice = :unavailable(next)
+    return
+  }
+
+  @chosen = next
+  spell(@path[..@path.find_where(slab => not @crossing.can_carry(slab, next)) else @path.size])
+}
 
 // Returns false if the slab can't be part of the word.
 pub fn press(slab: Int) -> Bool {
@@ -58,6 +71,7 @@ pub fn walk() {
 }
 
 pub fn undo() {
+  @chosen = @crossing.moves.last()?.traveler else return
   @crossing.take_back()
   clear()
 }

@@ -1,6 +1,7 @@
 // Spelling with a mouse or a finger, by dragging through the slabs or by tapping them in turn.
 import ./game
 import ./rules/draft { verdict }
+import ./scene/figures { berth_at }
 import ./scene/layout { Layout }
 import ./scene/point { Point }
 
@@ -16,15 +17,25 @@ data Hold { id: Int, gesture: Gesture }
 
 var hold: Hold? = none
 
+fn layout_for(event: PointerEvent) -> Layout {
+  Layout(game.crossing.bridge, event.width, event.height)
+}
+
+fn place_of(event: PointerEvent) -> Point { Point { x: event.x, y: event.y } }
+
 fn slab_under(event: PointerEvent, reach: F64) -> Int? {
-  bridge = game.crossing.bridge
-  Layout(bridge, event.width, event.height).slab_at(bridge, Point { x: event.x, y: event.y }, reach)
+  layout_for(event).slab_at(game.crossing.bridge, place_of(event), reach)
 }
 
 pub fn press(event: PointerEvent) {
   if event.button != 0 or (@hold is some(hold) and hold.id != event.id) { return }
   @hold = none
-  slab = slab_under(event, press_reach) else return
+  slab = slab_under(event, press_reach) else {
+    traveler = berth_at(layout_for(event), place_of(event)) else return
+    if game.crossing.is_waiting(traveler) { game.choose(traveler) }
+    return
+  }
+
   gesture: Gesture = if game.draft?.path.last() == slab { :second_tap } else { :tap }
   if game.press(slab) { @hold = Hold { id: event.id, gesture } }
 }

@@ -11,6 +11,10 @@ pub fn prompt(crossing: Crossing, draft: Move, notice: Notice?) -> Text {
     some(:not_a_word) if word.size < shortest_word =>
       "A word needs {shortest_word} letters or more."
     some(:not_a_word) => "{word} isn’t in the word list."
+    some(:unavailable(traveler)) if crossing.is_across(traveler) =>
+      "{traveler.title} is already across."
+    some(:unavailable(_)) =>
+      "{draft.traveler.title} has to get across first, or be taken back with Undo."
     none => match verdict(crossing, draft) {
       :empty => invitation(crossing, draft)
       :unfinished => "Keep spelling."

@@ -117,6 +117,10 @@ pub fn Crossing.is_spent(self, letters: [u8]) -> Bool {
   @moves.any(move => @bridge.letters(move.path) == letters)
 }
 
+pub fn Crossing.words_of(self, traveler: Traveler) -> List<Text> {
+  @moves.filter(move => move.traveler == traveler).map(move => @bridge.word(move.path))
+}
+
 // Why this move can't be walked, or none if it can.
 pub fn Crossing.refusal(self, move: Move) -> Refusal? {
   claim (result is none) == @allows(move)

@@ -2,6 +2,8 @@
 import browser
 import ../rules/crossing { Crossing, Move }
 import ../rules/draft { obstacle }
+import ../rules/party { Traveler }
+import ./figures { Figure, berth, draw_figure, draw_weight, stance }
 import ./layout { Layout }
 import ./scenery { draw_scenery, draw_snowfall }
 import ./shapes { Pen, stroke, trace_line }
@@ -18,6 +20,7 @@ pub fn Scene.paint(self, pen: Pen, layout: Layout) {
   for look in looks.sorted_by(it => it.center.y) { draw_slab(pen, layout, look) }
   @draw_draft(pen, layout)
   for look in looks { draw_lettering(pen, layout, look) }
+  @draw_party(pen, layout)
   draw_snowfall(pen, layout, @time)
 }
 
@@ -47,4 +50,21 @@ fn Scene.draw_draft(self, pen: Pen, layout: Layout) {
     trace_line(pen, [from.toward(to, 0.42), from.toward(to, 0.58)])
     stroke(pen, "#e8920c", 0.22 * layout.radius)
   }
+}
+
+fn Scene.draw_party(self, pen: Pen, layout: Layout) {
+  for figure in Traveler.all.map(it => @figure(layout, it)).sorted_by(it => it.foot.y) {
+    draw_figure(pen, layout, figure)
+    if @crossing.is_waiting(figure.traveler) { draw_weight(pen, layout, figure) }
+  }
+}
+
+fn Scene.figure(self, layout: Layout, traveler: Traveler) -> Figure {
+  if @crossing.walker() is some(walker) and walker.traveler == traveler {
+    foot = stance(layout, layout.center(@crossing.bridge, walker.slab))
+    return Figure { traveler, foot, size: 0.8, is_chosen: false }
+  }
+
+  foot = berth(layout, if @crossing.is_across(traveler) { :far } else { :near }, traveler)
+  Figure { traveler, foot, size: 1.0, is_chosen: @draft?.traveler == traveler }
 }

@@ -1,0 +1,44 @@
+// The five travelers, with where each one is and the words that they've spent.
+import ./game
+import ./rules/crossing { Crossing }
+import ./rules/party { Traveler }
+import ./scene/portraits
+
+pub view PartyList() {
+  <aside class="party" aria-label="The party">
+    <ul>
+      for traveler in Traveler.all { <li><Card traveler={traveler}/></li> }
+    </ul>
+  </aside>
+}
+
+view Card(traveler: Traveler) {
+  <button
+    class="plain traveler {traveler.name}"
+    style.--trail={portraits.color(traveler)}
+    aria-pressed={game.traveler == traveler}
+    on.click={game.choose(traveler)}
+  >
+    <Portrait traveler={traveler}/>
+    <span class="name">{traveler.title}</span>
+    <span class="weight"><span class="unit">"weighs "</span>"{traveler.weight}"</span>
+    <span class="whereabouts">{whereabouts(game.crossing, traveler)}</span>
+    <span class="words">{game.crossing.words_of(traveler).join(" · ")}</span>
+  </button>
+}
+
+fn whereabouts(crossing: Crossing, traveler: Traveler) -> Text {
+  if crossing.is_across(traveler) { return "Across" }
+  if crossing.is_waiting(traveler) { "Waiting" } else { "On the ice" }
+}
+
+pub view Portrait(traveler: Traveler) {
+  <svg class="portrait" viewBox="-48 -108 96 112" aria-hidden="true">
+    for i, part in portraits.parts(traveler) key i {
+      <path d={part.outline} fill={part.color}/>
+      if part.is_paired {
+        <path d={part.outline} fill={part.color} transform="scale(-1 1)"/>
+      }
+    }
+  </svg>
+}

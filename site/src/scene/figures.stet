@@ -1,0 +1,72 @@
+// Draws the travelers on the canvas.
+import browser
+import ../rules/party { Traveler }
+import ./layout { Layout, Side }
+import ./point { Point }
+import ./portraits { Part }
+import ./shapes { Pen, dot, fill, stroke, trace_oval, write }
+
+// `size` is 1 on a shore, and less on the ice, where a traveler mustn't hide the letters.
+pub data Figure { traveler: Traveler, foot: Point, size: F64, is_chosen: Bool }
+
+// Each traveler has their own place on each shore.
+pub fn berth(layout: Layout, side: Side, traveler: Traveler) -> Point {
+  place = F64(Int(traveler) - 2)
+  if layout.is_upright {
+    return layout.ashore(side, if side == :near { 1.6 } else { 2.7 }, 1.6 * place)
+  }
+
+  layout.ashore(side, 2.05, 1.6 * place + 1.1)
+}
+
+// A traveler on a slab stands to one side of its letter.
+pub fn stance(layout: Layout, center: Point) -> Point {
+  center + Point { x: -0.58, y: 0.14 } * layout.radius
+}
+
+pub fn draw_figure(pen: Pen, layout: Layout, figure: Figure) {
+  scale = figure.size * layout.radius * (0.0105 + 0.0008 * F64(figure.traveler.weight))
+  pen.save()
+  pen.translate(figure.foot.x, figure.foot.y)
+  pen.scale(scale, scale)
+  trace_oval(pen, Point {}, 42.0, 12.0)
+  fill(pen, if figure.is_chosen { "#ffdf94" } else { "rgb(40 70 120 / 0.3)" })
+  if figure.is_chosen { stroke(pen, "#e8920c", 5.0) }
+
+  // Stroking every part first leaves one outline around the whole figure.
+  parts = portraits.parts(figure.traveler)
+  pen.stroke_style = portraits.outline_color
+  pen.line_width = 6
+  for part in parts { on_each_side(pen, part, shape => pen.stroke(shape)) }
+  for part in parts {
+    pen.fill_style = part.color
+    on_each_side(pen, part, shape => pen.fill(shape, :nonzero))
+  }
+
+  pen.restore()
+}
+
+fn on_each_side(pen: Pen, part: Part, draw: fn(Path2D)) {
+  shape = Path2D(part.outline)
+  draw(shape)
+  if not part.is_paired { return }
+  pen.scale(-1, 1)
+  draw(shape)
+  pen.scale(-1, 1)
+}
+
+// The traveler's weight, on a tag beside their feet.
+pub fn draw_weight(pen: Pen, layout: Layout, figure: Figure) {
+  radius = max(0.22 * layout.radius, 7.0)
+  center = figure.foot + Point { x: -0.5, y: -0.16 } * layout.radius
+  dot(pen, center, radius, portraits.outline_color)
+  write(pen, "{figure.traveler.weight}", center.raised(-0.5), 1.4 * radius, "white")
+}
+
+// The traveler whose place on the near shore is at this point.
+pub fn berth_at(layout: Layout, point: Point) -> Traveler? {
+  Traveler.all.first_where(traveler => {
+    heart = berth(layout, :near, traveler).raised(0.55 * layout.radius)
+    (heart - point).length() < 0.75 * layout.radius
+  })
+}
