@@ -1,5 +1,5 @@
 import test_tabs { css }
-import ./player { color_at, first_bridge, layout_of, look_of, open_game }
+import ./player { color_at, drag, layout_of, look_of, open_game, settle }
 
 with test_tabs
 
@@ -8,4 +8,14 @@ test "the canvas shows which slabs would hold the bear, and sea beside the narro
   expect [0, 10, 21, 42].all(slab => look_of(tab, slab) == :ice)  // Slab 10 has exactly 5.
   expect look_of(tab, 16) == :dim and look_of(tab, 20) == :dim
   expect color_at(tab, layout_of(tab).at(6.0, 4.0)).r < 60
+}
+
+test "a slab thins when the traveler reaches it, or at once if motion is to be reduced" {
+  tab = open_game()
+  is_reduced = each(false, true)
+  tab.set_reduced_motion(is_reduced)
+  drag(tab, [4, 9, 10])
+  expect look_of(tab, 10) == (if is_reduced { :water } else { :ice })
+  settle()
+  expect look_of(tab, 10) == :water
 }

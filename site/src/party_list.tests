@@ -1,5 +1,7 @@
 import test_tabs { BrowserTab, css }
-import ./player { altar, color_at, drag, grit, layout_of, look_of, open_game, prompt, tap, word }
+import ./player {
+  altar, color_at, drag, grit, layout_of, look_of, open_game, prompt, settle, tap, word,
+}
 import ./scene/figures { berth }
 
 with test_tabs
@@ -63,5 +65,6 @@ test "a traveler can be chosen on the shore, and is drawn on the side that they'
   drag(tab, grit)
   drag(tab, altar)
   expect tab.texts(css(".fox .whereabouts")) == ["Across"]
+  settle()
   expect color_at(tab, near).b > 200 and color_at(tab, far).b < 100
 }

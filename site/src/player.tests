@@ -58,6 +58,9 @@ pub fn tap(tab: BrowserTab, slabs: [Int]) {
 pub fn word(tab: BrowserTab) -> Text { tab.texts(css(".word span")).join("") }
 pub fn prompt(tab: BrowserTab) -> Text { tab.texts(css(".prompt")).join("") }
 
+// Waits for the travelers to walk a few words, and for the splashes to fade.
+pub fn settle() { wait(4s) }
+
 // The color of the next frame at this point.
 pub fn color_at(tab: BrowserTab, point: Point) -> TestColor {
   wait(250ms)

@@ -1,5 +1,7 @@
 import test_tabs { css }
-import ./player { altar, center_of, drag, grit, look_of, open_game, point_at, prompt, tap, word }
+import ./player {
+  altar, center_of, drag, grit, look_of, open_game, point_at, prompt, settle, tap, word,
+}
 
 with test_tabs
 
@@ -56,7 +58,7 @@ test "a slab that's worn out sinks, and Undo brings it back" {
   tap(tab, [4, 9, 10])
   expect word(tab) == "CON" and prompt(tab) == "Takes 5 from each slab, and sinks 1."
   tab.click("Walk")
-  tap(tab, [10])
+  settle()
   expect look_of(tab, 10) == :water and look_of(tab, 9) == :dim
   tab.click("Undo")
   expect look_of(tab, 10) == :ice and look_of(tab, 9) == :ice and tab.is_disabled("Undo")

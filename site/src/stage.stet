@@ -3,19 +3,34 @@ import browser
 import ./game
 import ./pointer
 import ./scene/layout { Layout }
+import ./scene/motion { Motion }
 import ./scene/picture { Scene }
+
+// A hidden tab gets no frames, so a long gap between two counts as this many seconds.
+const longest_frame = 0.25
+
+var motion = Motion.settled(game.crossing)
 
 fn animate(canvas: HTMLCanvasElement) {
   pen = canvas.get_context("2d") else return
+  var last_frame = await Window.next_frame()
   loop {
+    is_still = Window.matches_media("(prefers-reduced-motion: reduce)")
+    paint(canvas, pen, if is_still { 0.0 } else { last_frame / 1000.0 })
     now = await Window.next_frame()
-    (width, height) = (F64(canvas.client_width), F64(canvas.client_height))
-    if width == 0.0 or height == 0.0 { continue }
-    match_screen(canvas, width, height)
-    pen.set_transform(F64(canvas.width) / width, 0, 0, F64(canvas.height) / height, 0, 0)
-    scene = Scene { crossing: game.crossing, draft: game.draft, time: now / 1000.0 }
-    scene.paint(pen, Layout(game.crossing.bridge, width, height))
+    _ = @motion.advance(game.crossing, min((now - last_frame) / 1000.0, longest_frame))
+    if is_still { @motion = Motion.settled(game.crossing) }
+    last_frame = now
   }
+}
+
+fn paint(canvas: HTMLCanvasElement, pen: CanvasRenderingContext2D, time: F64) {
+  (width, height) = (F64(canvas.client_width), F64(canvas.client_height))
+  if width == 0.0 or height == 0.0 { return }
+  match_screen(canvas, width, height)
+  pen.set_transform(F64(canvas.width) / width, 0, 0, F64(canvas.height) / height, 0, 0)
+  layout = Layout(game.crossing.bridge, width, height)
+  Scene { layout, crossing: game.crossing, draft: game.draft, motion: @motion, time }.paint(pen)
 }
 
 // Gives the canvas a pixel for each of the screen's. More than two across aren't worth their cost.

@@ -7,7 +7,23 @@ import ./portraits { Part }
 import ./shapes { Pen, dot, fill, stroke, trace_oval, write }
 
 // `size` is 1 on a shore, and less on the ice, where a traveler mustn't hide the letters.
-pub data Figure { traveler: Traveler, foot: Point, size: F64, is_chosen: Bool }
+// `lift` is how high they've jumped, in a portrait's units.
+pub data Figure {
+  traveler: Traveler,
+  foot: Point,
+  size: F64,
+  is_chosen: Bool = false,
+  lift: F64 = 0.0,
+}
+
+pub fn Figure.leaping_to(self, landed: Figure, share: F64) -> Figure {
+  Figure {
+    traveler: @traveler,
+    foot: @foot.toward(landed.foot, share),
+    size: @size + (landed.size - @size) * share,
+    lift: 200.0 * share * (1.0 - share),
+  }
+}
 
 // Each traveler has their own place on each shore.
 pub fn berth(layout: Layout, side: Side, traveler: Traveler) -> Point {
@@ -16,7 +32,7 @@ pub fn berth(layout: Layout, side: Side, traveler: Traveler) -> Point {
     return layout.ashore(side, if side == :near { 1.6 } else { 2.7 }, 1.6 * place)
   }
 
-  layout.ashore(side, 2.05, 1.6 * place + 1.1)
+  layout.ashore(side, 2.05, 1.7 * place + 1.2)
 }
 
 // A traveler on a slab stands to one side of its letter.
@@ -30,8 +46,11 @@ pub fn draw_figure(pen: Pen, layout: Layout, figure: Figure) {
   pen.translate(figure.foot.x, figure.foot.y)
   pen.scale(scale, scale)
   trace_oval(pen, Point {}, 42.0, 12.0)
-  fill(pen, if figure.is_chosen { "#ffdf94" } else { "rgb(40 70 120 / 0.3)" })
+
+  // The patch is solid, so that someone whose slab has just sunk still has a sliver to stand on.
+  fill(pen, if figure.is_chosen { "#ffdf94" } else { "#98b9d8" })
   if figure.is_chosen { stroke(pen, "#e8920c", 5.0) }
+  pen.translate(0, -figure.lift)
 
   // Stroking every part first leaves one outline around the whole figure.
   parts = portraits.parts(figure.traveler)

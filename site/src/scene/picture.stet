@@ -5,66 +5,90 @@ import ../rules/draft { obstacle }
 import ../rules/party { Traveler }
 import ./figures { Figure, berth, draw_figure, draw_weight, stance }
 import ./layout { Layout }
+import ./motion { Hop, Motion, Splash }
+import ./point { Point }
 import ./scenery { draw_scenery, draw_snowfall }
 import ./shapes { Pen, stroke, trace_line }
 import ./slabs { Role, SlabLook, draw_lettering, draw_slab }
+import ./splashes { draw_loss, draw_wash }
 
 // `time` is in seconds, and only moves the weather.
-pub data Scene { crossing: Crossing, draft: Move?, time: F64 }
+pub data Scene { layout: Layout, crossing: Crossing, draft: Move?, motion: Motion, time: F64 }
 
-pub fn Scene.paint(self, pen: Pen, layout: Layout) {
+pub fn Scene.paint(self, pen: Pen) {
   pen.line_cap = :round
   pen.line_join = :round
-  draw_scenery(pen, layout, @time)
-  looks = @crossing.bridge.all_slabs().map(slab => @look(layout, slab))
-  for look in looks.sorted_by(it => it.center.y) { draw_slab(pen, layout, look) }
-  @draw_draft(pen, layout)
-  for look in looks { draw_lettering(pen, layout, look) }
-  @draw_party(pen, layout)
-  draw_snowfall(pen, layout, @time)
+  looks = @slab_looks()
+  draw_scenery(pen, @layout, @time)
+  for (center, splash) in @splashes() { draw_wash(pen, @layout, center, splash) }
+  for look in looks { draw_slab(pen, @layout, look) }
+  @draw_draft(pen)
+  for look in looks { draw_lettering(pen, @layout, look) }
+  @draw_party(pen)
+  for (center, splash) in @splashes() { draw_loss(pen, @layout, center, splash) }
+  draw_snowfall(pen, @layout, @time)
 }
 
-fn Scene.look(self, layout: Layout, slab: Int) -> SlabLook {
-  SlabLook {
+fn Scene.center(self, slab: Int) -> Point { @layout.center(@crossing.bridge, slab) }
+
+fn Scene.splashes(self) -> List<(Point, Splash)> {
+  @motion.splashes.filter_map(splash => splash.hop.slab.map(slab => (@center(slab), splash)))
+}
+
+// These are in the order in which they overlap.
+fn Scene.slab_looks(self) -> List<SlabLook> {
+  ice = @motion.ice(@crossing)
+  has_caught_up = @motion.has_caught_up(@crossing)
+  looks = @crossing.bridge.all_slabs().map(slab => SlabLook {
     slab,
-    center: layout.center(@crossing.bridge, slab),
+    center: @center(slab),
     letter: @crossing.bridge.slabs[slab].letter,
-    thickness: @crossing.ice[slab],
-    role: @role(slab),
-  }
+    thickness: ice[slab],
+    role: @role(slab, ice[slab], has_caught_up),
+  })
+
+  looks.sorted_by(look => look.center.y)
 }
 
-fn Scene.role(self, slab: Int) -> Role {
+fn Scene.role(self, slab: Int, thickness: Int, has_caught_up: Bool) -> Role {
   draft = @draft else return :plain
   if draft.path.has(slab) { return :spelled(@crossing.ice[slab] - draft.traveler.weight) }
-  if not @crossing.can_carry(slab, draft.traveler) { return :too_thin }
-  if obstacle(@crossing, draft, slab) is none { :next } else { :plain }
+  if thickness < draft.traveler.weight { return :too_thin }
+  if has_caught_up and obstacle(@crossing, draft, slab) is none { :next } else { :plain }
 }
 
 // Short planks join the letters, so that their order can be seen without covering them.
-fn Scene.draw_draft(self, pen: Pen, layout: Layout) {
+fn Scene.draw_draft(self, pen: Pen) {
   draft = @draft else return
-  centers = draft.path.map(slab => layout.center(@crossing.bridge, slab))
-  for i in 1..centers.size {
-    (from, to) = (centers[i - 1], centers[i])
+  for i in 1..draft.path.size {
+    (from, to) = (@center(draft.path[i - 1]), @center(draft.path[i]))
     trace_line(pen, [from.toward(to, 0.42), from.toward(to, 0.58)])
-    stroke(pen, "#e8920c", 0.22 * layout.radius)
+    stroke(pen, "#e8920c", 0.22 * @layout.radius)
   }
 }
 
-fn Scene.draw_party(self, pen: Pen, layout: Layout) {
-  for figure in Traveler.all.map(it => @figure(layout, it)).sorted_by(it => it.foot.y) {
-    draw_figure(pen, layout, figure)
-    if @crossing.is_waiting(figure.traveler) { draw_weight(pen, layout, figure) }
+fn Scene.draw_party(self, pen: Pen) {
+  for figure in Traveler.all.map(it => @figure(it)).sorted_by(it => it.foot.y) {
+    draw_figure(pen, @layout, figure)
+    if @crossing.is_waiting(figure.traveler) { draw_weight(pen, @layout, figure) }
   }
 }
 
-fn Scene.figure(self, layout: Layout, traveler: Traveler) -> Figure {
-  if @crossing.walker() is some(walker) and walker.traveler == traveler {
-    foot = stance(layout, layout.center(@crossing.bridge, walker.slab))
-    return Figure { traveler, foot, size: 0.8, is_chosen: false }
+fn Scene.figure(self, traveler: Traveler) -> Figure {
+  journey = @motion.journey(@crossing, traveler)
+  resting = if journey.done.last() is some(hop) {
+    @figure_after(hop)
+  } else {
+    is_chosen = @draft?.traveler == traveler and @crossing.is_waiting(traveler)
+    Figure { traveler, foot: berth(@layout, :near, traveler), size: 1.0, is_chosen }
   }
 
-  foot = berth(layout, if @crossing.is_across(traveler) { :far } else { :near }, traveler)
-  Figure { traveler, foot, size: 1.0, is_chosen: @draft?.traveler == traveler }
+  hop = journey.underway else return resting
+  resting.leaping_to(@figure_after(hop), @motion.flight)
+}
+
+fn Scene.figure_after(self, hop: Hop) -> Figure {
+  traveler = hop.traveler
+  slab = hop.slab else return Figure { traveler, foot: berth(@layout, :far, traveler), size: 1.0 }
+  Figure { traveler, foot: stance(@layout, @center(slab)), size: 0.72 }
 }

@@ -1,0 +1,80 @@
+// The rules take a word all at once, and the picture catches up a hop at a time. It never holds the
+// player up, since what's shown is worked out from the crossing and from how far it has got.
+import ../rules/crossing { Crossing }
+import ../rules/party { Traveler }
+
+const hops_a_second = 5.5
+pub const splash_seconds = 1.1
+
+// A hop lands on a slab, or on the far shore if that's none. `letter` is its place in its word.
+pub data Hop { traveler: Traveler, slab: Int?, letter: Int }
+
+pub fn hops_of(crossing: Crossing) -> List<Hop> {
+  var hops = List<Hop>()
+  for move in crossing.moves {
+    traveler = move.traveler
+    for letter, slab in move.path { hops.push(Hop { traveler, slab, letter }) }
+    if crossing.bridge.lands(move.path) {
+      hops.push(Hop { traveler, slab: none, letter: move.path.size })
+    }
+  }
+
+  hops
+}
+
+// What's left of a landing: rings on the water, and the weight that the slab lost.
+pub data Splash { hop: Hop, has_sunk: Bool, age: F64 = 0.0 }
+
+pub type Motion {
+  // How many hops have been shown, and what share of the next one.
+  pub readonly landed: Size = 0,
+  pub readonly flight: F64 = 0.0,
+  pub readonly splashes: List<Splash> = [],
+}
+
+// The picture with nothing left to catch up on.
+pub fn Motion.settled(crossing: Crossing) -> Motion { Motion { landed: hops_of(crossing).size } }
+
+// Returns the landings that happened in this time.
+pub fn Motion.advance(edit self, crossing: Crossing, seconds: F64) -> List<Splash> {
+  for edit splash in @splashes { splash.age += seconds }
+  @splashes.retain(splash => splash.age < splash_seconds)
+
+  hops = hops_of(crossing)
+  if @landed > hops.size { self = Motion.settled(crossing) }
+  @flight += seconds * hops_a_second
+  var landings = List<Splash>()
+  while @flight >= 1.0 and @landed < hops.size {
+    hop = hops[@landed]
+    @flight -= 1.0
+    @landed += 1
+    landings.push(Splash { hop, has_sunk: hop.slab is some(slab) and @ice(crossing)[slab] == 0 })
+  }
+
+  if @landed == hops.size { @flight = 0.0 }
+  @splashes.extend(landings)
+  landings
+}
+
+pub fn Motion.has_caught_up(self, crossing: Crossing) -> Bool { @landed >= hops_of(crossing).size }
+
+// Each slab's thickness, with the hops that haven't been shown yet given back.
+pub fn Motion.ice(self, crossing: Crossing) -> List<Int> {
+  var ice = copy crossing.ice
+  for i, hop in hops_of(crossing) {
+    if i >= @landed and hop.slab is some(slab) { ice[slab] += hop.traveler.weight }
+  }
+
+  ice
+}
+
+// The hops of this traveler's that have been shown, and the one that they're in the middle of.
+pub data Journey { done: List<Hop>, underway: Hop? }
+
+pub fn Motion.journey(self, crossing: Crossing, traveler: Traveler) -> Journey {
+  hops = hops_of(crossing)
+  Journey {
+    done: hops.first_items(@landed).filter(hop => hop.traveler == traveler),
+    underway: if hops.get(@landed)?.traveler == traveler { hops[@landed] } else { none },
+  }
+}
