@@ -118,3 +118,11 @@ body { margin: 0; background: var(--night); }
   font-weight: 700;
   color: color-mix(in srgb, var(--trail), white 25%);
 }
+
+.tally { display: grid; gap: 0.35rem; margin: auto 0 0; padding: 0 0.35rem 0.25rem; }
+.tally div { display: flex; align-items: baseline; justify-content: space-between; }
+.tally dt { font-size: 0.9rem; color: var(--haze); }
+.tally dd { margin: 0; font-size: 1.15rem; font-weight: 700; font-variant-numeric: tabular-nums; }
+.tally small { font-size: 0.8rem; font-weight: 400; color: var(--haze); }
+
+.ending h2 { margin: 0 0 0.2rem; font-size: 1.6rem; color: var(--lamp); }

@@ -1,5 +1,6 @@
 // The Melting Crossing: lead five travelers over lettered ice by spelling their paths.
 import ./dock { Dock }
+import ./ending { Ending }
 import ./game
 import ./party_list { PartyList }
 import ./stage { Stage }
@@ -12,6 +13,6 @@ view Page() {
     </header>
     <Stage/>
     <PartyList/>
-    if game.draft is some(draft) { <Dock draft={draft}/> }
+    if game.draft is some(draft) { <Dock draft={draft}/> } else { <Ending/> }
   </main>
 }

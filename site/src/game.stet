@@ -3,6 +3,7 @@ import ./rules/crossing { Crossing, Move }
 import ./rules/draft { Obstacle, after_drag, after_press }
 import ./rules/party { Traveler }
 import ./rules/puzzle { BridgeName, build }
+import ./rules/score { Score }
 
 // The answer to the last thing that the player tried. It lasts until the word changes.
 pub type Notice = blocked(Obstacle) | not_a_word | unavailable(Traveler)
@@ -19,6 +20,7 @@ var path = List<Int>()
 pub live traveler = ([@chosen] + Traveler.all.reversed()).first_where(it => @crossing.may_move(it))
 
 pub live draft = @traveler.map(it => Move { traveler: it, path: @path })
+pub live score = Score(@puzzle, @crossing)
 
 fn spell(slabs: [Int]) {
   @path = slabs

@@ -3,12 +3,15 @@ import ./game
 import ./rules/crossing { Crossing }
 import ./rules/party { Traveler }
 import ./scene/portraits
+import ./stage
+import ./tally { Tally }
 
 pub view PartyList() {
   <aside class="party" aria-label="The party">
     <ul>
       for traveler in Traveler.all { <li><Card traveler={traveler}/></li> }
     </ul>
+    <Tally/>
   </aside>
 }
 
@@ -18,6 +21,10 @@ view Card(traveler: Traveler) {
     style.--trail={portraits.color(traveler)}
     aria-pressed={game.traveler == traveler}
     on.click={game.choose(traveler)}
+    on.pointerenter={stage.pick_out(traveler)}
+    on.pointerleave={if not event.touch { stage.pick_out(none) }}
+    on.focus={stage.pick_out(traveler)}
+    on.blur={stage.pick_out(none)}
   >
     <Portrait traveler={traveler}/>
     <span class="name">{traveler.title}</span>

@@ -18,7 +18,8 @@ import ./rules/puzzle { BridgeName, build }
 import ./scene/layout { Layout }
 import ./scene/point { Point }
 
-pub const first_bridge: Bridge = build(BridgeName { strait: :sound, number: 1 }).bridge()
+pub const first_puzzle = build(BridgeName { strait: :sound, number: 1 })
+pub const first_bridge: Bridge = first_puzzle.bridge()
 
 pub const grit: List<Int> = [0, 6, 12, 18]
 pub const altar: List<Int> = [21, 25, 28, 34, 39]
@@ -53,6 +54,14 @@ pub fn drag(tab: BrowserTab, path: [Int]) {
 
 pub fn tap(tab: BrowserTab, slabs: [Int]) {
   for slab in slabs { drag(tab, [slab]) }
+}
+
+// Follows the routes that the bridge was built from.
+pub fn walk_everyone_over(tab: BrowserTab) {
+  for move in first_puzzle.solution.moves {
+    tab.click(css(".{move.traveler.name}"))
+    drag(tab, move.path)
+  }
 }
 
 pub fn word(tab: BrowserTab) -> Text { tab.texts(css(".word span")).join("") }

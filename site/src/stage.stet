@@ -2,6 +2,7 @@
 import browser
 import ./game
 import ./pointer
+import ./rules/party { Traveler }
 import ./scene/layout { Layout }
 import ./scene/motion { Motion }
 import ./scene/picture { Scene }
@@ -10,6 +11,10 @@ import ./scene/picture { Scene }
 const longest_frame = 0.25
 
 var motion = Motion.settled(game.crossing)
+var spotlight: Traveler? = none
+
+pub fn watch_again() { @motion = Motion.rewound() }
+pub fn pick_out(traveler: Traveler?) { @spotlight = traveler }
 
 fn animate(canvas: HTMLCanvasElement) {
   pen = canvas.get_context("2d") else return
@@ -29,8 +34,16 @@ fn paint(canvas: HTMLCanvasElement, pen: CanvasRenderingContext2D, time: F64) {
   if width == 0.0 or height == 0.0 { return }
   match_screen(canvas, width, height)
   pen.set_transform(F64(canvas.width) / width, 0, 0, F64(canvas.height) / height, 0, 0)
-  layout = Layout(game.crossing.bridge, width, height)
-  Scene { layout, crossing: game.crossing, draft: game.draft, motion: @motion, time }.paint(pen)
+  scene = Scene {
+    layout: Layout(game.crossing.bridge, width, height),
+    crossing: game.crossing,
+    draft: game.draft,
+    motion: @motion,
+    spotlight: if game.crossing.is_complete() { @spotlight } else { none },
+    time,
+  }
+
+  scene.paint(pen)
 }
 
 // Gives the canvas a pixel for each of the screen's. More than two across aren't worth their cost.

@@ -4,6 +4,7 @@ import ../rules/crossing { Crossing }
 import ../rules/party { Traveler }
 
 const hops_a_second = 5.5
+const finale_seconds = 2.0
 pub const splash_seconds = 1.1
 
 // A hop lands on a slab, or on the far shore if that's none. `letter` is its place in its word.
@@ -30,15 +31,23 @@ pub type Motion {
   pub readonly landed: Size = 0,
   pub readonly flight: F64 = 0.0,
   pub readonly splashes: List<Splash> = [],
+  // This rises from 0 to 1 once everyone is over.
+  pub readonly finale: F64 = 0.0,
 }
 
 // The picture with nothing left to catch up on.
-pub fn Motion.settled(crossing: Crossing) -> Motion { Motion { landed: hops_of(crossing).size } }
+pub fn Motion.settled(crossing: Crossing) -> Motion {
+  Motion { landed: hops_of(crossing).size, finale: if crossing.is_complete() { 1.0 } else { 0.0 } }
+}
+
+// The picture before anyone had set out.
+pub fn Motion.rewound() -> Motion { Motion { finale: 1.0 } }
 
 // Returns the landings that happened in this time.
 pub fn Motion.advance(edit self, crossing: Crossing, seconds: F64) -> List<Splash> {
   for edit splash in @splashes { splash.age += seconds }
   @splashes.retain(splash => splash.age < splash_seconds)
+  @finale = if crossing.is_complete() { min(@finale + seconds / finale_seconds, 1.0) } else { 0.0 }
 
   hops = hops_of(crossing)
   if @landed > hops.size { self = Motion.settled(crossing) }

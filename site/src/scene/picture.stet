@@ -11,9 +11,18 @@ import ./scenery { draw_scenery, draw_snowfall }
 import ./shapes { Pen, stroke, trace_line }
 import ./slabs { Role, SlabLook, draw_lettering, draw_slab }
 import ./splashes { draw_loss, draw_wash }
+import ./trails { draw_trail }
 
-// `time` is in seconds, and only moves the weather.
-pub data Scene { layout: Layout, crossing: Crossing, draft: Move?, motion: Motion, time: F64 }
+pub data Scene {
+  layout: Layout,
+  crossing: Crossing,
+  draft: Move?,
+  motion: Motion,
+  // Whose trail is picked out from the rest.
+  spotlight: Traveler?,
+  // This is in seconds, and only moves the weather.
+  time: F64,
+}
 
 pub fn Scene.paint(self, pen: Pen) {
   pen.line_cap = :round
@@ -22,6 +31,7 @@ pub fn Scene.paint(self, pen: Pen) {
   draw_scenery(pen, @layout, @time)
   for (center, splash) in @splashes() { draw_wash(pen, @layout, center, splash) }
   for look in looks { draw_slab(pen, @layout, look) }
+  @draw_trails(pen)
   @draw_draft(pen)
   for look in looks { draw_lettering(pen, @layout, look) }
   @draw_party(pen)
@@ -55,6 +65,19 @@ fn Scene.role(self, slab: Int, thickness: Int, has_caught_up: Bool) -> Role {
   if draft.path.has(slab) { return :spelled(@crossing.ice[slab] - draft.traveler.weight) }
   if thickness < draft.traveler.weight { return :too_thin }
   if has_caught_up and obstacle(@crossing, draft, slab) is none { :next } else { :plain }
+}
+
+// Trails are faint while there are words to find, and all five stand out at the end.
+fn Scene.draw_trails(self, pen: Pen) {
+  for traveler in Traveler.all.sorted_by(it => it == @spotlight) {
+    boldness = match @spotlight {
+      some(picked) => if picked == traveler { 1.0 } else { 0.0 }
+      none if @draft?.traveler == traveler => 0.4
+      none => @motion.finale
+    }
+
+    draw_trail(pen, @layout, @crossing.bridge, @motion.journey(@crossing, traveler).done, boldness)
+  }
 }
 
 // Short planks join the letters, so that their order can be seen without covering them.

@@ -36,10 +36,16 @@ pub fn dot(pen: Pen, center: Point, radius: F64, color: Str) {
   fill(pen, color)
 }
 
-pub fn write(pen: Pen, text: Str, center: Point, size: F64, color: Str) {
+pub fn write(pen: Pen, text: Str, center: Point, size: F64, color: Str, halo: Str? = none) {
   pen.font = "700 {size.round()}px ui-rounded, 'Avenir Next', 'Segoe UI', system-ui, sans-serif"
   pen.text_align = :center
   pen.text_baseline = :middle
+  if halo is some(halo_color) {
+    pen.stroke_style = halo_color
+    pen.line_width = 2.0 + 0.1 * size
+    pen.stroke_text(text, center.x, center.y)
+  }
+
   pen.fill_style = color
   pen.fill_text(text, center.x, center.y)
 }

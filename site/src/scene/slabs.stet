@@ -72,22 +72,27 @@ fn draw_cracks(pen: Pen, look: SlabLook, corners: [Point]) {
   }
 }
 
+// The lettering has a halo of the slab's own color, so that it can be read over the trails.
 pub fn draw_lettering(pen: Pen, layout: Layout, look: SlabLook) {
   radius = layout.radius
-  (letter_color, number_color) = inks(look)
-  write(pen, "{Char(look.letter)}", look.center.raised(0.13 * radius), 0.72 * radius, letter_color)
-  if look.thickness == 0 { return }
+  (letter, letter_place) = ("{Char(look.letter)}", look.center.raised(0.13 * radius))
+  if look.thickness == 0 {
+    write(pen, letter, letter_place, 0.72 * radius, "rgb(150 215 240 / 0.22)")
+    return
+  }
+
+  (letter_color, number_color) = inks(look.role)
   number = if look.role is :spelled(left) { "{look.thickness}›{left}" } else { "{look.thickness}" }
-  write(pen, number, look.center.raised(-0.41 * radius), max(0.31 * radius, 10.0), number_color)
+  number_place = look.center.raised(-0.41 * radius)
+  halo = top_color(look)
+  write(pen, letter, letter_place, 0.72 * radius, letter_color, halo: halo)
+  write(pen, number, number_place, max(0.31 * radius, 10.0), number_color, halo: halo)
 }
 
 // The colors of the letter and of the thickness.
-fn inks(look: SlabLook) -> (Text, Text) {
-  match look.role {
-    _ if look.thickness == 0 => ("rgb(150 215 240 / 0.22)", "transparent")
-    :too_thin => ("#b4d2e6", "#ffd0c4")
-    :spelled(0) => ("#3d2600", "#b3200c")
-    :spelled(_) => ("#3d2600", "#6e4600")
-    :plain | :next => ("#10294a", "#24527c")
-  }
+table inks(role: Role) -> (Str, Str) {
+  :too_thin       => ("#b4d2e6", "#ffd0c4")
+  :spelled(0)     => ("#3d2600", "#b3200c")
+  :spelled(_)     => ("#3d2600", "#6e4600")
+  :plain or :next => ("#10294a", "#24527c")
 }

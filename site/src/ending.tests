@@ -1,0 +1,68 @@
+import test_tabs { BrowserTab, TestColor, css, wait }
+import ./player {
+  color_at, drag, first_bridge, first_puzzle, layout_of, open_game, prompt, settle,
+  walk_everyone_over,
+}
+import ./rules/party { Traveler }
+import ./scene/motion { hops_of }
+import ./scene/trails { trail_points }
+
+with test_tabs
+
+test "the totals follow each word" {
+  tab = open_game()
+  expect tab.texts(css(".tally dd")) == ["0 par 12", "387 of 387", "0"]
+  drag(tab, [4, 9, 10])
+  expect tab.texts(css(".tally dd")) == ["1 par 12", "372 of 387", "1"]
+}
+
+test "the ending comes once all five are over, and Undo goes back to the game" {
+  set_time_limit(120s)
+  tab = open_game()
+  walk_everyone_over(tab)
+
+  // The routes take 14 steps at 4, 11 at 2, 9 at 5, 10 at 3 and 13 at 1, which is 166.
+  expect tab.is_visible("Everyone is across!")
+  expect tab.texts(css(".tally dd")) == ["12 par 12", "221 of 387", "0"]
+  tab.click("Undo")
+  expect not tab.is_visible("Everyone is across!")
+  expect prompt(tab) == "Start the next word on a slab beside Hare."
+}
+
+table trail_color(traveler: Traveler) -> (Int, Int, Int) {
+  :hare     => (255, 111, 181)
+  :fox      => (255, 194, 31)
+  :wolf     => (61, 220, 132)
+  :reindeer => (160, 123, 255)
+  :bear     => (255, 90, 69)
+}
+
+// Whether a trail is drawn boldly between the second and third slabs of a traveler's route.
+fn has_trail(tab: BrowserTab, traveler: Traveler) -> Bool {
+  hops = hops_of(first_puzzle.solution).filter(hop => hop.traveler == traveler)
+  points = trail_points(layout_of(tab), first_bridge, traveler, hops)
+  TestColor { r, g, b, .. } = color_at(tab, points[1].toward(points[2], 0.5))
+  (r, g, b) == trail_color(traveler)
+}
+
+test "all five trails are drawn at the end, and one can be picked out" {
+  set_time_limit(120s)
+  tab = open_game()
+  walk_everyone_over(tab)
+  wait(15s)
+  expect Traveler.all.filter(traveler => has_trail(tab, traveler)) == Traveler.all
+  tab.hover(css(".wolf"))
+  expect Traveler.all.filter(traveler => has_trail(tab, traveler)) == [:wolf]
+}
+
+test "Watch plays the crossing again from the start" {
+  set_time_limit(120s)
+  tab = open_game()
+  walk_everyone_over(tab)
+  wait(15s)
+  tab.click("Watch")
+  wait(2s)
+  expect has_trail(tab, :reindeer) and not has_trail(tab, :hare)
+  wait(12s)
+  expect has_trail(tab, :hare) and tab.is_visible("Everyone is across!")
+}
