@@ -2,11 +2,11 @@
 // shown here as its number, its letter and its thickness.
 //
 //            5 O 6           16 E 4            23 G 6            32 S 7
-//     0 G 9          11 A 7           20 A 3            27 E 9            38 T 7
+//     0 G 9          11 A 7           20 A 1            27 E 9            38 T 7
 //            6 R 11          17 V 8            24 N 12           33 A 7
-//     1 C 8          12 I 12          21 A 16           28 T 11           39 R 13
+//     1 C 8          12 I 12          21 A 14           28 T 11           39 R 13
 //            7 A 8           18 T 13           25 L 19           34 A 10
-//     2 W 9          13 S 10          22 E 7            29 O 7            40 M 7
+//     2 W 9          13 S 10          22 E 5            29 O 7            40 M 7
 //            8 E 9           19 S 9            26 F 9            35 D 7
 //     3 V 8          14 A 14                            30 L 9            41 A 8
 //            9 O 8                                               36 C 10

@@ -48,7 +48,8 @@ fn try_to_build(strait: Strait, edit rng: Rng) -> Puzzle? {
   slabs = List.filled_by(cells.size, slab => Slab {
     cell: cells[slab],
     letter: sketch.letters[slab] else filler_letters[rng.below(filler_letters.size)],
-    thickness: load(sketch.moves, slab) + spare_ice(strait, cells[slab], edit rng),
+    // A slab that no route uses still gets some ice, so that a new bridge has no holes.
+    thickness: max(load(sketch.moves, slab) + spare_ice(strait, cells[slab], edit rng), 1),
   })
 
   solution = replay(Bridge { last_column: strait.widths().size - 1, slabs }, sketch.moves)
@@ -64,8 +65,7 @@ fn load(moves: [Move], slab: Int) -> Int {
   moves.filter(move => move.path.has(slab)).sum(move => Int(move.traveler.weight))
 }
 
-// Every slab gets some, so that there's no hole in a new bridge.
 fn spare_ice(strait: Strait, cell: Cell, edit rng: Rng) -> Int {
   most = if is_in_narrows(strait, cell) { strait.spare_in_narrows } else { strait.spare }
-  rng.between(max(most - 3, 1), most)
+  rng.between(max(most - 3, 0), most)
 }

@@ -2,11 +2,12 @@
 import random { Rng }
 import ./bridge { Cell }
 
-// `spare` is the most ice that a slab gets beyond what the built-in routes need.
+// `spare` is the most ice that a slab gets beyond what the built-in routes need. It may get up to
+// three less.
 pub table Strait | title: Str    | summary: Str                            | spare: Int | spare_in_narrows: Int {
-  sound          | "Still Sound" | "A short bridge, with ice to spare"     | 7          | 5
-  reach          | "Gray Reach"  | "Longer, with one tight squeeze"        | 5          | 3
-  jaws           | "The Jaws"    | "Two narrows, and very little to waste" | 4          | 1
+  sound          | "Still Sound" | "A short bridge, with ice to spare"     | 7          | 3
+  reach          | "Gray Reach"  | "Longer, with one tight squeeze"        | 4          | 2
+  jaws           | "The Jaws"    | "Two narrows, and very little to waste" | 3          | 1
 }
 
 // The narrows are the columns of this many slabs.

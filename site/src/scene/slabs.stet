@@ -1,4 +1,4 @@
-// Draws one slab. Thick ice is tall and white, and thin ice is low, blue and cracked.
+// Draws one slab. Thick ice is tall and white, and thin ice is small, blue and cracked.
 import browser
 import math { tau }
 import ./layout { Layout }
@@ -17,7 +17,7 @@ fn SlabLook.fullness(self) -> F64 { min(F64(@thickness) / thickest_look, 1.0) }
 
 // A hexagon with its corners chipped, in a way that's this slab's own.
 fn outline(layout: Layout, look: SlabLook) -> List<Point> {
-  size = 0.77 + 0.12 * look.fullness()
+  size = 0.62 + 0.28 * look.fullness().sqrt()
   List.filled_by(12, corner => {
     chip = 0.04 + 0.09 * scatter(look.slab, corner)
     angle = tau * F64(corner / 2) / 6.0 + (if corner % 2 == 0 { -chip } else { chip })

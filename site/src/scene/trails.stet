@@ -15,7 +15,12 @@ const lane_width = 0.17
 
 // The trail starts on the near shore, and then has a point for each hop. It meets both shores head
 // on, so that it never runs over a slab that wasn't stepped on.
-pub fn trail_points(layout: Layout, bridge: Bridge, traveler: Traveler, hops: [Hop]) -> List<Point> {
+pub fn trail_points(
+  layout: Layout,
+  bridge: Bridge,
+  traveler: Traveler,
+  hops: [Hop],
+) -> List<Point> {
   centers = hops.filter_map(hop => hop.slab).map(slab => layout.center(bridge, slab))
   to_shore = layout.offset(1.5, 0.0)
   var stops = [centers[0] - to_shore] + centers
