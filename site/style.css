@@ -75,6 +75,7 @@ body { margin: 0; background: var(--night); }
 .word.ready span { color: #3d2600; background: var(--lamp); }
 
 .prompt { margin: 0; font-size: 0.95rem; line-height: 1.25; color: var(--haze); }
+.prompt .link { font-weight: 700; color: var(--lamp); text-decoration: underline; }
 .prompt.refused { color: #ffb9a8; }
 
 .party {
@@ -112,6 +113,7 @@ body { margin: 0; background: var(--night); }
 .name { grid-area: name; font-weight: 700; }
 .weight { grid-area: weight; font-size: 0.85rem; color: var(--haze); }
 .whereabouts { grid-area: whereabouts; font-size: 0.8rem; color: var(--haze); }
+.whereabouts.stranded { font-weight: 700; color: #ffb9a8; }
 .words {
   grid-area: words;
   font-size: 0.78rem;
@@ -126,3 +128,7 @@ body { margin: 0; background: var(--night); }
 .tally small { font-size: 0.8rem; font-weight: 400; color: var(--haze); }
 
 .ending h2 { margin: 0 0 0.2rem; font-size: 1.6rem; color: var(--lamp); }
+.stars { display: flex; flex-wrap: wrap; gap: 0.2rem 1rem; margin: 0; padding: 0; list-style: none; }
+.stars li { display: flex; gap: 0.3rem; align-items: center; color: #7189a8; }
+.stars li.earned { color: var(--frost); }
+.stars .earned svg { color: var(--lamp); fill: currentColor; }

@@ -7,6 +7,11 @@ import ./rules/draft { verdict }
 
 pub view Dock(draft: Move) {
   live is_ready = verdict(game.crossing, draft) == :ready
+  live is_bad_news = match game.notice {
+    some(:hinted_start(_) | :hinted_word) => false
+    some(_) => true
+    none => draft.path.is_empty() and not game.stranded.is_empty()
+  }
 
   <section class="dock" aria-label="Your word">
     <div class="spelling">
@@ -15,11 +20,18 @@ pub view Dock(draft: Move) {
           <span>"{Char(letter)}"</span>
         }
       </p>
-      <p class="prompt" class.refused={game.notice is not none} role="status">
-        {prompt(game.crossing, draft, game.notice)}
+      <p class="prompt" class.refused={@is_bad_news} role="status">
+        {prompt(game.crossing, draft, game.notice, game.stranded)}
+        if game.notice is some(:hinted_retreat(words)) {
+          " "
+          <button class="link" on.click={for _ in 0..words { game.undo() }}>
+            "Take back {words.with_noun("word", "words")}"
+          </button>
+        }
       </p>
     </div>
     <div class="controls">
+      <button on.click={game.hint()}><Icon name={icons.lightbulb}/>"Hint"</button>
       <button disabled={game.crossing.moves.is_empty()} on.click={game.undo()}>
         <Icon name={icons.undo_2}/>"Undo"
       </button>

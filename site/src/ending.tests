@@ -11,9 +11,9 @@ with test_tabs
 
 test "the totals follow each word" {
   tab = open_game()
-  expect tab.texts(css(".tally dd")) == ["0 par 12", "381 of 381", "0"]
+  expect tab.texts(css(".tally dd")) == ["0 par 12", "381 of 381", "0", "0"]
   drag(tab, [4, 9, 10])
-  expect tab.texts(css(".tally dd")) == ["1 par 12", "366 of 381", "1"]
+  expect tab.texts(css(".tally dd")) == ["1 par 12", "366 of 381", "1", "0"]
 }
 
 test "the ending comes once all five are over, and Undo goes back to the game" {
@@ -23,7 +23,8 @@ test "the ending comes once all five are over, and Undo goes back to the game" {
 
   // The routes take 14 steps at 4, 11 at 2, 9 at 5, 10 at 3 and 13 at 1, which is 166.
   expect tab.is_visible("Everyone is across!")
-  expect tab.texts(css(".tally dd")) == ["12 par 12", "215 of 381", "0"]
+  expect tab.texts(css(".tally dd")) == ["12 par 12", "215 of 381", "0", "0"]
+  expect tab.texts(css(".stars .earned")) == ["All across", "Par or under", "No hints"]
   tab.click("Undo")
   expect not tab.is_visible("Everyone is across!")
   expect prompt(tab) == "Start the next word on a slab beside Hare."

@@ -1,4 +1,6 @@
 // The game that's being played, and the things that a player can do to it.
+import ./rules/advice { advise }
+import ./rules/atlas { Atlas }
 import ./rules/crossing { Crossing, Move }
 import ./rules/draft { Obstacle, after_drag, after_press }
 import ./rules/party { Traveler }
@@ -6,7 +8,16 @@ import ./rules/puzzle { BridgeName, build }
 import ./rules/score { Score }
 
 // The answer to the last thing that the player tried. It lasts until the word changes.
-pub type Notice = blocked(Obstacle) | not_a_word | unavailable(Traveler)
+pub type Notice =
+  | blocked(Obstacle)
+  | not_a_word
+  | unavailable(Traveler)
+  | hinted_start(letters: Int)
+  | hinted_word
+  | hinted_retreat(words: Int)
+
+// A first hint gives away this many letters.
+const hinted_letters = 2
 
 pub var name = BridgeName { strait: :sound, number: 1 }
 pub var puzzle = build(@name)
@@ -14,13 +25,20 @@ pub var crossing = Crossing(@puzzle.bridge())
 pub var notice: Notice? = none
 var chosen = Traveler.bear
 var path = List<Int>()
+var hints_taken = 0
+
+// The crossing that the last hint came from.
+var plan = List<Move>()
+
+live atlas = Atlas(@puzzle.bridge())
+pub live stranded = Traveler.all.filter(it => @atlas.is_stranded(@crossing, it))
 
 // Whose turn it is. Unless the player says otherwise that's the heaviest, who needs the best ice.
 // It's none once everyone is over.
 pub live traveler = ([@chosen] + Traveler.all.reversed()).first_where(it => @crossing.may_move(it))
 
 pub live draft = @traveler.map(it => Move { traveler: it, path: @path })
-pub live score = Score(@puzzle, @crossing)
+pub live score = Score(@puzzle, @crossing, @hints_taken)
 
 fn spell(slabs: [Int]) {
   @path = slabs
@@ -76,4 +94,23 @@ pub fn undo() {
   @chosen = @crossing.moves.last()?.traveler else return
   @crossing.take_back()
   clear()
+}
+
+pub fn hint() {
+  move = @draft else return
+  if @notice is some(:hinted_word | :hinted_retreat(_)) { return }
+  @hints_taken += 1
+  advice = advise(@puzzle, @atlas, @crossing, @plan, move.traveler)
+  @plan = advice.plan.moves
+  if advice.kept < @crossing.moves.size {
+    @notice = :hinted_retreat(@crossing.moves.size - advice.kept)
+    return
+  }
+
+  next = @plan[advice.kept]
+  start = next.path[..hinted_letters]
+  has_started = @path.starts_with(start)
+  @chosen = next.traveler
+  @path = if has_started { next.path } else { start }
+  @notice = if has_started { :hinted_word } else { :hinted_start(next.path.size) }
 }

@@ -29,7 +29,11 @@ view Card(traveler: Traveler) {
     <Portrait traveler={traveler}/>
     <span class="name">{traveler.title}</span>
     <span class="weight"><span class="unit">"weighs "</span>"{traveler.weight}"</span>
-    <span class="whereabouts">{whereabouts(game.crossing, traveler)}</span>
+    if game.stranded.has(traveler) {
+      <span class="whereabouts stranded">"Stranded"</span>
+    } else {
+      <span class="whereabouts">{whereabouts(game.crossing, traveler)}</span>
+    }
     <span class="words">{game.crossing.words_of(traveler).join(" · ")}</span>
   </button>
 }

@@ -3,8 +3,9 @@ import ./game { Notice }
 import ./rules/crossing { Crossing, Move }
 import ./rules/dictionary { longest_word, shortest_word }
 import ./rules/draft { Obstacle, slabs_sunk, verdict }
+import ./rules/party { Traveler }
 
-pub fn prompt(crossing: Crossing, draft: Move, notice: Notice?) -> Text {
+pub fn prompt(crossing: Crossing, draft: Move, notice: Notice?, stranded: [Traveler]) -> Text {
   word = crossing.bridge.word(draft.path)
   match notice {
     some(:blocked(obstacle)) => explain(crossing, draft, obstacle)
@@ -15,8 +16,11 @@ pub fn prompt(crossing: Crossing, draft: Move, notice: Notice?) -> Text {
       "{traveler.title} is already across."
     some(:unavailable(_)) =>
       "{draft.traveler.title} has to get across first, or be taken back with Undo."
+    some(:hinted_start(letters)) => "Try a word of {letters} letters. Ask again for the rest."
+    some(:hinted_word) => "Everyone can still get across if you walk this."
+    some(:hinted_retreat(_)) => "The hints can’t find a way from here."
     none => match verdict(crossing, draft) {
-      :empty => invitation(crossing, draft)
+      :empty => invitation(crossing, draft, stranded)
       :unfinished => "Keep spelling."
       :dead_end => "No word in the list starts with {word}."
       :spent => "{word} has been spent. Each word works once."
@@ -25,7 +29,11 @@ pub fn prompt(crossing: Crossing, draft: Move, notice: Notice?) -> Text {
   }
 }
 
-fn invitation(crossing: Crossing, draft: Move) -> Text {
+fn invitation(crossing: Crossing, draft: Move, stranded: [Traveler]) -> Text {
+  if stranded.last() is some(heaviest) {
+    return "No chain of words is left that gets {heaviest.title} across. Undo, or take a hint."
+  }
+
   title = draft.traveler.title
   if crossing.walker() is not none { return "Start the next word on a slab beside {title}." }
   "Spell a word for {title}, starting on a slab by the shore."

@@ -15,5 +15,9 @@ pub view Tally() {
       <dt>"Slabs sunk"</dt>
       <dd>"{game.score.slabs_sunk}"</dd>
     </div>
+    <div class="hints">
+      <dt>"Hints"</dt>
+      <dd>"{game.score.hints}"</dd>
+    </div>
   </dl>
 }

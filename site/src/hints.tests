@@ -1,0 +1,54 @@
+import test_tabs { css }
+import ./player { altar, drag, grit, open_game, prompt, word }
+
+with test_tabs
+
+test "a hint gives two letters, and then the word, for whoever is chosen" {
+  tab = open_game()
+  tab.click(css(".wolf"))
+  tab.click("Hint")
+  expect word(tab) == "WE" and prompt(tab) == "Try a word of 6 letters. Ask again for the rest."
+  tab.click("Hint")
+  expect word(tab) == "WEASEL" and prompt(tab) == "Everyone can still get across if you walk this."
+
+  // Asking a third time tells the player nothing, so it isn't counted.
+  tab.click("Hint")
+  expect tab.texts(css(".tally .hints dd")) == ["2"]
+}
+
+test "a stranded traveler is pointed out, and a hint says how far to go back" {
+  tab = open_game()
+  drag(tab, grit)
+  drag(tab, altar)
+  expect not tab.is_visible("Stranded")
+
+  // This leaves the narrows with 1, 3 and 2, none of which holds the reindeer.
+  tab.click(css(".wolf"))
+  drag(tab, [2, 8, 13, 18])
+  drag(tab, [21, 25, 22])
+  drag(tab, [18, 21, 24])
+  expect tab.texts(css(".reindeer .whereabouts")) == ["Stranded"]
+  expect prompt(tab) == "No chain of words is left that gets Reindeer across. Undo, or take a hint."
+
+  // TAN was the mistake, since the narrows had just enough ice for the rest before it.
+  drag(tab, [23, 27, 28])
+  tab.double_click("Hint")
+  expect prompt(tab) == "The hints can’t find a way from here. Take back 2 words"
+  tab.click("Take back 2 words")
+  expect tab.texts(css(".wolf .words")) == ["WEST · ALE"] and not tab.is_visible("Stranded")
+}
+
+test "following the hints from a word of one's own gets everyone over" {
+  set_time_limit(120s)
+  tab = open_game()
+  drag(tab, [2, 8, 13, 18])
+  for _ in 0..25 {
+    if tab.is_visible("Everyone is across!") { break }
+    tab.click("Hint")
+    tab.click("Hint")
+    tab.click("Walk")
+  }
+
+  expect tab.is_visible("Everyone is across!") and tab.has_text(css(".bear .words"), "WEST")
+  expect tab.name_of(css(".stars li:last-child")) == "No hints: missed"
+}
