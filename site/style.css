@@ -41,6 +41,7 @@ body { margin: 0; background: var(--night); }
 /* The canvas is out of the flow, so that its own size never feeds back into the grid's. */
 .stage { grid-area: stage; position: relative; }
 .stage canvas { position: absolute; inset: 0; width: 100%; height: 100%; touch-action: none; }
+.stage canvas:focus-visible { outline: 2px solid var(--edge); outline-offset: -2px; }
 
 .dock {
   grid-area: dock;

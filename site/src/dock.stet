@@ -1,14 +1,21 @@
 // The bar under the bridge, with the word that's being spelled and the buttons that act on it.
 import icons { Icon }
 import ./game
+import ./keyboard
 import ./prompts { prompt }
 import ./rules/crossing { Move }
 import ./rules/draft { verdict }
 
+// Once the whole word has been given away, Enter should walk it.
+fn take_hint() {
+  game.hint()
+  if game.notice == :hinted_word { keyboard.focus_bridge() }
+}
+
 pub view Dock(draft: Move) {
   live is_ready = verdict(game.crossing, draft) == :ready
   live is_bad_news = match game.notice {
-    some(:hinted_start(_) | :hinted_word) => false
+    some(:hinted_start(_) | :hinted_word | :has_other_paths) => false
     some(_) => true
     none => draft.path.is_empty() and not game.stranded.is_empty()
   }
@@ -31,7 +38,7 @@ pub view Dock(draft: Move) {
       </p>
     </div>
     <div class="controls">
-      <button on.click={game.hint()}><Icon name={icons.lightbulb}/>"Hint"</button>
+      <button on.click={take_hint()}><Icon name={icons.lightbulb}/>"Hint"</button>
       <button disabled={game.crossing.moves.is_empty()} on.click={game.undo()}>
         <Icon name={icons.undo_2}/>"Undo"
       </button>

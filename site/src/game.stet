@@ -2,7 +2,8 @@
 import ./rules/advice { advise }
 import ./rules/atlas { Atlas }
 import ./rules/crossing { Crossing, Move }
-import ./rules/draft { Obstacle, after_drag, after_press }
+import ./rules/dictionary { longest_word }
+import ./rules/draft { Obstacle, after_drag, after_press, after_typing, paths_spelling }
 import ./rules/party { Traveler }
 import ./rules/puzzle { BridgeName, build }
 import ./rules/score { Score }
@@ -10,6 +11,8 @@ import ./rules/score { Score }
 // The answer to the last thing that the player tried. It lasts until the word changes.
 pub type Notice =
   | blocked(Obstacle)
+  | no_such_letter(u8)
+  | has_other_paths
   | not_a_word
   | unavailable(Traveler)
   | hinted_start(letters: Int)
@@ -77,6 +80,29 @@ pub fn drag_to(slab: Int) -> Bool {
   if dragged == move.path { return false }
   spell(dragged)
   true
+}
+
+pub fn type_letter(letter: u8) {
+  move = @draft else return
+  if move.path.size == longest_word {
+    @notice = :blocked(:too_long)
+  } else if after_typing(@crossing, move, letter) is some(slabs) {
+    spell(slabs)
+    if same_letters(move.traveler).size > 1 { @notice = :has_other_paths }
+  } else {
+    @notice = :no_such_letter(letter)
+  }
+}
+
+pub fn try_other_path() {
+  paths = same_letters(@traveler else return)
+  place = paths.find(@path) else return
+  spell(paths[(place + 1) % paths.size])
+  if paths.size > 1 { @notice = :has_other_paths }
+}
+
+fn same_letters(walker: Traveler) -> List<List<Int>> {
+  paths_spelling(@crossing, walker, @crossing.bridge.letters(@path))
 }
 
 pub fn walk() {

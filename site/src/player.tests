@@ -56,6 +56,10 @@ pub fn tap(tab: BrowserTab, slabs: [Int]) {
   for slab in slabs { drag(tab, [slab]) }
 }
 
+pub fn type_word(tab: BrowserTab, letters: Str) {
+  for letter in letters.chars { tab.press("{letter}") }
+}
+
 // Follows the routes that the bridge was built from.
 pub fn walk_everyone_over(tab: BrowserTab) {
   for move in first_puzzle.solution.moves {

@@ -19,13 +19,21 @@ pub fn prompt(crossing: Crossing, draft: Move, notice: Notice?, stranded: [Trave
     some(:hinted_start(letters)) => "Try a word of {letters} letters. Ask again for the rest."
     some(:hinted_word) => "Everyone can still get across if you walk this."
     some(:hinted_retreat(_)) => "The hints can’t find a way from here."
-    none => match verdict(crossing, draft) {
-      :empty => invitation(crossing, draft, stranded)
-      :unfinished => "Keep spelling."
-      :dead_end => "No word in the list starts with {word}."
-      :spent => "{word} has been spent. Each word works once."
-      :ready => forecast(crossing, draft)
-    }
+    some(:no_such_letter(letter)) =>
+      "There’s no {Char(letter)} that {draft.traveler.title} can step on next."
+    some(:has_other_paths) => "{progress(crossing, draft, stranded)} Press → for another path."
+    none => progress(crossing, draft, stranded)
+  }
+}
+
+fn progress(crossing: Crossing, draft: Move, stranded: [Traveler]) -> Text {
+  word = crossing.bridge.word(draft.path)
+  match verdict(crossing, draft) {
+    :empty => invitation(crossing, draft, stranded)
+    :unfinished => "Keep spelling."
+    :dead_end => "No word in the list starts with {word}."
+    :spent => "{word} has been spent. Each word works once."
+    :ready => forecast(crossing, draft)
   }
 }
 

@@ -2,6 +2,7 @@
 import browser
 import ./game
 import ./pointer
+import ./rules/draft { next_slabs }
 import ./rules/party { Traveler }
 import ./scene/layout { Layout }
 import ./scene/motion { Motion }
@@ -58,13 +59,42 @@ fn match_screen(canvas: HTMLCanvasElement, width: F64, height: F64) {
 pub view Stage() {
   <div class="stage">
     <canvas
-      role="img"
-      aria-label="The ice bridge"
+      id="bridge"
+      tabindex="0"
+      role="application"
+      aria-describedby="next-letters"
+      aria-label="The ice bridge. Type a word, and press Enter to walk it."
       on.mount={await animate(element)}
       on.pointerdown={pointer.press(event)}
       on.pointermove={pointer.move(event)}
       on.pointerup={pointer.release(event)}
       on.pointercancel={pointer.cancel(event)}
     ></canvas>
+    <BridgeInWords/>
+  </div>
+}
+
+// What the canvas shows, for a screen reader.
+view BridgeInWords() {
+  live bridge = game.crossing.bridge
+
+  fn describe(slabs: [Int]) -> Text {
+    slabs.map(slab => "{@bridge.word([slab])} {game.crossing.ice[slab]}").join(", ")
+  }
+
+  <div class="sr-only">
+    if game.draft is some(draft) {
+      <p id="next-letters">"Next letters: {describe(next_slabs(game.crossing, draft))}."</p>
+    }
+    <ol
+      class="columns-of-ice"
+      aria-label="Each column’s letters and thicknesses, from the near shore"
+    >
+      for column in 0..=@bridge.last_column {
+        <li>
+          {describe(@bridge.all_slabs().filter(it => @bridge.slabs[it].cell.column == column))}
+        </li>
+      }
+    </ol>
   </div>
 }

@@ -1,6 +1,7 @@
 // The word that's being spelled, before it's walked. It costs the ice nothing.
 import ./crossing { Crossing, Move, Refusal }
 import ./dictionary
+import ./party { Traveler }
 
 // Why a slab can't be the next letter.
 pub type Obstacle = out_of_reach | not_adjacent | too_long | too_thin(slab: Int)
@@ -39,6 +40,27 @@ pub fn after_drag(crossing: Crossing, draft: Move, slab: Int) -> List<Int> {
   }
 
   if obstacle(crossing, draft, slab) is none { draft.path + [slab] } else { draft.path }
+}
+
+// Every path on which this traveler could spell these letters next. Those that end furthest over
+// come first.
+pub fn paths_spelling(crossing: Crossing, traveler: Traveler, letters: [u8]) -> List<List<Int>> {
+  slabs = crossing.bridge.slabs
+  var paths: List<List<Int>> = [[]]
+  for letter in letters {
+    paths = paths.flat_map(path => {
+      steps = next_slabs(crossing, Move { traveler, path })
+      steps.filter(slab => slabs[slab].letter == letter).map(slab => path + [slab])
+    })
+  }
+
+  paths.sorted_by(path => path.last().map(slab => -Int(slabs[slab].cell.column)) else 0)
+}
+
+// The path after a letter is typed. It stays on the slabs that it has, if they lead to that letter.
+pub fn after_typing(crossing: Crossing, draft: Move, letter: u8) -> List<Int>? {
+  paths = paths_spelling(crossing, draft.traveler, crossing.bridge.letters(draft.path) + [letter])
+  paths.first_where(path => path.starts_with(draft.path)) else paths.first()
 }
 
 pub type Verdict = empty | unfinished | dead_end | spent | ready

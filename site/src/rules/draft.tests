@@ -43,3 +43,11 @@ test "a slab sinks when it loses the last of its ice" {
   expect slabs_sunk(after([move(:bear, stand)]), move(:wolf, coats)) == 1
   expect slabs_sunk(after([move(:bear, stand)]), move(:fox, coats)) == 0
 }
+
+test "a typed letter keeps to the path so far if it can, and to ice that holds" {
+  crossing = after([])
+  expect paths_spelling(crossing, :fox, "HOAT") == [[2, 4, 6, 9], [2, 4, 6, 3]]
+  expect after_typing(crossing, move(:fox, [2, 4, 6, 3]), 'E') == [2, 4, 6, 3, 5]
+  expect after_typing(crossing, move(:fox, [2, 4, 6, 3]), 'R') == [2, 4, 6, 9, 7]
+  expect after_typing(crossing, move(:wolf, [2, 4, 6, 3]), 'R') is none
+}

@@ -1,0 +1,59 @@
+// Playing with the keys. Letters spell, and everything else is a command.
+import browser
+import widgets/shortcuts { Command }
+import ./game
+import ./rules/party { Traveler }
+
+pub type Action = walk | rub_out | clear | other_path | choose(Traveler) | hint | undo
+
+pub const commands: List<Command<Action>> = [
+  Command { id: Action.walk, label: "Walk the word", keys: "enter" },
+  Command { id: Action.other_path, label: "Spell it by another path", keys: "right" },
+  Command { id: Action.rub_out, label: "Rub out a letter", keys: "backspace" },
+  Command { id: Action.clear, label: "Clear the word", keys: "escape" },
+  Command { id: Action.hint, label: "Take a hint", keys: "?" },
+  Command { id: Action.undo, label: "Undo the last word", keys: "mod+z" },
+]
+
+// Each traveler's key is their weight.
+const choices: List<Command<Action>> = Traveler.all.map(traveler => Command {
+  id: Action.choose(traveler),
+  label: "Choose {traveler.title}",
+  keys: "{traveler.weight}",
+})
+
+var listener = shortcuts.Listener()
+
+pub fn press(event: KeyEvent) {
+  if event.key == "Enter" and document.active_element?.tag_name == "BUTTON" { return }
+  if @listener.press(event, commands + choices) is some(command) {
+    run(command)
+  } else if letter_of(event) is some(letter) {
+    event.prevent_default()
+    game.type_letter(letter)
+  } else {
+    return
+  }
+
+  focus_bridge()
+}
+
+// While a button has the focus, Enter presses it and doesn't walk the word.
+pub fn focus_bridge() { Window.focus("bridge") }
+
+fn letter_of(event: KeyEvent) -> u8? {
+  if event.ctrl or event.meta or event.alt { return none }
+  if event.key.upper_ascii().bytes is [letter] and letter is 'A'..='Z' { letter } else { none }
+}
+
+fn run(command: Action) {
+  match command {
+    :walk => game.walk()
+    :rub_out => game.rub_out()
+    :clear => game.clear()
+    :other_path => game.try_other_path()
+    :choose(traveler) => game.choose(traveler)
+    :hint => game.hint()
+    :undo => game.undo()
+  }
+}

@@ -1,0 +1,68 @@
+import test_tabs { css }
+import ./player { look_of, open_game, prompt, tap, type_word, word }
+
+with test_tabs
+
+test "a word can be typed, corrected, walked and undone" {
+  tab = open_game()
+  tab.press("3")
+  type_word(tab, "weaz")
+  expect word(tab) == "WEA" and prompt(tab) == "There’s no Z that Wolf can step on next."
+  tab.press("backspace")
+  type_word(tab, "st")
+  tab.press("enter")
+  tab.press("enter")
+  expect tab.texts(css(".wolf .words")) == ["WEST"]
+  tab.press("ctrl+z")
+  expect tab.is_disabled("Undo") and word(tab) == ""
+}
+
+test "Enter refuses what isn't a word, and Escape clears it" {
+  tab = open_game()
+  type_word(tab, "gr")
+  tab.press("enter")
+  expect prompt(tab) == "A word needs 3 letters or more."
+  type_word(tab, "i")
+  tab.press("enter")
+  expect prompt(tab) == "GRI isn’t in the word list."
+  tab.press("escape")
+  tab.press("ctrl+g")
+  expect word(tab) == ""
+}
+
+test "typing finds a path that fits, and the arrow key tries the others" {
+  tab = open_game()
+  type_word(tab, "c")
+  expect prompt(tab) == "Keep spelling. Press → for another path."
+  expect look_of(tab, 1) == :gold and look_of(tab, 4) == :ice
+  tab.press("right")
+  expect look_of(tab, 1) == :ice and look_of(tab, 4) == :gold
+
+  // Only the upper C has an A beside it.
+  type_word(tab, "a")
+  expect look_of(tab, 1) == :gold and prompt(tab) == "Keep spelling."
+}
+
+test "Enter walks a word however it was spelled, unless a button has been tabbed to" {
+  tab = open_game()
+  tab.double_click("Hint")
+  tab.press("enter")
+  tab.click("Undo")
+  tab.click(css(".fox"))
+  tap(tab, [1, 7, 6])
+  tab.press("enter")
+  expect tab.texts(css(".fox .words")) == ["CAR"]
+  type_word(tab, "at")
+  tab.press_in("Clear", "enter")
+  expect word(tab) == ""
+  type_word(tab, "air")
+  expect word(tab) == "AIR"
+}
+
+test "a screen reader is told what's on the bridge" {
+  tab = open_game()
+  type_word(tab, "grit")
+  tab.press("enter")
+  expect tab.texts(css("#next-letters")) == ["Next letters: I 7, S 10, V 8, S 9, A 14, E 5."]
+  expect tab.texts(css(".columns-of-ice li"))[0] == "G 4, C 8, W 9, V 8, C 11"
+}
