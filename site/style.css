@@ -30,11 +30,12 @@ body { margin: 0; background: var(--night); }
 .game > header {
   grid-area: header;
   display: flex;
-  gap: 0.25rem 1rem;
+  gap: 0.25rem;
   align-items: center;
   padding: 0.5rem 1rem;
   border-bottom: 1px solid var(--edge);
 }
+.game hgroup { display: flex; flex: 1; flex-wrap: wrap; gap: 0 1rem; align-items: baseline; }
 .game h1 { margin: 0; font-size: 1.45rem; font-weight: 600; white-space: nowrap; }
 .bridge-name { margin: 0; color: var(--haze); }
 
@@ -133,3 +134,15 @@ body { margin: 0; background: var(--night); }
 .stars li { display: flex; gap: 0.3rem; align-items: center; color: #7189a8; }
 .stars li.earned { color: var(--frost); }
 .stars .earned svg { color: var(--lamp); fill: currentColor; }
+
+.game .toasts { --toasts-inset: 4rem 1rem auto auto; }
+
+.game dialog { width: min(37rem, 100vw - 1.5rem); max-width: none; color: var(--frost); background: var(--panel); border: 1px solid var(--edge); }
+.game dialog h2 { margin: 0; font-size: 1.5rem; }
+.game dialog footer { justify-content: space-between; }
+
+.picker ul { margin: 0.5rem 0; padding: 0; list-style: none; }
+.picker li { display: flex; flex-wrap: wrap; gap: 0.5rem 1rem; align-items: center; padding: 0.8rem 0; border-bottom: 1px solid var(--edge); }
+.picker li > div:first-of-type { display: grid; flex: 1 1 9rem; }
+.picker svg { width: 5.5rem; fill: #bfe3f6; }
+.picker small { color: var(--haze); }

@@ -1,4 +1,7 @@
 // The Melting Crossing: lead five travelers over lettered ice by spelling their paths.
+import icons { Icon }
+import widgets/toasts
+import ./bridge_picker { BridgePicker }
 import ./dock { Dock }
 import ./ending { Ending }
 import ./game
@@ -7,13 +10,26 @@ import ./party_list { PartyList }
 import ./stage { Stage }
 
 view Page() {
+  var is_picking = false
+
   <main class="game dark" on.keydown={keyboard.press(event)}>
     <header>
-      <h1>"The Melting Crossing"</h1>
-      <p class="bridge-name">"{game.name.strait.title}, bridge {game.name.number}"</p>
+      <hgroup>
+        <h1>"The Melting Crossing"</h1>
+        <p class="bridge-name">{game.name.title()}</p>
+      </hgroup>
+      <button class="ghost" on.click={@is_picking = true}>
+        <Icon name={icons.map}/><span>"Bridges"</span>
+      </button>
     </header>
-    <Stage/>
+    <Stage key={game.name.title()}/>
     <PartyList/>
-    if game.draft is some(draft) { <Dock draft={draft}/> } else { <Ending/> }
+    if game.draft is some(draft) {
+      <Dock draft={draft}/>
+    } else {
+      <Ending on.next={@is_picking = true}/>
+    }
+    if @is_picking { <BridgePicker on.close={@is_picking = false}/> }
+    <toasts.ToastList/>
   </main>
 }

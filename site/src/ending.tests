@@ -25,6 +25,11 @@ test "the ending comes once all five are over, and Undo goes back to the game" {
   expect tab.is_visible("Everyone is across!")
   expect tab.texts(css(".tally dd")) == ["12 par 12", "215 of 381", "0", "0"]
   expect tab.texts(css(".stars .earned")) == ["All across", "Par or under", "No hints"]
+  tab.click("Share")
+  [title, result, link] = (tab.copied() else "").lines() else panic("the summary has three lines")
+  expect title == "The Melting Crossing: Still Sound, bridge 1"
+  expect result == "★★★ 12 words (par 12), with 215 of 381 ice left"
+  expect link.starts_with("http") and link.ends_with("/?strait=sound&bridge=1")
   tab.click("Undo")
   expect not tab.is_visible("Everyone is across!")
   expect prompt(tab) == "Start the next word on a slab beside Hare."

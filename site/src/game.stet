@@ -1,4 +1,5 @@
 // The game that's being played, and the things that a player can do to it.
+import ./address
 import ./rules/advice { advise }
 import ./rules/atlas { Atlas }
 import ./rules/crossing { Crossing, Move }
@@ -22,7 +23,10 @@ pub type Notice =
 // A first hint gives away this many letters.
 const hinted_letters = 2
 
-pub var name = BridgeName { strait: :sound, number: 1 }
+// The bridge for an address that names none. It's chosen once, so it doesn't change at midnight.
+var home = BridgeName { strait: :sound, number: address.todays_number() }
+
+pub var name = address.requested else @home
 pub var puzzle = build(@name)
 pub var crossing = Crossing(@puzzle.bridge())
 pub var notice: Notice? = none
@@ -42,6 +46,28 @@ pub live traveler = ([@chosen] + Traveler.all.reversed()).first_where(it => @cro
 
 pub live draft = @traveler.map(it => Move { traveler: it, path: @path })
 pub live score = Score(@puzzle, @crossing, @hints_taken)
+
+task follow_address {
+  restart on address.requested
+
+  wanted = address.requested else @home
+  if wanted != @name { open(wanted) }
+}
+
+fn open(next: BridgeName) {
+  @name = next
+  @puzzle = build(next)
+  @hints_taken = 0
+  start_over()
+}
+
+// Hints that have been taken still count, since they can't be unseen.
+pub fn start_over() {
+  @crossing = Crossing(@puzzle.bridge())
+  @chosen = :bear
+  @plan = []
+  clear()
+}
 
 fn spell(slabs: [Int]) {
   @path = slabs

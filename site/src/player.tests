@@ -25,7 +25,7 @@ pub const grit: List<Int> = [0, 6, 12, 18]
 pub const altar: List<Int> = [21, 25, 28, 34, 39]
 
 pub fn open_game() -> BrowserTab {
-  tab = open_tab("/")
+  tab = open_tab("/?strait=sound&bridge=1")
   tab.set_frame_rate(5)
   tab
 }

@@ -19,6 +19,7 @@ pub fn pick_out(traveler: Traveler?) { @spotlight = traveler }
 
 fn animate(canvas: HTMLCanvasElement) {
   pen = canvas.get_context("2d") else return
+  @motion = Motion.settled(game.crossing)
   var last_frame = await Window.next_frame()
   loop {
     is_still = Window.matches_media("(prefers-reduced-motion: reduce)")

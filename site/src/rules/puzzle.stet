@@ -1,5 +1,6 @@
 // Builds a bridge from five routes, so that there's always a way to get everyone over.
 import random { Rng }
+import time { Date }
 import ./bridge { Bridge, Cell, Slab }
 import ./crossing { Crossing, Move, replay }
 import ./party { Traveler }
@@ -11,6 +12,15 @@ pub type BridgeNumber = Int where 1 <= it <= last_bridge_number
 
 // The same name always gives the same bridge.
 pub data BridgeName { strait: Strait, number: BridgeNumber }
+
+pub fn BridgeName.title(self) -> Text { "{@strait.title}, bridge {@number}" }
+
+// Each day has its own bridges, and this day had the first.
+const first_day: Date = Date.of(2027, 1, 1) else panic("that's a date")
+
+pub fn number_for_day(day: Date) -> BridgeNumber {
+  (Int(day.day_number()) - first_day.day_number()).floor_mod(last_bridge_number) + 1
+}
 
 // A bridge comes with the crossing that it was built from, which has kept all of the rules.
 pub type Puzzle { pub readonly solution: Crossing }

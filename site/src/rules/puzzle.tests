@@ -30,3 +30,8 @@ test "a name always gives the same bridge, and the next number gives another" {
   expect build(name) == build(name)
   expect build(name) != build(BridgeName { ..name, number: 8 })
 }
+
+fn number_on(day: Str) -> Int { number_for_day(Date.parse(day) else panic("that's a date")) }
+
+expect number_on("2027-01-01") == 1 and number_on("2028-01-01") == 366
+expect number_on("2026-12-31") == last_bridge_number

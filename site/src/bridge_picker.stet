@@ -1,0 +1,67 @@
+// The dialog in which another bridge is chosen.
+import widgets/dialog
+import ./address
+import ./game
+import ./rules/puzzle { BridgeName, BridgeNumber, last_bridge_number }
+import ./rules/strait { Strait }
+
+pub view BridgePicker(on.close) {
+  var today = address.todays_number()
+
+  fn pick(strait: Strait, number: BridgeNumber) {
+    address.visit(BridgeName { strait, number })
+    on.close()
+  }
+
+  <dialog.Dialog class="picker" aria-label="Choose a bridge" on.close={on.close()}>
+    <h2>"Choose a bridge"</h2>
+    <ul>
+      for strait in Strait.all {
+        <li>
+          <Outline strait={strait}/>
+          <div><strong>{strait.title}</strong><small>{strait.summary}</small></div>
+          <div class="controls">
+            <button aria-label="Today’s {strait.title}" on.click={pick(strait, @today)}>
+              "Today’s"
+            </button>
+            <button
+              aria-label="Random {strait.title}"
+              on.click={pick(strait, 1 + Random.below(last_bridge_number))}
+            >
+              "Random"
+            </button>
+          </div>
+        </li>
+      }
+    </ul>
+    <footer class="controls">
+      <button
+        disabled={game.crossing.moves.is_empty()}
+        on.click={
+          game.start_over()
+          on.close()
+        }
+      >
+        "Start this bridge over"
+      </button>
+      <button on.click={on.close()}>"Close"</button>
+    </footer>
+  </dialog.Dialog>
+}
+
+// A strait's shape, with a dot for each slab.
+view Outline(strait: Strait) {
+  live widths = strait.widths()
+
+  <svg viewBox="-66 -44 132 88" aria-hidden="true">
+    for column, width in @widths key column {
+      for place in 0..width {
+        <circle
+          cx={10 * column - 5 * (@widths.size - 1)}
+          cy={12 * place - 6 * (width - 1)}
+          r="4.6"
+        />
+      }
+    }
+  </svg>
+}

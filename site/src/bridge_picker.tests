@@ -1,0 +1,45 @@
+import test_tabs { BrowserTab, css, open_blank_tab, open_tab }
+import ./player { drag, grit, open_game, type_word, word }
+
+with test_tabs
+
+fn bridge_name(tab: BrowserTab) -> Text { tab.texts(css(".bridge-name")).join("") }
+
+// The tests' clock starts on March 1, which is the 60th day of 2027.
+test "an address that names no bridge gives today's" {
+  tab = open_tab(each("/", "/?strait=jaws", "/?strait=moat&bridge=3", "/?strait=jaws&bridge=0"))
+  expect bridge_name(tab) == "Still Sound, bridge 60"
+}
+
+test "today is the player's own" {
+  tab = open_blank_tab()
+  tab.set_time_zone("Pacific/Honolulu")
+  tab.visit("/")
+  expect bridge_name(tab) == "Still Sound, bridge 59"
+}
+
+test "another bridge starts clean, has its own address, and Back returns" {
+  tab = open_game()
+  drag(tab, grit)
+  type_word(tab, "al")
+  tab.click("Bridges")
+  tab.click("Today’s The Jaws")
+  expect bridge_name(tab) == "The Jaws, bridge 60" and tab.address() == "/?strait=jaws&bridge=60"
+  expect word(tab) == "" and tab.is_disabled("Undo") and tab.count(css(".columns-of-ice li")) == 13
+  tab.click("Bridges")
+  tab.click("Random Gray Reach")
+  expect bridge_name(tab).starts_with("Gray Reach") and tab.count(css(".columns-of-ice li")) == 11
+  tab.back()
+  tab.back()
+  expect bridge_name(tab) == "Still Sound, bridge 1"
+}
+
+test "a bridge can be started over, and keys don't spell behind the dialog" {
+  tab = open_game()
+  drag(tab, grit)
+  tab.click("Bridges")
+  tab.press("a")
+  expect word(tab) == ""
+  tab.click("Start this bridge over")
+  expect tab.texts(css(".tally dd"))[..2] == ["0 par 12", "381 of 381"]
+}
