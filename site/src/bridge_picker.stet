@@ -4,6 +4,7 @@ import ./address
 import ./game
 import ./rules/puzzle { BridgeName, BridgeNumber, last_bridge_number }
 import ./rules/strait { Strait }
+import ./saves
 
 pub view BridgePicker(on.close) {
   var today = address.todays_number()
@@ -23,6 +24,7 @@ pub view BridgePicker(on.close) {
           <div class="controls">
             <button aria-label="Today’s {strait.title}" on.click={pick(strait, @today)}>
               "Today’s"
+              if saves.find(BridgeName { strait, number: @today })?.is_complete == true { " ✓" }
             </button>
             <button
               aria-label="Random {strait.title}"

@@ -2,12 +2,13 @@
 import ./address
 import ./rules/advice { advise }
 import ./rules/atlas { Atlas }
-import ./rules/crossing { Crossing, Move }
+import ./rules/crossing { Move, replay }
 import ./rules/dictionary { longest_word }
 import ./rules/draft { Obstacle, after_drag, after_press, after_typing, paths_spelling }
 import ./rules/party { Traveler }
 import ./rules/puzzle { BridgeName, build }
 import ./rules/score { Score }
+import ./saves { SavedGame }
 
 // The answer to the last thing that the player tried. It lasts until the word changes.
 pub type Notice =
@@ -24,15 +25,16 @@ pub type Notice =
 const hinted_letters = 2
 
 // The bridge for an address that names none. It's chosen once, so it doesn't change at midnight.
-var home = BridgeName { strait: :sound, number: address.todays_number() }
+var home = saves.unfinished() else BridgeName { strait: :sound, number: address.todays_number() }
 
 pub var name = address.requested else @home
+live saved = saves.find(@name)
 pub var puzzle = build(@name)
-pub var crossing = Crossing(@puzzle.bridge())
+pub var crossing = replay(@puzzle.bridge(), @saved?.moves else [])
 pub var notice: Notice? = none
 var chosen = Traveler.bear
 var path = List<Int>()
-var hints_taken = 0
+var hints_taken: u32 = @saved?.hints else 0
 
 // The crossing that the last hint came from.
 var plan = List<Move>()
@@ -51,22 +53,46 @@ task follow_address {
   restart on address.requested
 
   wanted = address.requested else @home
-  if wanted != @name { open(wanted) }
+  if wanted == @name { return }
+  @name = wanted
+  @puzzle = build(wanted)
+  restore()
 }
 
-fn open(next: BridgeName) {
-  @name = next
-  @puzzle = build(next)
-  @hints_taken = 0
-  start_over()
+// Another tab may be playing the same bridge.
+task follow_saves {
+  restart on @saved
+
+  if @saved is some(game) and game != to_save() { restore() }
 }
 
-// Hints that have been taken still count, since they can't be unseen.
-pub fn start_over() {
-  @crossing = Crossing(@puzzle.bridge())
+fn restore() {
+  @hints_taken = @saved?.hints else 0
+  resume_from(@saved?.moves else [])
+}
+
+fn resume_from(moves: [Move]) {
+  @crossing = replay(@puzzle.bridge(), moves)
   @chosen = :bear
   @plan = []
   clear()
+}
+
+fn to_save() -> SavedGame {
+  SavedGame {
+    name: @name,
+    moves: @crossing.moves,
+    hints: @hints_taken,
+    is_complete: @crossing.is_complete(),
+  }
+}
+
+fn save() { saves.keep(to_save()) }
+
+// Hints that have been taken still count, since they can't be unseen.
+pub fn start_over() {
+  resume_from([])
+  save()
 }
 
 fn spell(slabs: [Int]) {
@@ -140,18 +166,21 @@ pub fn walk() {
   }
 
   clear()
+  save()
 }
 
 pub fn undo() {
   @chosen = @crossing.moves.last()?.traveler else return
   @crossing.take_back()
   clear()
+  save()
 }
 
 pub fn hint() {
   move = @draft else return
   if @notice is some(:hinted_word | :hinted_retreat(_)) { return }
   @hints_taken += 1
+  save()
   advice = advise(@puzzle, @atlas, @crossing, @plan, move.traveler)
   @plan = advice.plan.moves
   if advice.kept < @crossing.moves.size {

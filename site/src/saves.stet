@@ -1,0 +1,34 @@
+// The games that this browser remembers. Only the moves are kept, and they're walked again under
+// the rules when a game is opened, so a damaged save can't break one.
+import json { Json }
+import storage
+import ./rules/crossing { Move }
+import ./rules/puzzle { BridgeName }
+
+const most_games = 100
+
+pub data SavedGame { name: BridgeName, moves: List<Move>, hints: u32, is_complete: Bool }
+SavedGame is Json
+
+// The latest to be played is last.
+data Saves { games: List<SavedGame> = [] }
+Saves is Json
+
+live saves = storage.slot("melting-crossing", Saves {})
+
+pub fn find(name: BridgeName) -> SavedGame? {
+  @saves.value.games.first_where(it => it.name == name)
+}
+
+// The last bridge that was played, if it was left half done.
+pub fn unfinished() -> BridgeName? {
+  last = try @saves.value.games.last()
+  if last.is_complete or last.moves.is_empty() { none } else { last.name }
+}
+
+pub fn keep(game: SavedGame) {
+  @saves.change(it => {
+    others = it.games.filter(other => other.name != game.name)
+    it.games = others.last_items(most_games - 1) + [game]
+  })
+}
