@@ -49,8 +49,8 @@ body { margin: 0; background: var(--night); }
   display: flex;
   gap: 0.5rem 1rem;
   align-items: center;
-  min-height: 5.75rem;
-  padding: 0.5rem 1rem;
+  min-height: 6.25rem;
+  padding: 0.65rem 1rem 0.4rem;
   background: var(--panel);
   border-top: 1px solid var(--edge);
 }
@@ -76,7 +76,8 @@ body { margin: 0; background: var(--night); }
 .word:empty::before { content: ""; background: none; border: 2px dashed var(--edge); }
 .word.ready span { color: #3d2600; background: var(--lamp); }
 
-.prompt { margin: 0; font-size: 0.95rem; line-height: 1.25; color: var(--haze); }
+/* The height is fixed, so that a longer sentence never moves the slabs under a finger. */
+.prompt { height: 2.5em; overflow-y: auto; margin: 0; font-size: 0.95rem; line-height: 1.25; color: var(--haze); }
 .prompt .link { font-weight: 700; color: var(--lamp); text-decoration: underline; }
 .prompt.refused { color: #ffb9a8; }
 
@@ -146,3 +147,11 @@ body { margin: 0; background: var(--night); }
 .picker li > div:first-of-type { display: grid; flex: 1 1 9rem; }
 .picker svg { width: 5.5rem; fill: #bfe3f6; }
 .picker small { color: var(--haze); }
+
+.help h2:focus { outline: none; }
+.help ol { display: grid; gap: 0.55rem; margin: 1rem 0; padding-left: 1.4rem; }
+.help b { color: var(--lamp); }
+.help p { color: var(--haze); }
+.lineup { display: flex; justify-content: space-evenly; margin: 0.75rem 0 0; padding: 0; list-style: none; }
+.lineup li { display: grid; justify-items: center; margin: 0; font-size: 0.8rem; color: var(--haze); }
+.lineup .portrait { grid-area: auto; width: 3rem; }

@@ -5,12 +5,14 @@ import ./bridge_picker { BridgePicker }
 import ./dock { Dock }
 import ./ending { Ending }
 import ./game
+import ./help { Help }
 import ./keyboard
 import ./party_list { PartyList }
 import ./stage { Stage }
 
 view Page() {
   var is_picking = false
+  var is_helping = false
 
   <main class="game dark" on.keydown={keyboard.press(event)}>
     <header>
@@ -21,6 +23,9 @@ view Page() {
       <button class="ghost" on.click={@is_picking = true}>
         <Icon name={icons.map}/><span>"Bridges"</span>
       </button>
+      <button class="ghost" on.click={@is_helping = true}>
+        <Icon name={icons.circle_question_mark}/><span>"How to play"</span>
+      </button>
     </header>
     <Stage key={game.name.title()}/>
     <PartyList/>
@@ -30,6 +35,7 @@ view Page() {
       <Ending on.next={@is_picking = true}/>
     }
     if @is_picking { <BridgePicker on.close={@is_picking = false}/> }
+    if @is_helping { <Help on.close={@is_helping = false}/> }
     <toasts.ToastList/>
   </main>
 }

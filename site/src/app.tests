@@ -1,5 +1,5 @@
 import test_tabs { css }
-import ./player { color_at, drag, layout_of, look_of, open_game, settle }
+import ./player { color_at, drag, layout_of, look_of, open_game, prompt, settle }
 
 with test_tabs
 
@@ -18,4 +18,16 @@ test "a slab thins when the traveler reaches it, or at once if motion is to be r
   expect look_of(tab, 10) == (if is_reduced { :water } else { :ice })
   settle()
   expect look_of(tab, 10) == :water
+}
+
+test "the first screen says what to do, and the rules are a click away" {
+  tab = open_game()
+  tab.click(css(".fox"))
+  expect prompt(tab)
+    == "Get all five across. Drag or type a word for Fox, from a gold-edged slab. Each step thins the ice by 2."
+  tab.click("How to play")
+  expect tab.texts(css(".lineup li")) == ["Hare 1", "Fox 2", "Wolf 3", "Reindeer 4", "Bear 5"]
+  expect tab.has_text(css("dialog"), "A word has 3 to 7 letters")
+  tab.press("escape")
+  expect tab.count(css("dialog")) == 0
 }

@@ -43,6 +43,11 @@ fn invitation(crossing: Crossing, draft: Move, stranded: [Traveler]) -> Text {
   }
 
   title = draft.traveler.title
+  if crossing.moves.is_empty() {
+    return "Get all five across. Drag or type a word for {title}, from a gold-edged slab. "
+      + "Each step thins the ice by {draft.traveler.weight}."
+  }
+
   if crossing.walker() is not none { return "Start the next word on a slab beside {title}." }
   "Spell a word for {title}, starting on a slab by the shore."
 }
