@@ -8,6 +8,7 @@ import ./game
 import ./help { Help }
 import ./keyboard
 import ./party_list { PartyList }
+import ./sound
 import ./stage { Stage }
 
 view Page() {
@@ -25,6 +26,12 @@ view Page() {
       </button>
       <button class="ghost" on.click={@is_helping = true}>
         <Icon name={icons.circle_question_mark}/><span>"How to play"</span>
+      </button>
+      <button class="ghost" on.click={sound.toggle()}>
+        <Icon name={if sound.is_muted { icons.volume_x } else { icons.volume_2 }}/>
+        <span>
+          if sound.is_muted { "Sound off" } else { "Sound on" }
+        </span>
       </button>
     </header>
     <Stage key={game.name.title()}/>

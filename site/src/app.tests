@@ -31,3 +31,10 @@ test "the first screen says what to do, and the rules are a click away" {
   tab.press("escape")
   expect tab.count(css("dialog")) == 0
 }
+
+test "sound stays off once it's been turned off" {
+  tab = open_game()
+  tab.click("Sound on")
+  tab.reload()
+  expect tab.is_visible("Sound off")
+}

@@ -7,6 +7,7 @@ import ./rules/party { Traveler }
 import ./scene/layout { Layout }
 import ./scene/motion { Motion }
 import ./scene/picture { Scene }
+import ./sound
 
 // A hidden tab gets no frames, so a long gap between two counts as this many seconds.
 const longest_frame = 0.25
@@ -25,7 +26,8 @@ fn animate(canvas: HTMLCanvasElement) {
     is_still = Window.matches_media("(prefers-reduced-motion: reduce)")
     paint(canvas, pen, if is_still { 0.0 } else { last_frame / 1000.0 })
     now = await Window.next_frame()
-    _ = @motion.advance(game.crossing, min((now - last_frame) / 1000.0, longest_frame))
+    seconds = min((now - last_frame) / 1000.0, longest_frame)
+    for landing in @motion.advance(game.crossing, seconds) { sound.play(landing) }
     if is_still { @motion = Motion.settled(game.crossing) }
     last_frame = now
   }
