@@ -155,3 +155,38 @@ body { margin: 0; background: var(--night); }
 .lineup { display: flex; justify-content: space-evenly; margin: 0.75rem 0 0; padding: 0; list-style: none; }
 .lineup li { display: grid; justify-items: center; margin: 0; font-size: 0.8rem; color: var(--haze); }
 .lineup .portrait { grid-area: auto; width: 3rem; }
+
+/* On a small screen the bridge and the word fill the window, and the party list comes below them. */
+@media (max-width: 60rem), (max-height: 30rem) {
+  .game {
+    grid-template:
+      "header" 3rem
+      "stage" max(13rem, 100dvh - 3rem - var(--dock-height))
+      "dock" minmax(var(--dock-height), auto)
+      "party" auto / minmax(0, 1fr);
+    height: auto;
+    --dock-height: 5.75rem;
+  }
+  .game > header { padding: 0 0.25rem 0 0.75rem; }
+  .dock { min-height: 0; padding: 0.5rem 0.75rem 0.25rem; }
+  .word { height: 2rem; }
+  .party { border: 0; }
+  .party ul { grid-template-columns: repeat(auto-fill, minmax(15rem, 1fr)); }
+  .tally { order: -1; }
+}
+
+@media (max-width: 42rem) {
+  .game { --dock-height: 8.5rem; }
+  .game hgroup { display: grid; }
+  .game h1 { font-size: 1.1rem; line-height: 1.2; }
+  .game .bridge-name { font-size: 0.75rem; }
+  .game > header button { min-height: 2.75rem; padding-inline: 0.7rem; }
+  .game > header button span { position: absolute; width: 1px; overflow: hidden; clip-path: inset(50%); }
+
+  .dock { display: grid; gap: 0.2rem; padding-bottom: 0.5rem; }
+  .dock .controls { gap: 0.35rem; }
+  .dock .controls button { flex: 1; gap: 0.25rem; padding-inline: 0.3rem; white-space: nowrap; }
+  .prompt { font-size: 0.8rem; }
+  .ending h2 { font-size: 1.3rem; }
+  .stars { gap: 0.2rem 0.7rem; font-size: 0.85rem; }
+}

@@ -1,5 +1,5 @@
 import test_tabs { css }
-import ./player { color_at, drag, layout_of, look_of, open_game, prompt, settle }
+import ./player { color_at, drag, grit, layout_of, look_of, open_game, prompt, settle }
 
 with test_tabs
 
@@ -37,4 +37,20 @@ test "sound stays off once it's been turned off" {
   tab.click("Sound on")
   tab.reload()
   expect tab.is_visible("Sound off")
+}
+
+test "on a phone the bridge runs down the screen, and the word's buttons stay in sight" {
+  tab = open_game()
+  tab.resize(360, 660)
+  before = tab.bounding_box(css("canvas"))
+  drag(tab, grit)
+  expect layout_of(tab).is_upright and tab.texts(css(".bear .words")) == ["GRIT"]
+  expect tab.bounding_box(css("canvas")) == before and not tab.overflows_horizontally(css("html"))
+  walk = tab.bounding_box("Walk")
+  expect walk.y + walk.height <= 660.0
+}
+
+test "the page stands up to random use" {
+  set_time_limit(120s)
+  open_game().run_random_steps(40)
 }
