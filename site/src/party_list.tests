@@ -1,8 +1,9 @@
-import test_tabs { BrowserTab, css }
+import test_tabs { TestColor, css }
 import ./player {
   altar, color_at, drag, grit, layout_of, look_of, open_game, prompt, settle, tap, word,
 }
-import ./scene/figures { berth }
+import ./scene/berths { near_berth }
+import ./scene/point { Point }
 
 with test_tabs
 
@@ -53,12 +54,16 @@ test "taking back a traveler's first word leaves them chosen" {
   expect tab.texts(css("[aria-pressed=true] .name")) == ["Bear"]
 }
 
+const fox_fur = TestColor { r: 245, g: 132, b: 54, a: 255 }
+
 test "a traveler can be chosen on the shore, and is drawn on the side that they're on" {
   tab = open_game()
   layout = layout_of(tab)
-  near = berth(layout, :near, :fox).raised(0.8 * layout.radius)
-  far = berth(layout, :far, :fox).raised(0.8 * layout.radius)
-  expect color_at(tab, near).b < 100 and color_at(tab, far).b > 200
+  near = near_berth(layout, :fox).raised(0.8 * layout.radius)
+
+  // ALTAR ends level with the top place on the far shore, where the hare stands on this one.
+  far = Point { x: layout.width - near.x, y: near_berth(layout, :hare).y - 0.8 * layout.radius }
+  expect color_at(tab, near) == fox_fur and color_at(tab, far) != fox_fur
   tab.point_at(css("canvas"), near.x, near.y)
   tab.pointer_down()
   tab.pointer_up()
@@ -66,5 +71,5 @@ test "a traveler can be chosen on the shore, and is drawn on the side that they'
   drag(tab, altar)
   expect tab.texts(css(".fox .whereabouts")) == ["Across"]
   settle()
-  expect color_at(tab, near).b > 200 and color_at(tab, far).b < 100
+  expect color_at(tab, near) != fox_fur and color_at(tab, far) == fox_fur
 }

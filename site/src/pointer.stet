@@ -1,7 +1,7 @@
 // Spelling with a mouse or a finger, by dragging through the slabs or by tapping them in turn.
 import ./game
 import ./rules/draft { verdict }
-import ./scene/figures { berth_at }
+import ./scene/berths { traveler_at }
 import ./scene/layout { Layout }
 import ./scene/point { Point }
 
@@ -31,7 +31,7 @@ pub fn press(event: PointerEvent) {
   if event.button != 0 or (@hold is some(hold) and hold.id != event.id) { return }
   @hold = none
   slab = slab_under(event, press_reach) else {
-    traveler = berth_at(layout_for(event), place_of(event)) else return
+    traveler = traveler_at(layout_for(event), place_of(event)) else return
     if game.crossing.is_waiting(traveler) { game.choose(traveler) }
     return
   }

@@ -1,7 +1,7 @@
 // Draws the travelers on the canvas.
 import browser
 import ../rules/party { Traveler }
-import ./layout { Layout, Side }
+import ./layout { Layout }
 import ./point { Point }
 import ./portraits { Part }
 import ./shapes { Pen, dot, fill, stroke, trace_oval, write }
@@ -23,16 +23,6 @@ pub fn Figure.leaping_to(self, landed: Figure, share: F64) -> Figure {
     size: @size + (landed.size - @size) * share,
     lift: 200.0 * share * (1.0 - share),
   }
-}
-
-// Each traveler has their own place on each shore.
-pub fn berth(layout: Layout, side: Side, traveler: Traveler) -> Point {
-  place = F64(Int(traveler) - 2)
-  if layout.is_upright {
-    return layout.ashore(side, if side == :near { 1.6 } else { 2.7 }, 1.6 * place)
-  }
-
-  layout.ashore(side, 2.05, 1.7 * place + 1.2)
 }
 
 // A traveler on a slab stands to one side of its letter.
@@ -80,12 +70,4 @@ pub fn draw_weight(pen: Pen, layout: Layout, figure: Figure) {
   center = figure.foot + Point { x: -0.5, y: -0.16 } * layout.radius
   dot(pen, center, radius, portraits.outline_color)
   write(pen, "{figure.traveler.weight}", center.raised(-0.5), 1.4 * radius, "white")
-}
-
-// The traveler whose place on the near shore is at this point.
-pub fn berth_at(layout: Layout, point: Point) -> Traveler? {
-  Traveler.all.first_where(traveler => {
-    heart = berth(layout, :near, traveler).raised(0.55 * layout.radius)
-    (heart - point).length() < 0.75 * layout.radius
-  })
 }

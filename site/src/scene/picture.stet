@@ -3,7 +3,8 @@ import browser
 import ../rules/crossing { Crossing, Move }
 import ../rules/draft { obstacle }
 import ../rules/party { Traveler }
-import ./figures { Figure, berth, draw_figure, draw_weight, stance }
+import ./berths { far_berth, near_berth }
+import ./figures { Figure, draw_figure, draw_weight, stance }
 import ./layout { Layout }
 import ./motion { Hop, Motion, Splash }
 import ./point { Point }
@@ -103,7 +104,7 @@ fn Scene.figure(self, traveler: Traveler) -> Figure {
     @figure_after(hop)
   } else {
     is_chosen = @draft?.traveler == traveler and @crossing.is_waiting(traveler)
-    Figure { traveler, foot: berth(@layout, :near, traveler), size: 1.0, is_chosen }
+    Figure { traveler, foot: near_berth(@layout, traveler), size: 1.0, is_chosen }
   }
 
   hop = journey.underway else return resting
@@ -112,6 +113,10 @@ fn Scene.figure(self, traveler: Traveler) -> Figure {
 
 fn Scene.figure_after(self, hop: Hop) -> Figure {
   traveler = hop.traveler
-  slab = hop.slab else return Figure { traveler, foot: berth(@layout, :far, traveler), size: 1.0 }
-  Figure { traveler, foot: stance(@layout, @center(slab)), size: 0.72 }
+  if hop.slab is some(slab) {
+    return Figure { traveler, foot: stance(@layout, @center(slab)), size: 0.72 }
+  }
+
+  foot = far_berth(@layout, @crossing, traveler) else panic("a hop ashore is a landing")
+  Figure { traveler, foot, size: 1.0 }
 }

@@ -66,9 +66,12 @@ fn draw_aurora(pen: Pen, layout: Layout, time: F64) {
 
 // They're tallest at the sides, and leave the mouth of the strait open.
 fn draw_mountains(pen: Pen, layout: Layout) {
-  for peak in 0..16 {
-    share = F64(peak * 7 % 16) / 15.0
-    height = layout.horizon * (share - 0.5).abs() * (0.7 + 0.6 * scatter(peak, 7))
+  peaks = List.filled_by(16, peak => {
+    share = F64(peak) / 15.0
+    (share, layout.horizon * (share - 0.5).abs() * (0.7 + 0.6 * scatter(peak, 7)))
+  })
+
+  for (share, height) in peaks.sorted_by(((_, height)) => -height) {
     foot = Point { x: share * layout.width, y: layout.horizon }
     summit = foot.raised(height)
     slope = Point { x: 1.7 * height }
