@@ -59,6 +59,9 @@ pub fn release(event: PointerEvent) {
   }
 }
 
+// A finger that was on a canvas when it was replaced may never be heard to lift.
+pub fn forget() { @hold = none }
+
 // A touch that's interrupted leaves its letters where they are, and walks nothing.
 pub fn cancel(event: PointerEvent) {
   if @hold?.id == event.id { @hold = none }

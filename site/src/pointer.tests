@@ -87,3 +87,16 @@ test "a second finger is ignored, and an interrupted touch walks nothing" {
   point_at(tab, 21)
   expect word(tab) == "GRIT"
 }
+
+test "a finger that's down when the bridge changes doesn't block the next one" {
+  tab = open_game()
+  tab.click("Bridges")
+  tab.click("Today’s Still Sound")
+  tab.finger_down(css("canvas"), center_of(tab, 1).x, center_of(tab, 1).y)
+  expect word(tab) == "P"
+  tab.back()
+  tab.finger_move(css("h1"), 10.0, 10.0)
+  tab.finger_up()
+  tap(tab, [2])
+  expect word(tab) == "W"
+}

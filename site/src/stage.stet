@@ -20,6 +20,7 @@ pub fn pick_out(traveler: Traveler?) { @spotlight = traveler }
 
 fn animate(canvas: HTMLCanvasElement) {
   pen = canvas.get_context("2d") else return
+  pointer.forget()
   @motion = Motion.settled(game.crossing)
   var last_frame = await Window.next_frame()
   loop {
