@@ -6,6 +6,11 @@
 pub data Cell { column: i16, row: i16 }
 
 pub fn Cell.touches(self, other: Cell) -> Bool {
+  claim result == match (other.column - @column, other.row - @row) {
+    (0, -2 | 2) | (-1 | 1, -1 | 1) => true
+    else => false
+  }
+
   columns_apart = (Int(@column) - other.column).abs()
   rows_apart = (Int(@row) - other.row).abs()
   (columns_apart == 0 and rows_apart == 2) or (columns_apart == 1 and rows_apart == 1)

@@ -25,6 +25,10 @@ pub fn starts_a_word(letters: [u8]) -> Bool {
 }
 
 fn is_listed(sorted_words: [Text], letters: [u8]) -> Bool {
+  claim if result {
+    any listed in sorted_words { listed.bytes == letters }
+  }
+
   word = sorted_words.get(place_in(sorted_words, letters)) else return false
   word.bytes == letters
 }

@@ -35,3 +35,12 @@ fn number_on(day: Str) -> Int { number_for_day(Date.parse(day) else panic("that'
 
 expect number_on("2027-01-01") == 1 and number_on("2028-01-01") == 366
 expect number_on("2026-12-31") == last_bridge_number
+
+// Links and saved games name a bridge by its number. So a change to the builder, or to the everyday
+// words, changes what they lead to, and this is here to make that a choice.
+test "bridges stay as they were" {
+  (strait, word) =
+    each((Strait.sound, "COASTAL"), (Strait.reach, "TERRACE"), (Strait.jaws, "KERNEL"))
+  puzzle = build(BridgeName { strait, number: 1 })
+  expect puzzle.bridge().word(puzzle.solution.moves[0].path) == word
+}
