@@ -1,5 +1,5 @@
-import test_tabs { BrowserTab, css, open_tab }
-import ./player { altar, drag, grit, open_game, type_word, word }
+import test_tabs { BrowserTab, css, open_tab, wait }
+import ./player { altar, drag, grit, look_of, open_game, type_word, word }
 
 with test_tabs
 
@@ -69,4 +69,16 @@ test "the picker ticks a bridge of today's once it's been crossed" {
 
   tab.click("Next bridge")
   expect tab.texts(css(".picker li button:first-child")) == ["Today’s ✓", "Today’s", "Today’s"]
+}
+
+test "a bridge that's returned to has its own hints, and its ice as it was left" {
+  tab = open_game()
+  drag(tab, [4, 9, 10])
+  tab.click("Hint")
+  tab.click("Bridges")
+  tab.click("Today’s Gray Reach")
+  expect tab.texts(css(".hints dd")) == ["0"]
+  wait(1s)
+  tab.back()
+  expect tab.texts(css(".hints dd")) == ["1"] and look_of(tab, 10) == :water
 }
