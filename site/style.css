@@ -136,7 +136,8 @@ body { margin: 0; background: var(--night); }
 .stars li.earned { color: var(--frost); }
 .stars .earned svg { color: var(--lamp); fill: currentColor; }
 
-.game .toasts { --toasts-inset: 4rem 1rem auto auto; }
+.game .toasts { --toasts-inset: auto 18.5rem 7rem auto; }
+.game .toast { color: var(--frost); background: #1c3560; border-color: var(--edge); }
 
 .game dialog { width: min(37rem, 100vw - 1.5rem); max-width: none; color: var(--frost); background: var(--panel); border: 1px solid var(--edge); }
 .game dialog h2 { margin: 0; font-size: 1.5rem; }
@@ -170,6 +171,7 @@ body { margin: 0; background: var(--night); }
   .game > header { padding: 0 0.25rem 0 0.75rem; }
   .dock { min-height: 0; padding: 0.5rem 0.75rem 0.25rem; }
   .word { height: 2rem; }
+  .game .toasts { --toasts-inset: 3.5rem 0.75rem auto auto; }
   .party { border: 0; }
   .party ul { grid-template-columns: repeat(auto-fill, minmax(15rem, 1fr)); }
   .tally { order: -1; }
