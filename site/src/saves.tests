@@ -82,3 +82,29 @@ test "a bridge that's returned to has its own hints, and its ice as it was left"
   tab.back()
   expect tab.texts(css(".hints dd")) == ["1"] and look_of(tab, 10) == :water
 }
+
+// This was saved by the first release. The other tests of bridges run as native code, and this one
+// sees what a browser builds.
+const old_save = `{"games":[{"name":{"strait":"reach","number":1},`
+  + `"moves":[{"traveler":"fox","path":[2,8,9,16,21,27,29]}],"hints":2,"is_complete":false}]}`
+
+test "a game that the first release saved opens on the same ice" {
+  tab = open_tab("/?strait=sound&bridge=1")
+  tab.store(:local, "melting-crossing", old_save)
+  tab.visit("/")
+  expect tab.texts(css(".bridge-name")) == ["Gray Reach, bridge 1"]
+  expect words(tab) == "TERRACE" and tab.texts(css(".hints dd")) == ["2"]
+  expect tab.texts(css(".columns-of-ice li")) == [
+    "B 8, C 6, T 2, E 2, S 6, L 5",
+    "S 4, A 12, E 2, R 1, C 7, O 3, A 3",
+    "T 8, R 9, U 4, R 7, G 3, D 5",
+    "C 7, E 8, A 6, A 5, R 5",
+    "A 1, H 6, P 10, C 8",
+    "S 6, E 6, A 10",
+    "K 9, K 9, M 6, E 7",
+    "N 5, I 8, P 12, R 6, O 1",
+    "I 1, V 6, G 5, N 4, A 13, A 7",
+    "N 6, A 4, I 3, S 7, U 6, N 11, W 6",
+    "E 4, T 1, V 4, E 9, Y 9, H 6",
+  ]
+}

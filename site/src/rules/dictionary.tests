@@ -1,3 +1,5 @@
+import ./samples { fingerprint }
+
 expect is_word("ICE") and is_word("GLACIER") and is_word("THAWED")
 expect not is_word("") and not is_word("AT") and not is_word("ICEB") and not is_word("ZZZZ")
 expect not is_word("MPH") and not is_word("XVII") and not is_word("PARIS")
@@ -16,3 +18,10 @@ test "every word has three to seven capitals, and can be found" {
 }
 
 test "every everyday word is accepted" { expect everyday_words.all(word => is_word(word)) }
+
+// A save is cut short at a word that's no longer accepted, and bridges are built from the everyday
+// ones. Adding an accepted word does no harm.
+test "the word lists stay as they were" {
+  expect all_words.size == 28_001 and fingerprint(all_words) == "4845b8bba4911d8f"
+  expect everyday_words.size == 2933 and fingerprint(everyday_words) == "6f1420b703a29a31"
+}

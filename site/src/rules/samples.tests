@@ -1,4 +1,6 @@
 // A bridge that's small enough to work out by hand, for the tests of the rules.
+import codec
+import sha256
 import ./bridge { Bridge, Cell, Slab }
 import ./crossing { Crossing, Move, replay }
 import ./party { Traveler }
@@ -42,3 +44,6 @@ pub fn after(moves: [Move]) -> Crossing {
   expect played.moves == moves
   played
 }
+
+// A short stand-in for lines that are too many to write out in a test.
+pub fn fingerprint(lines: [Text]) -> Text { codec.hex(sha256.sha256(lines.join("\n"))[..8]) }
