@@ -20,29 +20,65 @@ pub data Slab { cell: Cell, letter: u8, thickness: Size }
 
 pub data Bridge { last_column: Int, slabs: List<Slab> }
 
-pub fn Bridge.all_slabs(self) -> List<Int> { List.filled_by(@slabs.size, slab => slab) }
+// The rules' claims and their code both call the functions below. So each has a claim that calls
+// none of the others, or one slip would change both sides.
 
-pub fn Bridge.has(self, slab: Int) -> Bool { 0 <= slab < @slabs.size }
+pub fn Bridge.all_slabs(self) -> List<Int> {
+  claim result == range_list(0, @slabs.size)
+
+  List.filled_by(@slabs.size, slab => slab)
+}
+
+pub fn Bridge.has(self, slab: Int) -> Bool {
+  claim result == (@slabs.get(slab) is not none)
+
+  0 <= slab < @slabs.size
+}
 
 pub fn Bridge.are_neighbors(self, a: Int, b: Int) -> Bool {
+  claim result
+    == (@slabs.get(a) is some(from) and @slabs.get(b) is some(to) and share_a_side(from, to))
+
   @has(a) and @has(b) and @slabs[a].cell.touches(@slabs[b].cell)
 }
 
+// Their middles are one slab apart. A row is 1/2 of that, and a column is √3/2.
+spec fn share_a_side(a: Slab, b: Slab) -> Bool {
+  (columns, rows) = (a.cell.column - b.cell.column, a.cell.row - b.cell.row)
+  3 * columns * columns + rows * rows == 4
+}
+
 pub fn Bridge.is_by_near_shore(self, slab: Int) -> Bool {
+  claim result == (@slabs.get(slab) is some(found) and found.cell.column == 0)
+
   @has(slab) and @slabs[slab].cell.column == 0
 }
 
 pub fn Bridge.is_by_far_shore(self, slab: Int) -> Bool {
+  claim result == (@slabs.get(slab) is some(found) and found.cell.column == @last_column)
+
   @has(slab) and @slabs[slab].cell.column == @last_column
 }
 
 // Whether a path ends where a traveler can step ashore.
 pub fn Bridge.lands(self, path: [Int]) -> Bool {
+  claim result
+    == (path.last() is some(end)
+      and @slabs.get(end) is some(found)
+      and found.cell.column == @last_column)
+
   path.size > 0 and @is_by_far_shore(path[path.size - 1])
 }
 
 pub fn Bridge.letters(self, path: [Int]) -> List<u8> {
+  claim result.size == path.size
+  claim every i, slab in path { result[i] == (@slabs.get(slab)?.letter else '?') }
+
   path.map(slab => if @has(slab) { @slabs[slab].letter } else { '?' })
 }
 
-pub fn Bridge.word(self, path: [Int]) -> Text { @letters(path).utf8_lossy() }
+pub fn Bridge.word(self, path: [Int]) -> Text {
+  claim if is_utf8(@letters(path)) { result == @letters(path) }
+
+  @letters(path).utf8_lossy()
+}

@@ -30,7 +30,7 @@ spec fn wear(move: Move, slab: Int) -> Int {
 }
 
 spec fn is_walkable_word(bridge: Bridge, path: [Int]) -> Bool {
-  path.size > 0
+  3 <= path.size <= 7
     and every slab in path { bridge.has(slab) }
     and is_trail(bridge, path)
     and dictionary.is_word(bridge.letters(path))

@@ -9,19 +9,25 @@ expect not starts_a_word("ICEQ") and not starts_a_word("ICEBERGS") and not start
 
 expect is_everyday("SNOW") and is_word("ADZE") and not is_everyday("ADZE")
 
+test "a list is refused unless it's in order, and its words are three to seven capitals" {
+  expect WordList.of(["ICE", "ICEBERG"]) is not none
+  bad: List<Text> = each(["ICY", "ICE"], ["ICE", "ICE"], ["AT"], ["ICEBERGS"], ["ICe"])
+  expect WordList.of(bad) is none
+}
+
 test "every word has three to seven capitals, and can be found" {
-  for word in all_words {
+  for word in accepted.words {
     expect shortest_word <= word.size <= longest_word
     expect word.bytes.all(letter => letter is 'A'..='Z')
     expect is_word(word) and starts_a_word(word[..2])
   }
 }
 
-test "every everyday word is accepted" { expect everyday_words.all(word => is_word(word)) }
+test "every everyday word is accepted" { expect everyday.words.all(word => is_word(word)) }
 
 // A save is cut short at a word that's no longer accepted, and bridges are built from the everyday
 // ones. Adding an accepted word does no harm.
 test "the word lists stay as they were" {
-  expect all_words.size == 28_001 and fingerprint(all_words) == "4845b8bba4911d8f"
-  expect everyday_words.size == 2933 and fingerprint(everyday_words) == "6f1420b703a29a31"
+  expect accepted.words.size == 28_001 and fingerprint(accepted.words) == "4845b8bba4911d8f"
+  expect everyday.words.size == 2933 and fingerprint(everyday.words) == "6f1420b703a29a31"
 }

@@ -21,7 +21,7 @@ pub type Sketch {
 }
 
 pub fn Sketch.new(cells: [Cell], letters: [u8?], edit rng: Rng) -> Sketch {
-  var unused_words = copy everyday_words
+  var unused_words = copy everyday_words()
   rng.shuffle(edit unused_words)
   Sketch {
     cells,
