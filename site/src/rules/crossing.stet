@@ -139,7 +139,7 @@ pub fn Crossing.refusal(self, move: Move) -> Refusal? {
   none
 }
 
-spec fn Crossing.allows(self, move: Move) -> Bool {
+pub spec fn Crossing.allows(self, move: Move) -> Bool {
   is_walkable_word(@bridge, move.path)
     and carries_on(@bridge, @moves, move)
     and every slab in move.path { @ice[slab] >= move.traveler.weight }
@@ -178,14 +178,43 @@ fn thicken(edit ice: List<Int>, path: [Int], change: Int) {
   ice = List.filled_by(ice.size, slab => ice[slab] + (if path.has(slab) { change } else { 0 }))
 }
 
+// Whether all of these can be walked in turn, on a new bridge.
+pub spec fn keeps_rules(bridge: Bridge, moves: [Move]) -> Bool {
+  every i in 0..moves.size {
+    is_walkable_word(bridge, moves[i].path) and carries_on(bridge, moves[..i], moves[i])
+  }
+    and every slab in 0..bridge.slabs.size {
+      moves.sum(move => wear(move, slab)) <= bridge.slabs[slab].thickness
+    }
+}
+
 // The crossing after as many of these moves as the rules allow.
 pub fn replay(bridge: Bridge, moves: [Move]) -> Crossing {
   claim result.bridge == bridge and moves.starts_with(result.moves)
 
+  // It only stops at a move that the rules refuse.
+  claim if moves.get(result.moves.size) is some(next) { not result.allows(next) }
+  claim if keeps_rules(bridge, moves) { result.moves == moves }
+
   var crossing = Crossing(bridge)
   for move in moves {
+    proof if keeps_rules(bridge, moves) { allows_next(crossing, moves) }
     crossing.walk(move) catch _ { break }
   }
 
   crossing
+}
+
+// Any game that can be played comes back from its moves as it was, with none of them lost.
+pub proof fn a_save_loses_nothing(played: Crossing) {
+  claim replay(played.bridge, played.moves) == played
+
+  prove keeps_rules(played.bridge, played.moves)
+}
+
+// Partway through moves that keep the rules, the next one is allowed.
+pub proof fn allows_next(crossing: Crossing, moves: [Move]) {
+  require keeps_rules(crossing.bridge, moves)
+  require moves.starts_with(crossing.moves) and crossing.moves.size < moves.size
+  claim crossing.allows(moves[crossing.moves.size])
 }
