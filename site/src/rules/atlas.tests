@@ -1,3 +1,4 @@
+import random
 import ./crossing { replay }
 import ./puzzle { BridgeName, build }
 import ./samples { after, ant, coats, hot, move, small_bridge, stand }
@@ -47,4 +48,62 @@ test "nobody is stranded along the built-in routes" {
     crossing = replay(puzzle.bridge(), puzzle.solution.moves[..count])
     expect not Traveler.all.any(traveler => atlas.is_stranded(crossing, traveler))
   }
+}
+
+// Every word on the small bridge, found without an atlas.
+const small_words: List<List<Int>> = small_bridge()
+  .all_slabs()
+  .flat_map(slab => all_paths(small_bridge(), [slab]))
+  .filter(path => dictionary.is_word(small_bridge().letters(path)))
+
+// A slow search for a chain of unspent words, each of which would hold the traveler as things
+// stand.
+fn has_chain(crossing: Crossing, traveler: Traveler) -> Bool {
+  bridge = crossing.bridge
+  usable = small_words.filter(path => {
+    not crossing.is_spent(bridge.letters(path))
+      and path.all(it => crossing.ice[it] >= traveler.weight)
+  })
+
+  own = crossing.moves.last_where(it => it.traveler == traveler)
+  var reached = usable.filter(path => match own {
+    some(last) => bridge.are_neighbors(last.path[last.path.size - 1], path[0])
+    none => bridge.slabs[path[0]].cell.column == 0
+  })
+
+  for _ in bridge.slabs {
+    ends = Set.of(reached.map(path => path[path.size - 1]))
+    reached += usable.filter(
+      path => not reached.has(path) and ends.any(it => bridge.are_neighbors(it, path[0]))
+    )
+  }
+
+  reached.any(path => bridge.lands(path))
+}
+
+test "a traveler is stranded just when no chain of words is left for them" {
+  atlas = Atlas(small_bridge())
+  var stranded = 0, free = 0, stranded_on_ice = 0
+  for seed in 0..60 {
+    var crossing = after([]), rng = random.new(seed)
+    loop {
+      for traveler in Traveler.all {
+        is_stuck = not crossing.is_across(traveler) and not has_chain(crossing, traveler)
+        expect atlas.is_stranded(crossing, traveler) == is_stuck
+        if not is_stuck {
+          free += 1
+        } else if crossing.is_waiting(traveler) {
+          stranded += 1
+        } else {
+          stranded_on_ice += 1
+        }
+      }
+
+      moves = Traveler.all.flat_map(traveler => small_words.map(path => move(traveler, path)))
+      crossing.walk(rng.choice(moves.filter(it => crossing.refusal(it) is none)) else break)
+    }
+  }
+
+  // The games have to reach each answer, or they'd show nothing.
+  expect free > 100 and stranded > 100 and stranded_on_ice > 10
 }

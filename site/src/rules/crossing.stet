@@ -25,11 +25,11 @@ pub type Crossing {
     is_walkable_word(@bridge, @moves[i].path) and carries_on(@bridge, @moves[..i], @moves[i])
   }
 
-spec fn wear(move: Move, slab: Int) -> Int {
+pub spec fn wear(move: Move, slab: Int) -> Int {
   if move.path.has(slab) { move.traveler.weight } else { 0 }
 }
 
-spec fn is_walkable_word(bridge: Bridge, path: [Int]) -> Bool {
+pub spec fn is_walkable_word(bridge: Bridge, path: [Int]) -> Bool {
   3 <= path.size <= 7
     and every slab in path { bridge.has(slab) }
     and is_trail(bridge, path)
@@ -217,4 +217,8 @@ pub proof fn allows_next(crossing: Crossing, moves: [Move]) {
   require keeps_rules(crossing.bridge, moves)
   require moves.starts_with(crossing.moves) and crossing.moves.size < moves.size
   claim crossing.allows(moves[crossing.moves.size])
+}
+
+pub spec fn Crossing.leads_to(self, later: Crossing) -> Bool {
+  later.bridge == @bridge and later.moves.starts_with(@moves)
 }
