@@ -1,9 +1,9 @@
 // The sentence under the word, which says what to do next or what's wrong.
-import ./game { Notice }
 import ./rules/crossing { Crossing, Move }
 import ./rules/dictionary { longest_word, shortest_word }
 import ./rules/draft { Obstacle, slabs_sunk, verdict }
 import ./rules/party { Traveler }
+import ./rules/play { Notice }
 
 pub fn prompt(crossing: Crossing, draft: Move, notice: Notice?, stranded: [Traveler]) -> Text {
   word = crossing.bridge.word(draft.path)

@@ -1,0 +1,153 @@
+// A game as the player sees it: the crossing, the word that's being spelled, and what they've just
+// been told. These are one value so that claims can tie them together.
+import ./advice { advise }
+import ./atlas { Atlas }
+import ./crossing { Crossing, Move }
+import ./dictionary { longest_word }
+import ./draft { Obstacle, after_drag, after_press, after_typing, paths_spelling }
+import ./party { Traveler }
+import ./puzzle { Puzzle }
+
+// The answer to the last thing that the player tried. It lasts until the word changes.
+pub type Notice =
+  | blocked(Obstacle)
+  | no_such_letter(u8)
+  | has_other_paths
+  | not_a_word
+  | unavailable(Traveler)
+  | hinted_start(letters: Int)
+  | hinted_word
+  | hinted_retreat(words: Int)
+
+// A first hint gives away this many letters.
+const hinted_letters = 2
+
+pub type Play {
+  pub readonly crossing: Crossing,
+  pub readonly notice: Notice? = none,
+  chosen: Traveler = :bear,
+  path: List<Int> = [],
+  // The crossing that the last hint came from.
+  plan: List<Move> = [],
+}
+
+pub fn Play.new(crossing: Crossing) -> Play { Play { crossing } }
+
+// Whose turn it is. Unless the player says otherwise that's the heaviest, who needs the best ice.
+// It's none once everyone is over.
+fn whose_turn(crossing: Crossing, chosen: Traveler) -> Traveler? {
+  if crossing.may_move(chosen) { return chosen }
+  Traveler.all.last_where(it => crossing.may_move(it))
+}
+
+pub fn Play.draft(self) -> Move? {
+  Move { traveler: try whose_turn(@crossing, @chosen), path: @path }
+}
+
+fn Play.spell(edit self, slabs: [Int]) {
+  @path = slabs
+  @notice = none
+}
+
+pub fn Play.clear(edit self) { @spell([]) }
+pub fn Play.rub_out(edit self) { @spell(copy @path.first_items(max(@path.size - 1, 0))) }
+
+// The word so far is kept, as far as it would hold them.
+pub fn Play.choose(edit self, next: Traveler) {
+  if not @crossing.may_move(next) {
+    @notice = :unavailable(next)
+    return
+  }
+
+  @path.truncate(@path.find_where(slab => not @crossing.can_carry(slab, next)) else @path.size)
+  @chosen = next
+  @notice = none
+}
+
+// Returns false if the slab can't be part of the word.
+pub fn Play.press(edit self, slab: Int) -> Bool {
+  move = @draft() else return false
+  pressed = after_press(@crossing, move, slab) catch obstacle {
+    @notice = :blocked(obstacle)
+    return false
+  }
+
+  @spell(pressed)
+  true
+}
+
+// Returns false if that leaves the word as it was.
+pub fn Play.drag_to(edit self, slab: Int) -> Bool {
+  move = @draft() else return false
+  dragged = after_drag(@crossing, move, slab)
+  if dragged == move.path { return false }
+  @spell(dragged)
+  true
+}
+
+pub fn Play.type_letter(edit self, letter: u8) {
+  move = @draft() else return
+  if move.path.size == longest_word {
+    @notice = :blocked(:too_long)
+  } else if after_typing(@crossing, move, letter) is some(slabs) {
+    @spell(slabs)
+    if @same_letters(move.traveler).size > 1 { @notice = :has_other_paths }
+  } else {
+    @notice = :no_such_letter(letter)
+  }
+}
+
+pub fn Play.try_other_path(edit self) {
+  move = @draft() else return
+  paths = @same_letters(move.traveler)
+  place = paths.find(@path) else return
+  @spell(paths[(place + 1) % paths.size])
+  if paths.size > 1 { @notice = :has_other_paths }
+}
+
+fn Play.same_letters(self, walker: Traveler) -> List<List<Int>> {
+  paths_spelling(@crossing, walker, @crossing.bridge.letters(@path))
+}
+
+// Returns false if the rules refuse the word.
+pub fn Play.walk(edit self) -> Bool {
+  move = @draft() else return false
+  if move.path.is_empty() { return false }
+  @crossing.walk(move) catch refusal {
+    @notice = if refusal == :not_a_word { :not_a_word } else { none }
+    return false
+  }
+
+  @path = []
+  @notice = none
+  true
+}
+
+// Returns false if there's no word to take back.
+pub fn Play.undo(edit self) -> Bool {
+  @chosen = @crossing.moves.last()?.traveler else return false
+  @crossing.take_back()
+  @path = []
+  @notice = none
+  true
+}
+
+// Returns false if there's nothing more to tell.
+pub fn Play.hint(edit self, puzzle: Puzzle, atlas: Atlas) -> Bool {
+  move = @draft() else return false
+  if @notice is some(:hinted_word | :hinted_retreat(_)) { return false }
+  advice = advise(puzzle, atlas, @crossing, @plan, move.traveler)
+  @plan = advice.plan.moves
+  if advice.kept < @crossing.moves.size {
+    @notice = :hinted_retreat(@crossing.moves.size - advice.kept)
+    return true
+  }
+
+  next = @plan[advice.kept]
+  start = next.path[..hinted_letters]
+  has_started = @path.starts_with(start)
+  @chosen = next.traveler
+  @path = if has_started { next.path } else { start }
+  @notice = if has_started { :hinted_word } else { :hinted_start(next.path.size) }
+  true
+}
