@@ -1,5 +1,5 @@
 import test_tabs { css }
-import ./player { look_of, open_game, prompt, tap, type_word, word }
+import ./player { coastals, has_walked, look_of, open_game, prompt, tap, type_word, word }
 
 with test_tabs
 
@@ -65,4 +65,30 @@ test "a screen reader is told what's on the bridge" {
   tab.press("enter")
   expect tab.texts(css("#next-letters")) == ["Next letters: I 7, S 10, V 8, S 9, A 14, E 5."]
   expect tab.texts(css(".columns-of-ice li"))[0] == "G 4, C 8, W 9, V 8, C 11"
+}
+
+test "the longest of words can be typed, and the arrow key goes round all of its paths" {
+  tab = open_game()
+
+  // Typing takes the S that's further over, which is slab 19.
+  (presses, path) = each((0, coastals[1]), (1, coastals[0]), (2, coastals[1]))
+  type_word(tab, "coastals")
+  expect word(tab) == "COASTAL" and prompt(tab) == "A word has 7 letters at most."
+  for _ in 0..presses { tab.press("right") }
+  tab.press("enter")
+  expect has_walked(tab, path)
+}
+
+test "every letter's key spells" {
+  set_time_limit(120s)
+  tab = open_game()
+  for letter in "ABCDEFGHIJKLMNOPQRSTUVWXYZ".chars {
+    tab.press("escape")
+    type_word(tab, "{letter}".lower_ascii())
+    if letter is 'C' | 'G' | 'V' | 'W' {
+      expect word(tab) == "{letter}"
+    } else {
+      expect prompt(tab) == "There’s no {letter} that Bear can step on next."
+    }
+  }
 }

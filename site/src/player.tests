@@ -88,3 +88,13 @@ pub fn look_of(tab: BrowserTab, slab: Int) -> Look {
   if color.r > color.b + 60 { return :gold }
   if color.b > 190 { :ice } else if color.b > 130 { :dim } else { :water }
 }
+
+// COASTAL has seven letters, which is the most, and can be spelled through either of two S's.
+pub const coastals: List<List<Int>> = [[4, 9, 14, 13, 18, 21, 25], [4, 9, 14, 19, 18, 21, 25]]
+
+// Whether the one word that's been walked took this path.
+pub fn has_walked(tab: BrowserTab, path: [Int]) -> Bool {
+  slabs = path.map(slab => "{slab}").join(",")
+  saved = tab.stored(:local, "melting-crossing") else return false
+  saved.contains(`"moves":[{"traveler":"bear","path":[` + slabs + "]}]")
+}

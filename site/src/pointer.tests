@@ -1,6 +1,7 @@
 import test_tabs { css }
 import ./player {
-  altar, center_of, drag, grit, look_of, open_game, point_at, prompt, settle, tap, word,
+  altar, center_of, coastals, drag, first_bridge, grit, has_walked, look_of, open_game, point_at,
+  prompt, settle, tap, word,
 }
 
 with test_tabs
@@ -99,4 +100,24 @@ test "a finger that's down when the bridge changes doesn't block the next one" {
   tab.finger_up()
   tap(tab, [2])
   expect word(tab) == "W"
+}
+
+test "the longest of words can be dragged or tapped, on each of its paths" {
+  tab = open_game()
+  path = each(coastals)
+  if each(true, false) { drag(tab, path) } else { tap(tab, path + [25]) }
+  expect has_walked(tab, path)
+}
+
+test "a straight drag from a slab to its neighbor catches no other on the way" {
+  layout = Layout(first_bridge, each(400.0, 1200.0), 700.0)
+  for from in first_bridge.all_slabs() {
+    for to in first_bridge.all_slabs().filter(it => first_bridge.are_neighbors(from, it)) {
+      (start, end) = (layout.center(first_bridge, from), layout.center(first_bridge, to))
+      line = List.filled_by(11, step => start.toward(end, F64(step) / 10.0))
+      var caught = line.filter_map(point => layout.slab_at(first_bridge, point, drag_reach))
+      caught.dedup_by(slab => slab)
+      expect caught == [from, to]
+    }
+  }
 }

@@ -37,7 +37,7 @@ pub spec fn is_walkable_word(bridge: Bridge, path: [Int]) -> Bool {
 }
 
 // Each slab is next to the one before, and none comes twice.
-spec fn is_trail(bridge: Bridge, path: [Int]) -> Bool {
+pub spec fn is_trail(bridge: Bridge, path: [Int]) -> Bool {
   every i in 1..path.size { bridge.are_neighbors(path[i - 1], path[i]) }
     and every later in 0..path.size {
       every earlier in 0..later { path[earlier] != path[later] }

@@ -2,11 +2,15 @@
 // been told. These are one value so that claims can tie them together.
 import ./advice { advise }
 import ./atlas { Atlas }
-import ./crossing { Crossing, Move }
+import ./crossing { Crossing, Move, allows_next }
 import ./dictionary { longest_word }
-import ./draft { Obstacle, after_drag, after_press, after_typing, paths_spelling }
+import ./draft {
+  Obstacle, after_drag, after_press, after_typing, is_open_path, paths_spelling, spells,
+}
 import ./party { Traveler }
 import ./puzzle { Puzzle }
+
+part proofs/entering
 
 // The answer to the last thing that the player tried. It lasts until the word changes.
 pub type Notice =
@@ -30,12 +34,20 @@ pub type Play {
   // The crossing that the last hint came from.
   plan: List<Move> = [],
 }
+  // The word that's being spelled is always on a path that would hold whoever's turn it is.
+  claim if whose_turn(@crossing, @chosen) is some(traveler) {
+    is_open_path(@crossing, traveler, @path)
+  }
 
 pub fn Play.new(crossing: Crossing) -> Play { Play { crossing } }
 
 // Whose turn it is. Unless the player says otherwise that's the heaviest, who needs the best ice.
 // It's none once everyone is over.
 fn whose_turn(crossing: Crossing, chosen: Traveler) -> Traveler? {
+  claim if result is some(traveler) { crossing.may_move(traveler) }
+  claim if crossing.may_move(chosen) { result == chosen }
+  claim (result is none) == every traveler: Traveler { not crossing.may_move(traveler) }
+
   if crossing.may_move(chosen) { return chosen }
   Traveler.all.last_where(it => crossing.may_move(it))
 }
@@ -45,6 +57,10 @@ pub fn Play.draft(self) -> Move? {
 }
 
 fn Play.spell(edit self, slabs: [Int]) {
+  proved require if whose_turn(@crossing, @chosen) is some(traveler) {
+    is_open_path(@crossing, traveler, slabs)
+  }
+
   @path = slabs
   @notice = none
 }
@@ -111,6 +127,13 @@ fn Play.same_letters(self, walker: Traveler) -> List<List<Int>> {
 
 // Returns false if the rules refuse the word.
 pub fn Play.walk(edit self) -> Bool {
+  claim result == ((old self).draft() is some(move) and (old @crossing).allows(move))
+  claim if result and (old self).draft() is some(move) {
+    @crossing.moves == old @crossing.moves + [move]
+  } else {
+    @crossing == old @crossing
+  }
+
   move = @draft() else return false
   if move.path.is_empty() { return false }
   @crossing.walk(move) catch refusal {
@@ -125,6 +148,9 @@ pub fn Play.walk(edit self) -> Bool {
 
 // Returns false if there's no word to take back.
 pub fn Play.undo(edit self) -> Bool {
+  claim result == not (old @crossing).moves.is_empty()
+  claim @crossing.moves == (old @crossing.moves)[..max(old @crossing.moves.size - 1, 0)]
+
   @chosen = @crossing.moves.last()?.traveler else return false
   @crossing.take_back()
   @path = []
@@ -134,6 +160,8 @@ pub fn Play.undo(edit self) -> Bool {
 
 // Returns false if there's nothing more to tell.
 pub fn Play.hint(edit self, puzzle: Puzzle, atlas: Atlas) -> Bool {
+  require puzzle.bridge() == @crossing.bridge
+
   move = @draft() else return false
   if @notice is some(:hinted_word | :hinted_retreat(_)) { return false }
   advice = advise(puzzle, atlas, @crossing, @plan, move.traveler)
@@ -144,6 +172,7 @@ pub fn Play.hint(edit self, puzzle: Puzzle, atlas: Atlas) -> Bool {
   }
 
   next = @plan[advice.kept]
+  proof allows_next(@crossing, @plan)
   start = next.path[..hinted_letters]
   has_started = @path.starts_with(start)
   @chosen = next.traveler

@@ -1,0 +1,98 @@
+// Every word that the rules allow can be entered and walked, on each of its paths, in each of the
+// three ways. The page never calls these: each plays the player's part, from any state of a game.
+part of play
+
+pub fn can_be_tapped(before: Play, move: Move) -> Bool {
+  claim if before.crossing.allows(move) { result }
+
+  var play = made_ready(before, move.traveler)
+  for count, slab in move.path {
+    invariant if before.crossing.allows(move) {
+      play.is_spelling(before.crossing, move.traveler, move.path[..count])
+    }
+
+    if not play.press(slab) { return false }
+  }
+
+  walks(play, move)
+}
+
+pub fn can_be_dragged(before: Play, move: Move) -> Bool {
+  claim if before.crossing.allows(move) { result }
+
+  var play = made_ready(before, move.traveler)
+  for count, slab in move.path {
+    invariant if before.crossing.allows(move) {
+      play.is_spelling(before.crossing, move.traveler, move.path[..count])
+    }
+
+    was_taken = if count == 0 { play.press(slab) } else { play.drag_to(slab) }
+
+    // The pointer goes on moving while it's over a slab.
+    if not was_taken or play.drag_to(slab) { return false }
+  }
+
+  walks(play, move)
+}
+
+// The letters are typed, and then the arrow key is pressed until the path is the right one.
+pub fn can_be_typed(before: Play, move: Move) -> Bool {
+  claim if before.crossing.allows(move) { result }
+
+  var play = made_ready(before, move.traveler)
+  letters = before.crossing.bridge.letters(move.path)
+  for count, letter in letters {
+    invariant if before.crossing.allows(move) {
+      play.is_spelling(before.crossing, move.traveler, play.path)
+        and before.crossing.bridge.letters(play.path) == letters[..count]
+    }
+
+    prove if before.crossing.allows(move) {
+      spells(before.crossing, move.traveler, move.path[..count + 1], letters[..count + 1])
+    }
+
+    play.type_letter(letter)
+  }
+
+  paths = paths_spelling(before.crossing, move.traveler, letters)
+  from = paths.find(play.path) else return false
+  to = paths.find(move.path) else return false
+  presses = if to >= from { to - from } else { to + paths.size - from }
+  for count in 0..presses {
+    invariant if before.crossing.allows(move) {
+      play.is_spelling(
+        before.crossing,
+        move.traveler,
+        paths[if from + count < paths.size { from + count } else { from + count - paths.size }],
+      )
+    }
+
+    play.try_other_path()
+  }
+
+  walks(play, move)
+}
+
+spec fn Play.is_spelling(self, crossing: Crossing, traveler: Traveler, path: [Int]) -> Bool {
+  @crossing == crossing and whose_turn(@crossing, @chosen) == traveler and @path == path
+}
+
+fn made_ready(take play: Play, traveler: Traveler) -> Play {
+  claim if (old play).crossing.may_move(traveler) {
+    result.is_spelling((old play).crossing, traveler, [])
+  }
+
+  play.clear()
+  play.choose(traveler)
+  play
+}
+
+fn walks(take play: Play, move: Move) -> Bool {
+  claim if (old play).crossing.allows(move)
+      and (old play).is_spelling((old play).crossing, move.traveler, move.path) {
+    result
+  }
+
+  moves = play.crossing.moves + [move]
+  play.walk() and play.crossing.moves == moves
+}
