@@ -188,6 +188,12 @@ pub spec fn keeps_rules(bridge: Bridge, moves: [Move]) -> Bool {
     }
 }
 
+pub spec fn gets_all_over(bridge: Bridge, moves: [Move]) -> Bool {
+  keeps_rules(bridge, moves) and every traveler: Traveler {
+    any move in moves { move.traveler == traveler and bridge.lands(move.path) }
+  }
+}
+
 // The crossing after as many of these moves as the rules allow.
 pub fn replay(bridge: Bridge, moves: [Move]) -> Crossing {
   claim result.bridge == bridge and moves.starts_with(result.moves)

@@ -2,7 +2,7 @@
 // been told. These are one value so that claims can tie them together.
 import ./advice { advise }
 import ./atlas { Atlas }
-import ./crossing { Crossing, Move, allows_next }
+import ./crossing { Crossing, Move, allows_next, gets_all_over, replay }
 import ./dictionary { longest_word }
 import ./draft {
   Obstacle, after_drag, after_press, after_typing, is_open_path, paths_spelling, spells,
@@ -11,6 +11,7 @@ import ./party { Traveler }
 import ./puzzle { Puzzle }
 
 part proofs/entering
+part proofs/hinting
 
 // The answer to the last thing that the player tried. It lasts until the word changes.
 pub type Notice =
@@ -38,6 +39,27 @@ pub type Play {
   claim if whose_turn(@crossing, @chosen) is some(traveler) {
     is_open_path(@crossing, traveler, @path)
   }
+  // A hint that's showing is about the plan as it stands now, whatever the player has done since.
+  claim match @notice {
+    some(:hinted_word) =>
+      hinted_move(@crossing, @chosen, @plan) is some(next) and @path == next.path
+    some(:hinted_start(letters)) => hinted_move(@crossing, @chosen, @plan) is some(next)
+      and @path == next.path[..2]
+      and letters == next.path.size
+    some(:hinted_retreat(words)) => 1 <= words <= @crossing.moves.size
+      and gets_all_over(@crossing.bridge, @plan)
+      and @plan.starts_with(@crossing.moves[..@crossing.moves.size - words])
+    else => true
+  }
+
+// The plan's next move, if the plan gets everyone over from here and it's that traveler's turn.
+spec fn hinted_move(crossing: Crossing, chosen: Traveler, plan: [Move]) -> Move? {
+  claim if result is some(next) { next.path.size >= 3 }
+
+  next = try plan.get(crossing.moves.size)
+  is_way_on = gets_all_over(crossing.bridge, plan) and plan.starts_with(crossing.moves)
+  if is_way_on and whose_turn(crossing, chosen) == next.traveler { next } else { none }
+}
 
 pub fn Play.new(crossing: Crossing) -> Play { Play { crossing } }
 
