@@ -1,10 +1,16 @@
 // Hints. Each comes from a whole crossing that has been walked under the rules, so following them
 // gets everyone over.
 import ./atlas { Atlas }
-import ./crossing { Crossing, Move, replay }
+import ./bridge { Bridge }
+import ./crossing {
+  Crossing, Move, allows_next, carries_on, gets_all_over, is_walkable_word, keeps_rules, replay,
+  wear,
+}
 import ./party { Traveler }
 import ./planner
 import ./puzzle { Puzzle }
+
+part proofs/reordering
 
 // `plan` keeps the first `kept` of the player's moves, and the rest have to be taken back.
 pub data Advice { kept: Size, plan: Crossing }
@@ -18,11 +24,26 @@ pub fn advise(
   last_plan: [Move],
   next: Traveler,
 ) -> Advice {
+  proved require crossing.bridge == puzzle.bridge()
   claim result.plan.is_complete() and result.plan.bridge == puzzle.bridge()
   claim result.kept <= crossing.moves.size
   claim result.plan.moves.starts_with(crossing.moves[..result.kept])
 
+  // No word is taken back that followed the last plan, or the routes that the bridge was built
+  // from.
+  claim every count in 0..=crossing.moves.size {
+    if follows(crossing, count, last_plan) or follows(crossing, count, puzzle.solution.moves) {
+      result.kept >= count
+    }
+  }
+
   for kept in reverse 0..=crossing.moves.size {
+    invariant every count in kept + 1..=crossing.moves.size {
+      not follows(crossing, count, last_plan)
+        and not follows(crossing, count, puzzle.solution.moves)
+    }
+
+    prove keeps_rules(crossing.bridge, crossing.moves[..kept])
     start = replay(puzzle.bridge(), crossing.moves[..kept])
     found = finish(start, last_plan, next)
       else finish(start, puzzle.solution.moves, next)
@@ -31,6 +52,11 @@ pub fn advise(
   }
 
   Advice { kept: 0, plan: puzzle.solution }
+}
+
+// Whether the first `count` moves are the start of these routes, and those get everyone over.
+pub spec fn follows(crossing: Crossing, count: Int, routes: [Move]) -> Bool {
+  gets_all_over(crossing.bridge, routes) and routes.starts_with(crossing.moves.first_items(count))
 }
 
 fn unwalked_routes(atlas: Atlas, start: Crossing) -> List<Move> {
@@ -43,17 +69,38 @@ fn finish(start: Crossing, routes: [Move], next: Traveler) -> Crossing? {
     plan.is_complete() and plan.bridge == start.bridge and plan.moves.starts_with(start.moves)
   }
 
+  spec is_on_course = gets_all_over(start.bridge, routes) and routes.starts_with(start.moves)
+  claim if is_on_course { result is not none }
+
   var plan = start
-  for move in moves_left(start, routes, next) {
+  left = moves_left(start, routes, next)
+  for count, move in left {
+    invariant plan.bridge == start.bridge and plan.moves == start.moves + left[..count]
+
+    proof if is_on_course { allows_next(plan, start.moves + left) }
     plan.walk(move) catch _ { return none }
   }
 
   if plan.is_complete() { plan } else { none }
 }
 
-// Whoever is on the ice goes first, and then `next`.
 fn moves_left(start: Crossing, routes: [Move], next: Traveler) -> List<Move> {
-  routes
+  spec is_on_course = gets_all_over(start.bridge, routes) and routes.starts_with(start.moves)
+  claim if is_on_course { gets_all_over(start.bridge, start.moves + result) }
+
+  proof if is_on_course { rest_is_unwalked(start, routes) }
+  left = routes
     .filter(move => not start.is_across(move.traveler) and not start.moves.has(move))
-    .sorted_by(move => (start.is_waiting(move.traveler), move.traveler != next))
+    .sorted_by(move => turn(start, next, move.traveler))
+  proof if is_on_course {
+    sorted_rest_is_in_turn(start, next, routes, left)
+    any_order_works(start, next, routes, start.moves + left)
+  }
+
+  left
+}
+
+// Whoever is on the ice goes first, and then `next`.
+fn turn(start: Crossing, next: Traveler, traveler: Traveler) -> Int {
+  if not start.is_waiting(traveler) { 0 } else if traveler == next { 1 } else { 2 }
 }

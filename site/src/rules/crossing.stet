@@ -46,7 +46,7 @@ pub spec fn is_trail(bridge: Bridge, path: [Int]) -> Bool {
 
 // The word is a new one. If someone is out on the ice, it's theirs, and starts next to where their
 // last one ended. Otherwise it starts at the near shore, with someone who hasn't been yet.
-spec fn carries_on(bridge: Bridge, earlier: [Move], move: Move) -> Bool {
+pub spec fn carries_on(bridge: Bridge, earlier: [Move], move: Move) -> Bool {
   is_new = every other in earlier { bridge.letters(other.path) != bridge.letters(move.path) }
   first = move.path.first() else return false
   if earlier.last() is some(last) and not bridge.lands(last.path) {

@@ -1,6 +1,6 @@
 // A game as the player sees it: the crossing, the word that's being spelled, and what they've just
 // been told. These are one value so that claims can tie them together.
-import ./advice { advise }
+import ./advice { advise, follows }
 import ./atlas { Atlas }
 import ./crossing { Crossing, Move, allows_next, gets_all_over, replay }
 import ./dictionary { longest_word }
@@ -183,6 +183,13 @@ pub fn Play.undo(edit self) -> Bool {
 // Returns false if there's nothing more to tell.
 pub fn Play.hint(edit self, puzzle: Puzzle, atlas: Atlas) -> Bool {
   require puzzle.bridge() == @crossing.bridge
+  claim @crossing == old @crossing
+  claim result
+    == ((old self).draft() is not none
+      and old @notice is not some(:hinted_word | :hinted_retreat(_)))
+  claim if result and follows(@crossing, @crossing.moves.size, old @plan) {
+    @notice is some(:hinted_start(_) | :hinted_word)
+  }
 
   move = @draft() else return false
   if @notice is some(:hinted_word | :hinted_retreat(_)) { return false }

@@ -1,7 +1,8 @@
-// "Everyone can still get across if you walk this" is true whenever it's showing.
+// What a player who takes the hints can rely on. The page never calls these: each plays the
+// player's part, from any state of a game.
 part of play
 
-// The page never calls this, which walks the word and then the rest of the plan.
+// "Everyone can still get across if you walk this" is true whenever it's showing.
 pub fn keeps_its_promise(shown: Play) -> Bool {
   claim if shown.notice == :hinted_word { result }
 
@@ -10,4 +11,43 @@ pub fn keeps_its_promise(shown: Play) -> Bool {
   if not play.walk() { return false }
   whole = replay(shown.crossing.bridge, shown.plan)
   whole.is_complete() and whole.moves.starts_with(play.crossing.moves)
+}
+
+// Once a hinted word is walked, the next hint goes on from there, whoever is chosen.
+pub fn goes_on_after_its_word(shown: Play, puzzle: Puzzle, atlas: Atlas, next: Traveler) -> Bool {
+  claim if shown.notice == :hinted_word { result }
+
+  var play = shown
+  proof if shown.notice == :hinted_word { allows_next(shown.crossing, shown.plan) }
+  if not play.walk() { return false }
+  play.choose(next)
+  hint_goes_on(play, puzzle, atlas)
+}
+
+// Taking back as many words as a hint says is enough.
+pub fn goes_on_after_a_retreat(shown: Play, puzzle: Puzzle, atlas: Atlas) -> Bool {
+  claim if shown.notice is some(:hinted_retreat(_)) { result }
+
+  some(:hinted_retreat(words)) = shown.notice else return false
+  var play = shown
+  for count in 0..words {
+    invariant play.crossing.bridge == shown.crossing.bridge and play.plan == shown.plan
+    invariant play.crossing.moves == shown.crossing.moves[..shown.crossing.moves.size - count]
+    invariant count == 0 or play.notice is none
+
+    if not play.undo() { return false }
+  }
+
+  hint_goes_on(play, puzzle, atlas)
+}
+
+// Whether the next hint gives some letters, unless nobody is left to move.
+fn hint_goes_on(take play: Play, puzzle: Puzzle, atlas: Atlas) -> Bool {
+  claim if follows((old play).crossing, (old play).crossing.moves.size, (old play).plan)
+      and (old play).notice is none | some(:unavailable(_)) {
+    result
+  }
+
+  play.draft() is none
+    or (play.hint(puzzle, atlas) and play.notice is some(:hinted_start(_) | :hinted_word))
 }

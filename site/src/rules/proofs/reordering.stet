@@ -1,0 +1,166 @@
+// Five routes that get everyone over do so in any order, so a plan outlasts a change of traveler.
+part of advice
+
+spec fn place(routes: [Move], move: Move) -> Int { routes.find(move) else -1 }
+
+// These are sorted by whose turn comes first, and are otherwise in the routes' order.
+spec fn is_in_turn(start: Crossing, next: Traveler, routes: [Move], moves: [Move]) -> Bool {
+  every j in 0..moves.size {
+    every i in 0..j {
+      (first, second) = (turn(start, next, moves[i].traveler), turn(start, next, moves[j].traveler))
+      first < second or (first == second and place(routes, moves[i]) < place(routes, moves[j]))
+    }
+  }
+}
+
+proof fn has_one_place(bridge: Bridge, routes: [Move]) {
+  require keeps_rules(bridge, routes)
+  claim every i in 0..routes.size { place(routes, routes[i]) == i }
+}
+
+proof fn lands_once(bridge: Bridge, routes: [Move], landing: Int, later: Int) {
+  require keeps_rules(bridge, routes) and 0 <= landing < later < routes.size
+  require bridge.lands(routes[landing].path)
+  claim routes[landing].traveler != routes[later].traveler
+  decreases later
+
+  prove carries_on(bridge, routes[..later], routes[later])
+
+  if landing < later - 1 { lands_once(bridge, routes, landing, later - 1) }
+}
+
+proof fn ends_ashore(bridge: Bridge, routes: [Move]) {
+  require gets_all_over(bridge, routes)
+  claim routes.size > 0 and bridge.lands(routes[routes.size - 1].path)
+
+  prove any move in routes { move.traveler == :hare }
+
+  last = routes.size - 1
+  prove every i in 0..last {
+    if bridge.lands(routes[i].path) { routes[i].traveler != routes[last].traveler }
+  } by {
+    lands_once(bridge, routes, i, last)
+  }
+}
+
+proof fn rest_is_unwalked(start: Crossing, routes: [Move]) {
+  require keeps_rules(start.bridge, routes) and routes.starts_with(start.moves)
+  claim routes.filter(move => not start.is_across(move.traveler) and not start.moves.has(move))
+    == routes[start.moves.size..]
+
+  rest = routes[start.moves.size..]
+  has_one_place(start.bridge, routes)
+  prove every later in start.moves.size..routes.size {
+    every i in 0..start.moves.size {
+      if start.bridge.lands(routes[i].path) { routes[i].traveler != routes[later].traveler }
+    }
+  } by {
+    lands_once(start.bridge, routes, i, later)
+  }
+
+  prove every move in rest {
+    not start.is_across(move.traveler) and not start.moves.has(move)
+  }
+
+  prove rest.filter(move => not start.is_across(move.traveler) and not start.moves.has(move))
+    == rest
+  prove start.moves.filter(
+    move => not start.is_across(move.traveler) and not start.moves.has(move)
+  ).size == 0
+  prove routes == start.moves + rest
+}
+
+proof fn sorted_rest_is_in_turn(start: Crossing, next: Traveler, routes: [Move], left: [Move]) {
+  require keeps_rules(start.bridge, routes) and routes.starts_with(start.moves)
+  require is_permutation(left, routes[start.moves.size..])
+  require every j in 0..left.size {
+    every i in 0..j {
+      turn(start, next, left[i].traveler) < turn(start, next, left[j].traveler)
+        or (turn(start, next, left[i].traveler) == turn(start, next, left[j].traveler)
+          and appears_before(routes[start.moves.size..], left[i], left[j]))
+    }
+  }
+
+  claim is_permutation(start.moves + left, routes)
+  claim is_in_turn(start, next, routes, start.moves + left)
+
+  has_one_place(start.bridge, routes)
+  prove routes == start.moves + routes[start.moves.size..]
+  prove every i, move in start.moves {
+    turn(start, next, move.traveler) == 0 and place(routes, move) == i
+  }
+
+  prove every move in left { place(routes, move) >= start.moves.size }
+  prove is_in_turn(start, next, routes, left)
+}
+
+proof fn any_order_works(start: Crossing, next: Traveler, routes: [Move], moves: [Move]) {
+  require gets_all_over(start.bridge, routes)
+  require is_permutation(moves, routes) and is_in_turn(start, next, routes, moves)
+  claim gets_all_over(start.bridge, moves)
+
+  prove every i in 0..moves.size {
+    is_walkable_word(start.bridge, moves[i].path) and carries_on(start.bridge, moves[..i], moves[i])
+  } by {
+    still_carries_on(start, next, routes, moves, i)
+  }
+
+  prove every slab in 0..start.bridge.slabs.size {
+    moves.sum(move => wear(move, slab)) == routes.sum(move => wear(move, slab))
+  }
+}
+
+// Two words that follow each other in a route still do.
+proof fn stay_together(start: Crossing, next: Traveler, routes: [Move], moves: [Move], at: Int) {
+  require keeps_rules(start.bridge, routes)
+  require is_permutation(moves, routes) and is_in_turn(start, next, routes, moves)
+  require 0 <= at < routes.size - 1 and not start.bridge.lands(routes[at].path)
+  claim place(moves, routes[at]) >= 0
+    and place(moves, routes[at + 1]) == place(moves, routes[at]) + 1
+
+  has_one_place(start.bridge, routes)
+  prove carries_on(start.bridge, routes[..at + 1], routes[at + 1])
+  prove routes[at].traveler == routes[at + 1].traveler
+  (i, j) = (place(moves, routes[at]), place(moves, routes[at + 1]))
+  prove 0 <= i < moves.size and moves[i] == routes[at]
+  prove 0 <= j < moves.size and moves[j] == routes[at + 1]
+  prove i < j
+  prove if i + 1 < j { at < place(routes, moves[i + 1]) < at + 1 }
+}
+
+proof fn still_carries_on(start: Crossing, next: Traveler, routes: [Move], moves: [Move], i: Int) {
+  require gets_all_over(start.bridge, routes)
+  require is_permutation(moves, routes) and is_in_turn(start, next, routes, moves)
+  require 0 <= i < moves.size
+  claim is_walkable_word(start.bridge, moves[i].path)
+    and carries_on(start.bridge, moves[..i], moves[i])
+
+  bridge = start.bridge
+  at = place(routes, moves[i])
+  prove every move in moves {
+    0 <= place(routes, move) < routes.size and routes[place(routes, move)] == move
+  }
+
+  prove every j in 0..moves.size { place(moves, moves[j]) == j }
+  prove is_walkable_word(bridge, routes[at].path) and carries_on(bridge, routes[..at], routes[at])
+  prove every j in 0..i {
+    bridge.letters(moves[j].path) != bridge.letters(moves[i].path)
+  } by {
+    other = place(routes, moves[j])
+    prove other != at and carries_on(bridge, routes[..other], routes[other])
+  }
+
+  if i > 0 and not bridge.lands(moves[i - 1].path) {
+    before = place(routes, moves[i - 1])
+    ends_ashore(bridge, routes)
+    stay_together(start, next, routes, moves, before)
+    prove at == before + 1
+  } else {
+    if at > 0 and not bridge.lands(routes[at - 1].path) {
+      stay_together(start, next, routes, moves, at - 1)
+    }
+
+    prove at == 0 or bridge.lands(routes[at - 1].path)
+    prove every j in 0..i { moves[j].traveler != moves[i].traveler }
+  }
+}
