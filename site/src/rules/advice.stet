@@ -3,8 +3,8 @@
 import ./atlas { Atlas }
 import ./bridge { Bridge }
 import ./crossing {
-  Crossing, Move, allows_next, carries_on, gets_all_over, is_walkable_word, keeps_rules, replay,
-  wear,
+  Crossing, Move, allows_next, carries_on, ends_ashore, lands_once, gets_all_over, is_walkable_word,
+  keeps_rules, replay, wear,
 }
 import ./party { Traveler }
 import ./planner

@@ -4,6 +4,8 @@ import ./bridge { Bridge }
 import ./dictionary
 import ./party { Traveler }
 
+part proofs/crossing
+
 // One word, walked by one traveler.
 pub data Move { traveler: Traveler, path: List<Int> }
 
@@ -88,6 +90,8 @@ pub fn Crossing.is_waiting(self, traveler: Traveler) -> Bool {
 }
 
 pub fn Crossing.is_across(self, traveler: Traveler) -> Bool {
+  claim result == any move in @moves { move.traveler == traveler and @bridge.lands(move.path) }
+
   @moves.any(move => move.traveler == traveler and @bridge.lands(move.path))
 }
 
@@ -218,13 +222,46 @@ pub proof fn a_save_loses_nothing(played: Crossing) {
   prove keeps_rules(played.bridge, played.moves)
 }
 
-// Partway through moves that keep the rules, the next one is allowed.
-pub proof fn allows_next(crossing: Crossing, moves: [Move]) {
-  require keeps_rules(crossing.bridge, moves)
-  require moves.starts_with(crossing.moves) and crossing.moves.size < moves.size
-  claim crossing.allows(moves[crossing.moves.size])
-}
-
+// Whether `later` is this game, after any number of further words.
 pub spec fn Crossing.leads_to(self, later: Crossing) -> Bool {
   later.bridge == @bridge and later.moves.starts_with(@moves)
+}
+
+// The turns only run out once everyone is over.
+pub proof fn someone_may_move(crossing: Crossing) {
+  claim crossing.is_complete() == every traveler: Traveler { not crossing.may_move(traveler) }
+
+  prove keeps_rules(crossing.bridge, crossing.moves)
+
+  if crossing.is_complete() {
+    ends_ashore(crossing.bridge, crossing.moves)
+  } else if crossing.walker() is some(walker) {
+    prove crossing.may_move(walker.traveler)
+  } else {
+    prove every i in 0..crossing.moves.size { crossing.is_across(crossing.moves[i].traveler) } by {
+      lands_later(crossing, i)
+    }
+  }
+}
+
+// Nobody gets across without setting foot in every column, so there's no way round the narrows.
+pub proof fn no_column_is_skipped(crossing: Crossing, traveler: Traveler, column: Int) {
+  require crossing.is_across(traveler) and 0 <= column <= crossing.bridge.last_column
+  claim has_stood_in(crossing, traveler, column)
+
+  prove every i, move in crossing.moves {
+    if move.traveler == traveler and crossing.bridge.lands(move.path) {
+      has_stood_in(crossing, traveler, column)
+    }
+  } by {
+    came_through(crossing, i, move.path.size - 1, column)
+  }
+}
+
+spec fn has_stood_in(crossing: Crossing, traveler: Traveler, column: Int) -> Bool {
+  any move in crossing.moves {
+    move.traveler == traveler and any slab in move.path {
+      crossing.bridge.slabs.get(slab) is some(found) and found.cell.column == column
+    }
+  }
 }

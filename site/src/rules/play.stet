@@ -2,7 +2,7 @@
 // been told. These are one value so that claims can tie them together.
 import ./advice { advise, follows }
 import ./atlas { Atlas }
-import ./crossing { Crossing, Move, allows_next, gets_all_over, replay }
+import ./crossing { Crossing, Move, allows_next, gets_all_over, replay, someone_may_move }
 import ./dictionary { longest_word }
 import ./draft {
   Obstacle, after_drag, after_press, after_typing, is_open_path, paths_spelling, spells,
@@ -75,6 +75,10 @@ fn whose_turn(crossing: Crossing, chosen: Traveler) -> Traveler? {
 }
 
 pub fn Play.draft(self) -> Move? {
+  // The page shows its ending when this is none.
+  claim (result is none) == @crossing.is_complete()
+
+  proof someone_may_move(@crossing)
   Move { traveler: try whose_turn(@crossing, @chosen), path: @path }
 }
 

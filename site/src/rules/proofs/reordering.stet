@@ -18,31 +18,6 @@ proof fn has_one_place(bridge: Bridge, routes: [Move]) {
   claim every i in 0..routes.size { place(routes, routes[i]) == i }
 }
 
-proof fn lands_once(bridge: Bridge, routes: [Move], landing: Int, later: Int) {
-  require keeps_rules(bridge, routes) and 0 <= landing < later < routes.size
-  require bridge.lands(routes[landing].path)
-  claim routes[landing].traveler != routes[later].traveler
-  decreases later
-
-  prove carries_on(bridge, routes[..later], routes[later])
-
-  if landing < later - 1 { lands_once(bridge, routes, landing, later - 1) }
-}
-
-proof fn ends_ashore(bridge: Bridge, routes: [Move]) {
-  require gets_all_over(bridge, routes)
-  claim routes.size > 0 and bridge.lands(routes[routes.size - 1].path)
-
-  prove any move in routes { move.traveler == :hare }
-
-  last = routes.size - 1
-  prove every i in 0..last {
-    if bridge.lands(routes[i].path) { routes[i].traveler != routes[last].traveler }
-  } by {
-    lands_once(bridge, routes, i, last)
-  }
-}
-
 proof fn rest_is_unwalked(start: Crossing, routes: [Move]) {
   require keeps_rules(start.bridge, routes) and routes.starts_with(start.moves)
   claim routes.filter(move => not start.is_across(move.traveler) and not start.moves.has(move))
