@@ -108,3 +108,29 @@ test "a game that the first release saved opens on the same ice" {
     "E 4, T 1, V 4, E 9, Y 9, H 6",
   ]
 }
+
+fn save_of(number: Int) -> Text {
+  `{"name":{"strait":"jaws","number":` + "{number}" + `},"moves":[],"hints":3,"is_complete":false}`
+}
+
+test "the last hundred bridges are remembered, and the one before them is let go" {
+  tab = open_game()
+  games = List.filled_by(100, i => save_of(i + 1))
+  tab.store(:local, "melting-crossing", `{"games":[` + games.join(",") + "]}")
+  drag(tab, grit)
+  drag(tab, altar)
+  saved = tab.stored(:local, "melting-crossing") else panic("the game was saved")
+  expect games.filter(game => not saved.contains(game)) == [save_of(1)]
+  tab.reload()
+  expect words(tab) == "GRIT · ALTAR"
+}
+
+test "starting over is saved, and doesn't forget the hints" {
+  tab = open_game()
+  drag(tab, grit)
+  tab.click("Hint")
+  tab.click("Bridges")
+  tab.click("Start this bridge over")
+  tab.reload()
+  expect words(tab) == "" and tab.texts(css(".hints dd")) == ["1"]
+}
