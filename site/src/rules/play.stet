@@ -140,6 +140,14 @@ pub fn Play.type_letter(edit self, letter: u8) {
 }
 
 pub fn Play.try_other_path(edit self) {
+  claim @crossing == old @crossing and @chosen == old @chosen
+  claim if whose_turn(@crossing, @chosen) is some(traveler) {
+    paths = (old self).same_letters(traveler)
+    every place, path in paths {
+      if path == old @path { @path == paths[(place + 1) % paths.size] }
+    }
+  }
+
   move = @draft() else return
   paths = @same_letters(move.traveler)
   place = paths.find(@path) else return

@@ -11,10 +11,11 @@ pub fn can_be_tapped(before: Play, move: Move) -> Bool {
       play.is_spelling(before.crossing, move.traveler, move.path[..count])
     }
 
+    proof if before.crossing.allows(move) { next_step_is_open(before.crossing, move, count) }
     if not play.press(slab) { return false }
   }
 
-  walks(play, move)
+  walks(play, before.crossing, move)
 }
 
 pub fn can_be_dragged(before: Play, move: Move) -> Bool {
@@ -26,13 +27,14 @@ pub fn can_be_dragged(before: Play, move: Move) -> Bool {
       play.is_spelling(before.crossing, move.traveler, move.path[..count])
     }
 
+    proof if before.crossing.allows(move) { next_step_is_open(before.crossing, move, count) }
     was_taken = if count == 0 { play.press(slab) } else { play.drag_to(slab) }
 
     // The pointer goes on moving while it's over a slab.
     if not was_taken or play.drag_to(slab) { return false }
   }
 
-  walks(play, move)
+  walks(play, before.crossing, move)
 }
 
 // The letters are typed, and then the arrow key is pressed until the path is the right one.
@@ -55,22 +57,21 @@ pub fn can_be_typed(before: Play, move: Move) -> Bool {
   }
 
   paths = paths_spelling(before.crossing, move.traveler, letters)
-  from = paths.find(play.path) else return false
   to = paths.find(move.path) else return false
-  presses = if to >= from { to - from } else { to + paths.size - from }
-  for count in 0..presses {
+  var place = paths.find(play.path) else return false
+  while place != to {
+    invariant 0 <= place < paths.size
     invariant if before.crossing.allows(move) {
-      play.is_spelling(
-        before.crossing,
-        move.traveler,
-        paths[if from + count < paths.size { from + count } else { from + count - paths.size }],
-      )
+      play.is_spelling(before.crossing, move.traveler, paths[place])
     }
 
+    decreases if place <= to { to - place } else { to + paths.size - place }
+
     play.try_other_path()
+    place = (place + 1) % paths.size
   }
 
-  walks(play, move)
+  walks(play, before.crossing, move)
 }
 
 spec fn Play.is_spelling(self, crossing: Crossing, traveler: Traveler, path: [Int]) -> Bool {
@@ -87,12 +88,16 @@ fn made_ready(take play: Play, traveler: Traveler) -> Play {
   play
 }
 
-fn walks(take play: Play, move: Move) -> Bool {
-  claim if (old play).crossing.allows(move)
-      and (old play).is_spelling((old play).crossing, move.traveler, move.path) {
+fn walks(take play: Play, crossing: Crossing, move: Move) -> Bool {
+  claim if crossing.allows(move) and (old play).is_spelling(crossing, move.traveler, move.path) {
     result
   }
 
-  moves = play.crossing.moves + [move]
-  play.walk() and play.crossing.moves == moves
+  play.walk() and play.crossing.moves == crossing.moves + [move]
+}
+
+proof fn next_step_is_open(crossing: Crossing, move: Move, count: Int) {
+  require crossing.allows(move) and 0 <= count < move.path.size
+  claim move.path[..count] + [move.path[count]] == move.path[..count + 1]
+  claim is_open_path(crossing, move.traveler, move.path[..count] + [move.path[count]])
 }
