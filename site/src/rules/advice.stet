@@ -3,8 +3,8 @@
 import ./atlas { Atlas }
 import ./bridge { Bridge }
 import ./crossing {
-  Crossing, Move, allows_next, carries_on, ends_ashore, lands_once, gets_all_over, is_walkable_word,
-  keeps_rules, replay, wear,
+  Crossing, Move, allows_next, carries_on, ends_ashore, gets_all_over, is_walkable_word,
+  keeps_rules, lands_once, replay, wear,
 }
 import ./party { Traveler }
 import ./planner
@@ -38,11 +38,6 @@ pub fn advise(
   }
 
   for kept in reverse 0..=crossing.moves.size {
-    invariant every count in kept + 1..=crossing.moves.size {
-      not follows(crossing, count, last_plan)
-        and not follows(crossing, count, puzzle.solution.moves)
-    }
-
     prove keeps_rules(crossing.bridge, crossing.moves[..kept])
     start = replay(puzzle.bridge(), crossing.moves[..kept])
     found = finish(start, last_plan, next)
@@ -74,9 +69,7 @@ fn finish(start: Crossing, routes: [Move], next: Traveler) -> Crossing? {
 
   var plan = start
   left = moves_left(start, routes, next)
-  for count, move in left {
-    invariant plan.bridge == start.bridge and plan.moves == start.moves + left[..count]
-
+  for move in left {
     proof if is_on_course { allows_next(plan, start.moves + left) }
     plan.walk(move) catch _ { return none }
   }

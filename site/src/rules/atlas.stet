@@ -43,20 +43,7 @@ pub fn Atlas.new(bridge: Bridge) -> Atlas {
   slabs = bridge.all_slabs()
   neighbors = slabs.map(slab => slabs.filter(other => bridge.are_neighbors(slab, other)))
   var words_from = List<List<Spelling>>()
-  for slab in 0..bridge.slabs.size {
-    invariant words_from.size == slab
-    invariant every path: List<Int> {
-      if is_walkable_word(bridge, path) and path[0] < slab {
-        lists_word(bridge, words_from[path[0]], path)
-      }
-    }
-
-    prove every path: List<Int> {
-      if path.first() == slab { path.starts_with([slab]) }
-    }
-
-    words_from.push(spellings(bridge, neighbors, [slab]))
-  }
+  for slab in 0..bridge.slabs.size { words_from.push(spellings(bridge, neighbors, [slab])) }
 
   Atlas { bridge, neighbors, words_from }
 }

@@ -218,8 +218,6 @@ pub fn replay(bridge: Bridge, moves: [Move]) -> Crossing {
 // Any game that can be played comes back from its moves as it was, with none of them lost.
 pub proof fn a_save_loses_nothing(played: Crossing) {
   claim replay(played.bridge, played.moves) == played
-
-  prove keeps_rules(played.bridge, played.moves)
 }
 
 // Whether `later` is this game, after any number of further words.
@@ -231,13 +229,9 @@ pub spec fn Crossing.leads_to(self, later: Crossing) -> Bool {
 pub proof fn someone_may_move(crossing: Crossing) {
   claim crossing.is_complete() == every traveler: Traveler { not crossing.may_move(traveler) }
 
-  prove keeps_rules(crossing.bridge, crossing.moves)
-
   if crossing.is_complete() {
     ends_ashore(crossing.bridge, crossing.moves)
-  } else if crossing.walker() is some(walker) {
-    prove crossing.may_move(walker.traveler)
-  } else {
+  } else if crossing.walker() is none {
     prove every i in 0..crossing.moves.size { crossing.is_across(crossing.moves[i].traveler) } by {
       lands_later(crossing, i)
     }

@@ -92,14 +92,7 @@ proof fn starts_alike(start: [u8], between: [u8], word: [u8]) {
   claim if start <= between and between <= word { between.starts_with(start) }
   decreases start.size
 
-  less_past(word, start, start.size)
-  if start.size > 0 and between.size > 0 {
-    less_past(between, start, 0)
-    less_past(word, between, 0)
-    if between[0] == start[0] {
-      less_past(between, start, 1)
-      less_past(word, between, 1)
-      starts_alike(start[1..], between[1..], word[1..])
-    }
+  if start.size > 0 and between.size > 0 and between[0] == start[0] {
+    starts_alike(start[1..], between[1..], word[1..])
   }
 }

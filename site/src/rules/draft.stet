@@ -108,11 +108,6 @@ pub fn paths_spelling(crossing: Crossing, traveler: Traveler, letters: [u8]) -> 
     invariant paths.all_distinct(path => path)
 
     paths = one_letter_on(crossing, traveler, paths, letter)
-    prove every path: List<Int> {
-      paths.has(path) == spells(crossing, traveler, path, letters[..count + 1])
-    } by {
-      spells_one_more(crossing, traveler, path, letters[..count + 1])
-    }
   }
 
   paths.sorted_by(path => path.last().map(slab => -Int(slabs[slab].cell.column)) else 0)
@@ -141,8 +136,6 @@ fn one_letter_on(
         == (ends_on(crossing, traveler, path, letter) and paths[..done].has(path[..path.size - 1]))
     }
 
-    invariant longer.all_distinct(path => path)
-
     steps = next_slabs(crossing, Move { traveler, path: start })
     for taken, slab in steps {
       invariant every path: List<Int> {
@@ -151,8 +144,6 @@ fn one_letter_on(
             and (paths[..done].has(path[..path.size - 1])
               or (path[..path.size - 1] == start and steps[..taken].has(path[path.size - 1]))))
       }
-
-      invariant longer.all_distinct(path => path)
 
       if crossing.bridge.slabs[slab].letter == letter { longer.push(start + [slab]) }
     }
@@ -165,13 +156,6 @@ spec fn ends_on(crossing: Crossing, traveler: Traveler, path: [Int], letter: u8)
   path.size > 0
     and is_open_path(crossing, traveler, path)
     and crossing.bridge.slabs[path[path.size - 1]].letter == letter
-}
-
-proof fn spells_one_more(crossing: Crossing, traveler: Traveler, path: [Int], letters: [u8]) {
-  require letters.size > 0
-  claim spells(crossing, traveler, path, letters)
-    == (ends_on(crossing, traveler, path, letters[letters.size - 1])
-      and spells(crossing, traveler, path[..path.size - 1], letters[..letters.size - 1]))
 }
 
 // The path after a letter is typed. It stays on the slabs that it has, if they lead to that letter.

@@ -8,13 +8,12 @@ pub proof fn allows_next(crossing: Crossing, moves: [Move]) {
   claim crossing.allows(moves[crossing.moves.size])
 }
 
+// Nobody moves again once they have landed.
 pub proof fn lands_once(bridge: Bridge, routes: [Move], landing: Int, later: Int) {
   require keeps_rules(bridge, routes) and 0 <= landing < later < routes.size
   require bridge.lands(routes[landing].path)
   claim routes[landing].traveler != routes[later].traveler
   decreases later
-
-  prove carries_on(bridge, routes[..later], routes[later])
 
   if landing < later - 1 { lands_once(bridge, routes, landing, later - 1) }
 }
@@ -22,8 +21,6 @@ pub proof fn lands_once(bridge: Bridge, routes: [Move], landing: Int, later: Int
 pub proof fn ends_ashore(bridge: Bridge, routes: [Move]) {
   require gets_all_over(bridge, routes)
   claim routes.size > 0 and bridge.lands(routes[routes.size - 1].path)
-
-  prove any move in routes { move.traveler == :hare }
 
   last = routes.size - 1
   prove every i in 0..last {
@@ -33,13 +30,13 @@ pub proof fn ends_ashore(bridge: Bridge, routes: [Move]) {
   }
 }
 
+// With nobody on the ice, whoever has set out is over.
 proof fn lands_later(crossing: Crossing, i: Int) {
   require crossing.walker() is none and 0 <= i < crossing.moves.size
   claim crossing.is_across(crossing.moves[i].traveler)
   decreases crossing.moves.size - i
 
   if not crossing.bridge.lands(crossing.moves[i].path) and i + 1 < crossing.moves.size {
-    prove carries_on(crossing.bridge, crossing.moves[..i + 1], crossing.moves[i + 1])
     lands_later(crossing, i + 1)
   }
 }

@@ -31,7 +31,6 @@ pub fn goes_on_after_a_retreat(shown: Play, puzzle: Puzzle, atlas: Atlas) -> Boo
   some(:hinted_retreat(words)) = shown.notice else return false
   var play = shown
   for count in 0..words {
-    invariant play.crossing.bridge == shown.crossing.bridge and play.plan == shown.plan
     invariant play.crossing.moves == shown.crossing.moves[..shown.crossing.moves.size - count]
     invariant count == 0 or play.notice is none
 

@@ -13,18 +13,19 @@ spec fn is_in_turn(start: Crossing, next: Traveler, routes: [Move], moves: [Move
   }
 }
 
+// No word is walked twice.
 proof fn has_one_place(bridge: Bridge, routes: [Move]) {
   require keeps_rules(bridge, routes)
   claim every i in 0..routes.size { place(routes, routes[i]) == i }
 }
 
+// Dropping what's been walked, and whoever is over, leaves just the rest of the routes.
 proof fn rest_is_unwalked(start: Crossing, routes: [Move]) {
   require keeps_rules(start.bridge, routes) and routes.starts_with(start.moves)
   claim routes.filter(move => not start.is_across(move.traveler) and not start.moves.has(move))
     == routes[start.moves.size..]
 
   rest = routes[start.moves.size..]
-  has_one_place(start.bridge, routes)
   prove every later in start.moves.size..routes.size {
     every i in 0..start.moves.size {
       if start.bridge.lands(routes[i].path) { routes[i].traveler != routes[later].traveler }
@@ -33,16 +34,11 @@ proof fn rest_is_unwalked(start: Crossing, routes: [Move]) {
     lands_once(start.bridge, routes, i, later)
   }
 
-  prove every move in rest {
-    not start.is_across(move.traveler) and not start.moves.has(move)
-  }
-
   prove rest.filter(move => not start.is_across(move.traveler) and not start.moves.has(move))
     == rest
   prove start.moves.filter(
     move => not start.is_across(move.traveler) and not start.moves.has(move)
   ).size == 0
-  prove routes == start.moves + rest
 }
 
 proof fn sorted_rest_is_in_turn(start: Crossing, next: Traveler, routes: [Move], left: [Move]) {
@@ -60,10 +56,6 @@ proof fn sorted_rest_is_in_turn(start: Crossing, next: Traveler, routes: [Move],
   claim is_in_turn(start, next, routes, start.moves + left)
 
   has_one_place(start.bridge, routes)
-  prove routes == start.moves + routes[start.moves.size..]
-  prove every i, move in start.moves {
-    turn(start, next, move.traveler) == 0 and place(routes, move) == i
-  }
 
   prove every move in left { place(routes, move) >= start.moves.size }
   prove is_in_turn(start, next, routes, left)
@@ -80,6 +72,7 @@ proof fn any_order_works(start: Crossing, next: Traveler, routes: [Move], moves:
     still_carries_on(start, next, routes, moves, i)
   }
 
+  // The same steps wear the ice as much in any order.
   prove every slab in 0..start.bridge.slabs.size {
     moves.sum(move => wear(move, slab)) == routes.sum(move => wear(move, slab))
   }
@@ -94,12 +87,12 @@ proof fn stay_together(start: Crossing, next: Traveler, routes: [Move], moves: [
     and place(moves, routes[at + 1]) == place(moves, routes[at]) + 1
 
   has_one_place(start.bridge, routes)
-  prove carries_on(start.bridge, routes[..at + 1], routes[at + 1])
   prove routes[at].traveler == routes[at + 1].traveler
   (i, j) = (place(moves, routes[at]), place(moves, routes[at + 1]))
   prove 0 <= i < moves.size and moves[i] == routes[at]
   prove 0 <= j < moves.size and moves[j] == routes[at + 1]
-  prove i < j
+
+  // Anything that was sorted between them would have had to come between them in the route.
   prove if i + 1 < j { at < place(routes, moves[i + 1]) < at + 1 }
 }
 
@@ -120,16 +113,12 @@ proof fn still_carries_on(start: Crossing, next: Traveler, routes: [Move], moves
   prove is_walkable_word(bridge, routes[at].path) and carries_on(bridge, routes[..at], routes[at])
   prove every j in 0..i {
     bridge.letters(moves[j].path) != bridge.letters(moves[i].path)
-  } by {
-    other = place(routes, moves[j])
-    prove other != at and carries_on(bridge, routes[..other], routes[other])
   }
 
   if i > 0 and not bridge.lands(moves[i - 1].path) {
     before = place(routes, moves[i - 1])
     ends_ashore(bridge, routes)
     stay_together(start, next, routes, moves, before)
-    prove at == before + 1
   } else {
     if at > 0 and not bridge.lands(routes[at - 1].path) {
       stay_together(start, next, routes, moves, at - 1)
