@@ -4,6 +4,8 @@ part of play
 
 pub fn can_be_tapped(before: Play, move: Move) -> Bool {
   claim if before.crossing.allows(move) { result }
+  claim never panics
+  claim terminates
 
   var play = made_ready(before, move.traveler)
   for count, slab in move.path {
@@ -20,6 +22,8 @@ pub fn can_be_tapped(before: Play, move: Move) -> Bool {
 
 pub fn can_be_dragged(before: Play, move: Move) -> Bool {
   claim if before.crossing.allows(move) { result }
+  claim never panics
+  claim terminates
 
   var play = made_ready(before, move.traveler)
   for count, slab in move.path {
@@ -40,6 +44,8 @@ pub fn can_be_dragged(before: Play, move: Move) -> Bool {
 // The letters are typed, and then the arrow key is pressed until the path is the right one.
 pub fn can_be_typed(before: Play, move: Move) -> Bool {
   claim if before.crossing.allows(move) { result }
+  claim never panics
+  claim terminates
 
   var play = made_ready(before, move.traveler)
   letters = before.crossing.bridge.letters(move.path)
