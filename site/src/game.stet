@@ -4,7 +4,7 @@ import ./rules/atlas { Atlas }
 import ./rules/crossing { Crossing, replay }
 import ./rules/party { Traveler }
 import ./rules/play { Play }
-import ./rules/puzzle { BridgeName, build }
+import ./rules/puzzle { BridgeName, Puzzle, build }
 import ./rules/score { Score }
 import ./saves { SavedGame }
 
@@ -14,7 +14,7 @@ var home = saves.unfinished() else BridgeName { strait: :sound, number: address.
 pub var name = address.requested else @home
 live saved = saves.find(@name)
 pub var puzzle = build(@name)
-var current = Play(replay(@puzzle.bridge(), @saved?.moves else []))
+var current = resumed(@puzzle, @saved)
 var hints_taken: u32 = @saved?.hints else 0
 
 pub live crossing = @current.crossing
@@ -47,7 +47,11 @@ task follow_saves {
 
 fn restore() {
   @hints_taken = @saved?.hints else 0
-  @current = Play(replay(@puzzle.bridge(), @saved?.moves else []))
+  @current = resumed(@puzzle, @saved)
+}
+
+fn resumed(puzzle: Puzzle, saved: SavedGame?) -> Play {
+  Play(replay(puzzle.bridge(), saved?.moves else []), plan: saved?.plan else [])
 }
 
 fn to_save() -> SavedGame {
@@ -56,6 +60,7 @@ fn to_save() -> SavedGame {
     moves: @crossing.moves,
     hints: @hints_taken,
     is_complete: @crossing.is_complete(),
+    plan: @current.plan,
   }
 }
 

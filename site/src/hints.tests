@@ -1,4 +1,4 @@
-import test_tabs { css }
+import test_tabs { css, open_tab }
 import ./player { altar, drag, grit, open_game, prompt, word }
 
 with test_tabs
@@ -51,4 +51,15 @@ test "following the hints from a word of one's own gets everyone over" {
 
   expect tab.is_visible("Everyone is across!") and tab.has_text(css(".bear .words"), "WEST")
   expect tab.name_of(css(".stars li:last-child")) == "No hints: missed"
+}
+
+// A new search finds no way on after PAR and ACE, though the hint that gave ACE had one.
+test "a player who has followed a hint isn't sent back after a reload" {
+  tab = open_tab("/?strait=jaws&bridge=12")
+  tab.set_frame_rate(1)
+  for key in ["1", "p", "a", "r", "enter", "?", "?", "enter"] { tab.press(key) }
+  expect tab.texts(css(".hare .words")) == ["PAR · ACE"]
+  tab.reload()
+  tab.double_click("Hint")
+  expect prompt(tab) == "Everyone can still get across if you walk this."
 }

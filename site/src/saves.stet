@@ -1,5 +1,5 @@
-// The games that this browser remembers. Only the moves are kept, and they're walked again under
-// the rules when a game is opened, so a damaged save can't break one.
+// The games that this browser remembers. Only moves are kept, and they're walked again under the
+// rules before they're used, so a damaged save can't break a game.
 import json { Json }
 import storage
 import ./rules/crossing { Move }
@@ -7,7 +7,15 @@ import ./rules/puzzle { BridgeName }
 
 const most_games = 100
 
-pub data SavedGame { name: BridgeName, moves: List<Move>, hints: u32, is_complete: Bool }
+pub data SavedGame {
+  name: BridgeName,
+  moves: List<Move>,
+  hints: u32,
+  is_complete: Bool,
+  // The crossing that the last hint came from, which a new search might not find again.
+  plan: List<Move> = [],
+}
+
 SavedGame is Json
 
 // The latest to be played is last.

@@ -110,7 +110,9 @@ test "a game that the first release saved opens on the same ice" {
 }
 
 fn save_of(number: Int) -> Text {
-  `{"name":{"strait":"jaws","number":` + "{number}" + `},"moves":[],"hints":3,"is_complete":false}`
+  `{"name":{"strait":"jaws","number":`
+    + "{number}"
+    + `},"moves":[],"hints":3,"is_complete":false,"plan":[]}`
 }
 
 test "the last hundred bridges are remembered, and the one before them is let go" {

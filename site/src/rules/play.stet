@@ -33,7 +33,7 @@ pub type Play {
   chosen: Traveler = :bear,
   path: List<Int> = [],
   // The crossing that the last hint came from.
-  plan: List<Move> = [],
+  pub readonly plan: List<Move>,
 }
   // The word that's being spelled is always on a path that would hold whoever's turn it is.
   claim if whose_turn(@crossing, @chosen) is some(traveler) {
@@ -61,7 +61,8 @@ spec fn hinted_move(crossing: Crossing, chosen: Traveler, plan: [Move]) -> Move?
   if is_way_on and whose_turn(crossing, chosen) == next.traveler { next } else { none }
 }
 
-pub fn Play.new(crossing: Crossing) -> Play { Play { crossing } }
+// `plan` can be any moves at all, since a hint walks them under the rules before it uses them.
+pub fn Play.new(crossing: Crossing, plan: [Move] = []) -> Play { Play { crossing, plan } }
 
 // Whose turn it is. Unless the player says otherwise that's the heaviest, who needs the best ice.
 // It's none once everyone is over.

@@ -35,3 +35,9 @@ test "a hint finishes the word that the player has begun, and replaces any other
   for letter in typed.bytes { play.type_letter(letter) }
   expect play.hint(first_puzzle, Atlas(first_puzzle.bridge())) and word(play) == shown
 }
+
+test "a saved plan that's been damaged is passed over" (plan: List<Move>) {
+  var play = Play(Crossing(first_puzzle.bridge()), plan: plan)
+  play.choose(:wolf)
+  expect play.hint(first_puzzle, Atlas(first_puzzle.bridge())) and word(play) == "WE"
+}
