@@ -43,30 +43,56 @@ Where the brief is silent:
 
 ## What's proved, and what's only tested
 
-**Proved** (in site/src/rules):
+**Proved** (in site/src/rules, with the longer proofs in its proofs/ folder):
 
-- Every state of a game keeps rules 1, 2, 3, 6 and 7, and has no slab twice in a word. That includes
-  a state that comes from Undo or from a save.
-- A word is accepted exactly when those rules allow it, and one that's refused changes nothing.
-  Undo removes just the last word. Looking a word up is proved to accept only what's in the list,
-  but that it finds all of them is only tested, as is their length.
-- Rule 4 is checked on every call: the builder walks its five routes under the rules, and starts
-  again if they don't get everyone over. What's proved is that no bridge gets past without that.
-  That the builder finishes is only tested. All 299,997 bridges were also built once, by hand.
-- The plan behind a hint is a whole crossing that keeps the rules, and starts with those of your
-  words that it doesn't tell you to take back. Picking the hinted word out of it is only tested.
-  The search can miss a way that exists, so a hint may send you further back than you need to go.
+- **The rules.** Every state of a game keeps rules 1, 2, 3, 5, 6 and 7, including one that comes
+  from Undo or from a save. A word is accepted exactly when those rules allow it, and one that's
+  refused changes neither the ice nor the words. Undo removes just the last word. Nobody gets across
+  without stepping in every column, and the turns run out exactly when all five are over.
+- **The words.** Looking one up finds exactly those in the list, and each has 3 to 7 letters. Reading
+  the list from its file is only tested.
+- **Saves.** Saved moves are walked again up to the first that the rules refuse, so on the same
+  bridge a real game loses none. Writing them to the browser and reading them back is only tested.
+- **Entering a word.** From any state of a game, every word that the rules allow can be entered and
+  walked on each of its paths: by tapping, by dragging, and by typing it and pressing →. The proof
+  starts from which slab or letter was pressed. Working that out from the pointer or a key, and
+  walking when a drag is let go, are only tested.
+- **Stranded.** Someone who's found to be stranded can't get across, however the game goes on,
+  unless a word is taken back. That everyone with no chain of words left is found is only tested,
+  against a slow search.
+- **Hints.** While a hint is giving a whole word, that word is the next in a crossing that keeps the
+  rules, starts with your words and gets everyone over. A hint's two letters start such a word. A
+  hint never takes back words that followed the last hint's plan or the built-in routes. So after
+  you walk a hinted word, or take back as many as it says, the next hint goes on from there.
+  After words of your own it relies on a search, which is only tested. That can miss a way that
+  exists, so a hint may send you further back than you need to go.
 
-**Only tested:** the "Stranded" warning, the use of everyday words in the built-in routes, the
-totals and stars, the pointer and keys, addresses, saving, and the drawing. The tests read slabs,
-travelers and trails back from the canvas by their colors. They check the letters and numbers that
-are handed to it, but not how those are painted.
+Apart from entering a word, these are about calls that return, and don't rule out a panic or a hang.
+No proof covers the views, or how game.stet joins them to the rules.
+
+**Checked as it runs:**
+
+- Rule 4, on every call: the builder walks its five routes under the rules, and starts again if they
+  don't get everyone over. What's proved is that no bridge gets past without that. That the builder
+  finishes is only tested. All 299,997 bridges were also built once, by hand.
+- That hints and "Stranded" are worked out on the bridge that's being played.
+
+**Only tested:**
+
+- That links and saves keep their bridges. Tests pin every slab and route of 465 bridges in each
+  strait (the first 365, and a spread of the rest), both word lists, and a save from the first
+  release. The other bridges aren't compared.
+- The use of everyday words in the built-in routes, that a hint is for the traveler you chose, the
+  totals and stars, addresses, the sentences on the page, and the drawing. The tests read slabs,
+  travelers and trails back from the canvas by their colors. They check the letters and numbers that
+  are handed to it, but not how those are painted.
 
 **Neither:** how it sounds, and how it works in a real screen reader.
 
 ## The code
 
-- site/src/rules has the game, with no vars or views. Start with crossing.stet.
+- site/src/rules has the game, with no vars or views. Start with crossing.stet, and then
+  play.stet, which has all that a player can do.
 - site/src/scene paints the canvas.
 - site/src/game.stet has the state, and the files beside it have the views and the input.
 
@@ -77,4 +103,5 @@ leaves out extra/undo, since taking back a word is one of the proved rules, and 
 The 28,001 accepted words are taken from the American English spelling list that comes with Vim,
 less names, most abbreviations, and slurs. That list's license hasn't been checked, so do that
 before publishing. The 2,933 everyday words that bridges are built from were picked by hand.
-Changing those, or the builder, changes the bridges that links and saved games lead to.
+Changing those, or the builder, changes the bridges that links and saved games lead to, and
+dropping an accepted word cuts short any save that used it.
