@@ -78,6 +78,9 @@ fn whose_turn(crossing: Crossing, chosen: Traveler) -> Traveler? {
 pub fn Play.draft(self) -> Move? {
   // The page shows its ending when this is none.
   claim (result is none) == @crossing.is_complete()
+  claim if result is some(move) {
+    move.path == @path and whose_turn(@crossing, @chosen) == move.traveler
+  }
 
   proof someone_may_move(@crossing)
   Move { traveler: try whose_turn(@crossing, @chosen), path: @path }
@@ -202,6 +205,14 @@ pub fn Play.hint(edit self, puzzle: Puzzle, atlas: Atlas) -> Bool {
       and old @notice is not some(:hinted_word | :hinted_retreat(_)))
   claim if result and follows(@crossing, @crossing.moves.size, old @plan) {
     @notice is some(:hinted_start(_) | :hinted_word)
+  }
+
+  // The player isn't told to take back a word that followed the last plan or the built-in routes.
+  claim if result and @notice is some(:hinted_retreat(words)) {
+    every count in @crossing.moves.size - words + 1..=@crossing.moves.size {
+      not follows(@crossing, count, old @plan)
+        and not follows(@crossing, count, puzzle.solution.moves)
+    }
   }
 
   move = @draft() else return false
