@@ -63,3 +63,14 @@ test "a player who has followed a hint isn't sent back after a reload" {
   tab.double_click("Hint")
   expect prompt(tab) == "Everyone can still get across if you walk this."
 }
+
+// FALL can be spelled on two paths from the hinted FA, and the hints only have a way on from one.
+test "a player who types the rest of a hinted word isn't sent back" {
+  tab = open_tab("/?strait=jaws&bridge=116")
+  tab.set_frame_rate(1)
+  tab.press("?")
+  expect word(tab) == "FA"
+  for key in ["l", "l", "enter", "?", "?"] { tab.press(key) }
+  expect tab.texts(css(".bear .words")) == ["FALL"]
+  expect prompt(tab) == "Everyone can still get across if you walk this."
+}
