@@ -24,6 +24,33 @@ pub fn goes_on_after_its_word(shown: Play, puzzle: Puzzle, atlas: Atlas, next: T
   hint_goes_on(play, puzzle, atlas)
 }
 
+// So it does if the player types the word's other letters, or all of them after clearing it.
+pub fn goes_on_after_typing_its_word(shown: Play, puzzle: Puzzle, atlas: Atlas) -> Bool {
+  spec has_begun = hinted_move(shown.crossing, shown.chosen, shown.plan) is some(next)
+    and next.path.starts_with(shown.path)
+  claim if has_begun { result }
+  claim if shown.notice is some(:hinted_start(_)) { result }
+
+  move = shown.plan.get(shown.crossing.moves.size) else return false
+  letters = shown.crossing.bridge.letters(move.path)
+  var play = shown
+  proof if has_begun { allows_next(shown.crossing, shown.plan) }
+  for count in shown.path.size..letters.size {
+    invariant if has_begun {
+      play.plan == shown.plan
+        and play.is_spelling(shown.crossing, move.traveler, move.path[..count])
+    }
+
+    prove if has_begun {
+      spells(shown.crossing, move.traveler, move.path[..count + 1], letters[..count + 1])
+    }
+
+    play.type_letter(letters[count])
+  }
+
+  play.walk() and hint_goes_on(play, puzzle, atlas)
+}
+
 // Taking back as many words as a hint says is enough.
 pub fn goes_on_after_a_retreat(shown: Play, puzzle: Puzzle, atlas: Atlas) -> Bool {
   claim if shown.notice is some(:hinted_retreat(_)) { result }
