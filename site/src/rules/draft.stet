@@ -158,18 +158,23 @@ spec fn ends_on(crossing: Crossing, traveler: Traveler, path: [Int], letter: u8)
     and crossing.bridge.slabs[path[path.size - 1]].letter == letter
 }
 
-// The path after a letter is typed. It stays on the slabs that it has, if they lead to that letter.
-pub fn after_typing(crossing: Crossing, draft: Move, letter: u8) -> List<Int>? {
+// The path after a letter is typed. It stays on the slabs that it has, if they lead to that letter,
+// and where there's a choice of those it keeps to `hinted`.
+pub fn after_typing(crossing: Crossing, draft: Move, letter: u8, hinted: [Int] = []) -> List<Int>? {
   spec letters = crossing.bridge.letters(draft.path) + [letter]
   claim if result is some(path) { spells(crossing, draft.traveler, path, letters) }
   claim every other: List<Int> {
     if spells(crossing, draft.traveler, other, letters) {
-      result is some(path) and (path.starts_with(draft.path) or not other.starts_with(draft.path))
+      result is some(path)
+        and (path.starts_with(draft.path) or not other.starts_with(draft.path))
+        and (path == other or not (other.starts_with(draft.path) and hinted.starts_with(other)))
     }
   }
 
   paths = paths_spelling(crossing, draft.traveler, crossing.bridge.letters(draft.path) + [letter])
-  paths.first_where(path => path.starts_with(draft.path)) else paths.first()
+  paths.first_where(path => path.starts_with(draft.path) and hinted.starts_with(path))
+    else paths.first_where(path => path.starts_with(draft.path))
+    else paths.first()
 }
 
 pub type Verdict = empty | unfinished | dead_end | spent | ready

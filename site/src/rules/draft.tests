@@ -51,3 +51,11 @@ test "a typed letter keeps to the path so far if it can, and to ice that holds" 
   expect after_typing(crossing, move(:fox, [2, 4, 6, 3]), 'R') == [2, 4, 6, 9, 7]
   expect after_typing(crossing, move(:wolf, [2, 4, 6, 3]), 'R') is none
 }
+
+test "a typed letter follows a hint, unless the player has taken another path" {
+  crossing = after([])
+  expect after_typing(crossing, move(:fox, [2, 4, 6]), 'T') == [2, 4, 6, 9]
+  expect after_typing(crossing, move(:fox, [2, 4, 6]), 'T', hinted: [2, 4, 6, 3, 5]) == [2, 4, 6, 3]
+  expect after_typing(crossing, move(:fox, [2, 4, 6, 9]), 'E', hinted: [2, 4, 6, 3, 5])
+    == [2, 4, 6, 9, 11]
+}

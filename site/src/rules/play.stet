@@ -135,12 +135,18 @@ pub fn Play.type_letter(edit self, letter: u8) {
   move = @draft() else return
   if move.path.size == longest_word {
     @notice = :blocked(:too_long)
-  } else if after_typing(@crossing, move, letter) is some(slabs) {
+  } else if after_typing(@crossing, move, letter, hinted: @planned_path()) is some(slabs) {
     @spell(slabs)
     if @same_letters(move.traveler).size > 1 { @notice = :has_other_paths }
   } else {
     @notice = :no_such_letter(letter)
   }
+}
+
+// Where the last hint's plan goes next, unless the player has left it.
+fn Play.planned_path(self) -> List<Int> {
+  if not @plan.starts_with(@crossing.moves) { return [] }
+  @plan.get(@crossing.moves.size)?.path else []
 }
 
 pub fn Play.try_other_path(edit self) {
