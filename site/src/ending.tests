@@ -1,7 +1,7 @@
 import test_tabs { BrowserTab, TestColor, css, wait }
 import ./player {
-  color_at, drag, first_bridge, first_puzzle, layout_of, open_game, prompt, settle,
-  walk_everyone_over,
+  arm, color_at, drag, first_bridge, first_puzzle, layout_of, open_game, open_game_after, prompt,
+  settle, swipe, walk_everyone_over,
 }
 import ./rules/party { Traveler }
 import ./scene/motion { hops_of }
@@ -51,14 +51,26 @@ fn has_trail(tab: BrowserTab, traveler: Traveler) -> Bool {
   (r, g, b) == trail_color(traveler)
 }
 
+fn bold_trails(tab: BrowserTab) -> List<Traveler> {
+  Traveler.all.filter(traveler => has_trail(tab, traveler))
+}
+
 test "all five trails are drawn at the end, and one can be picked out" {
   set_time_limit(120s)
   tab = open_game()
   walk_everyone_over(tab)
   wait(15s)
-  expect Traveler.all.filter(traveler => has_trail(tab, traveler)) == Traveler.all
+  expect bold_trails(tab) == Traveler.all
   tab.hover(css(".wolf"))
-  expect Traveler.all.filter(traveler => has_trail(tab, traveler)) == [:wolf]
+  expect bold_trails(tab) == [:wolf]
+}
+
+test "someone who has played by touch sees all five trails at the end" {
+  tab = open_game_after(11)
+  tab.tap(css(".hare"))
+  swipe(tab, arm)
+  settle()
+  expect bold_trails(tab) == Traveler.all
 }
 
 test "Watch plays the crossing again from the start" {

@@ -12,7 +12,7 @@
 //            9 O 8                                               36 C 10
 //     4 C 11         15 S 7                             31 A 8            42 T 9
 //           10 N 5                                               37 T 10
-import test_tabs { BrowserTab, TestColor, css, open_tab, wait }
+import test_tabs { BrowserTab, TestColor, css, open_blank_tab, open_tab, wait }
 import ./rules/bridge { Bridge }
 import ./rules/puzzle { BridgeName, build }
 import ./scene/layout { Layout }
@@ -23,6 +23,9 @@ pub const first_bridge: Bridge = first_puzzle.bridge()
 
 pub const grit: List<Int> = [0, 6, 12, 18]
 pub const altar: List<Int> = [21, 25, 28, 34, 39]
+
+// This is the hare's, and the last of the routes' twelve words.
+pub const arm: List<Int> = [34, 39, 40]
 
 pub fn open_game() -> BrowserTab {
   tab = open_tab("/?strait=sound&bridge=1")
@@ -52,6 +55,16 @@ pub fn drag(tab: BrowserTab, path: [Int]) {
   tab.pointer_up()
 }
 
+// The same with a finger, which unlike a mouse doesn't move the focus.
+pub fn swipe(tab: BrowserTab, path: [Int]) {
+  for i, slab in path {
+    Point { x, y } = center_of(tab, slab)
+    if i == 0 { tab.finger_down(css("canvas"), x, y) } else { tab.finger_move(css("canvas"), x, y) }
+  }
+
+  tab.finger_up()
+}
+
 pub fn tap(tab: BrowserTab, slabs: [Int]) {
   for slab in slabs { drag(tab, [slab]) }
 }
@@ -66,6 +79,25 @@ pub fn walk_everyone_over(tab: BrowserTab) {
     tab.click(css(".{move.traveler.name}"))
     drag(tab, move.path)
   }
+}
+
+// Opens a game that has had the first `count` words of those routes.
+pub fn open_game_after(count: Int) -> BrowserTab {
+  moves = first_puzzle.solution.moves[..count].map(move => {
+    slabs = move.path.map(slab => "{slab}").join(",")
+    `{"traveler":"` + move.traveler.name + `","path":[` + slabs + "]}"
+  })
+
+  game = `{"name":{"strait":"sound","number":1},"hints":0,"is_complete":`
+    + "{count == first_puzzle.par()}"
+    + `,"moves":[`
+    + moves.join(",")
+    + "]}"
+  tab = open_blank_tab()
+  tab.store(:local, "melting-crossing", `{"games":[` + game + "]}")
+  tab.visit("/?strait=sound&bridge=1")
+  tab.set_frame_rate(5)
+  tab
 }
 
 pub fn word(tab: BrowserTab) -> Text { tab.texts(css(".word span")).join("") }
