@@ -1,7 +1,7 @@
 import test_tabs { BrowserTab, TestColor, css, wait }
 import ./player {
   arm, color_at, drag, first_bridge, first_puzzle, layout_of, open_game, open_game_after, prompt,
-  settle, swipe, walk_everyone_over,
+  settle, swipe, type_word, walk_everyone_over,
 }
 import ./rules/party { Traveler }
 import ./scene/motion { hops_of }
@@ -70,6 +70,47 @@ test "someone who has played by touch sees all five trails at the end" {
   tab.tap(css(".hare"))
   swipe(tab, arm)
   settle()
+  expect bold_trails(tab) == Traveler.all
+}
+
+// In a narrow window the list is under the bridge, so a finger lands on it to scroll.
+fn scroll_over(tab: BrowserTab, card: Str) {
+  tab.finger_down(card, 100.0, 20.0)
+  tab.finger_move(card, 100.0, 70.0)
+  tab.finger_up()
+}
+
+test "the ending shows all five trails, whatever was done to the list before it" {
+  set_time_limit(120s)
+  tab = open_game_after(11)
+  tab.set_reduced_motion(true)
+  match each(0..4) {
+    0 => tab.tap(css(".wolf"))
+    1 => scroll_over(tab, css(".wolf"))
+    2 => tab.click(css(".wolf"))
+    else => tab.focus(css(".wolf"))
+  }
+
+  match each(0..3) {
+    0 => swipe(tab, arm)
+    1 => drag(tab, arm)
+    else => {
+      type_word(tab, "arm")
+      tab.press("enter")
+    }
+  }
+
+  expect bold_trails(tab) == Traveler.all
+}
+
+test "a finger picks out a trail by a tap, and not by scrolling past" {
+  tab = open_game_after(12)
+  scroll_over(tab, css(".fox"))
+  expect bold_trails(tab) == Traveler.all
+  tab.tap(css(".wolf"))
+  scroll_over(tab, css(".fox"))
+  expect bold_trails(tab) == [:wolf]
+  tab.tap(css(".ending h2"))
   expect bold_trails(tab) == Traveler.all
 }
 
