@@ -22,7 +22,7 @@ letters and press **Walk**, or type it and press Enter. Chain words until one en
   own address, and the browser remembers your games on the last 100.
 - There's a star for getting everyone across, one for using no more words than the bridge was built
   from, and one for taking no hints. Starting a bridge over doesn't forget its hints.
-- At the end, point at a traveler in the list to pick out their trail.
+- At the end, point at a traveler in the list, or tap them, to pick out their trail.
 
 ## The rules
 

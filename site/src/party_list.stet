@@ -15,13 +15,17 @@ pub view PartyList() {
   </aside>
 }
 
+// A finger also enters and leaves a card as it scrolls the page, so only its tap picks out a trail.
 view Card(traveler: Traveler) {
   <button
     class="plain traveler {traveler.name}"
     style.--trail={portraits.color(traveler)}
     aria-pressed={game.traveler == traveler}
-    on.click={game.choose(traveler)}
-    on.pointerenter={stage.pick_out(traveler)}
+    on.click={
+      game.choose(traveler)
+      stage.pick_out(traveler)
+    }
+    on.pointerenter={if not event.touch { stage.pick_out(traveler) }}
     on.pointerleave={if not event.touch { stage.pick_out(none) }}
     on.focus={stage.pick_out(traveler)}
     on.blur={stage.pick_out(none)}

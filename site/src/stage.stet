@@ -18,6 +18,13 @@ var spotlight: Traveler? = none
 pub fn watch_again() { @motion = Motion.rewound() }
 pub fn pick_out(traveler: Traveler?) { @spotlight = traveler }
 
+// An ending starts with all five trails, whoever was pointed at on the way there.
+task show_every_trail {
+  restart on game.crossing
+
+  @spotlight = none
+}
+
 fn animate(canvas: HTMLCanvasElement) {
   pen = canvas.get_context("2d") else return
   pointer.forget()
