@@ -1,7 +1,7 @@
 import test_tabs { BrowserTab, TestColor, css, wait }
 import ./player {
   arm, color_at, drag, first_bridge, first_puzzle, layout_of, open_game, open_game_after, prompt,
-  settle, swipe, type_word, walk_everyone_over,
+  settle, swipe, top_of, type_word, walk_everyone_over,
 }
 import ./rules/party { Traveler }
 import ./scene/motion { hops_of }
@@ -124,4 +124,14 @@ test "Watch plays the crossing again from the start" {
   expect has_trail(tab, :reindeer) and not has_trail(tab, :hare)
   wait(12s)
   expect has_trail(tab, :hare) and tab.is_visible("Everyone is across!")
+}
+
+// Slab 22 starts with 5, and has 1 both before and after the last word.
+test "an Undo in the middle of Watch shows the ice as it is now" {
+  tab = open_game_after(12)
+  worn = color_at(tab, top_of(tab, 22))
+  tab.click("Watch")
+  expect color_at(tab, top_of(tab, 22)) != worn
+  tab.click("Undo")
+  expect color_at(tab, top_of(tab, 22)) == worn
 }

@@ -114,9 +114,13 @@ pub fn color_at(tab: BrowserTab, point: Point) -> TestColor {
 
 pub type Look = ice | gold | dim | water
 
-// How a slab's top looks, just to the right of its letter.
+// A point on a slab's top, just to the right of its letter.
+pub fn top_of(tab: BrowserTab, slab: Int) -> Point {
+  center_of(tab, slab) + Point { x: 0.52 * layout_of(tab).radius }
+}
+
 pub fn look_of(tab: BrowserTab, slab: Int) -> Look {
-  color = color_at(tab, center_of(tab, slab) + Point { x: 0.52 * layout_of(tab).radius })
+  color = color_at(tab, top_of(tab, slab))
   if color.r > color.b + 60 { return :gold }
   if color.b > 190 { :ice } else if color.b > 130 { :dim } else { :water }
 }
