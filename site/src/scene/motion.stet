@@ -45,6 +45,9 @@ pub fn Motion.rewound() -> Motion { Motion { finale: 1.0 } }
 
 // Returns the landings that happened in this time.
 pub fn Motion.advance(edit self, crossing: Crossing, seconds: F64) -> List<Splash> {
+  // While there are words to find, the ice that's shown is at most two words out of date.
+  claim crossing.is_complete() or 0 <= hops_of(crossing).size - @landed <= 16
+
   for edit splash in @splashes { splash.age += seconds }
   @splashes.retain(splash => splash.age < splash_seconds)
   @finale = if crossing.is_complete() { min(@finale + seconds / finale_seconds, 1.0) } else { 0.0 }
