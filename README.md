@@ -67,6 +67,8 @@ Where the brief is silent:
   holds if you type the word yourself too, since typing keeps to the hint's slabs.
   After words of your own it relies on a search, which is only tested. That can miss a way that
   exists, so a hint may send you further back than you need to go.
+- **The picture.** Until everyone is over, its hops are never more than 16 behind the rules, which is
+  two of the longest words. Painting the ice from those hops is only tested.
 
 Apart from entering a word, these are about calls that return, and don't rule out a panic or a hang.
 No proof covers the views, or how game.stet joins them to the rules.

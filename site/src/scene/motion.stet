@@ -7,6 +7,9 @@ const hops_a_second = 5.5
 const finale_seconds = 2.0
 pub const splash_seconds = 1.1
 
+// This is enough for two of the longest words, each with a hop ashore.
+const most_hops_behind = 16
+
 // A hop lands on a slab, or on the far shore if that's none. `letter` is its place in its word.
 pub data Hop { traveler: Traveler, slab: Int?, letter: Int }
 
@@ -53,7 +56,11 @@ pub fn Motion.advance(edit self, crossing: Crossing, seconds: F64) -> List<Splas
   @finale = if crossing.is_complete() { min(@finale + seconds / finale_seconds, 1.0) } else { 0.0 }
 
   hops = hops_of(crossing)
-  if @landed > hops.size { self = Motion.settled(crossing) }
+  behind = hops.size - @landed
+  if behind < 0 or (behind > most_hops_behind and not crossing.is_complete()) {
+    self = Motion.settled(crossing)
+  }
+
   @flight += seconds * hops_a_second
   var landings = List<Splash>()
   while @flight >= 1.0 and @landed < hops.size {
