@@ -86,9 +86,9 @@ No proof covers the views, or how game.stet joins them to the rules.
   strait (the first 365, and a spread of the rest), both word lists, and a save from the first
   release. The other bridges aren't compared.
 - The use of everyday words in the built-in routes, that a hint is for the traveler you chose, the
-  totals and stars, addresses, the sentences on the page, and the drawing. The tests read slabs,
-  travelers and trails back from the canvas by their colors. They check the letters and numbers that
-  are handed to it, but not how those are painted.
+  totals and stars, addresses, the sentences on the page, the notes, and the drawing. The tests read
+  slabs, travelers and trails back from the canvas by their colors. They check the letters and
+  numbers that are handed to it, but not how those are painted.
 
 **Neither:** how it sounds, and how it works in a real screen reader.
 

@@ -8,8 +8,10 @@ import ./game
 import ./help { Help }
 import ./keyboard
 import ./party_list { PartyList }
-import ./sound
+import ./sound { BrowserSpeaker, Speaker }
 import ./stage { Stage }
+
+with Speaker = BrowserSpeaker {}
 
 view Page() {
   var is_picking = false
