@@ -135,3 +135,11 @@ test "an Undo in the middle of Watch shows the ice as it is now" {
   tab.click("Undo")
   expect color_at(tab, top_of(tab, 22)) == worn
 }
+
+test "Watch plays when motion is to be reduced, since it was asked for" {
+  tab = open_game_after(12)
+  tab.set_reduced_motion(true)
+  tab.click("Watch")
+  wait(2s)
+  expect bold_trails(tab) == [:reindeer]
+}

@@ -1,4 +1,4 @@
-import test_tabs
+import test_tabs { wait }
 import ./player { drag, grit, open_game, settle }
 
 type Listener {}
@@ -26,4 +26,13 @@ test "nothing is heard while the sound is off" {
   drag(tab, grit)
   settle()
   expect pitches_heard() == []
+}
+
+test "the notes are played when motion is to be reduced" {
+  tab = open_game()
+  tab.set_frame_rate(20)
+  tab.set_reduced_motion(true)
+  drag(tab, grit)
+  wait(1s)
+  expect pitches_heard() == [147.0, 165.0, 185.0, 220.0]
 }
