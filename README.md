@@ -23,6 +23,7 @@ letters and press **Walk**, or type it and press Enter. Chain words until one en
 - There's a star for getting everyone across, one for using no more words than the bridge was built
   from, and one for taking no hints. Starting a bridge over doesn't forget its hints.
 - At the end, point at a traveler in the list, or tap them, to pick out their trail.
+- If the device asks for reduced motion, nothing moves unless you press **Watch**.
 
 ## The rules
 

@@ -14,15 +14,22 @@ const longest_frame = 0.25
 
 var motion = Motion.settled(game.crossing)
 var spotlight: Traveler? = none
+var is_watching = false
 
-pub fn watch_again() { @motion = Motion.rewound() }
+pub fn watch_again() {
+  @motion = Motion.rewound()
+  @is_watching = true
+}
+
 pub fn pick_out(traveler: Traveler?) { @spotlight = traveler }
 
-// An ending starts with all five trails, whoever was pointed at on the way there.
-task show_every_trail {
+// Both of these are ways to look at one finished crossing. So an ending starts with all five
+// trails, whoever was pointed at on the way there.
+task stop_looking_back {
   restart on game.crossing
 
   @spotlight = none
+  @is_watching = false
 }
 
 fn animate(canvas: HTMLCanvasElement) {
@@ -31,12 +38,10 @@ fn animate(canvas: HTMLCanvasElement) {
   @motion = Motion.settled(game.crossing)
   var last_frame = await Window.next_frame()
   loop {
-    is_still = Window.matches_media("(prefers-reduced-motion: reduce)")
-    paint(canvas, pen, if is_still { 0.0 } else { last_frame / 1000.0 })
+    paint(canvas, pen, last_frame / 1000.0)
     now = await Window.next_frame()
     seconds = min((now - last_frame) / 1000.0, longest_frame)
     for landing in @motion.advance(game.crossing, seconds) { sound.play(landing) }
-    if is_still { @motion = Motion.settled(game.crossing) }
     last_frame = now
   }
 }
@@ -46,13 +51,16 @@ fn paint(canvas: HTMLCanvasElement, pen: CanvasRenderingContext2D, time: F64) {
   if width == 0.0 or height == 0.0 { return }
   match_screen(canvas, width, height)
   pen.set_transform(F64(canvas.width) / width, 0, 0, F64(canvas.height) / height, 0, 0)
+
+  // With reduced motion the hops are still heard, but they're only shown if Watch was pressed.
+  is_still = Window.matches_media("(prefers-reduced-motion: reduce)")
   scene = Scene {
     layout: Layout(game.crossing.bridge, width, height),
     crossing: game.crossing,
     draft: game.draft,
-    motion: @motion,
+    motion: if is_still and not @is_watching { Motion.settled(game.crossing) } else { @motion },
     spotlight: if game.crossing.is_complete() { @spotlight } else { none },
-    time,
+    time: if is_still { 0.0 } else { time },
   }
 
   scene.paint(pen)
