@@ -143,3 +143,17 @@ test "Watch plays when motion is to be reduced, since it was asked for" {
   wait(2s)
   expect bold_trails(tab) == [:reindeer]
 }
+
+test "pressing twice where the ending has Undo takes back two words, and no hint" {
+  tab = open_game_after(12)
+  tab.resize(390, 800)
+  undo = tab.bounding_box("Undo")
+  for _ in 0..2 {
+    tab.point_at(css("body"), undo.x + undo.width / 2.0, undo.y + undo.height / 2.0)
+    tab.pointer_down()
+    tab.pointer_up()
+    wait(1s)
+  }
+
+  expect tab.texts(css(".hints dd")) == ["0"] and tab.texts(css(".hare .words")) == ["VESSEL"]
+}
