@@ -157,3 +157,21 @@ test "pressing twice where the ending has Undo takes back two words, and no hint
 
   expect tab.texts(css(".hints dd")) == ["0"] and tab.texts(css(".hare .words")) == ["VESSEL"]
 }
+
+// It's the one button that people press again and again without looking.
+test "in a window of any size, no other button takes the place of Undo as a game is taken back" {
+  set_time_limit(120s)
+  tab = open_game_after(12)
+  tab.set_frame_rate(1)
+  (width, height) = each((320, 568), (390, 800), (672, 900), (700, 360), (961, 700), (1920, 1080))
+  tab.resize(width, height)
+
+  // This goes from the ending to the hare on the ice, on the shore, and then to the wolf.
+  for _ in 0..4 {
+    pressed = tab.bounding_box("Undo")
+    tab.click("Undo")
+    undo = tab.bounding_box("Undo")
+    expect tab.bounding_boxes(css("button")).all(box => box == undo or not box.overlaps(pressed))
+    wait(1s)
+  }
+}
