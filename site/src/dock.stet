@@ -38,10 +38,11 @@ pub view Dock(draft: Move) {
       </p>
     </div>
     <div class="controls">
-      <button on.click={take_hint()}><Icon name={icons.lightbulb}/>"Hint"</button>
+      // Undo comes first, as it does in the ending, so that a second press never lands on Hint.
       <button disabled={game.crossing.moves.is_empty()} on.click={game.undo()}>
         <Icon name={icons.undo_2}/>"Undo"
       </button>
+      <button on.click={take_hint()}><Icon name={icons.lightbulb}/>"Hint"</button>
       <button disabled={draft.path.is_empty()} on.click={game.clear()}>
         <Icon name={icons.eraser}/>"Clear"
       </button>
