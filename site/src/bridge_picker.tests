@@ -43,3 +43,19 @@ test "a bridge can be started over, and keys don't spell behind the dialog" {
   tab.click("Start this bridge over")
   expect tab.texts(css(".tally dd"))[..2] == ["0 par 12", "381 of 381"]
 }
+
+fn walk_a_hinted_word(tab: BrowserTab) {
+  for key in ["?", "?", "enter"] { tab.press(key) }
+}
+
+test "Back returns to a game that was played at the bare address, even after a reload" {
+  tab = open_tab("/")
+  tab.set_frame_rate(1)
+  walk_a_hinted_word(tab)
+  tab.click("Bridges")
+  tab.click("Today’s The Jaws")
+  walk_a_hinted_word(tab)
+  tab.reload()
+  tab.back()
+  expect bridge_name(tab) == "Still Sound, bridge 60" and tab.is_enabled("Undo")
+}
