@@ -1,5 +1,7 @@
+import random
 import test_tabs { BrowserTab, css, open_blank_tab, open_tab }
 import ./player { drag, grit, open_game, type_word, word }
+import ./rules/strait { Strait }
 
 with test_tabs
 
@@ -58,4 +60,36 @@ test "Back returns to a game that was played at the bare address, even after a r
   tab.reload()
   tab.back()
   expect bridge_name(tab) == "Still Sound, bridge 60" and tab.is_enabled("Undo")
+}
+
+test "Back and Forward go through the bridges that were shown, wherever the player began" {
+  set_time_limit(120s)
+  tab = open_tab(each("/", "/?strait=moat&bridge=3", "/?strait=reach&bridge=7"))
+  tab.set_frame_rate(1)
+  var rng = random.new(each(1, 2))
+  var history: List<Text> = [bridge_name(tab)], place = 0
+  for _ in 0..4 {
+    tab.click("Bridges")
+    kind = if rng.chance(0.5) { "Today’s" } else { "Random" }
+    tab.click("{kind} {Strait.all[rng.below(3)].title}")
+    if bridge_name(tab) != history[place] {
+      history = history[..place + 1] + [bridge_name(tab)]
+      place += 1
+    }
+
+    walk_a_hinted_word(tab)
+    if rng.chance(0.7) { tab.reload() }
+
+    // This goes all the way back, and some of the way forward again.
+    for earlier in reverse 0..place {
+      tab.back()
+      expect bridge_name(tab) == history[earlier]
+    }
+
+    place = rng.below(history.size)
+    for later in 1..=place {
+      tab.forward()
+      expect bridge_name(tab) == history[later]
+    }
+  }
 }
