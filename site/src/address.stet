@@ -15,8 +15,11 @@ fn name_in(strait: Str?, number: Str?) -> BridgeName? {
 
 pub fn link_to(name: BridgeName) -> Href { "?strait={name.strait.name}&bridge={name.number}" }
 
-pub fn visit(name: BridgeName) {
-  if @requested != name { router.push(link_to(name)) }
+// An address that names no bridge may mean another one later. So the bridge that's being left gets
+// its own address first, for Back to return to.
+pub fn move(from: BridgeName, to: BridgeName) {
+  if @requested is none { router.replace(link_to(from)) }
+  if to != from { router.push(link_to(to)) }
 }
 
 // The day changes at the player's own midnight.

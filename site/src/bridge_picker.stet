@@ -10,7 +10,7 @@ pub view BridgePicker(on.close) {
   var today = address.todays_number()
 
   fn pick(strait: Strait, number: BridgeNumber) {
-    address.visit(BridgeName { strait, number })
+    address.move(from: game.name, to: BridgeName { strait, number })
     on.close()
   }
 
