@@ -59,6 +59,14 @@ test "Enter walks a word however it was spelled, unless a button has been tabbed
   expect word(tab) == "AIR"
 }
 
+test "Enter walks a typed word after a click on who's to walk it" {
+  tab = open_game()
+  type_word(tab, "car")
+  tab.click(css(".fox"))
+  tab.press("enter")
+  expect tab.texts(css(".fox .words")) == ["CAR"]
+}
+
 test "a screen reader is told what's on the bridge" {
   tab = open_game()
   type_word(tab, "grit")
