@@ -67,6 +67,28 @@ test "Enter walks a typed word after a click on who's to walk it" {
   expect tab.texts(css(".fox .words")) == ["CAR"]
 }
 
+test "Enter walks the word after any clicks or taps that leave it showing" {
+  set_time_limit(120s)
+  tab = open_game()
+  type_word(tab, "grit")
+  buttons: List<Text> = each(
+    [css(".hare")],
+    [css(".bear .portrait")],
+    ["Hint"],
+    ["Sound on"],
+    ["Bridges", "Close"],
+    ["How to play", "Back to the ice"],
+  )
+
+  is_touch = each(false, true)
+  for button in buttons {
+    if is_touch { tab.tap(button) } else { tab.click(button) }
+  }
+
+  tab.press("enter")
+  expect tab.texts(css(".words")).join("") == "GRIT"
+}
+
 test "a screen reader is told what's on the bridge" {
   tab = open_game()
   type_word(tab, "grit")
