@@ -17,7 +17,11 @@ view Page() {
   var is_picking = false
   var is_helping = false
 
-  <main class="game dark" on.keydown={keyboard.press(event)}>
+  <main
+    class="game dark"
+    on.keydown={keyboard.press(event)}
+    on.mousedown={keyboard.keep_focus(event)}
+  >
     <header>
       <hgroup>
         <h1>"The Melting Crossing"</h1>

@@ -41,6 +41,12 @@ pub fn press(event: KeyEvent) {
 // While a button has the focus, Enter presses it and doesn't walk the word.
 pub fn focus_bridge() { Window.focus("bridge") }
 
+// So while there are words to walk, a button only gets the focus by being tabbed to.
+pub fn keep_focus(event: PointerEvent) {
+  pressed = document.element_from_point(event.client_x, event.client_y) else return
+  if game.draft is not none and pressed.closest("button") is not none { event.prevent_default() }
+}
+
 fn letter_of(event: KeyEvent) -> u8? {
   if event.ctrl or event.meta or event.alt { return none }
   if event.key.upper_ascii().bytes is [letter] and letter is 'A'..='Z' { letter } else { none }
