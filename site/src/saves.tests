@@ -51,6 +51,15 @@ test "a save is only followed as far as it keeps the rules" {
   expect words(tab) == ""
 }
 
+test "hints still work in a save whose count of them is as high as it can go" {
+  tab = open_game()
+  drag(tab, grit)
+  saved = tab.stored(:local, "melting-crossing") else panic("the game was saved")
+  tab.store(:local, "melting-crossing", saved.replace(`"hints":0`, `"hints":4294967295`))
+  tab.click("Hint")
+  expect word(tab) == "AL" and tab.texts(css(".hints dd")) == ["4294967295"]
+}
+
 test "the game goes on when nothing can be saved" {
   tab = open_game()
   drag(tab, grit)
