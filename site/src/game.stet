@@ -90,6 +90,6 @@ pub fn undo() {
 
 pub fn hint() {
   if not @current.hint(@puzzle, @atlas) { return }
-  @hints_taken += 1
+  @hints_taken = @hints_taken.saturating_add(1)
   save()
 }
