@@ -55,9 +55,10 @@ Where the brief is silent:
 - **Saves.** Saved moves are walked again up to the first that the rules refuse, so on the same
   bridge a real game loses none. Writing them to the browser and reading them back is only tested.
 - **Entering a word.** From any state of a game, every word that the rules allow can be entered and
-  walked on each of its paths: by tapping, by dragging, and by typing it and pressing →. The proof
-  starts from which slab or letter was pressed. Working that out from the pointer or a key, and
-  walking when a drag is let go, are only tested.
+  walked on each of its paths: by tapping, by dragging, and by typing it and pressing →. Spelling,
+  rubbing out and choosing a traveler change neither the ice, the words nor the hints' plan. The
+  proof starts from which slab or letter was pressed. Working that out from the pointer or a key,
+  and walking when a drag is let go, are only tested.
 - **Stranded.** Someone who's found to be stranded can't get across, however the game goes on,
   unless a word is taken back. That everyone with no chain of words left is found is only tested,
   against a slow search.

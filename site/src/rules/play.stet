@@ -86,6 +86,11 @@ pub fn Play.draft(self) -> Move? {
   Move { traveler: try whose_turn(@crossing, @chosen), path: @path }
 }
 
+// Spelling and choosing cost nothing: not a word, not any ice, and not the hints' plan.
+spec fn Play.is_same_game(self, before: Play) -> Bool {
+  @crossing == before.crossing and @plan == before.plan
+}
+
 fn Play.spell(edit self, slabs: [Int]) {
   proved require if whose_turn(@crossing, @chosen) is some(traveler) {
     is_open_path(@crossing, traveler, slabs)
@@ -95,11 +100,22 @@ fn Play.spell(edit self, slabs: [Int]) {
   @notice = none
 }
 
-pub fn Play.clear(edit self) { @spell([]) }
-pub fn Play.rub_out(edit self) { @spell(copy @path.first_items(max(@path.size - 1, 0))) }
+pub fn Play.clear(edit self) {
+  claim @is_same_game(old self)
+
+  @spell([])
+}
+
+pub fn Play.rub_out(edit self) {
+  claim @is_same_game(old self)
+
+  @spell(copy @path.first_items(max(@path.size - 1, 0)))
+}
 
 // The word so far is kept, as far as it would hold them.
 pub fn Play.choose(edit self, next: Traveler) {
+  claim @is_same_game(old self)
+
   if not @crossing.may_move(next) {
     @notice = :unavailable(next)
     return
@@ -112,6 +128,8 @@ pub fn Play.choose(edit self, next: Traveler) {
 
 // Returns false if the slab can't be part of the word.
 pub fn Play.press(edit self, slab: Int) -> Bool {
+  claim @is_same_game(old self)
+
   move = @draft() else return false
   pressed = after_press(@crossing, move, slab) catch obstacle {
     @notice = :blocked(obstacle)
@@ -124,6 +142,8 @@ pub fn Play.press(edit self, slab: Int) -> Bool {
 
 // Returns false if that leaves the word as it was.
 pub fn Play.drag_to(edit self, slab: Int) -> Bool {
+  claim @is_same_game(old self)
+
   move = @draft() else return false
   dragged = after_drag(@crossing, move, slab)
   if dragged == move.path { return false }
@@ -132,6 +152,8 @@ pub fn Play.drag_to(edit self, slab: Int) -> Bool {
 }
 
 pub fn Play.type_letter(edit self, letter: u8) {
+  claim @is_same_game(old self)
+
   move = @draft() else return
   if move.path.size == longest_word {
     @notice = :blocked(:too_long)
@@ -150,7 +172,7 @@ fn Play.planned_path(self) -> List<Int> {
 }
 
 pub fn Play.try_other_path(edit self) {
-  claim @crossing == old @crossing and @chosen == old @chosen
+  claim @is_same_game(old self) and @chosen == old @chosen
   claim if whose_turn(@crossing, @chosen) is some(traveler) {
     paths = (old self).same_letters(traveler)
     every place, path in paths {
