@@ -64,9 +64,10 @@ Where the brief is silent:
   against a slow search.
 - **Hints.** While a hint is giving a whole word, that word is the next in a crossing that keeps the
   rules, starts with your words and gets everyone over. A hint's two letters start such a word. A
-  hint never takes back words that followed the last hint's plan or the built-in routes. So after
-  you walk a hinted word, or take back as many as it says, the next hint goes on from there. That
-  holds if you type the word yourself too, since typing keeps to the hint's slabs.
+  hint never takes back words that followed the last hint's plan or the built-in routes, slab for
+  slab and in their order. So after you walk a hinted word, or take back as many as it says, the
+  next hint goes on from there. That holds if you type the word yourself too, since typing keeps to
+  the hint's slabs. Following the built-in routes with the travelers in another order is only tested.
   After words of your own it relies on a search, which is only tested. That can miss a way that
   exists, so a hint may send you further back than you need to go.
 - **The picture.** Until everyone is over, its hops are never more than 16 behind the rules, which is

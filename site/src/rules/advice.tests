@@ -46,3 +46,17 @@ test "a player's own first word isn't taken back where there's ice to spare" {
   wander(atlas, edit crossing, 1, edit rng)
   expect advise(puzzle, atlas, crossing, [], :bear).kept == 1
 }
+
+// The proof only covers the order in which the builder laid the routes, which a player can't know.
+test "a player on the built-in routes isn't sent back, whatever order the travelers go in" {
+  puzzle = build(BridgeName { strait: each(Strait.all), number: each(1..=10) })
+  atlas = Atlas(puzzle.bridge())
+  var crossing = Crossing(puzzle.bridge()), rng = random.new(puzzle.par())
+  for traveler in rng.sample(Traveler.all, Traveler.all.size) {
+    for move in puzzle.solution.moves.filter(it => it.traveler == traveler) {
+      advice = advise(puzzle, atlas, crossing, [], traveler)
+      expect advice.kept == crossing.moves.size and advice.plan.moves[advice.kept] == move
+      crossing.walk(move)
+    }
+  }
+}
