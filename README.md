@@ -11,6 +11,8 @@ It's written in Stet, whose pages are experimental. It has only been tried in Ch
     stet test           # runs the tests, those of the page in Chromium
     stet release        # writes the site to site/dist
 
+    stet run slow/every_bridge.stet --release    # builds and compares every bridge, in 2 minutes
+
 ## How to play
 
 Choose a traveler, and spell a word from a gold-edged slab: drag through it and let go, tap its
@@ -80,14 +82,14 @@ No proof covers the views, or how game.stet joins them to the rules.
 
 - Rule 4, on every call: the builder walks its five routes under the rules, and starts again if they
   don't get everyone over. What's proved is that no bridge gets past without that. That the builder
-  finishes is only tested. All 299,997 bridges were also built once, by hand.
+  finishes is only tested, on all 299,997 bridges by slow/every_bridge.stet.
 - That hints and "Stranded" are worked out on the bridge that's being played.
 
 **Only tested:**
 
 - That links and saves keep their bridges. Tests pin every slab and route of 465 bridges in each
   strait (the first 365, and a spread of the rest), both word lists, and a save from the first
-  release. The other bridges aren't compared.
+  release. The other bridges are pinned by slow/every_bridge.stet, which `stet test` doesn't run.
 - The use of everyday words in the built-in routes, that a hint is for the traveler you chose, the
   totals and stars, addresses, the sentences on the page, the notes, and the drawing. The tests read
   slabs, travelers and trails back from the canvas by their colors. They check the letters and
