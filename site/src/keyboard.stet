@@ -41,7 +41,7 @@ pub fn press(event: KeyEvent) {
 // While a button has the focus, Enter presses it and doesn't walk the word.
 pub fn focus_bridge() { Window.focus("bridge") }
 
-// So while there are words to walk, a button only gets the focus by being tabbed to.
+// During play a button only gets the focus by being tabbed to, so Enter still walks after a click.
 pub fn keep_focus(event: PointerEvent) {
   pressed = document.element_from_point(event.client_x, event.client_y) else return
   if game.draft is not none and pressed.closest("button") is not none { event.prevent_default() }

@@ -23,8 +23,8 @@ pub fn watch_again() {
 
 pub fn pick_out(traveler: Traveler?) { @spotlight = traveler }
 
-// Both of these are ways to look at one finished crossing. So an ending starts with all five
-// trails, whoever was pointed at on the way there.
+// Watching and picking out a trail are ways to look at one finished crossing. So an ending starts
+// with all five trails, whoever was pointed at on the way there.
 task stop_looking_back {
   restart on game.crossing
 

@@ -48,7 +48,7 @@ pub fn Motion.rewound() -> Motion { Motion { finale: 1.0 } }
 
 // Returns the landings that happened in this time.
 pub fn Motion.advance(edit self, crossing: Crossing, seconds: F64) -> List<Splash> {
-  // While there are words to find, the ice that's shown is at most two words out of date.
+  // While there are words to find, the ice that's shown is under three seconds out of date.
   claim crossing.is_complete() or 0 <= hops_of(crossing).size - @landed <= 16
 
   for edit splash in @splashes { splash.age += seconds }

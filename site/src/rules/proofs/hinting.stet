@@ -24,7 +24,7 @@ pub fn goes_on_after_its_word(shown: Play, puzzle: Puzzle, atlas: Atlas, next: T
   hint_goes_on(play, puzzle, atlas)
 }
 
-// So it does if the player types the word's other letters, or all of them after clearing it.
+// The next hint also goes on if the player types the rest of the word, or all of it.
 pub fn goes_on_after_typing_its_word(shown: Play, puzzle: Puzzle, atlas: Atlas) -> Bool {
   spec has_begun = hinted_move(shown.crossing, shown.chosen, shown.plan) is some(next)
     and next.path.starts_with(shown.path)
