@@ -1,5 +1,7 @@
 import test_tabs { css }
-import ./player { coastals, has_walked, look_of, open_game, prompt, tap, type_word, word }
+import ./player {
+  coastals, has_walked, ice_left, look_of, off_ice, open_game, prompt, tap, type_word, word,
+}
 
 with test_tabs
 
@@ -121,4 +123,28 @@ test "every letter's key spells" {
       expect prompt(tab) == "There’s no {letter} that Bear can step on next."
     }
   }
+}
+
+test "a word that runs off the ice isn't walked until those letters are rubbed out" {
+  tab = open_game()
+  type_word(tab, "gritty")
+  tab.press("enter")
+  expect word(tab) == "GRITTY" and off_ice(tab) == "TY" and ice_left(tab) == "381 of 381"
+  for key in ["backspace", "backspace", "enter"] { tab.press(key) }
+  expect tab.texts(css(".bear .words")) == ["GRIT"] and ice_left(tab) == "361 of 381"
+}
+
+test "the letters after a slip are off the ice too, and so is an eighth" {
+  tab = open_game()
+  type_word(tab, "grzit")
+  tab.press("enter")
+  expect word(tab) == "GRZIT" and off_ice(tab) == "ZIT" and tab.is_disabled("Walk")
+  expect prompt(tab) == "There’s no Z that Bear can step on next."
+  tab.press("escape")
+  type_word(tab, "coastals")
+  tab.press("enter")
+  expect word(tab) == "COASTALS" and off_ice(tab) == "S" and tab.is_disabled("Walk")
+  expect prompt(tab) == "A word has 7 letters at most." and ice_left(tab) == "381 of 381"
+  for key in ["backspace", "enter"] { tab.press(key) }
+  expect tab.texts(css(".bear .words")) == ["COASTAL"] and ice_left(tab) == "346 of 381"
 }

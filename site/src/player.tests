@@ -101,7 +101,9 @@ pub fn open_game_after(count: Int) -> BrowserTab {
 }
 
 pub fn word(tab: BrowserTab) -> Text { tab.texts(css(".word span")).join("") }
+pub fn off_ice(tab: BrowserTab) -> Text { tab.texts(css(".word .off-ice")).join("") }
 pub fn prompt(tab: BrowserTab) -> Text { tab.texts(css(".prompt")).join("") }
+pub fn ice_left(tab: BrowserTab) -> Text { tab.texts(css(".tally dd"))[1] }
 
 // Waits for the travelers to walk a few words, and for the splashes to fade.
 pub fn settle() { wait(4s) }
