@@ -148,3 +148,11 @@ test "the letters after a slip are off the ice too, and so is an eighth" {
   for key in ["backspace", "enter"] { tab.press(key) }
   expect tab.texts(css(".bear .words")) == ["COASTAL"] and ice_left(tab) == "346 of 381"
 }
+
+test "a letter that no bridge has stays in the word, and other signs aren't letters" {
+  tab = open_game()
+  type_word(tab, "grit")
+  (key, shown) = each(("é", "GRITÉ"), ("ж", "GRITЖ"), ("§", "GRIT"), ("F2", "GRIT"))
+  tab.press(key)
+  expect word(tab) == shown
+}

@@ -86,6 +86,13 @@ pub fn Play.draft(self) -> Move? {
   Move { traveler: try whose_turn(@crossing, @chosen), path: @path }
 }
 
+// The letters that the player has entered, and hasn't rubbed out.
+pub fn Play.word(self) -> List<Char> { letters_on(@crossing, @path) }
+
+fn letters_on(crossing: Crossing, path: [Int]) -> List<Char> {
+  crossing.bridge.letters(path).map(letter => Char(letter))
+}
+
 // Spelling and choosing cost nothing: not a word, not any ice, and not the hints' plan.
 spec fn Play.is_same_game(self, before: Play) -> Bool {
   @crossing == before.crossing and @plan == before.plan
@@ -108,6 +115,7 @@ pub fn Play.clear(edit self) {
 
 pub fn Play.rub_out(edit self) {
   claim @is_same_game(old self)
+  claim @word() == (old self).word()[..max((old self).word().size - 1, 0)]
 
   @spell(copy @path.first_items(max(@path.size - 1, 0)))
 }
@@ -152,7 +160,11 @@ pub fn Play.drag_to(edit self, slab: Int) -> Bool {
 }
 
 pub fn Play.type_letter(edit self, letter: u8) {
+  spec before = (old self).word()
   claim @is_same_game(old self)
+  claim if not @crossing.is_complete() {
+    @word() == (if before.size < 10 { before + [Char(letter)] } else { before })
+  }
 
   move = @draft() else return
   if move.path.size == longest_word {
@@ -172,7 +184,7 @@ fn Play.planned_path(self) -> List<Int> {
 }
 
 pub fn Play.try_other_path(edit self) {
-  claim @is_same_game(old self) and @chosen == old @chosen
+  claim @is_same_game(old self) and @chosen == old @chosen and @word() == (old self).word()
   claim if whose_turn(@crossing, @chosen) is some(traveler) {
     paths = (old self).same_letters(traveler)
     every place, path in paths {
@@ -198,6 +210,15 @@ pub fn Play.walk(edit self) -> Bool {
     @crossing.moves == old @crossing.moves + [move]
   } else {
     @crossing == old @crossing
+  }
+
+  // What's walked is the whole word, and a word that's refused stays as it is.
+  claim if result {
+    @crossing.moves.last() is some(move)
+      and letters_on(@crossing, move.path) == (old self).word()
+      and @word().is_empty()
+  } else {
+    @word() == (old self).word()
   }
 
   move = @draft() else return false

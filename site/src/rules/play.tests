@@ -1,3 +1,4 @@
+import random
 import ./puzzle { BridgeName, build }
 
 const first_puzzle = build(BridgeName { strait: :sound, number: 1 })
@@ -40,4 +41,43 @@ test "a saved plan that's been damaged is passed over" (plan: List<Move>) {
   var play = Play(Crossing(first_puzzle.bridge()), plan: plan)
   play.choose(:wolf)
   expect play.hint(first_puzzle, Atlas(first_puzzle.bridge())) and word(play) == "WE"
+}
+
+// The typist means to follow the built-in routes, and makes slips and corrections on the way.
+test "a typed word is walked just when the letters that are left spell an allowed one" (seed: Int) {
+  var play = Play(Crossing(first_puzzle.bridge())), rng = random.new(seed), typed = ""
+  for move in first_puzzle.solution.moves {
+    meant = first_puzzle.bridge().word(move.path)
+    play.choose(move.traveler)
+    while typed != meant {
+      if rng.chance(0.15) {
+        for _ in 0..rng.between(1, 6) {
+          slip = u8(rng.between('A', 'Z'))
+          play.type_letter(slip)
+          if typed.size < 10 { typed.push(slip) }
+        }
+      } else if meant.starts_with(typed) {
+        play.type_letter(meant[typed.size])
+        typed.push(meant[typed.size])
+      } else {
+        play.rub_out()
+        typed.truncate(typed.size - 1)
+      }
+
+      if rng.chance(0.2) { play.try_other_path() }
+      expect play.word() == typed.chars.list()
+
+      var entered = copy play
+      is_allowed = paths_spelling(play.crossing, move.traveler, typed)
+        .any(path => { play.crossing.refusal(Move { ..move, path }) is none })
+
+      expect entered.walk() == is_allowed
+      expect entered.crossing.words_of(move.traveler)
+        == play.crossing.words_of(move.traveler) + (if is_allowed { [typed] } else { [] })
+    }
+
+    while play.path != move.path { play.try_other_path() }
+    expect play.walk()
+    typed = ""
+  }
 }
