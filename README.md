@@ -35,6 +35,11 @@ It's written in Stet, whose pages are experimental. It has only been tried in Ch
 Choose a traveler, and spell a word from a gold-edged slab: drag through it and let go, tap its
 letters and press **Walk**, or type it and press Enter. Chain words until one ends by the far shore.
 
+- A typed letter that can't be stepped on, or an eighth, is marked as off the ice, and so are those
+  after it. The word holds ten letters, and takes no more. Nothing can be walked while one is off
+  the ice. Backspace rubs them out one by one, and → leaves them. Pressing a slab, choosing a
+  traveler, Clear, Undo and Hint drop them all first, though that press never walks what's left.
+- Choosing a heavier traveler cuts the word short at the first slab that wouldn't hold them.
 - **Undo** takes back a word, as often as you like.
 - **Hint** gives two letters, and then the word. If it finds no way on, it says how far to go back.
 - **Bridges** has three straits, each with a bridge for today and random ones. Each bridge has its
@@ -78,6 +83,9 @@ Where the brief is silent:
   rubbing out and choosing a traveler change neither the ice, the words nor the hints' plan. The
   proof starts from which slab or letter was pressed. Working that out from the pointer or a key,
   and walking when a drag is let go, are only tested.
+- **Typing.** Each typed letter is added to the word, up to ten, Backspace removes just the last,
+  and → changes none. What's walked is all of the word's letters and no others, so never while one
+  is off the ice. Showing and marking them is only tested.
 - **Stranded.** Someone who's found to be stranded can't get across, however the game goes on,
   unless a word is taken back. That everyone with no chain of words left is found is only tested,
   against a slow search.

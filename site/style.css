@@ -67,6 +67,7 @@ body { margin: 0; background: var(--night); }
   display: grid;
   place-items: center;
   width: 2.2rem;
+  min-width: 0;
   font-size: 1.35rem;
   font-weight: 700;
   color: #10294a;
@@ -75,6 +76,7 @@ body { margin: 0; background: var(--night); }
 }
 .word:empty::before { content: ""; background: none; border: 2px dashed var(--edge); }
 .word.ready span { color: #3d2600; background: var(--lamp); }
+.word span.off-ice { font-size: 1.1rem; color: #ffb9a8; background: none; border: 2px dashed #ff7a5c; }
 
 /* The height is fixed, so that a longer sentence never moves the slabs under a finger. */
 .prompt { height: 2.5em; overflow-y: auto; margin: 0; font-size: 0.95rem; line-height: 1.25; color: var(--haze); }

@@ -2,9 +2,8 @@
 import icons { Icon }
 import ./game
 import ./keyboard
-import ./prompts { prompt }
+import ./prompts { explain_off_ice, prompt }
 import ./rules/crossing { Move }
-import ./rules/draft { verdict }
 
 // Once the whole word has been given away, Enter should walk it.
 fn take_hint() {
@@ -13,22 +12,26 @@ fn take_hint() {
 }
 
 pub view Dock(draft: Move) {
-  live is_ready = verdict(game.crossing, draft) == :ready
   live is_bad_news = match game.notice {
     some(:hinted_start(_) | :hinted_word | :has_other_paths) => false
     some(_) => true
+    none if not game.off_ice.is_empty() => true
     none => draft.path.is_empty() and not game.stranded.is_empty()
   }
 
   <section class="dock" aria-label="Your word">
     <div class="spelling">
-      <p class="word" class.ready={@is_ready}>
-        for place, letter in game.crossing.bridge.letters(draft.path) key place {
-          <span>"{Char(letter)}"</span>
+      <p class="word" class.ready={game.is_ready}>
+        for place, letter in game.word key place {
+          <span class.off-ice={place >= draft.path.size}>"{letter}"</span>
         }
       </p>
       <p class="prompt" class.refused={@is_bad_news} role="status">
-        {prompt(game.crossing, draft, game.notice, game.stranded)}
+        if game.off_ice.first() is some(letter) {
+          {explain_off_ice(game.crossing, draft, letter)}
+        } else {
+          {prompt(game.crossing, draft, game.notice, game.stranded)}
+        }
         if game.notice is some(:hinted_retreat(words)) {
           " "
           <button class="link" on.click={for _ in 0..words { game.undo() }}>
@@ -43,10 +46,10 @@ pub view Dock(draft: Move) {
         <Icon name={icons.undo_2}/>"Undo"
       </button>
       <button on.click={take_hint()}><Icon name={icons.lightbulb}/>"Hint"</button>
-      <button disabled={draft.path.is_empty()} on.click={game.clear()}>
+      <button disabled={game.word.is_empty()} on.click={game.clear()}>
         <Icon name={icons.eraser}/>"Clear"
       </button>
-      <button class="primary" disabled={not @is_ready} on.click={game.walk()}>
+      <button class="primary" disabled={not game.is_ready} on.click={game.walk()}>
         <Icon name={icons.paw_print}/>"Walk"
       </button>
     </div>

@@ -19,6 +19,9 @@ var hints_taken: u32 = @saved?.hints else 0
 
 pub live crossing = @current.crossing
 pub live notice = @current.notice
+pub live word = @current.word()
+pub live off_ice = @current.off_ice
+pub live is_ready = @current.is_ready()
 
 // Both of these are none once everyone is over.
 pub live draft = @current.draft()
@@ -77,7 +80,7 @@ pub fn rub_out() { @current.rub_out() }
 pub fn choose(next: Traveler) { @current.choose(next) }
 pub fn press(slab: Int) -> Bool { @current.press(slab) }
 pub fn drag_to(slab: Int) -> Bool { @current.drag_to(slab) }
-pub fn type_letter(letter: u8) { @current.type_letter(letter) }
+pub fn type_letter(letter: Char) { @current.type_letter(letter) }
 pub fn try_other_path() { @current.try_other_path() }
 
 pub fn walk() {

@@ -1,5 +1,6 @@
 // Playing with the keys. Letters spell, and everything else is a command.
 import browser
+import unicode
 import widgets/shortcuts { Command }
 import ./game
 import ./rules/party { Traveler }
@@ -47,9 +48,11 @@ pub fn keep_focus(event: PointerEvent) {
   if game.draft is not none and pressed.closest("button") is not none { event.prevent_default() }
 }
 
-fn letter_of(event: KeyEvent) -> u8? {
+// A letter such as É is on no bridge, but it's still part of what was typed.
+fn letter_of(event: KeyEvent) -> Char? {
   if event.ctrl or event.meta or event.alt { return none }
-  if event.key.upper_ascii().bytes is [letter] and letter is 'A'..='Z' { letter } else { none }
+  [key] = event.key.chars.list() else return none
+  if unicode.is_letter(key) { unicode.upper_char(key) } else { none }
 }
 
 fn run(command: Action) {

@@ -9,7 +9,8 @@ test "a word can be typed, corrected, walked and undone" {
   tab = open_game()
   tab.press("3")
   type_word(tab, "weaz")
-  expect word(tab) == "WEA" and prompt(tab) == "There’s no Z that Wolf can step on next."
+  expect word(tab) == "WEAZ" and prompt(tab) == "There’s no Z that Wolf can step on next."
+  tab.press("backspace")
   tab.press("backspace")
   type_word(tab, "st")
   tab.press("enter")
@@ -105,8 +106,9 @@ test "the longest of words can be typed, and the arrow key goes round all of its
   // Typing takes the S that's further over, which is slab 19.
   (presses, path) = each((0, coastals[1]), (1, coastals[0]), (2, coastals[1]))
   type_word(tab, "coastals")
-  expect word(tab) == "COASTAL" and prompt(tab) == "A word has 7 letters at most."
   for _ in 0..presses { tab.press("right") }
+  expect word(tab) == "COASTALS" and prompt(tab) == "A word has 7 letters at most."
+  tab.press("backspace")
   tab.press("enter")
   expect has_walked(tab, path)
 }
@@ -117,8 +119,9 @@ test "every letter's key spells" {
   for letter in "ABCDEFGHIJKLMNOPQRSTUVWXYZ".chars {
     tab.press("escape")
     type_word(tab, "{letter}".lower_ascii())
+    expect word(tab) == "{letter}"
     if letter is 'C' | 'G' | 'V' | 'W' {
-      expect word(tab) == "{letter}"
+      expect off_ice(tab) == ""
     } else {
       expect prompt(tab) == "There’s no {letter} that Bear can step on next."
     }
@@ -155,4 +158,37 @@ test "a letter that no bridge has stays in the word, and other signs aren't lett
   (key, shown) = each(("é", "GRITÉ"), ("ж", "GRITЖ"), ("§", "GRIT"), ("F2", "GRIT"))
   tab.press(key)
   expect word(tab) == shown
+}
+
+test "typing stops at ten letters, which fit in a window of any size" {
+  tab = open_game()
+  type_word(tab, "wwwwwwwwwmw")
+  expect word(tab) == "WWWWWWWWWM" and off_ice(tab) == "WWWWWWWWM"
+  for (width, height) in [(320, 568), (673, 900), (961, 700)] {
+    tab.resize(width, height)
+    (row, last) = (tab.bounding_box(css(".word")), tab.bounding_box(css(".word :last-child")))
+    expect last.x + last.width <= row.x + row.width + 0.5
+    expect not tab.overflows_horizontally(css("html"))
+  }
+}
+
+test "Clear drops a word that's all off the ice" {
+  tab = open_game()
+  type_word(tab, "zoo")
+  tab.click("Clear")
+  expect word(tab) == ""
+}
+
+test "a tap on the last slab drops the letters after it, and it takes another to walk the rest" {
+  tab = open_game()
+  type_word(tab, "gritty")
+  tap(tab, [18])
+  expect word(tab) == "GRIT" and ice_left(tab) == "381 of 381"
+  tap(tab, [18])
+  expect tab.texts(css(".bear .words")) == ["GRIT"]
+
+  // What's left of this isn't a word, so the tap rubs out its last letter as usual.
+  type_word(tab, "altz")
+  tap(tab, [28])
+  expect word(tab) == "AL"
 }

@@ -1,6 +1,5 @@
 // Spelling with a mouse or a finger, by dragging through the slabs or by tapping them in turn.
 import ./game
-import ./rules/draft { verdict }
 import ./scene/berths { traveler_at }
 import ./scene/layout { Layout }
 import ./scene/point { Point }
@@ -36,8 +35,13 @@ pub fn press(event: PointerEvent) {
     return
   }
 
-  gesture: Gesture = if game.draft?.path.last() == slab { :second_tap } else { :tap }
-  if game.press(slab) { @hold = Hold { id: event.id, gesture } }
+  (is_last, was_ready) = (game.draft?.path.last() == slab, game.is_ready)
+  if not game.press(slab) { return }
+
+  // A tap that drops letters that were off the ice mustn't also walk what's left, which isn't the
+  // word that was typed.
+  gesture: Gesture = if is_last and game.is_ready == was_ready { :second_tap } else { :tap }
+  @hold = Hold { id: event.id, gesture }
 }
 
 pub fn move(event: PointerEvent) {
@@ -49,11 +53,9 @@ pub fn move(event: PointerEvent) {
 pub fn release(event: PointerEvent) {
   if @hold?.id != event.id { return }
   gesture = @hold.take()?.gesture else return
-  draft = game.draft else return
-  is_ready = verdict(game.crossing, draft) == :ready
   match gesture {
     :tap => {}
-    :second_tap | :drag if is_ready => game.walk()
+    :second_tap | :drag if game.is_ready => game.walk()
     :second_tap => game.rub_out()
     :drag => {}
   }

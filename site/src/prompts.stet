@@ -19,11 +19,15 @@ pub fn prompt(crossing: Crossing, draft: Move, notice: Notice?, stranded: [Trave
     some(:hinted_start(letters)) => "Try a word of {letters} letters. Ask again for the rest."
     some(:hinted_word) => "Everyone can still get across if you walk this."
     some(:hinted_retreat(_)) => "The hints can’t find a way from here."
-    some(:no_such_letter(letter)) =>
-      "There’s no {Char(letter)} that {draft.traveler.title} can step on next."
     some(:has_other_paths) => "{progress(crossing, draft, stranded)} Press → for another path."
     none => progress(crossing, draft, stranded)
   }
+}
+
+// Why this letter, which was typed after the draft's, is off the ice.
+pub fn explain_off_ice(crossing: Crossing, draft: Move, letter: Char) -> Text {
+  if draft.path.size == longest_word { return explain(crossing, draft, :too_long) }
+  "There’s no {letter} that {draft.traveler.title} can step on next."
 }
 
 fn progress(crossing: Crossing, draft: Move, stranded: [Traveler]) -> Text {

@@ -3,7 +3,6 @@
 import ./advice { advise, follows }
 import ./atlas { Atlas }
 import ./crossing { Crossing, Move, allows_next, gets_all_over, replay, someone_may_move }
-import ./dictionary { longest_word }
 import ./draft {
   Obstacle, after_drag, after_press, after_typing, is_open_path, paths_spelling, spells,
 }
@@ -16,7 +15,6 @@ part proofs/hinting
 // The answer to the last thing that the player tried. It lasts until the word changes.
 pub type Notice =
   | blocked(Obstacle)
-  | no_such_letter(u8)
   | has_other_paths
   | not_a_word
   | unavailable(Traveler)
@@ -27,11 +25,16 @@ pub type Notice =
 // A first hint gives away this many letters.
 const hinted_letters = 2
 
+// Typing stops at this many letters, on the ice and off it.
+const most_letters = 10
+
 pub type Play {
   pub readonly crossing: Crossing,
   pub readonly notice: Notice? = none,
   chosen: Traveler = :bear,
   path: List<Int> = [],
+  // The rest of a typed word, from the first letter that couldn't be stepped on.
+  pub readonly off_ice: List<Char> = [],
   // The crossing that the last hint came from.
   pub readonly plan: List<Move>,
 }
@@ -39,6 +42,8 @@ pub type Play {
   claim if whose_turn(@crossing, @chosen) is some(traveler) {
     is_open_path(@crossing, traveler, @path)
   }
+  // Nothing else is said while a letter is off the ice.
+  claim @off_ice.is_empty() or @notice is none
   // A hint that's showing is about the plan as it stands now, whatever the player has done since.
   claim match @notice {
     some(:hinted_word) =>
@@ -87,7 +92,7 @@ pub fn Play.draft(self) -> Move? {
 }
 
 // The letters that the player has entered, and hasn't rubbed out.
-pub fn Play.word(self) -> List<Char> { letters_on(@crossing, @path) }
+pub fn Play.word(self) -> List<Char> { letters_on(@crossing, @path) + @off_ice }
 
 fn letters_on(crossing: Crossing, path: [Int]) -> List<Char> {
   crossing.bridge.letters(path).map(letter => Char(letter))
@@ -104,11 +109,12 @@ fn Play.spell(edit self, slabs: [Int]) {
   }
 
   @path = slabs
+  @off_ice = []
   @notice = none
 }
 
 pub fn Play.clear(edit self) {
-  claim @is_same_game(old self)
+  claim @is_same_game(old self) and @word().is_empty()
 
   @spell([])
 }
@@ -117,13 +123,15 @@ pub fn Play.rub_out(edit self) {
   claim @is_same_game(old self)
   claim @word() == (old self).word()[..max((old self).word().size - 1, 0)]
 
+  if @off_ice.pop() is not none { return }
   @spell(copy @path.first_items(max(@path.size - 1, 0)))
 }
 
 // The word so far is kept, as far as it would hold them.
 pub fn Play.choose(edit self, next: Traveler) {
-  claim @is_same_game(old self)
+  claim @is_same_game(old self) and @off_ice.is_empty()
 
+  @off_ice = []
   if not @crossing.may_move(next) {
     @notice = :unavailable(next)
     return
@@ -136,8 +144,9 @@ pub fn Play.choose(edit self, next: Traveler) {
 
 // Returns false if the slab can't be part of the word.
 pub fn Play.press(edit self, slab: Int) -> Bool {
-  claim @is_same_game(old self)
+  claim @is_same_game(old self) and @off_ice.is_empty()
 
+  @off_ice = []
   move = @draft() else return false
   pressed = after_press(@crossing, move, slab) catch obstacle {
     @notice = :blocked(obstacle)
@@ -159,21 +168,23 @@ pub fn Play.drag_to(edit self, slab: Int) -> Bool {
   true
 }
 
-pub fn Play.type_letter(edit self, letter: u8) {
+pub fn Play.type_letter(edit self, letter: Char) {
   spec before = (old self).word()
   claim @is_same_game(old self)
   claim if not @crossing.is_complete() {
-    @word() == (if before.size < 10 { before + [Char(letter)] } else { before })
+    @word() == (if before.size < 10 { before + [letter] } else { before })
   }
 
   move = @draft() else return
-  if move.path.size == longest_word {
-    @notice = :blocked(:too_long)
-  } else if after_typing(@crossing, move, letter, hinted: @planned_path()) is some(slabs) {
+  if @path.size + @off_ice.size >= most_letters { return }
+  if @off_ice.is_empty()
+      and u8.of(u32(letter)) is some(byte)
+      and after_typing(@crossing, move, byte, hinted: @planned_path()) is some(slabs) {
     @spell(slabs)
     if @same_letters(move.traveler).size > 1 { @notice = :has_other_paths }
   } else {
-    @notice = :no_such_letter(letter)
+    @off_ice.push(letter)
+    @notice = none
   }
 }
 
@@ -195,17 +206,24 @@ pub fn Play.try_other_path(edit self) {
   move = @draft() else return
   paths = @same_letters(move.traveler)
   place = paths.find(@path) else return
-  @spell(paths[(place + 1) % paths.size])
-  if paths.size > 1 { @notice = :has_other_paths }
+  @path = paths[(place + 1) % paths.size]
+  @notice = if paths.size > 1 and @off_ice.is_empty() { :has_other_paths } else { none }
 }
 
 fn Play.same_letters(self, walker: Traveler) -> List<List<Int>> {
   paths_spelling(@crossing, walker, @crossing.bridge.letters(@path))
 }
 
-// Returns false if the rules refuse the word.
+// Whether the word can be walked as it stands.
+pub fn Play.is_ready(self) -> Bool {
+  claim result == (@off_ice.is_empty() and @draft() is some(move) and @crossing.allows(move))
+
+  @off_ice.is_empty() and @draft() is some(move) and @crossing.refusal(move) is none
+}
+
+// Returns false if a letter is off the ice, or the rules refuse the word.
 pub fn Play.walk(edit self) -> Bool {
-  claim result == ((old self).draft() is some(move) and (old @crossing).allows(move))
+  claim result == (old self).is_ready()
   claim if result and (old self).draft() is some(move) {
     @crossing.moves == old @crossing.moves + [move]
   } else {
@@ -222,7 +240,7 @@ pub fn Play.walk(edit self) -> Bool {
   }
 
   move = @draft() else return false
-  if move.path.is_empty() { return false }
+  if move.path.is_empty() or not @off_ice.is_empty() { return false }
   @crossing.walk(move) catch refusal {
     @notice = if refusal == :not_a_word { :not_a_word } else { none }
     return false
@@ -237,7 +255,9 @@ pub fn Play.walk(edit self) -> Bool {
 pub fn Play.undo(edit self) -> Bool {
   claim result == not (old @crossing).moves.is_empty()
   claim @crossing.moves == (old @crossing.moves)[..max(old @crossing.moves.size - 1, 0)]
+  claim @off_ice.is_empty()
 
+  @off_ice = []
   @chosen = @crossing.moves.last()?.traveler else return false
   @crossing.take_back()
   @path = []
@@ -248,7 +268,7 @@ pub fn Play.undo(edit self) -> Bool {
 // Returns false if there's nothing more to tell.
 pub fn Play.hint(edit self, puzzle: Puzzle, atlas: Atlas) -> Bool {
   require puzzle.bridge() == @crossing.bridge
-  claim @crossing == old @crossing
+  claim @crossing == old @crossing and @off_ice.is_empty()
   claim result
     == ((old self).draft() is not none
       and old @notice is not some(:hinted_word | :hinted_retreat(_)))
@@ -264,6 +284,7 @@ pub fn Play.hint(edit self, puzzle: Puzzle, atlas: Atlas) -> Bool {
     }
   }
 
+  @off_ice = []
   move = @draft() else return false
   if @notice is some(:hinted_word | :hinted_retreat(_)) { return false }
   advice = advise(puzzle, atlas, @crossing, @plan, move.traveler)

@@ -33,8 +33,39 @@ test "a hint finishes the word that the player has begun, and replaces any other
   var play = Play(Crossing(first_puzzle.bridge()))
   play.choose(:wolf)
   (typed, shown) = each(("WEA", "WEASEL"), ("W", "WE"), ("CAR", "WE"))
-  for letter in typed.bytes { play.type_letter(letter) }
+  for letter in typed.chars { play.type_letter(letter) }
   expect play.hint(first_puzzle, Atlas(first_puzzle.bridge())) and word(play) == shown
+}
+
+test "whatever drops the letters that are off the ice then acts as if they hadn't been typed" {
+  var plain = Play(Crossing(first_puzzle.bridge()))
+  if each(false, true) {
+    for letter in "GRIT".chars { plain.type_letter(letter) }
+    expect plain.walk()
+  }
+
+  for letter in each("", "CO", "GRIT", "ALTAR").chars { plain.type_letter(letter) }
+  var strayed = copy plain
+  for letter in "ZA".chars { strayed.type_letter(letter) }
+  while not plain.off_ice.is_empty() { plain.rub_out() }
+
+  way = each(0..7)
+  drop_by(edit plain, way)
+  drop_by(edit strayed, way)
+  expect strayed.off_ice.is_empty() and strayed.draft() == plain.draft()
+  expect strayed.crossing == plain.crossing and strayed.plan == plain.plan
+}
+
+fn drop_by(edit play: Play, way: Int) {
+  match way {
+    0 => _ = play.press(0)
+    1 => _ = play.press(42)
+    2 => play.choose(:fox)
+    3 => play.choose(:bear)
+    4 => play.clear()
+    5 => _ = play.undo()
+    else => _ = play.hint(first_puzzle, Atlas(first_puzzle.bridge()))
+  }
 }
 
 test "a saved plan that's been damaged is passed over" (plan: List<Move>) {
@@ -53,11 +84,11 @@ test "a typed word is walked just when the letters that are left spell an allowe
       if rng.chance(0.15) {
         for _ in 0..rng.between(1, 6) {
           slip = u8(rng.between('A', 'Z'))
-          play.type_letter(slip)
+          play.type_letter(Char(slip))
           if typed.size < 10 { typed.push(slip) }
         }
       } else if meant.starts_with(typed) {
-        play.type_letter(meant[typed.size])
+        play.type_letter(Char(meant[typed.size]))
         typed.push(meant[typed.size])
       } else {
         play.rub_out()

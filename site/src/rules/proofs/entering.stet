@@ -59,7 +59,7 @@ pub fn can_be_typed(before: Play, move: Move) -> Bool {
       spells(before.crossing, move.traveler, move.path[..count + 1], letters[..count + 1])
     }
 
-    play.type_letter(letter)
+    play.type_letter(Char(letter))
   }
 
   paths = paths_spelling(before.crossing, move.traveler, letters)
@@ -81,7 +81,10 @@ pub fn can_be_typed(before: Play, move: Move) -> Bool {
 }
 
 spec fn Play.is_spelling(self, crossing: Crossing, traveler: Traveler, path: [Int]) -> Bool {
-  @crossing == crossing and whose_turn(@crossing, @chosen) == traveler and @path == path
+  @crossing == crossing
+    and whose_turn(@crossing, @chosen) == traveler
+    and @path == path
+    and @off_ice.is_empty()
 }
 
 fn made_ready(take play: Play, traveler: Traveler) -> Play {

@@ -28,6 +28,7 @@ pub fn goes_on_after_its_word(shown: Play, puzzle: Puzzle, atlas: Atlas, next: T
 pub fn goes_on_after_typing_its_word(shown: Play, puzzle: Puzzle, atlas: Atlas) -> Bool {
   spec has_begun = hinted_move(shown.crossing, shown.chosen, shown.plan) is some(next)
     and next.path.starts_with(shown.path)
+    and shown.off_ice.is_empty()
   claim if has_begun { result }
   claim if shown.notice is some(:hinted_start(_)) { result }
 
@@ -45,7 +46,7 @@ pub fn goes_on_after_typing_its_word(shown: Play, puzzle: Puzzle, atlas: Atlas) 
       spells(shown.crossing, move.traveler, move.path[..count + 1], letters[..count + 1])
     }
 
-    play.type_letter(letters[count])
+    play.type_letter(Char(letters[count]))
   }
 
   play.walk() and hint_goes_on(play, puzzle, atlas)
