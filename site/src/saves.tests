@@ -1,5 +1,5 @@
 import test_tabs { BrowserTab, css, open_tab, wait }
-import ./player { altar, drag, grit, look_of, open_game, type_word, word }
+import ./player { altar, drag, grit, ice_left, look_of, open_game, prompt, type_word, word }
 
 with test_tabs
 
@@ -116,6 +116,21 @@ test "a game that the first release saved opens on the same ice" {
     "N 6, A 4, I 3, S 7, U 6, N 11, W 6",
     "E 4, T 1, V 4, E 9, Y 9, H 6",
   ]
+}
+
+const crude_save = `{"games":[{"name":{"strait":"sound","number":68},"hints":0,"is_complete":false,`
+  + `"moves":[{"traveler":"bear","path":[3,9,10,4]},{"traveler":"bear","path":[9,14,13,16]}]}]}`
+
+test "a dropped word isn't walked, and a save that used it has only the words before it" {
+  tab = open_tab("/?strait=sound&bridge=68")
+  type_word(tab, "crap")
+  tab.press("enter")
+  expect prompt(tab) == "CRAP isn’t in the word list." and words(tab) == ""
+
+  // These moves are CRAP and ROAM.
+  tab.store(:local, "melting-crossing", crude_save)
+  tab.reload()
+  expect words(tab) == "" and ice_left(tab) == "415 of 415"
 }
 
 fn save_of(number: Int) -> Text {
