@@ -25,9 +25,22 @@ test "every word has three to seven capitals, and can be found" {
 
 test "every everyday word is accepted" { expect everyday.words.all(word => is_word(word)) }
 
+const dropped: List<Text> = [
+  "WHITEY", "WHITEYS", "LIMEY", "LIMEYS", "MONGOL", "MONGOLS", "SPASTIC", "GYPSTER", "MIDGET",
+  "MIDGETS", "NIGGARD", "CRAP", "CRAPPED", "CRAPPER", "CRAPPY", "TURD", "TURDS", "FART", "FARTS",
+  "FARTED", "FARTING", "DICK", "DICKS", "PUSSY", "PUSSIES", "PUSSIER", "BUGGER", "BUGGERS",
+  "BUGGERY",
+]
+
+test "the slurs and crude words are out, but not words that only start like them" {
+  expect dropped.filter(word => is_word(word)) == []
+  expect is_word("CRAPS") and is_word("FARTHER") and is_word("DICKER")
+}
+
 // A save is cut short at a word that's no longer accepted, and bridges are built from the everyday
 // ones. Adding an accepted word does no harm.
-test "the word lists stay as they were" {
-  expect accepted.words.size == 28_001 and fingerprint(accepted.words) == "4845b8bba4911d8f"
+test "the word lists stay as they were, apart from the dropped words" {
+  at_first = (accepted.words + dropped).sorted()
+  expect at_first.size == 28_001 and fingerprint(at_first) == "4845b8bba4911d8f"
   expect everyday.words.size == 2933 and fingerprint(everyday.words) == "6f1420b703a29a31"
 }
