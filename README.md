@@ -13,22 +13,8 @@ It's written in Stet, whose pages are experimental. It has only been tried in Ch
 
     stet run slow/every_bridge.stet --release    # builds and compares every bridge, in 2 minutes
 
-## Questions for the owner
-
-1. **May the word list be published?** It comes from Vim's spelling list, and its license hasn't been
-   checked.
-2. **Should more words go?** WHITEY, LIMEY, MONGOL, SPASTIC, GYPSTER, MIDGET and a few crude words
-   are accepted, and nothing stops a hint from giving one. Dropping a word cuts short any save that
-   used it, so it's best decided before publishing.
-3. **Should a hint search harder before it sends a player back?** In random play, at least 41 of 931
-   such hints came where everyone could still get over, and 174 more weren't settled. A fuller search
-   would miss fewer, and make the player wait.
-4. **Should an unfinished game be easier to find?** The bare address opens the last game if it's half
-   done, and otherwise today's, so a reload there can change the bridge. Older games are only reached
-   by Back or by their links. The alternative is a list of them in Bridges.
-5. **Should "Start this bridge over" ask first?** It erases the words at once, even of a finished
-   game, and Undo doesn't bring them back. A half-spelled word is lost in a reload, too, and so are
-   the letters of a hint.
+**The word list's license hasn't been checked.** It comes from Vim's spelling list, so check that
+before publishing.
 
 ## How to play
 
@@ -133,7 +119,7 @@ It uses Stet's look, icons, dialog, toasts and shortcuts. It leaves out tooltips
 control has a label, apart from the header's three icons on a phone, where nothing hovers. It also
 leaves out extra/undo, since taking back a word is one of the proved rules, and works after a reload.
 
-The 28,001 accepted words are taken from the American English spelling list that comes with Vim,
-less names, most abbreviations, and the worst slurs. The 2,933 everyday words that bridges are built
-from were picked by hand. Changing those, or the builder, changes the bridges that links and saved
-games lead to, and dropping an accepted word cuts short any save that used it.
+The 27,972 accepted words are taken from the American English spelling list that comes with Vim,
+less names, most abbreviations, and some slurs and crude words. The 2,933 everyday words that bridges
+are built from were picked by hand. Changing those, or the builder, changes the bridges that links
+and saved games lead to, and dropping an accepted word cuts short any save that used it.

@@ -218,7 +218,7 @@ brunets brunt brush brushed brushes brusque brutal brute brutes brutish bub bubb
 bubbly bubo buboes bubs buck bucked bucket buckets buckeye bucking buckle buckled buckler buckles
 buckram bucks bucksaw bucolic bud budded buddies budding buddy budge budged budges budget budgets
 budgie budgies budging buds buff buffalo buffed buffer buffers buffet buffets buffing buffoon buffs
-bug bugaboo bugbear bugged bugger buggers buggery buggier buggies bugging buggy bugle bugled bugler
+bug bugaboo bugbear bugged buggier buggies bugging buggy bugle bugled bugler
 buglers bugles bugling bugs build builder builds buildup built builtin bulb bulbous bulbs bulge
 bulged bulges bulgier bulging bulgy bulimia bulimic bulk bulked bulkier bulking bulks bulky bull
 bulldog bulled bullet bullets bullied bullies bulling bullion bullish bullock bullpen bulls bully
@@ -373,8 +373,8 @@ cowpox cowrie cowries cows cowshed cowslip cox coxcomb coxed coxes coxing coy co
 coyness coyote coyotes coypu coypus cozen cozened cozens cozier cozies coziest cozily cozy crab
 crabbed crabber crabby crabs crack cracked cracker crackle crackly cracks crackup cradle cradled
 cradles craft crafted crafts crafty crag craggy crags cram crammed crammer cramp cramped crampon
-cramps crams crane craned cranes cranial craning cranium crank cranked cranks cranky cranny crap
-crape crapes crapped crapper crappie crappy craps crash crashed crashes crass crasser crassly crate
+cramps crams crane craned cranes cranial craning cranium crank cranked cranks cranky cranny
+crape crapes crappie craps crash crashed crashes crass crasser crassly crate
 crated crater craters crates crating cravat cravats crave craved craven cravens craves craving craw
 crawdad crawl crawled crawler crawls crawly craws cray crayola crayon crayons crays craze crazed
 crazes crazier crazies crazily crazing crazy creak creaked creaks creaky cream creamed creamer
@@ -456,8 +456,8 @@ deuces devalue develop deviant deviate device devices devil deviled devilry devi
 devised devises devoid devolve devote devoted devotee devotes devour devours devout dew dewclaw
 dewdrop dewier dewiest dewlap dewlaps dewy dharma dhoti dhotis dhow dhows diadem diadems diagram
 dial dialect dialed dialing dialog dials diamond diaper diapers diaries diarist diary diatom diatoms
-dibble dibbled dibbles dibs dice diced dices dicey dicier diciest dicing dick dickens dicker dickers
-dickey dickeys dicks dict dicta dictate diction dictum did diddle diddled diddler diddles diddly
+dibble dibbled dibbles dibs dice diced dices dicey dicier diciest dicing dickens dicker dickers
+dickey dickeys dict dicta dictate diction dictum did diddle diddled diddler diddles diddly
 diddums dido didoes didst die died dies diesel diesels diet dietary dieted dieter dieters dieting
 diets diff diffed differ differs diffing diffs diffuse dig digest digests digger diggers digging
 digicam digit digital digits dignify dignity digraph digress digs dike diked dikes diking diktat
@@ -591,7 +591,7 @@ false falsely falser falsest falsie falsies falsify falsity falter falters fame 
 famines famish famous fan fanatic fanboy fanboys fancied fancier fancies fancily fancy fandom
 fanfare fang fanged fangs fanned fannies fanning fanny fans fantail fantasy fanzine far farad farads
 faraway farce farces fare fared fares farina faring farm farmed farmer farmers farming farms faro
-farrago farrier farrow farrows fart farted farther farting farts fascia fascias fascism fascist
+farrago farrier farrow farrows farther fascia fascias fascism fascist
 fashion fast fasted fasten fastens faster fastest fasting fasts fat fatal fatally fatback fate fated
 fateful fates fathead father fathers fathom fathoms fatigue fating fatness fats fatso fatsos fatten
 fattens fatter fattest fattier fatties fatty fatuity fatuous fatwa fatwas faucet faucets fault
@@ -765,7 +765,7 @@ gunship gunshot gunwale guppies guppy gurgle gurgled gurgles gurney gurneys guru
 gusher gushers gushes gushier gushing gushy gusset gussets gussied gussies gussy gust gusted gustier
 gustily gusting gusto gusts gusty gut gutless guts gutsier gutsy gutted gutter gutters guttier
 gutting gutty guv guvnor guvnors guvs guy guyed guying guys guzzle guzzled guzzler guzzles gym
-gymnast gyms gymslip gypsies gypster gypsum gypsy gyrate gyrated gyrates gyrator gyro gyros gyve
+gymnast gyms gymslip gypsies gypsum gypsy gyrate gyrated gyrates gyrator gyro gyros gyve
 gyved gyves gyving habit habitat habits habitue hack hacked hacker hackers hacking hackish hackle
 hackles hackney hacks hacksaw had haddock hadst hafnium haft hafts hag haggard haggis haggish haggle
 haggled haggler haggles hags hahnium haiku hail hailed hailing hails hair haircut hairdo hairdos
@@ -976,7 +976,7 @@ licking licks lid lidded lidless lido lidos lids lie lied lieder lief liefer lie
 lien liens lies lieu life lifer lifers lift lifted lifter lifters lifting liftoff lifts ligate
 ligated ligates light lighted lighten lighter lightly lights lignite likable like liked likely liken
 likened likens liker likes likest liking lilac lilacs lilies lilo lilos lilt lilted lilting lilts
-lily limb limber limbers limbo limbos limbs lime limeade limed limes limey limeys limier limiest
+lily limb limber limbers limbo limbos limbs lime limeade limed limes limier limiest
 liming limit limited limiter limits limn limned limning limns limo limos limp limped limper limpest
 limpet limpets limpid limping limply limps limy linage linden lindens line lineage lineal linear
 lined lineman linemen linen linens liner liners lines lineup lineups ling linger lingers lingo
@@ -1062,7 +1062,7 @@ messily messing messy mestizo met meta metal metaled metals mete meted meteor me
 meters metes methane method methods meths methyl metier metiers meting metric metrics metro metros
 mettle mew mewed mewing mewl mewled mewling mewls mews mezzo mezzos miasma miasmas mic mica mice
 mickey mickeys micro microbe micron microns micros mics mid midair midday midden middens middies
-middle middles middy midge midges midget midgets midi midis midland midlife midmost midrib midribs
+middle middles middy midge midges midi midis midland midlife midmost midrib midribs
 midriff midsize midst midterm midtown midway midways midweek midwife midyear mien miens miff miffed
 miffing miffs might mighty migrant migrate mikado mikados mike miked mikes miking mil milady milch
 mild milder mildest mildew mildews mildly mile mileage miler milers miles milieu milieus militia
@@ -1087,7 +1087,7 @@ moderns modes modest modesty modicum modify modish mods modular module modules m
 mogul moguls mohair moiety moil moiled moiling moils moire moires moist moisten moister moistly
 molar molars mold molded molder molders moldier molding molds moldy mole moles molest molests moll
 mollies mollify molls mollusk molly molt molted molten molter molters molting molts mom moment
-momenta moments mommies mommy moms monarch money moneyed moneys monger mongers mongol mongols
+momenta moments mommies mommy moms monarch money moneyed moneys monger mongers
 mongrel monies moniker monism monist monists monitor monk monkey monkeys monkish monks mono monocle
 monodic monody monomer monsoon monster montage month monthly months moo mooch mooched moocher
 mooches mood moodier moodily moods moody mooed mooing moon mooned mooning moonlit moons moor moored
@@ -1135,7 +1135,7 @@ neuron neurons neuter neuters neutral neutron never nevi nevus new newbie newbie
 newels newer newest newline newly newness news newsboy newsier newsman newsmen newsy newt newton
 newtons newts next nexus nexuses niacin nib nibble nibbled nibbler nibbles nibs nice nicely nicer
 nicest nicety niche niches nick nicked nickel nickels nicker nickers nicking nickle nickles nicks
-niece nieces niff niffy niftier nifty niggard niggle niggled niggler niggles nigh nigher nighest
+niece nieces niff niffy niftier nifty niggle niggled niggler niggles nigh nigher nighest
 night nightie nightly nights nil nimbi nimble nimbler nimbly nimbus nimby nimrod nimrods nine
 ninepin nines ninety ninja ninjas ninnies ninny ninth ninths niobium nip nipped nipper nippers
 nippier nipping nipple nipples nippy nips nirvana nisei nit niter nitpick nitrate nitrite nitro nits
@@ -1340,7 +1340,7 @@ puree pureed purees purely purer purest purge purged purger purgers purges purgi
 purines purism purist purists puritan purity purl purled purlieu purling purloin purls purple
 purpler purples purport purpose purr purred purring purrs purse pursed purser pursers purses pursing
 pursue pursued pursuer pursues pursuit purvey purveys purview pus push pushed pusher pushers pushes
-pushier pushily pushing pushpin pushy puss pusses pussier pussies pussy pustule put putout putouts
+pushier pushily pushing pushpin pushy puss pusses pustule put putout putouts
 putrefy putrid puts putsch putt putted puttee puttees putter putters puttied putties putting putts
 putty putz putzes puzzle puzzled puzzler puzzles pygmies pygmy pylon pylons pylori pyloric pylorus
 pyramid pyre pyres pyrite pyrites python pythons pyx pyxes pzazz qua quack quacked quacks quad quads
@@ -1630,7 +1630,7 @@ sower sowers sowing sown sows soy soybean sozzled spa space spaced spacer spacer
 spacial spacier spacing spade spaded spades spading spadix spake spam spammed spammer spams span
 spandex spangle spangly spaniel spank spanked spanks spanned spanner spans spar spare spared sparely
 sparer spares sparest sparing spark sparked sparkle sparkly sparks sparky sparred sparrow spars
-sparse sparser spartan spas spasm spasms spastic spat spate spates spathe spathes spatial spats
+sparse sparser spartan spas spasm spasms spat spate spates spathe spathes spatial spats
 spatted spatter spatula spavin spawn spawned spawns spay spayed spaying spays speak speaker speaks
 spear speared spears spec special specie species specif specify speck specked speckle specks specs
 specter spectra sped speech speed speeder speeds speedup speedy spell spelled speller spells spend
@@ -1825,7 +1825,7 @@ tucks tuft tufted tufter tufters tufting tufts tug tugboat tugged tugging tugs t
 tulle tum tumble tumbled tumbler tumbles tumbrel tumid tummies tummy tumor tumors tums tumult
 tumults tun tuna tunas tundra tundras tune tuned tuneful tuner tuners tunes tuneup tuneups tunic
 tunics tuning tunnel tunnels tunnies tunny tuns tuple tuples tuque tuques turban turbans turbid
-turbine turbo turbos turbot turbots turd turds tureen tureens turf turfed turfing turfs turfy turgid
+turbine turbo turbos turbot turbots tureen tureens turf turfed turfing turfs turfy turgid
 turkey turkeys turmoil turn turned turner turners turning turnip turnips turnkey turnoff turnout
 turns turps turret turrets turtle turtles tush tushes tusk tusked tusks tussle tussled tussles
 tussock tut tutor tutored tutors tuts tutted tutti tutting tuttis tutu tutus tux tuxedo tuxedos
@@ -1941,7 +1941,7 @@ which whiff whiffed whiffs while whiled whiles whiling whilom whilst whim whimpe
 whined whiner whiners whines whinge whinged whinger whinges whinier whining whinny whiny whip
 whipped whipper whippet whips whipsaw whir whirl whirled whirls whirred whirs whisk whisked whisker
 whiskey whisks whiskys whisper whist whistle whit white whited whiten whitens whiter whites whitest
-whitey whiteys whither whiting whitish whits whittle whiz whizkid whizzed whizzes who whoa whoever
+whither whiting whitish whits whittle whiz whizkid whizzed whizzes who whoa whoever
 whole wholes wholly whom whoop whooped whoopee whooper whoops whoosh whop whopped whopper whops
 whorish whorl whorled whorls whose whoso whup whupped whups why whys wick wicked wicker wickers
 wicket wickets wicks wide widely widen widened widener widens wider widest widget widgets widow
