@@ -1,6 +1,6 @@
 import random
 import test_tabs { BrowserTab, css, open_blank_tab, open_tab }
-import ./player { drag, grit, open_game, type_word, word }
+import ./player { drag, grit, ice_left, open_game, open_game_after, type_word, word }
 import ./rules/strait { Strait }
 
 with test_tabs
@@ -44,6 +44,21 @@ test "a bridge can be started over, and keys don't spell behind the dialog" {
   expect word(tab) == ""
   tab.click("Start this bridge over")
   expect tab.texts(css(".tally dd"))[..2] == ["0 par 12", "381 of 381"]
+}
+
+test "starting over asks first, and says how many words will be lost" {
+  tab = open_game_after(12)
+  tab.click("Bridges")
+  tab.double_click("Start this bridge over")
+  expect tab.is_visible("12 words will be lost.")
+  tab.click("Cancel")
+  tab.reload()
+  expect tab.is_visible("Everyone is across!")
+  tab.click("Bridges")
+  tab.click("Start this bridge over")
+  tab.click("Start over")
+  expect tab.texts(css(".words")).join("") == "" and ice_left(tab) == "381 of 381"
+  expect tab.count(css("dialog")) == 0
 }
 
 fn walk_a_hinted_word(tab: BrowserTab) {
