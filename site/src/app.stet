@@ -1,5 +1,6 @@
 // The Melting Crossing: lead five travelers over lettered ice by spelling their paths.
 import icons { Icon }
+import widgets/dialog
 import widgets/toasts
 import ./bridge_picker { BridgePicker }
 import ./dock { Dock }
@@ -12,6 +13,9 @@ import ./sound { BrowserSpeaker, Speaker }
 import ./stage { Stage }
 
 with Speaker = BrowserSpeaker {}
+
+// No handler erases a game without a yes from the player.
+claim before game.start_over() { dialog.confirm returned true }
 
 view Page() {
   var is_picking = false

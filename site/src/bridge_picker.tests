@@ -1,6 +1,6 @@
 import random
 import test_tabs { BrowserTab, css, open_blank_tab, open_tab }
-import ./player { drag, grit, ice_left, open_game, open_game_after, type_word, word }
+import ./player { altar, drag, grit, ice_left, open_game, open_game_after, type_word, word }
 import ./rules/strait { Strait }
 
 with test_tabs
@@ -59,6 +59,38 @@ test "starting over asks first, and says how many words will be lost" {
   tab.click("Start over")
   expect tab.texts(css(".words")).join("") == "" and ice_left(tab) == "381 of 381"
   expect tab.count(css("dialog")) == 0
+}
+
+// A double click's second press may land on any part of the question, by the window's size.
+test "no double press agrees to start over, and declining changes nothing" {
+  set_time_limit(120s)
+  tab = open_game_after(1)
+  tab.set_frame_rate(1)
+  (width, height) = each((320, 568), (375, 667), (700, 360), (1280, 800))
+  tab.resize(width, height)
+  type_word(tab, "az")
+  saved = tab.stored(:local, "melting-crossing")
+  tab.click("Bridges")
+  tab.double_click("Start this bridge over")
+  expect tab.is_visible("1 word will be lost.")
+  tab.press("escape")
+  expect not tab.is_visible("1 word will be lost.")
+
+  // The second Enter is heard by Cancel.
+  tab.press_in("Start this bridge over", "enter")
+  tab.press("enter")
+  tab.click("Close")
+  expect tab.stored(:local, "melting-crossing") == saved and word(tab) == "AZ"
+}
+
+test "the question goes if another tab changes the game, since its count would be wrong" {
+  (first, second) = (open_game(), open_game())
+  drag(first, grit)
+  first.click("Bridges")
+  first.click("Start this bridge over")
+  expect first.is_visible("Start over")
+  drag(second, altar)
+  expect not first.is_visible("Start over") and ice_left(first) == "336 of 381"
 }
 
 fn walk_a_hinted_word(tab: BrowserTab) {
