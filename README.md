@@ -30,6 +30,7 @@ letters and press **Walk**, or type it and press Enter. Chain words until one en
 - **Hint** gives two letters, and then the word. If it finds no way on, it says how far to go back.
 - **Bridges** has three straits, each with a bridge for today and random ones. Each bridge has its
   own address, and the browser remembers your games on the last 100.
+- **Start this bridge over**, in Bridges, asks first, and says how many words will be lost.
 - There's a star for getting everyone across, one for using no more words than the bridge was built
   from, and one for taking no hints. Starting a bridge over doesn't forget its hints.
 - At the end, point at a traveler in the list, or tap them, to pick out their trail.
@@ -83,11 +84,13 @@ Where the brief is silent:
   the hint's slabs. Following the built-in routes with the travelers in another order is only tested.
   After words of your own it relies on a search, which is only tested. That can miss a way that
   exists, so a hint may send you further back than you need to go.
+- **Starting over** only happens after the page's question has been answered yes. That a double
+  click isn't a yes, and the count of words, are only tested.
 - **The picture.** Until everyone is over, its hops are never more than 16 behind the rules, which is
   two of the longest words. Painting the ice from those hops is only tested.
 
 Apart from entering a word, these are about calls that return, and don't rule out a panic or a hang.
-No proof covers the views, or how game.stet joins them to the rules.
+Apart from starting over, no proof covers the views, or how game.stet joins them to the rules.
 
 **Checked as it runs:**
 

@@ -145,6 +145,10 @@ body { margin: 0; background: var(--night); }
 .game dialog h2 { margin: 0; font-size: 1.5rem; }
 .game dialog footer { justify-content: space-between; }
 
+.game dialog.confirm { width: min(26rem, 100vw - 1.5rem); }
+.game dialog.confirm p { margin-top: 0.5rem; font-size: 1rem; color: var(--haze); }
+.confirm-buttons button { min-height: 2.75rem; }
+
 .picker ul { margin: 0.5rem 0; padding: 0; list-style: none; }
 .picker li { display: flex; flex-wrap: wrap; gap: 0.5rem 1rem; align-items: center; padding: 0.8rem 0; border-bottom: 1px solid var(--edge); }
 .picker li > div:first-of-type { display: grid; flex: 1 1 9rem; }

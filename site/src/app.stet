@@ -53,6 +53,7 @@ view Page() {
     }
     if @is_picking { <BridgePicker on.close={@is_picking = false}/> }
     if @is_helping { <Help on.close={@is_helping = false}/> }
+    <dialog.ConfirmDialog/>
     <toasts.ToastList/>
   </main>
 }

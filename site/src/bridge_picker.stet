@@ -14,6 +14,28 @@ pub view BridgePicker(on.close) {
     on.close()
   }
 
+  action ask_to_start_over() {
+    skip if running
+
+    is_agreed = await dialog.confirm(
+      "Start this bridge over?",
+      detail: "{game.crossing.moves.size.with_noun("word", "words")} will be lost.",
+      accept: "Start over",
+      is_destructive: true,
+    )
+
+    if not is_agreed { return }
+    game.start_over()
+    await on.close()
+  }
+
+  // Another tab may change the game, and then the question's count would be wrong.
+  task withdraw_question {
+    restart on game.crossing
+
+    ask_to_start_over.stop()
+  }
+
   <dialog.Dialog class="picker" aria-label="Choose a bridge" on.close={on.close()}>
     <h2>"Choose a bridge"</h2>
     <ul>
@@ -37,13 +59,7 @@ pub view BridgePicker(on.close) {
       }
     </ul>
     <footer class="controls">
-      <button
-        disabled={game.crossing.moves.is_empty()}
-        on.click={
-          game.start_over()
-          on.close()
-        }
-      >
+      <button disabled={game.crossing.moves.is_empty()} on.click={ask_to_start_over()}>
         "Start this bridge over"
       </button>
       <button on.click={on.close()}>"Close"</button>

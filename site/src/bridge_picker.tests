@@ -43,6 +43,7 @@ test "a bridge can be started over, and keys don't spell behind the dialog" {
   tab.press("a")
   expect word(tab) == ""
   tab.click("Start this bridge over")
+  tab.click("Start over")
   expect tab.texts(css(".tally dd"))[..2] == ["0 par 12", "381 of 381"]
 }
 

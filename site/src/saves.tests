@@ -157,6 +157,7 @@ test "starting over is saved, and doesn't forget the hints" {
   tab.click("Hint")
   tab.click("Bridges")
   tab.click("Start this bridge over")
+  tab.click("Start over")
   tab.reload()
   expect words(tab) == "" and tab.texts(css(".hints dd")) == ["1"]
 }
