@@ -1,6 +1,6 @@
 import random
 import test_tabs { BrowserTab, css, open_blank_tab, open_tab }
-import ./player { altar, drag, grit, ice_left, open_game, open_game_after, type_word, word }
+import ./player { altar, arm, drag, grit, ice_left, open_game, open_game_after, type_word, word }
 import ./rules/strait { Strait }
 
 with test_tabs
@@ -140,4 +140,13 @@ test "Back and Forward go through the bridges that were shown, wherever the play
       expect bridge_name(tab) == history[later]
     }
   }
+}
+
+test "an older game that's finished at the bare address is still there after a reload" {
+  tab = open_game_after(11, address: "/")
+  drag(tab, arm)
+  tab.reload()
+  expect bridge_name(tab) == "Still Sound, bridge 1" and tab.is_visible("Everyone is across!")
+  tab.visit("/")
+  expect bridge_name(tab) == "Still Sound, bridge 60"
 }

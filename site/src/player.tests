@@ -82,7 +82,7 @@ pub fn walk_everyone_over(tab: BrowserTab) {
 }
 
 // Opens a game that has had the first `count` words of those routes.
-pub fn open_game_after(count: Int) -> BrowserTab {
+pub fn open_game_after(count: Int, address: Str = "/?strait=sound&bridge=1") -> BrowserTab {
   moves = first_puzzle.solution.moves[..count].map(move => {
     slabs = move.path.map(slab => "{slab}").join(",")
     `{"traveler":"` + move.traveler.name + `","path":[` + slabs + "]}"
@@ -95,7 +95,7 @@ pub fn open_game_after(count: Int) -> BrowserTab {
     + "]}"
   tab = open_blank_tab()
   tab.store(:local, "melting-crossing", `{"games":[` + game + "]}")
-  tab.visit("/?strait=sound&bridge=1")
+  tab.visit(address)
   tab.set_frame_rate(5)
   tab
 }
