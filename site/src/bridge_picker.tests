@@ -150,3 +150,32 @@ test "an older game that's finished at the bare address is still there after a r
   tab.visit("/")
   expect bridge_name(tab) == "Still Sound, bridge 60"
 }
+
+type Change = walk | undo | hint | start_over
+
+// The other tab leaves a later game half done, which is what the bare address then chooses.
+test "after any change to a game a reload shows the same bridge, wherever the player began" {
+  set_time_limit(120s)
+  tab = open_game_after(1, address: each("/", "/?from=mail", "/?strait=moat"))
+  tab.set_frame_rate(1)
+  match each(Change.all) {
+    :walk => {
+      type_word(tab, "flat")
+      tab.press("enter")
+    }
+    :undo => tab.press("ctrl+z")
+    :hint => tab.press("?")
+    :start_over => for button in ["Bridges", "Start this bridge over", "Start over"] {
+      tab.click(button)
+    }
+  }
+
+  totals = tab.texts(css(".tally dd"))
+  other = open_tab("/?strait=jaws&bridge=5")
+  other.set_frame_rate(1)
+  walk_a_hinted_word(other)
+  tab.reload()
+  expect bridge_name(tab) == "Still Sound, bridge 1" and tab.texts(css(".tally dd")) == totals
+  tab.visit("/")
+  expect bridge_name(tab) == "The Jaws, bridge 5"
+}
