@@ -30,6 +30,9 @@ letters and press **Walk**, or type it and press Enter. Chain words until one en
 - **Hint** gives two letters, and then the word. If it finds no way on, it says how far to go back.
 - **Bridges** has three straits, each with a bridge for today and random ones. Each bridge has its
   own address, and the browser remembers your games on the last 100.
+- The bare address opens the last game if it's half done, and otherwise today's Still Sound. Once
+  you change the game or take a hint, the address becomes that bridge's own, so a reload keeps it.
+  A half-spelled word and a hint's letters are lost in a reload.
 - **Start this bridge over**, in Bridges, asks first, and says how many words will be lost.
 - There's a star for getting everyone across, one for using no more words than the bridge was built
   from, and one for taking no hints. Starting a bridge over doesn't forget its hints.

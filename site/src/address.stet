@@ -15,10 +15,14 @@ fn name_in(strait: Str?, number: Str?) -> BridgeName? {
 
 pub fn link_to(name: BridgeName) -> Href { "?strait={name.strait.name}&bridge={name.number}" }
 
-// An address that names no bridge may mean another one later. So the bridge that's being left gets
-// its own address first, for Back to return to.
+// An address that names no bridge may mean another one later. This gives the bridge that's showing
+// its own, for a reload or Back to return to.
+pub fn pin(showing: BridgeName) {
+  if @requested is none { router.replace(link_to(showing)) }
+}
+
 pub fn move(from: BridgeName, to: BridgeName) {
-  if @requested is none { router.replace(link_to(from)) }
+  pin(from)
   if to != from { router.push(link_to(to)) }
 }
 

@@ -67,7 +67,10 @@ fn to_save() -> SavedGame {
   }
 }
 
-fn save() { saves.keep(to_save()) }
+fn save() {
+  saves.keep(to_save())
+  address.pin(@name)
+}
 
 // Hints that have been taken still count, since they can't be unseen.
 pub fn start_over() {
