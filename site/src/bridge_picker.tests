@@ -13,6 +13,12 @@ test "an address that names no bridge gives today's" {
   expect bridge_name(tab) == "Still Sound, bridge 60"
 }
 
+test "a link that names no bridge says so, and which one is showing" {
+  tab = open_tab(each("/?strait=jaws&bridge=100000", "/?strait=jawz&bridge=5", "/?strait=jaws"))
+  expect bridge_name(tab) == "Still Sound, bridge 60"
+  expect tab.is_visible("That link names no bridge, so this is Still Sound, bridge 60.")
+}
+
 test "today is the player's own" {
   tab = open_blank_tab()
   tab.set_time_zone("Pacific/Honolulu")
