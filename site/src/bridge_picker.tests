@@ -1,5 +1,5 @@
 import random
-import test_tabs { BrowserTab, css, open_blank_tab, open_tab }
+import test_tabs { BrowserTab, css, open_blank_tab, open_tab, wait }
 import ./player { altar, arm, drag, grit, ice_left, open_game, open_game_after, type_word, word }
 import ./rules/strait { Strait }
 
@@ -17,6 +17,41 @@ test "a link that names no bridge says so, and which one is showing" {
   tab = open_tab(each("/?strait=jaws&bridge=100000", "/?strait=jawz&bridge=5", "/?strait=jaws"))
   expect bridge_name(tab) == "Still Sound, bridge 60"
   expect tab.is_visible("That link names no bridge, so this is Still Sound, bridge 60.")
+}
+
+fn has_warning(tab: BrowserTab) -> Bool { tab.screen().contains("names no bridge") }
+
+test "the warning comes just when an address has a strait or a number, but not a good pair" {
+  set_time_limit(120s)
+  tab = open_game_after(1)
+  tab.set_frame_rate(1)
+  strait = each("", "strait=jaws", "strait=jawz", "strait=")
+  for number in ["", "bridge=99999", "bridge=0", "bridge=5x", "bridge"] {
+    tab.visit("/?" + ["from=mail", strait, number].filter(it => it != "").join("&"))
+    is_good = strait == "strait=jaws" and number == "bridge=99999"
+    expect bridge_name(tab)
+      == (if is_good { "The Jaws, bridge 99999" } else { "Still Sound, bridge 1" })
+    if is_good or strait + number == "" {
+      expect not has_warning(tab)
+    } else {
+      expect tab.is_visible("That link names no bridge, so this is Still Sound, bridge 1.")
+    }
+  }
+
+  tab.visit("/")
+  expect not has_warning(tab)
+}
+
+test "the warning stays until it's answered, or the address names the bridge that's showing" {
+  tab = open_tab("/?strait=jaws")
+  tab.set_frame_rate(1)
+  wait(30s)
+  expect has_warning(tab)
+  for button in each<List<Text>>(["OK"], ["Hint"], ["Bridges", "Today’s The Jaws"]) {
+    tab.click(button)
+  }
+
+  expect not has_warning(tab)
 }
 
 test "today is the player's own" {
