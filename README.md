@@ -33,6 +33,8 @@ letters and press **Walk**, or type it and press Enter. Chain words until one en
 - The bare address opens the last game if it's half done, and otherwise today's Still Sound. Once
   you change the game or take a hint, the address becomes that bridge's own, so a reload keeps it.
   A half-spelled word and a hint's letters are lost in a reload.
+- An address with a strait or a number that names no bridge opens what the bare address would. A
+  message says so, until you dismiss it, change the game, take a hint or choose a bridge.
 - **Start this bridge over**, in Bridges, asks first, and says how many words will be lost.
 - There's a star for getting everyone across, one for using no more words than the bridge was built
   from, and one for taking no hints. Starting a bridge over doesn't forget its hints.

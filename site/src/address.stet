@@ -6,6 +6,10 @@ import ./rules/strait { Strait }
 
 pub live requested = name_in(router.query("strait"), router.query("bridge"))
 
+// Whether the address tries to name a bridge, and doesn't.
+pub live is_broken =
+  @requested is none and (router.query("strait") is not none or router.query("bridge") is not none)
+
 fn name_in(strait: Str?, number: Str?) -> BridgeName? {
   BridgeName {
     strait: try Strait.from_name(try strait),

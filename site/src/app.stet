@@ -2,6 +2,7 @@
 import icons { Icon }
 import widgets/dialog
 import widgets/toasts
+import ./address
 import ./bridge_picker { BridgePicker }
 import ./dock { Dock }
 import ./ending { Ending }
@@ -16,6 +17,14 @@ with Speaker = BrowserSpeaker {}
 
 // No handler erases a game without a yes from the player.
 claim before game.start_over() { dialog.confirm returned true }
+
+// The toast goes when this stops, so it never names a bridge that has been left.
+task warn_of_broken_link {
+  run while address.is_broken
+
+  warning = "That link names no bridge, so this is {game.name.title()}."
+  _ = await toasts.show_with_button(warning, "OK", kind: :warning, duration: 0s)
+}
 
 view Page() {
   var is_picking = false
