@@ -12,9 +12,12 @@
 //            9 O 8                                               36 C 10
 //     4 C 11         15 S 7                             31 A 8            42 T 9
 //           10 N 5                                               37 T 10
+import json
 import test_tabs { BrowserTab, TestColor, css, open_blank_tab, open_tab, wait }
 import ./rules/bridge { Bridge }
+import ./rules/crossing { Crossing, replay }
 import ./rules/puzzle { BridgeName, build }
+import ./saves { SavedGame }
 import ./scene/layout { Layout }
 import ./scene/point { Point }
 
@@ -83,18 +86,15 @@ pub fn walk_everyone_over(tab: BrowserTab) {
 
 // Opens a game that has had the first `count` words of those routes.
 pub fn open_game_after(count: Int, address: Str = "/?strait=sound&bridge=1") -> BrowserTab {
-  moves = first_puzzle.solution.moves[..count].map(move => {
-    slabs = move.path.map(slab => "{slab}").join(",")
-    `{"traveler":"` + move.traveler.name + `","path":[` + slabs + "]}"
-  })
+  played = replay(first_bridge, first_puzzle.solution.moves[..count])
+  open_saved(BridgeName { strait: :sound, number: 1 }, played, address)
+}
 
-  game = `{"name":{"strait":"sound","number":1},"hints":0,"is_complete":`
-    + "{count == first_puzzle.par()}"
-    + `,"moves":[`
-    + moves.join(",")
-    + "]}"
+// Opens an address, in a browser that has this one game saved.
+pub fn open_saved(name: BridgeName, played: Crossing, address: Str) -> BrowserTab {
+  game = SavedGame { name, moves: played.moves, hints: 0, is_complete: played.is_complete() }
   tab = open_blank_tab()
-  tab.store(:local, "melting-crossing", `{"games":[` + game + "]}")
+  tab.store(:local, "melting-crossing", `{"games":[` + json.encode(game) + "]}")
   tab.visit(address)
   tab.set_frame_rate(5)
   tab

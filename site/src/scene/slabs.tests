@@ -1,0 +1,54 @@
+import test_tabs { BrowserTab, TestColor, css, wait }
+import ../player { open_saved }
+import ../rules/crossing { Crossing }
+import ../rules/puzzle { BridgeName, build }
+
+with test_tabs
+
+// A page that shows a bridge after its built-in routes, with the snow standing still.
+data Ending { tab: BrowserTab, crossing: Crossing, layout: Layout }
+
+fn open_ending(name: BridgeName, width: Int, height: Int) -> Ending {
+  crossing = build(name).solution
+  tab = open_saved(name, crossing, "/?strait={name.strait.name}&bridge={name.number}")
+  tab.set_reduced_motion(true)
+  tab.resize(width, height)
+  wait(250ms)
+  box = tab.bounding_box(css("canvas"))
+  Ending { tab, crossing, layout: Layout(crossing.bridge, box.width, box.height) }
+}
+
+fn Ending.sunk(self) -> List<Int> {
+  @crossing.bridge.all_slabs().filter(slab => @crossing.ice[slab] == 0)
+}
+
+// The pixels across a slab, at this many radii above its middle.
+fn Ending.row(self, slab: Int, height: F64) -> List<TestColor> {
+  middle = @layout.center(@crossing.bridge, slab).raised(height * @layout.radius)
+  reach = (0.45 * @layout.radius).to_int_clamped(0, 100)
+  List.filled_by(
+    2 * reach + 1,
+    i => @tab.color_at(css("canvas"), middle.x + F64(i - reach), middle.y),
+  )
+}
+
+// No trail is either of these.
+fn is_pale(color: TestColor) -> Bool { color.g > 170 and color.b > 190 }
+fn is_dark(color: TestColor) -> Bool { max(color.r, max(color.g, color.b)) < 110 }
+
+// Whether the letter is pale, with something dark between it and any trail on either side.
+fn Ending.is_readable(self, slab: Int) -> Bool {
+  row = @row(slab, 0.13)
+  first = row.find_where(is_pale) else return false
+  last = row.find_last_where(is_pale) else return false
+  row[..first].last_items(3).any(is_dark) and row[last + 1..].first_items(3).any(is_dark)
+}
+
+test "at the end each sunk slab's letter can be read, and it has no ice and no thickness" {
+  set_time_limit(120s)
+  (width, height) = each((1280, 800), (375, 667))
+  ending = open_ending(BridgeName { strait: :jaws, number: 8 }, width, height)
+  expect ending.sunk().size == 12
+  expect ending.sunk().filter(slab => not ending.is_readable(slab)) == []
+  expect ending.sunk().filter(slab => ending.row(slab, -0.41).any(is_pale)) == []
+}
