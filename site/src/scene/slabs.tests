@@ -2,6 +2,7 @@ import test_tabs { BrowserTab, TestColor, css, wait }
 import ../player { open_saved }
 import ../rules/crossing { Crossing }
 import ../rules/puzzle { BridgeName, build }
+import ../rules/strait { Strait }
 
 with test_tabs
 
@@ -51,4 +52,22 @@ test "at the end each sunk slab's letter can be read, and it has no ice and no t
   expect ending.sunk().size == 12
   expect ending.sunk().filter(slab => not ending.is_readable(slab)) == []
   expect ending.sunk().filter(slab => ending.row(slab, -0.41).any(is_pale)) == []
+}
+
+test "sunk letters can be read in each strait, in a small window, and with a trail picked out" {
+  set_time_limit(120s)
+  (strait, number, width, height) =
+    each((Strait.sound, 5, 700, 360), (Strait.reach, 2, 320, 568), (Strait.jaws, 3, 390, 800))
+  ending = open_ending(BridgeName { strait, number }, width, height)
+  expect not ending.sunk().is_empty()
+  expect ending.sunk().filter(slab => not ending.is_readable(slab)) == []
+  ending.tab.focus(css(".bear"))
+  wait(250ms)
+  expect ending.sunk().filter(slab => not ending.is_readable(slab)) == []
+
+  // During play they're faint, so that nobody tries to spell with them.
+  ending.tab.click("Undo")
+  wait(250ms)
+  last_word = ending.crossing.moves[ending.crossing.moves.size - 1].path
+  expect not ending.sunk().any(slab => not last_word.has(slab) and ending.is_readable(slab))
 }
