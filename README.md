@@ -38,7 +38,8 @@ letters and press **Walk**, or type it and press Enter. Chain words until one en
 - **Start this bridge over**, in Bridges, asks first, and says how many words will be lost.
 - There's a star for getting everyone across, one for using no more words than the bridge was built
   from, and one for taking no hints. Starting a bridge over doesn't forget its hints.
-- At the end, point at a traveler in the list, or tap them, to pick out their trail.
+- At the end, sunk slabs show their letters clearly, so that each word can be followed. Point at a
+  traveler in the list, or tap them, to pick out their trail.
 - If the device asks for reduced motion, nothing on the canvas moves unless you press **Watch**.
 
 ## The rules

@@ -56,6 +56,7 @@ fn Scene.slab_looks(self) -> List<SlabLook> {
     letter: @crossing.bridge.slabs[slab].letter,
     thickness: ice[slab],
     role: @role(slab, ice[slab], has_caught_up),
+    is_ending: @draft is none,
   })
 
   looks.sorted_by(look => look.center.y)

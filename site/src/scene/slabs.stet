@@ -3,15 +3,24 @@ import browser
 import math { tau }
 import ./layout { Layout }
 import ./point { Point, scatter }
-import ./shapes { Pen, fill, stroke, trace_line, trace_polygon, write }
+import ./shapes { Pen, dot, fill, stroke, trace_line, trace_polygon, write }
 
 // Ice that's thicker than this looks no different.
 const thickest_look = 14.0
 
+const deep_water = "#0a2542"
+
 // What a slab is to the traveler whose turn it is.
 pub type Role = plain | next | too_thin | spelled(left_after: Int)
 
-pub data SlabLook { slab: Int, center: Point, letter: u8, thickness: Int, role: Role }
+pub data SlabLook {
+  slab: Int,
+  center: Point,
+  letter: u8,
+  thickness: Int,
+  role: Role,
+  is_ending: Bool,
+}
 
 fn SlabLook.fullness(self) -> F64 { min(F64(@thickness) / thickest_look, 1.0) }
 
@@ -77,7 +86,15 @@ pub fn draw_lettering(pen: Pen, layout: Layout, look: SlabLook) {
   radius = layout.radius
   (letter, letter_place) = ("{Char(look.letter)}", look.center.raised(0.13 * radius))
   if look.thickness == 0 {
-    write(pen, letter, letter_place, 0.72 * radius, "rgb(150 215 240 / 0.22)")
+    // A sunk letter is faint while there are words to find. At the end it's part of the words that
+    // were walked, so it gets a pool of water that the trails pass under.
+    if look.is_ending {
+      dot(pen, letter_place, 0.34 * radius, deep_water)
+      write(pen, letter, letter_place, 0.72 * radius, "#e6f2fc", halo: deep_water)
+    } else {
+      write(pen, letter, letter_place, 0.72 * radius, "rgb(150 215 240 / 0.22)")
+    }
+
     return
   }
 
