@@ -1,5 +1,5 @@
 import test_tabs { css, open_tab }
-import ./player { altar, drag, grit, open_game, prompt, word }
+import ./player { altar, drag, grit, open_game, prompt, type_word, word }
 
 with test_tabs
 
@@ -73,4 +73,34 @@ test "a player who types the rest of a hinted word isn't sent back" {
   for key in ["l", "l", "enter", "?", "?"] { tab.press(key) }
   expect tab.texts(css(".bear .words")) == ["FALL"]
   expect prompt(tab) == "Everyone can still get across if you walk this."
+}
+
+test "a hint takes back no words where the way on is hard to find" {
+  set_time_limit(120s)
+  (address, typed) = each(
+    ("/?strait=jaws&bridge=17", "toe rust harm rear"),
+    ("/?strait=jaws&bridge=25", "compass"),
+    ("/?strait=reach&bridge=26", "root"),
+  )
+
+  tab = open_tab(address)
+  tab.set_frame_rate(1)
+  for letters in typed.words() {
+    type_word(tab, letters)
+    tab.press("enter")
+  }
+
+  walked = typed.upper_ascii().replace(" ", " · ")
+  expect tab.texts(css(".bear .words")) == [walked]
+  tab.press("?")
+  expect prompt(tab).starts_with("Try a word") and word(tab).size == 2
+  expect tab.texts(css("[aria-pressed=true] .name")) == ["Bear"]
+  while not tab.is_visible("Everyone is across!") {
+    tab.press("?")
+    tab.press("?")
+    expect prompt(tab) == "Everyone can still get across if you walk this."
+    tab.press("enter")
+  }
+
+  expect tab.has_text(css(".bear .words"), walked)
 }
