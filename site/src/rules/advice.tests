@@ -1,4 +1,5 @@
 import random { Rng }
+import /slow/grading { grades }
 import ./atlas { first_slabs }
 import ./dictionary
 import ./puzzle { BridgeName, build }
@@ -59,4 +60,11 @@ test "a player on the built-in routes isn't sent back, whatever order the travel
       crossing.walk(move)
     }
   }
+}
+
+// The search may miss, as slow/hint_misses.stet measures, but seldom enough that it doesn't here.
+test "in random games, hints take back just the words that a slow solver says have to go" {
+  set_time_limit(120s)
+  found = grades(BridgeName { strait: each(Strait.all), number: each(1..=8) })
+  expect found.filter(grade => grade is :missed | :went_too_far) == []
 }

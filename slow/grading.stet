@@ -1,0 +1,58 @@
+// Plays random games, and holds each hint up against the solver.
+import random
+import /site/src/rules/advice { advise }
+import /site/src/rules/atlas { Atlas, first_slabs }
+import /site/src/rules/crossing { Crossing, Move, replay }
+import /site/src/rules/party { Traveler }
+import /site/src/rules/puzzle { BridgeName, build }
+import ./solver { outlook }
+
+// What the solver makes of a hint. Only `went_on` takes nothing back.
+pub type Grade = went_on | was_right | missed | went_too_far | unsettled
+
+// Each word is the one that gets furthest, of four that are drawn at random. The game stops short
+// of a word that would strand someone, since no search is needed after that.
+fn random_game(atlas: Atlas, seed: Int) -> List<Move> {
+  var crossing = Crossing(atlas.bridge), rng = random.new(seed)
+  loop {
+    traveler = rng.choice(Traveler.all.filter(it => crossing.may_move(it))) else break
+    open_words = atlas.open_words(crossing, traveler)
+    choices = first_slabs(crossing, traveler).flat_map(slab => open_words[slab])
+    word = rng.sample(choices, 4).max_by(it => it.end()) else panic("nobody is stranded")
+    crossing.walk(Move { traveler, path: word.path }) catch _ { panic("an open word was refused") }
+    if crossing.is_complete() or Traveler.all.any(it => atlas.is_stranded(crossing, it)) { break }
+  }
+
+  crossing.moves[..crossing.moves.size - 1]
+}
+
+// Grades the hint that would be given after each word of a random game, if it were the first.
+pub fn grades(name: BridgeName) -> List<Grade> {
+  puzzle = build(name)
+  atlas = Atlas(puzzle.bridge())
+  moves = random_game(atlas, name.number)
+  games = List.filled_by(moves.size + 1, count => replay(atlas.bridge, moves[..count]))
+  kept = games.map(game => Int(advise(puzzle, atlas, game, [], :bear).kept))
+
+  // The first `good` words can all be kept, and the first `bad` can't.
+  var good = kept.max() else 0, bad = games.size
+  for count in good + 1..games.size {
+    match outlook(atlas, games[count]) {
+      :crossable => good = count
+      :unsettled => {}
+      :hopeless => {
+        bad = count
+        break
+      }
+    }
+  }
+
+  List.filled_by(moves.size, i => grade(i + 1, kept[i + 1], good, bad))
+}
+
+fn grade(words: Int, kept: Int, good: Int, bad: Int) -> Grade {
+  if kept == words { return :went_on }
+  if words <= good { return :missed }
+  if kept < good { return :went_too_far }
+  if kept + 1 == bad { :was_right } else { :unsettled }
+}
