@@ -12,6 +12,7 @@ It's written in Stet, whose pages are experimental. It has only been tried in Ch
     stet release        # writes the site to site/dist
 
     stet run slow/every_bridge.stet --release    # builds and compares every bridge, in 2 minutes
+    stet run slow/hint_misses.stet --release     # measures how often hints miss, in 1 minute
 
 **The word list's license hasn't been checked.** It comes from Vim's spelling list, so check that
 before publishing.
@@ -27,7 +28,9 @@ letters and press **Walk**, or type it and press Enter. Chain words until one en
   traveler, Clear, Undo and Hint drop them all first, though that press never walks what's left.
 - Choosing a heavier traveler cuts the word short at the first slab that wouldn't hold them.
 - **Undo** takes back a word, as often as you like.
-- **Hint** gives two letters, and then the word. If it finds no way on, it says how far to go back.
+- **Hint** gives two letters, and then the word. If it finds no way on, it searches harder, for up to
+  about half a second more on a desktop, and only then says how far to go back. The same game always
+  gets the same hint.
 - **Bridges** has three straits, each with a bridge for today and random ones. Each bridge has its
   own address, and the browser remembers your games on the last 100.
 - The bare address opens the last game if it's half done, and otherwise today's Still Sound. Once
@@ -89,7 +92,7 @@ Where the brief is silent:
   next hint goes on from there. That holds if you type the word yourself too, since typing keeps to
   the hint's slabs. Following the built-in routes with the travelers in another order is only tested.
   After words of your own it relies on a search, which is only tested. That can miss a way that
-  exists, so a hint may send you further back than you need to go.
+  exists, so a hint may send you further back than you need to go. How often is measured below.
 - **Starting over** only happens after the page's question has been answered yes. That a double
   click isn't a yes, and the count of words, are only tested.
 - **The picture.** Until everyone is over, its hops are never more than 16 behind the rules, which is
@@ -116,6 +119,16 @@ Apart from starting over, no proof covers the views, or how game.stet joins them
   numbers that are handed to it, but not how those are painted.
 
 **Neither:** how it sounds, and how it works in a real screen reader.
+
+## How often a hint misses
+
+slow/hint_misses.stet plays 900 random games, 300 in each strait, until someone would be stranded,
+and asks for a hint after each word. A slow solver then settles which words could have been kept.
+Of 6,710 hints, 1,988 took words back:
+
+- **3 came where everyone could still get over,** which is 0.15%.
+- 26 more were right to go back, but went further than they had to.
+- 1,892 were exactly right, and the solver couldn't settle the other 67.
 
 ## The code
 

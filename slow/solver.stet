@@ -23,11 +23,13 @@ data Case { walkers: List<Walker>, prices: List<Int> }
 // It looks for routes, and if those clash, it tries each way for one of them to give up what they
 // clash over. Any real crossing fits one of those cases.
 pub fn outlook(atlas: Atlas, crossing: Crossing) -> Outlook {
-  walkers = Traveler.all.reversed().filter(it => not crossing.is_across(it)).map(traveler => Walker {
-    traveler,
-    starts: first_slabs(crossing, traveler),
-    words: atlas.open_words(crossing, traveler),
-  })
+  walkers = Traveler.all.reversed()
+    .filter(it => not crossing.is_across(it))
+    .map(traveler => Walker {
+      traveler,
+      starts: first_slabs(crossing, traveler),
+      words: atlas.open_words(crossing, traveler),
+    })
 
   var cases: List<Case> = [Case { walkers, prices: List.filled(crossing.ice.size, 10) }]
   for _ in 0..most_cases {
@@ -35,7 +37,8 @@ pub fn outlook(atlas: Atlas, crossing: Crossing) -> Outlook {
     if case.is_priced_out(atlas, crossing.ice) { continue }
     steps = case.routes(atlas, crossing.ice)
     bans = clash(steps, crossing.ice, case.prices) else {
-      moves = steps.map(step => Move { traveler: walkers[step.walker].traveler, path: step.word.path })
+      moves =
+        steps.map(step => Move { traveler: walkers[step.walker].traveler, path: step.word.path })
       in_turn = moves.sorted_by(move => crossing.is_waiting(move.traveler))
       if replay(crossing.bridge, crossing.moves + in_turn).is_complete() { return :crossable }
       panic("routes that don't clash keep the rules")
@@ -72,7 +75,8 @@ fn Case.routes(self, atlas: Atlas, ice: [Int]) -> List<Step> {
   for i, walker in @walkers {
     weight = walker.traveler.weight
     route = cheapest(atlas, walker, word => {
-      clashes = word.path.count(it => left[it] < weight) + steps.count(it => it.word.word == word.word)
+      clashes =
+        word.path.count(it => left[it] < weight) + steps.count(it => it.word.word == word.word)
       1 + word.path.sum(it => @prices[it]) + 30 * clashes
     })
 
@@ -96,7 +100,11 @@ fn cheapest(atlas: Atlas, walker: Walker, price: fn(Spelling) -> Int) -> List<Sp
     if from == shore { break }
     for i, word in walker.words[from] {
       cost = costs[from] + price(word)
-      for to in if atlas.bridge.lands(word.path) { [shore][..] } else { atlas.neighbors[word.end()][..] } {
+      for to in if atlas.bridge.lands(word.path) {
+        [shore][..]
+      } else {
+        atlas.neighbors[word.end()][..]
+      } {
         if cost >= costs[to] { continue }
         if not to_try.has(to) { to_try.push(to) }
         costs[to] = cost

@@ -53,7 +53,7 @@ test "following the hints from a word of one's own gets everyone over" {
   expect tab.name_of(css(".stars li:last-child")) == "No hints: missed"
 }
 
-// A new search finds no way on after PAR and ACE, though the hint that gave ACE had one.
+// The hint that gave ACE goes on with DEAL. A new search needn't find a way, and here it gives FER.
 test "a player who has followed a hint isn't sent back after a reload" {
   tab = open_tab("/?strait=jaws&bridge=12")
   tab.set_frame_rate(1)
@@ -61,7 +61,7 @@ test "a player who has followed a hint isn't sent back after a reload" {
   expect tab.texts(css(".hare .words")) == ["PAR · ACE"]
   tab.reload()
   tab.double_click("Hint")
-  expect prompt(tab) == "Everyone can still get across if you walk this."
+  expect prompt(tab) == "Everyone can still get across if you walk this." and word(tab) == "DEAL"
 }
 
 // FALL can be spelled on two paths from the hinted FA, and the hints only have a way on from one.

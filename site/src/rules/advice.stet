@@ -7,7 +7,7 @@ import ./crossing {
   keeps_rules, lands_once, replay, wear,
 }
 import ./party { Traveler }
-import ./planner
+import ./planner { Patience }
 import ./puzzle { Puzzle }
 
 part proofs/reordering
@@ -37,12 +37,13 @@ pub fn advise(
     }
   }
 
+  var patience = Patience()
   for kept in reverse 0..=crossing.moves.size {
     prove keeps_rules(crossing.bridge, crossing.moves[..kept])
     start = replay(puzzle.bridge(), crossing.moves[..kept])
     found = finish(start, last_plan, next)
       else finish(start, puzzle.solution.moves, next)
-      else finish(start, unwalked_routes(atlas, start), next)
+      else finish(start, unwalked_routes(atlas, start, edit patience), next)
     if found is some(plan) and start.moves.size == kept { return Advice { kept, plan } }
   }
 
@@ -54,8 +55,8 @@ pub spec fn follows(crossing: Crossing, count: Int, routes: [Move]) -> Bool {
   gets_all_over(crossing.bridge, routes) and routes.starts_with(crossing.moves.first_items(count))
 }
 
-fn unwalked_routes(atlas: Atlas, start: Crossing) -> List<Move> {
-  start.moves + (planner.find_routes(atlas, start) else [])
+fn unwalked_routes(atlas: Atlas, start: Crossing, edit patience: Patience) -> List<Move> {
+  start.moves + (planner.find_routes(atlas, start, edit patience) else [])
 }
 
 // The whole crossing, if what's left of these routes gets everyone over from here.

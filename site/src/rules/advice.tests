@@ -62,6 +62,15 @@ test "a player on the built-in routes isn't sent back, whatever order the travel
   }
 }
 
+test "the same game gets the same hint when it's asked for again" {
+  puzzle = build(BridgeName { strait: :jaws, number: each(1..=4) })
+  atlas = Atlas(puzzle.bridge())
+  var crossing = Crossing(puzzle.bridge()), rng = random.new(1)
+  wander(atlas, edit crossing, 5, edit rng)
+  advice = advise(puzzle, atlas, crossing, [], :bear)
+  expect advise(puzzle, atlas, crossing, each<List<Move>>([], advice.plan.moves), :bear) == advice
+}
+
 // The search may miss, as slow/hint_misses.stet measures, but seldom enough that it doesn't here.
 test "in random games, hints take back just the words that a slow solver says have to go" {
   set_time_limit(120s)

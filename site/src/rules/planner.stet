@@ -1,11 +1,23 @@
 // Looks for routes for everyone who isn't over yet. The travelers take turns to choose their
 // cheapest route, and any slab or word that they fight over gets dearer, until they stop fighting.
 // This may miss routes that exist, and advice.stet checks the ones that it finds.
+import random { Rng }
 import ./atlas { Atlas, Spelling, first_slabs }
 import ./crossing { Crossing, Move }
 import ./party { Traveler }
 
-const most_rounds = 40
+// The first rounds favor everyday words, and are usually enough. Those after them have steeper
+// prices, and go on for as long as the hint has patience.
+const quick_rounds = 40
+
+// This takes about half a second in a desktop browser.
+const full_patience = 1_500_000
+
+// How many more words one hint may price after the quick rounds, over all of its searches. It isn't
+// a time, so the same game always gets the same hint.
+pub type Patience { words: Size }
+
+pub fn Patience.new() -> Patience { Patience { words: full_patience } }
 
 // A rare word makes a poor hint, so it's only used to get out of trouble.
 const everyday_price = 10
@@ -13,20 +25,35 @@ const rare_price = 45
 const crowding_price = 15
 const price_rise = 4
 
+// These are for the steep prices.
+const crowding_factor = 3
+const word_toll_factor = 10
+
 type Route { traveler: Traveler, words: List<Spelling> }
 
 // What's been added to the prices of the slabs and words that were fought over in earlier rounds.
 type Tolls { slabs: List<Int>, words: Map<Text, Int> = Map() }
 
-pub fn find_routes(atlas: Atlas, crossing: Crossing) -> List<Move>? {
+pub fn find_routes(atlas: Atlas, crossing: Crossing, edit patience: Patience) -> List<Move>? {
   travelers = Traveler.all.reversed().filter(traveler => not crossing.is_across(traveler))
   open_words = travelers.map(traveler => atlas.open_words(crossing, traveler))
   var routes = travelers.map(traveler => Route { traveler, words: [] })
   var tolls = Tolls { slabs: List.filled(crossing.ice.size, 0) }
-  for _ in 0..most_rounds {
+  var rng = random.new(0)
+
+  // A search only gets a quarter of what's left. It may be hopeless, and then the hint has to try
+  // again with fewer of the player's words.
+  round_cost = 1 + open_words.sum(by_slab => by_slab.size + by_slab.sum(words => words.size))
+  for round in 0..quick_rounds + patience.words / 4 / round_cost {
+    if round >= quick_rounds { patience.words -= round_cost }
     for i, traveler in travelers {
       routes[i].words = []
-      prices = prices_for(traveler, crossing, routes, tolls)
+      prices = if round < quick_rounds {
+        prices_for(traveler, crossing, routes, tolls)
+      } else {
+        steep_prices_for(traveler, crossing, routes, tolls, edit rng)
+      }
+
       routes[i].words = try cheapest_route(atlas, crossing, traveler, open_words[i], prices)
     }
 
@@ -61,6 +88,30 @@ fn prices_for(traveler: Traveler, crossing: Crossing, others: [Route], tolls: To
 
   for route in others {
     for word in route.words { prices.words.get_or_insert(word.word, 0) += crowding_price }
+  }
+
+  prices
+}
+
+// Here a slab costs more for a heavier traveler, and crowding multiplies a toll, so that it still
+// counts when the tolls are high. The jitter shakes travelers out of taking turns to give way.
+fn steep_prices_for(
+  traveler: Traveler,
+  crossing: Crossing,
+  others: [Route],
+  tolls: Tolls,
+  edit rng: Rng,
+) -> Tolls {
+  var prices = tolls
+  for slab, left in ice_after(crossing, others) {
+    crowding = if left < traveler.weight { crowding_factor } else { 1 }
+    jitter = rng.between(4, 8)
+    prices.slabs[slab] = (price_rise + tolls.slabs[slab]) * traveler.weight * crowding * jitter
+  }
+
+  for _, edit price in prices.words { price *= word_toll_factor }
+  for route in others {
+    for word in route.words { prices.words.get_or_insert(word.word, 0) *= crowding_factor }
   }
 
   prices
