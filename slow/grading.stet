@@ -36,6 +36,7 @@ pub fn grades(name: BridgeName) -> List<Grade> {
 
   // The first `good` words can all be kept, and the first `bad` can't.
   var good = kept.max() else 0, bad = games.size
+  if outlook(atlas, games[good]) == :hopeless { panic("the solver ruled out a hint's crossing") }
   for count in good + 1..games.size {
     match outlook(atlas, games[count]) {
       :crossable => good = count

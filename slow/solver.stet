@@ -1,5 +1,5 @@
-// Settles whether everyone can still get over, as a yardstick for the hints. It shares no code with
-// their search, and unlike that it can show that there's no way. It's too slow for the page.
+// Settles whether everyone can still get over, as a yardstick for the hints. It shares only the
+// atlas with their search, and unlike that it can show that there's no way.
 import /site/src/rules/atlas { Atlas, Spelling, first_slabs }
 import /site/src/rules/crossing { Crossing, Move, replay }
 import /site/src/rules/party { Traveler }
@@ -54,7 +54,7 @@ pub fn outlook(atlas: Atlas, crossing: Crossing) -> Outlook {
 // routes fit on it. This looks for such prices, by raising those of the slabs that are overloaded.
 fn Case.is_priced_out(edit self, atlas: Atlas, ice: [Int]) -> Bool {
   for _ in 0..pricing_rounds {
-    var left = ice.map(it => it)
+    var left = ice.list()
     for walker in @walkers {
       route = cheapest(atlas, walker, word => word.path.sum(it => @prices[it])) else return true
       for word in route {
@@ -71,7 +71,7 @@ fn Case.is_priced_out(edit self, atlas: Atlas, ice: [Int]) -> Bool {
 
 // Each traveler in turn takes a cheap route, and shuns what those before them have used up.
 fn Case.routes(self, atlas: Atlas, ice: [Int]) -> List<Step> {
-  var left = ice.map(it => it), steps = List<Step>()
+  var left = ice.list(), steps = List<Step>()
   for i, walker in @walkers {
     weight = walker.traveler.weight
     route = cheapest(atlas, walker, word => {
@@ -94,17 +94,17 @@ fn cheapest(atlas: Atlas, walker: Walker, price: fn(Spelling) -> Int) -> List<Sp
   shore = walker.words.size
   var costs = List.filled(shore + 1, Int.max_value()), to_try = copy walker.starts
   var ways = List.filled(shore + 1, (-1, 0))
+  onward = atlas.bridge.all_slabs().map(end => {
+    if atlas.bridge.is_by_far_shore(end) { [shore] } else { copy atlas.neighbors[end] }
+  })
+
   for start in to_try { costs[start] = 0 }
   while to_try.find_min_by(slab => costs[slab]) is some(place) {
     from = to_try.swap_remove(place)
     if from == shore { break }
     for i, word in walker.words[from] {
       cost = costs[from] + price(word)
-      for to in if atlas.bridge.lands(word.path) {
-        [shore][..]
-      } else {
-        atlas.neighbors[word.end()][..]
-      } {
+      for to in onward[word.end()] {
         if cost >= costs[to] { continue }
         if not to_try.has(to) { to_try.push(to) }
         costs[to] = cost
