@@ -93,13 +93,13 @@ Where the brief is silent:
   the hint's slabs. Following the built-in routes with the travelers in another order is only tested.
   After words of your own it relies on a search, which is only tested. That can miss a way that
   exists, so a hint may send you further back than you need to go. How often is measured below.
-- **Starting over** only happens after the page's question has been answered yes. That a double
-  click isn't a yes, and the count of words, are only tested.
+- **Starting over** only happens once the page's question has been answered yes, which is claimed in
+  app.stet. That a double click isn't a yes, and the count of words, are only tested.
 - **The picture.** Until everyone is over, its hops are never more than 16 behind the rules, which is
   two of the longest words. Painting the ice from those hops is only tested.
 
 Apart from entering a word, these are about calls that return, and don't rule out a panic or a hang.
-Apart from starting over, no proof covers the views, or how game.stet joins them to the rules.
+Only the proof about starting over covers the views, or how game.stet joins them to the rules.
 
 **Checked as it runs:**
 
@@ -116,7 +116,7 @@ Apart from starting over, no proof covers the views, or how game.stet joins them
 - The use of everyday words in the built-in routes, that a hint is for the traveler you chose, the
   totals and stars, addresses, the sentences on the page, the notes, and the drawing. The tests read
   slabs, travelers and trails back from the canvas by their colors. They check the letters and
-  numbers that are handed to it, but not how those are painted.
+  numbers that are handed to it, and that sunk letters stand out at the end, but not their shapes.
 
 **Neither:** how it sounds, and how it works in a real screen reader.
 
