@@ -46,6 +46,11 @@ pub fn goes_on_after_typing_its_word(shown: Play, puzzle: Puzzle, atlas: Atlas) 
       spells(shown.crossing, move.traveler, move.path[..count + 1], letters[..count + 1])
     }
 
+    prove if has_begun {
+      shown.crossing.bridge.letters(play.path) + [letters[count]] == letters[..count + 1]
+        and play.planned_path() == move.path
+    }
+
     play.type_letter(Char(letters[count]))
   }
 
