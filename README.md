@@ -27,10 +27,22 @@ letters and press **Walk**, or type it and press Enter. Chain words until one en
   the ice. Backspace rubs them out one by one, and → leaves them. Pressing a slab, choosing a
   traveler, Clear, Undo and Hint drop them all first, though that press never walks what's left.
 - Choosing a heavier traveler cuts the word short at the first slab that wouldn't hold them.
-- **Undo** takes back a word, as often as you like.
-- **Hint** gives two letters, and then the word. If it finds no way on, it searches harder, for up to
-  about half a second more on a desktop, and only then says how far to go back. The same game always
-  gets the same hint.
+- **Call back**, or the - key, lists the walked words, during play or at the ending. Pick one, and
+  its traveler goes back to just before it, as rule 8 says. The page asks first, names the words that
+  will go, and marks them on the trails. Agreeing clears the word being spelled, and costs no hint
+  or star. The question goes if another tab changes the game.
+- **Undo** reverses the last change, whether a word or a call back, and never lowers the count of
+  hints. The last 20 call backs on each bridge can be undone, after a reload too. Past those, it
+  takes back words, last first.
+- Pressing a slab that's sunk, or too thin for whoever's turn it is, names the words that wore it,
+  even if it's out of reach. At the ending that goes for sunk slabs.
+- **Hint** gives two letters, and then the word. If it finds no way on, it searches harder, and only
+  then offers a way back: taking back the last words, or one call back. It offers whichever it finds
+  that loses the fewest words. A tie goes to taking back, and then to the word walked latest. It
+  names the words, one press does it, and one Undo reverses it, as one of the 20. The same game
+  always gets the same hint.
+- A hint never takes the words at the start of a game that follow the last hint's plan or the
+  built-in routes, even where calling one of those back would lose fewer.
 - **Bridges** has three straits, each with a bridge for today and random ones. Each bridge has its
   own address, and the browser remembers your games on the last 100.
 - The bare address opens the last game if it's half done, and otherwise today's Still Sound. Once
@@ -38,7 +50,8 @@ letters and press **Walk**, or type it and press Enter. Chain words until one en
   A half-spelled word and a hint's letters are lost in a reload.
 - An address with a strait or a number that names no bridge opens what the bare address would. A
   message says so, until you dismiss it, change the game, take a hint or choose a bridge.
-- **Start this bridge over**, in Bridges, asks first, and says how many words will be lost.
+- **Start this bridge over**, in Bridges, asks first, and says how many words will be lost. It
+  forgets the call backs too, so it's on offer whenever there's anything to undo.
 - There's a star for getting everyone across, one for using no more words than the bridge was built
   from, and one for taking no hints. Starting a bridge over doesn't forget its hints.
 - At the end, sunk slabs show their letters clearly, so that each word can be followed. Point at a
@@ -61,6 +74,10 @@ Where the brief is silent:
 6. Once a word is spent, nobody else can use it.
 7. Travelers cross one at a time. A first word starts in the column by the near shore, and a word
    that ends in the last column lands its traveler.
+8. A call back takes away a word and its traveler's later words. Their slabs get the ice back, and
+   the words can be spent again. With no words left, the traveler waits on the near shore, and is
+   chosen unless someone is on the ice. Otherwise they're on the ice, as the last to set out, and
+   anyone else who was on it returns to the near shore and loses their words.
 
 ## What's proved, and what's only tested
 
