@@ -42,7 +42,7 @@ pub view Dock(draft: Move) {
     </div>
     <div class="controls">
       // Undo comes first, as it does in the ending, so that a second press never lands on Hint.
-      <button disabled={game.crossing.moves.is_empty()} on.click={game.undo()}>
+      <button disabled={not game.can_undo} on.click={game.undo()}>
         <Icon name={icons.undo_2}/>"Undo"
       </button>
       <button on.click={take_hint()}><Icon name={icons.lightbulb}/>"Hint"</button>

@@ -22,6 +22,7 @@ pub live notice = @current.notice
 pub live word = @current.word()
 pub live off_ice = @current.off_ice
 pub live is_ready = @current.is_ready()
+pub live can_undo = @current.can_undo()
 
 // Both of these are none once everyone is over.
 pub live draft = @current.draft()
@@ -54,7 +55,8 @@ fn restore() {
 }
 
 fn resumed(puzzle: Puzzle, saved: SavedGame?) -> Play {
-  Play(replay(puzzle.bridge(), saved?.moves else []), plan: saved?.plan else [])
+  played = replay(puzzle.bridge(), saved?.moves else [])
+  Play(played, plan: saved?.plan else [], call_backs: saved?.call_backs else [])
 }
 
 fn to_save() -> SavedGame {
@@ -64,6 +66,7 @@ fn to_save() -> SavedGame {
     hints: @hints_taken,
     is_complete: @crossing.is_complete(),
     plan: @current.plan,
+    call_backs: @current.history.to_save(@crossing),
   }
 }
 

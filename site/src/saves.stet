@@ -3,6 +3,7 @@
 import json { Json }
 import storage
 import ./rules/crossing { Move }
+import ./rules/history { SavedCallBack }
 import ./rules/puzzle { BridgeName }
 
 const most_games = 100
@@ -14,6 +15,7 @@ pub data SavedGame {
   is_complete: Bool,
   // The crossing that the last hint came from, which a new search might not find again.
   plan: List<Move> = [],
+  call_backs: List<SavedCallBack> = [],
 }
 
 SavedGame is Json

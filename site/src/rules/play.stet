@@ -6,8 +6,10 @@ import ./crossing { Crossing, Move, allows_next, gets_all_over, replay, someone_
 import ./draft {
   Obstacle, after_drag, after_press, after_typing, is_open_path, paths_spelling, spells,
 }
+import ./history { History, SavedCallBack }
 import ./party { Traveler }
 import ./puzzle { Puzzle }
+import ./way_back { WayBack, go_back }
 
 part proofs/entering
 part proofs/hinting
@@ -37,6 +39,7 @@ pub type Play {
   pub readonly off_ice: List<Char> = [],
   // The crossing that the last hint came from.
   pub readonly plan: List<Move>,
+  pub readonly history: History,
 }
   // The word that's being spelled is always on a path that would hold whoever's turn it is.
   claim if whose_turn(@crossing, @chosen) is some(traveler) {
@@ -67,7 +70,9 @@ spec fn hinted_move(crossing: Crossing, chosen: Traveler, plan: [Move]) -> Move?
 }
 
 // `plan` can be any moves at all, since a hint walks them under the rules before it uses them.
-pub fn Play.new(crossing: Crossing, plan: [Move] = []) -> Play { Play { crossing, plan } }
+pub fn Play.new(crossing: Crossing, plan: [Move] = [], call_backs: [SavedCallBack] = []) -> Play {
+  Play { crossing, plan, history: History.from_save(call_backs, crossing) }
+}
 
 // Whose turn it is. Unless the player says otherwise that's the heaviest, who needs the best ice.
 // It's none once everyone is over.
@@ -98,9 +103,10 @@ fn letters_on(crossing: Crossing, path: [Int]) -> List<Char> {
   crossing.bridge.letters(path).map(letter => Char(letter))
 }
 
-// Spelling and choosing cost nothing: not a word, not any ice, and not the hints' plan.
+// Spelling and choosing cost nothing: not a word, not any ice, not an Undo, and not the hints'
+// plan.
 spec fn Play.is_same_game(self, before: Play) -> Bool {
-  @crossing == before.crossing and @plan == before.plan
+  @crossing == before.crossing and @plan == before.plan and @history == before.history
 }
 
 fn Play.spell(edit self, slabs: [Int]) {
@@ -251,15 +257,32 @@ pub fn Play.walk(edit self) -> Bool {
   true
 }
 
-// Returns false if there's no word to take back.
+pub fn Play.go_back(edit self, way: WayBack) {
+  require way.fits(@crossing)
+
+  left = go_back(@crossing, way)
+  @history.record(@crossing, left)
+  @chosen = left.walker()?.traveler else @crossing.moves[way.place()].traveler
+  @crossing = left
+  @path = []
+  @off_ice = []
+  @notice = none
+}
+
+pub fn Play.can_undo(self) -> Bool { not (@crossing.moves.is_empty() and @history.is_empty()) }
+
+// Reverses the last change. Returns false if there's none.
 pub fn Play.undo(edit self) -> Bool {
-  claim result == not (old @crossing).moves.is_empty()
-  claim @crossing.moves == (old @crossing.moves)[..max(old @crossing.moves.size - 1, 0)]
   claim @off_ice.is_empty()
 
   @off_ice = []
-  @chosen = @crossing.moves.last()?.traveler else return false
-  @crossing.take_back()
+  if @history.undo(@crossing) is some(before) {
+    @crossing = before
+  } else {
+    @chosen = @crossing.moves.last()?.traveler else return false
+    @crossing.take_back()
+  }
+
   @path = []
   @notice = none
   true

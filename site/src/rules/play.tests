@@ -112,3 +112,12 @@ test "a typed word is walked just when the letters that are left spell an allowe
     typed = ""
   }
 }
+
+test "a traveler who's called back to the shore is chosen, unless someone is on the ice" {
+  (count, turn) = each((7, Traveler.fox), (8, Traveler.wolf), (12, Traveler.fox))
+  var play = Play(replay(first_puzzle.bridge(), first_puzzle.solution.moves[..count]))
+  play.choose(:hare)
+  for letter in "VEZ".chars { play.type_letter(letter) }
+  play.go_back(:call_back(3))
+  expect play.crossing.is_waiting(:fox) and play.draft()?.traveler == turn and play.word() == []
+}

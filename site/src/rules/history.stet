@@ -1,0 +1,61 @@
+// The call backs that Undo can reverse. A hint's taking back of words counts as one too.
+import ./crossing { Crossing, Move, replay }
+
+const most_call_backs = 20
+
+// `kept` is how many words it left. It's the last change whenever the game has that many again,
+// since any words that are walked after it have to be undone first.
+data CallBack { before: Crossing, kept: Size }
+
+// The latest is last.
+pub type History { call_backs: List<CallBack> = [] }
+
+pub fn History.new() -> History { History {} }
+
+pub fn History.is_empty(self) -> Bool { @call_backs.is_empty() }
+
+pub fn History.record(edit self, before: Crossing, after: Crossing) {
+  @call_backs =
+    @call_backs.last_items(most_call_backs - 1) + [CallBack { before, kept: after.moves.size }]
+}
+
+// Returns the crossing from before the last change, if that was a call back, and forgets it.
+pub fn History.undo(edit self, now: Crossing) -> Crossing? {
+  if @call_backs.last()?.kept != now.moves.size { return none }
+  @call_backs.pop()?.before
+}
+
+// A browser keeps up to 2,000 of these, and rewrites them at each word. So the words that were kept
+// aren't repeated: `order` has the game from before, as places in those and then in `lost`.
+pub data SavedCallBack { kept: Int, lost: List<Move>, order: List<Int> }
+
+pub fn History.to_save(self, now: Crossing) -> List<SavedCallBack> {
+  List.filled_by(@call_backs.size, i => {
+    later = @call_backs.get(i + 1)?.before else now
+    kept = later.moves[..@call_backs[i].kept]
+    moves = @call_backs[i].before.moves
+    lost = moves.filter(move => not kept.has(move))
+    words = kept + lost
+    order = moves.map(move => words.find(move) else panic("a word is kept or lost"))
+    SavedCallBack { kept: kept.size, lost, order }
+  })
+}
+
+// This goes back from the latest, and stops at one that's damaged or that the rules refuse.
+pub fn History.from_save(saved: [SavedCallBack], now: Crossing) -> History {
+  var call_backs = List<CallBack>()
+  for entry in reverse saved.last_items(most_call_backs) {
+    call_back = entry.read(call_backs.first()?.before else now) else break
+    call_backs.insert(0, call_back)
+  }
+
+  History { call_backs }
+}
+
+fn SavedCallBack.read(self, later: Crossing) -> CallBack? {
+  if not 0 <= @kept <= later.moves.size { return none }
+  words = later.moves[..@kept] + @lost
+  before = replay(later.bridge, @order.filter_map(place => words.get(place)))
+  is_whole = before.moves.size == @order.size and @order.size == words.size
+  if is_whole { CallBack { before, kept: @kept } } else { none }
+}
