@@ -149,6 +149,39 @@ body { margin: 0; background: var(--night); }
 .game dialog.confirm p { margin-top: 0.5rem; font-size: 1rem; color: var(--haze); }
 .confirm-buttons button { min-height: 2.75rem; }
 
+/* The question about a call back takes the word bar's place, and leaves the marked trails in sight. */
+.game.calling-back dialog.confirm {
+  display: grid;
+  grid-template: "title buttons" auto "detail buttons" 1fr / 1fr auto;
+  gap: 0.2rem 1rem;
+  width: 100%;
+  min-height: var(--dock-height, 6.25rem);
+  margin: auto 0 0;
+  padding: 0.65rem 1rem;
+  border-width: 2px 0 0;
+  border-color: var(--lamp);
+  border-radius: 0;
+}
+.game.calling-back dialog.confirm::backdrop { background: none; backdrop-filter: none; }
+.game.calling-back dialog.confirm h2 { grid-area: title; font-size: 1.2rem; }
+.game.calling-back dialog.confirm p { grid-area: detail; margin: 0; line-height: 1.25; color: var(--frost); }
+.game.calling-back .confirm-buttons { grid-area: buttons; align-self: center; margin: 0; }
+
+.walked p { margin: 0.25rem 0 0; color: var(--haze); }
+.walked ul { margin: 0.5rem 0; padding: 0; list-style: none; }
+.walked li {
+  display: grid;
+  grid-template: "portrait name words" / 2.25rem 4.75rem 1fr;
+  gap: 0 0.5rem;
+  align-items: center;
+  margin: 0;
+  padding: 0.4rem 0;
+  border-bottom: 1px solid var(--edge);
+}
+.walked li div { display: flex; flex-wrap: wrap; gap: 0.35rem; }
+.walked li button { min-height: 2.75rem; font-weight: 700; color: color-mix(in srgb, var(--trail), white 45%); background: #1c3560; }
+.walked li button:hover { background: #27467c; }
+
 .picker ul { margin: 0.5rem 0; padding: 0; list-style: none; }
 .picker li { display: flex; flex-wrap: wrap; gap: 0.5rem 1rem; align-items: center; padding: 0.8rem 0; border-bottom: 1px solid var(--edge); }
 .picker li > div:first-of-type { display: grid; flex: 1 1 9rem; }
@@ -162,6 +195,13 @@ body { margin: 0; background: var(--night); }
 .lineup { display: flex; justify-content: space-evenly; margin: 0.75rem 0 0; padding: 0; list-style: none; }
 .lineup li { display: grid; justify-items: center; margin: 0; font-size: 0.8rem; color: var(--haze); }
 .lineup .portrait { grid-area: auto; width: 3rem; }
+
+/* Five buttons only leave room for the prompt if their icons go on top. */
+@media (max-width: 75rem) {
+  .dock .controls { gap: 0.35rem; }
+  .dock .controls button { flex-direction: column; gap: 0.1rem; min-width: 3.5rem; padding: 0.2rem 0.45rem; font-size: 0.8rem; line-height: 1.1; white-space: nowrap; }
+  .ending .controls button.primary { width: min-content; white-space: normal; }
+}
 
 /* On a small screen the bridge and the word fill the window, and the party list comes below them. */
 @media (max-width: 60rem), (max-height: 30rem) {
@@ -192,8 +232,9 @@ body { margin: 0; background: var(--night); }
   .game > header button span { position: absolute; width: 1px; overflow: hidden; clip-path: inset(50%); }
 
   .dock { display: grid; gap: 0.2rem; padding-bottom: 0.5rem; }
-  .dock .controls { gap: 0.35rem; }
-  .dock .controls button { flex: 1; gap: 0.25rem; padding-inline: 0.3rem; white-space: nowrap; }
+  .dock .controls button { flex: 1; min-width: auto; padding-inline: 0.2rem; }
+  .game.calling-back dialog.confirm { grid-template: "title" auto "detail" 1fr "buttons" auto / 1fr; padding: 0.5rem 0.75rem; }
+  .game.calling-back dialog.confirm p { font-size: 0.85rem; }
   .prompt { font-size: 0.8rem; }
   .ending h2 { font-size: 1.3rem; }
   .stars { gap: 0.2rem 0.7rem; font-size: 0.85rem; }

@@ -4,6 +4,7 @@ import widgets/dialog
 import widgets/toasts
 import ./address
 import ./bridge_picker { BridgePicker }
+import ./call_back { WordPicker }
 import ./dock { Dock }
 import ./ending { Ending }
 import ./game
@@ -15,8 +16,9 @@ import ./stage { Stage }
 
 with Speaker = BrowserSpeaker {}
 
-// No handler erases a game without a yes from the player.
+// No handler erases a game, or calls back to a word that was picked, without a yes from the player.
 claim before game.start_over() { dialog.confirm returned true }
+claim before game.call_back(_) { dialog.confirm returned true }
 
 // The toast goes when this stops, so it never names a bridge that has been left.
 task warn_of_broken_link {
@@ -32,6 +34,7 @@ view Page() {
 
   <main
     class="game dark"
+    class.calling-back={call_back.asked_about is not none}
     on.keydown={keyboard.press(event)}
     on.mousedown={keyboard.keep_focus(event)}
   >
@@ -62,6 +65,7 @@ view Page() {
     }
     if @is_picking { <BridgePicker on.close={@is_picking = false}/> }
     if @is_helping { <Help on.close={@is_helping = false}/> }
+    if call_back.is_picking { <WordPicker/> }
     <dialog.ConfirmDialog/>
     <toasts.ToastList/>
   </main>

@@ -17,9 +17,14 @@ pub view BridgePicker(on.close) {
   action ask_to_start_over() {
     skip if running
 
+    lost = match game.crossing.moves.size {
+      0 => "The words that were called back"
+      words => words.with_noun("word", "words")
+    }
+
     is_agreed = await dialog.confirm(
       "Start this bridge over?",
-      detail: "{game.crossing.moves.size.with_noun("word", "words")} will be lost.",
+      detail: "{lost} will be lost.",
       accept: "Start over",
       is_destructive: true,
     )
@@ -59,7 +64,7 @@ pub view BridgePicker(on.close) {
       }
     </ul>
     <footer class="controls">
-      <button disabled={game.crossing.moves.is_empty()} on.click={ask_to_start_over()}>
+      <button disabled={not game.can_undo} on.click={ask_to_start_over()}>
         "Start this bridge over"
       </button>
       <button on.click={on.close()}>"Close"</button>

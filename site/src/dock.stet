@@ -1,5 +1,6 @@
 // The bar under the bridge, with the word that's being spelled and the buttons that act on it.
 import icons { Icon }
+import ./call_back { CallBackButton }
 import ./game
 import ./keyboard
 import ./prompts { explain_off_ice, prompt }
@@ -45,6 +46,7 @@ pub view Dock(draft: Move) {
       <button disabled={not game.can_undo} on.click={game.undo()}>
         <Icon name={icons.undo_2}/>"Undo"
       </button>
+      <CallBackButton/>
       <button on.click={take_hint()}><Icon name={icons.lightbulb}/>"Hint"</button>
       <button disabled={game.word.is_empty()} on.click={game.clear()}>
         <Icon name={icons.eraser}/>"Clear"

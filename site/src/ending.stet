@@ -3,6 +3,7 @@ import browser
 import icons { Icon }
 import widgets/toasts
 import ./address
+import ./call_back { CallBackButton }
 import ./game
 import ./rules/score { Star }
 import ./stage
@@ -43,6 +44,7 @@ pub view Ending(on.next) {
     </div>
     <div class="controls">
       <button on.click={game.undo()}><Icon name={icons.undo_2}/>"Undo"</button>
+      <CallBackButton/>
       <button on.click={stage.watch_again()}><Icon name={icons.play}/>"Watch"</button>
       <button on.click={share()}><Icon name={icons.share_2}/>"Share"</button>
       <button class="primary" on.click={on.next()}>"Next bridge"</button>

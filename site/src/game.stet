@@ -93,6 +93,11 @@ pub fn walk() {
   if @current.walk() { save() }
 }
 
+pub fn call_back(place: Int) {
+  @current.go_back(:call_back(place))
+  save()
+}
+
 pub fn undo() {
   if @current.undo() { save() }
 }

@@ -2,10 +2,11 @@
 import browser
 import unicode
 import widgets/shortcuts { Command }
+import ./call_back
 import ./game
 import ./rules/party { Traveler }
 
-pub type Action = walk | rub_out | clear | other_path | choose(Traveler) | hint | undo
+pub type Action = walk | rub_out | clear | other_path | choose(Traveler) | hint | call_back | undo
 
 pub const commands: List<Command<Action>> = [
   Command { id: Action.walk, label: "Walk the word", keys: "enter" },
@@ -13,7 +14,8 @@ pub const commands: List<Command<Action>> = [
   Command { id: Action.rub_out, label: "Rub out a letter", keys: "backspace" },
   Command { id: Action.clear, label: "Clear the word", keys: "escape" },
   Command { id: Action.hint, label: "Take a hint", keys: "?" },
-  Command { id: Action.undo, label: "Undo the last word", keys: "mod+z" },
+  Command { id: Action.call_back, label: "Call a traveler back", keys: "-" },
+  Command { id: Action.undo, label: "Undo the last word or call back", keys: "mod+z" },
 ]
 
 // Each traveler's key is their weight.
@@ -63,6 +65,7 @@ fn run(command: Action) {
     :other_path => game.try_other_path()
     :choose(traveler) => game.choose(traveler)
     :hint => game.hint()
+    :call_back => call_back.start()
     :undo => game.undo()
   }
 }

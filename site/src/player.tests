@@ -16,6 +16,7 @@ import json
 import test_tabs { BrowserTab, TestColor, css, open_blank_tab, open_tab, wait }
 import ./rules/bridge { Bridge }
 import ./rules/crossing { Crossing, replay }
+import ./rules/party { Traveler }
 import ./rules/puzzle { BridgeName, build }
 import ./saves { SavedGame }
 import ./scene/layout { Layout }
@@ -135,4 +136,31 @@ pub fn has_walked(tab: BrowserTab, path: [Int]) -> Bool {
   slabs = path.map(slab => "{slab}").join(",")
   saved = tab.stored(:local, "melting-crossing") else return false
   saved.contains(`"moves":[{"traveler":"bear","path":[` + slabs + "]}]")
+}
+
+// The words of each traveler, from the hare to the bear.
+pub fn routes(tab: BrowserTab) -> List<Text> {
+  Traveler.all.map(traveler => tab.texts(css(".{traveler.name} .words")).join(""))
+}
+
+// How many words there are, and how much ice.
+pub fn totals(tab: BrowserTab) -> (Int, Int) {
+  numbers = tab.texts(css(".tally dd")).filter_map(text => text.cut(' ').0.to_int())
+  (numbers[0], numbers[1])
+}
+
+pub fn chosen(tab: BrowserTab) -> Text { tab.texts(css("[aria-pressed=true] .name")).join("") }
+
+// Picks a word to call back to, such as "Bear’s ALTAR".
+pub fn pick(tab: BrowserTab, whose_word: Str) {
+  tab.click("Call back")
+  tab.click(whose_word)
+}
+
+pub fn question(tab: BrowserTab) -> Text { tab.texts(css("dialog.confirm p")).join("") }
+pub fn agree(tab: BrowserTab) { tab.click(css("dialog.confirm .danger")) }
+
+pub fn call_back(tab: BrowserTab, whose_word: Str) {
+  pick(tab, whose_word)
+  agree(tab)
 }

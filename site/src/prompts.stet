@@ -1,9 +1,11 @@
-// The sentence under the word, which says what to do next or what's wrong.
+// The sentence under the word, which says what to do next or what's wrong, and the one in a
+// question.
 import ./rules/crossing { Crossing, Move }
 import ./rules/dictionary { longest_word, shortest_word }
 import ./rules/draft { Obstacle, slabs_sunk, verdict }
 import ./rules/party { Traveler }
 import ./rules/play { Notice }
+import ./rules/way_back { words_lost }
 
 pub fn prompt(crossing: Crossing, draft: Move, notice: Notice?, stranded: [Traveler]) -> Text {
   word = crossing.bridge.word(draft.path)
@@ -82,4 +84,29 @@ fn explain(crossing: Crossing, draft: Move, obstacle: Obstacle) -> Text {
     :too_thin(slab) =>
       "That slab has {crossing.ice[slab]} left, and {title} weighs {draft.traveler.weight}."
   }
+}
+
+// What it costs to call back to before the word at this place.
+pub fn call_back_warning(crossing: Crossing, place: Int) -> Text {
+  lost = words_lost(crossing, :call_back(place))
+  warning = "You’ll lose {name_words(crossing, lost)}."
+  other = lost.first_where(it => it.traveler != crossing.moves[place].traveler) else return warning
+  "{warning} They cross one at a time, so {other.traveler.title} returns to the near shore."
+}
+
+// As in "Bear’s GRIT and ALTAR, and Wolf’s WEASEL".
+fn name_words(crossing: Crossing, moves: [Move]) -> Text {
+  var travelers = moves.map(move => move.traveler)
+  travelers.dedup_by(it => it)
+  groups = travelers.map(traveler => {
+    words = moves.filter(it => it.traveler == traveler).map(it => crossing.bridge.word(it.path))
+    "{traveler.title}’s {listed(words, " and ")}"
+  })
+
+  listed(groups, if moves.size > groups.size { ", and " } else { " and " })
+}
+
+fn listed(items: [Text], before_last: Str) -> Text {
+  if items.size < 2 { return items.join("") }
+  items[..items.size - 1].join(", ") + before_last + items[items.size - 1]
 }
