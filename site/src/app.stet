@@ -34,7 +34,7 @@ view Page() {
 
   <main
     class="game dark"
-    class.calling-back={call_back.asked_about is not none}
+    class.calling-back={not call_back.at_stake.is_empty()}
     on.keydown={keyboard.press(event)}
     on.mousedown={keyboard.keep_focus(event)}
   >

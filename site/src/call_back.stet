@@ -6,13 +6,15 @@ import ./game
 import ./keyboard
 import ./party_list { Portrait }
 import ./prompts { call_back_warning }
+import ./rules/crossing { Move }
 import ./rules/party { Traveler }
+import ./rules/way_back { words_lost }
 import ./scene/portraits
 
 pub var is_picking = false
 
-// The place of the word that the question is about.
-pub var asked_about: Int? = none
+// The words that will go if the question is answered yes. There are none unless it's showing.
+pub var at_stake: List<Move> = []
 
 pub fn start() { @is_picking = not game.crossing.moves.is_empty() }
 
@@ -20,19 +22,19 @@ action ask(place: Int) {
   skip if running
 
   @is_picking = false
-  @asked_about = place
+  @at_stake = words_lost(game.crossing, :call_back(place))
 
   // On a phone the page may have been scrolled, and the marked trails have to be seen.
   Window.scroll_into_view("bridge")
   title = game.crossing.moves[place].traveler.title
   is_agreed = await dialog.confirm(
     "Call {title} back?",
-    detail: call_back_warning(game.crossing, place),
+    detail: call_back_warning(game.crossing, @at_stake),
     accept: "Call {title} back",
     is_destructive: true,
   )
 
-  @asked_about = none
+  @at_stake = []
   if not is_agreed { return }
   game.call_back(place)
   keyboard.focus_bridge()
@@ -43,7 +45,7 @@ task withdraw_question {
   restart on game.crossing
 
   ask.stop()
-  @asked_about = none
+  @at_stake = []
   @is_picking = false
 }
 

@@ -1,7 +1,7 @@
 import test_tabs { BrowserTab, TestColor, css, wait }
 import ./player {
-  arm, color_at, drag, first_bridge, first_puzzle, layout_of, open_game, open_game_after, prompt,
-  settle, swipe, top_of, type_word, walk_everyone_over,
+  altar, arm, call_back, color_at, drag, pick, first_bridge, first_puzzle, layout_of, open_game,
+  open_game_after, prompt, settle, swipe, top_of, type_word, walk_everyone_over,
 }
 import ./rules/party { Traveler }
 import ./scene/motion { hops_of }
@@ -174,4 +174,55 @@ test "in a window of any size, no other button takes the place of Undo as a game
     expect tab.bounding_boxes(css("button")).all(box => box == undo or not box.overlaps(pressed))
     wait(1s)
   }
+}
+
+// Whether a word's trail is in its traveler's full color, between its last two slabs.
+fn stands_out(tab: BrowserTab, place: Int) -> Bool {
+  moves = first_puzzle.solution.moves
+  traveler = moves[place].traveler
+  hops = hops_of(first_puzzle.solution).filter(hop => hop.traveler == traveler)
+  points = trail_points(layout_of(tab), first_bridge, traveler, hops)
+  end = moves[..place + 1].filter(it => it.traveler == traveler).sum(it => Int(it.path.size))
+  TestColor { r, g, b, .. } = color_at(tab, points[end - 1].toward(points[end], 0.5))
+  (r, g, b) == trail_color(traveler)
+}
+
+fn marked_words(tab: BrowserTab, count: Int) -> List<Text> {
+  List
+    .filled_by(count, place => place)
+    .filter(place => stands_out(tab, place))
+    .map(place => first_bridge.word(first_puzzle.solution.moves[place].path))
+}
+
+test "the question marks just the stretches of trail that will go, until it's answered" {
+  set_time_limit(120s)
+  tab = open_game_after(8)
+  (picked, marked) = each<(Text, List<Text>)>(
+    ("Bear’s ALTAR", ["ALTAR", "WEASEL"]),
+    ("Fox’s CARAVAN", ["CARAVAN", "GEAR"]),
+  )
+
+  pick(tab, picked)
+  expect marked_words(tab, 8) == marked
+  tab.press("escape")
+  expect marked_words(tab, 8) == []
+}
+
+test "at the ending, and in the middle of Watch, only the marked words stand out" {
+  set_time_limit(120s)
+  tab = open_game_after(12)
+  if each(false, true) { tab.click("Watch") }
+  pick(tab, "Hare’s FOLD")
+  expect marked_words(tab, 12) == ["FOLD", "ARM"]
+}
+
+test "Watch shows a traveler who was called back onto the ice going last" {
+  set_time_limit(120s)
+  tab = open_game_after(12)
+  call_back(tab, "Bear’s ALTAR")
+  drag(tab, altar)
+  tab.click("Watch")
+  var order = List<Traveler>()
+  for _ in 0..14 { order += bold_trails(tab).filter(it => not order.has(it)) }
+  expect order == [:reindeer, :fox, :wolf, :hare, :bear]
 }

@@ -5,7 +5,6 @@ import ./rules/dictionary { longest_word, shortest_word }
 import ./rules/draft { Obstacle, slabs_sunk, verdict }
 import ./rules/party { Traveler }
 import ./rules/play { Notice }
-import ./rules/way_back { words_lost }
 
 pub fn prompt(crossing: Crossing, draft: Move, notice: Notice?, stranded: [Traveler]) -> Text {
   word = crossing.bridge.word(draft.path)
@@ -86,11 +85,10 @@ fn explain(crossing: Crossing, draft: Move, obstacle: Obstacle) -> Text {
   }
 }
 
-// What it costs to call back to before the word at this place.
-pub fn call_back_warning(crossing: Crossing, place: Int) -> Text {
-  lost = words_lost(crossing, :call_back(place))
+// The first of the words that a call back loses is the one that was picked.
+pub fn call_back_warning(crossing: Crossing, lost: [Move]) -> Text {
   warning = "You’ll lose {name_words(crossing, lost)}."
-  other = lost.first_where(it => it.traveler != crossing.moves[place].traveler) else return warning
+  other = lost.first_where(it => it.traveler != lost[0].traveler) else return warning
   "{warning} They cross one at a time, so {other.traveler.title} returns to the near shore."
 }
 

@@ -1,5 +1,6 @@
 // The canvas, and the loop that paints it.
 import browser
+import ./call_back
 import ./game
 import ./pointer
 import ./rules/draft { next_slabs }
@@ -54,12 +55,17 @@ fn paint(canvas: HTMLCanvasElement, pen: CanvasRenderingContext2D, time: F64) {
 
   // With reduced motion the hops are still heard, but they're only shown if Watch was pressed.
   is_still = Window.matches_media("(prefers-reduced-motion: reduce)")
+
+  // Marks go on whole trails, so the picture doesn't lag while there are any.
+  marked = call_back.at_stake
+  is_settled = (is_still and not @is_watching) or not marked.is_empty()
   scene = Scene {
     layout: Layout(game.crossing.bridge, width, height),
     crossing: game.crossing,
     draft: game.draft,
-    motion: if is_still and not @is_watching { Motion.settled(game.crossing) } else { @motion },
+    motion: if is_settled { Motion.settled(game.crossing) } else { @motion },
     spotlight: if game.crossing.is_complete() { @spotlight } else { none },
+    marked,
     time: if is_still { 0.0 } else { time },
   }
 

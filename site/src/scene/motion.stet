@@ -33,6 +33,8 @@ pub type Motion {
   // How many hops have been shown, and what share of the next one.
   pub readonly landed: Size = 0,
   pub readonly flight: F64 = 0.0,
+  // The crossing's hops, as they were in the last frame.
+  hops: List<Hop> = [],
   pub readonly splashes: List<Splash> = [],
   // This rises from 0 to 1 once everyone is over.
   pub readonly finale: F64 = 0.0,
@@ -40,7 +42,8 @@ pub type Motion {
 
 // The picture with nothing left to catch up on.
 pub fn Motion.settled(crossing: Crossing) -> Motion {
-  Motion { landed: hops_of(crossing).size, finale: if crossing.is_complete() { 1.0 } else { 0.0 } }
+  hops = hops_of(crossing)
+  Motion { landed: hops.size, hops, finale: if crossing.is_complete() { 1.0 } else { 0.0 } }
 }
 
 // The picture before anyone had set out.
@@ -57,10 +60,14 @@ pub fn Motion.advance(edit self, crossing: Crossing, seconds: F64) -> List<Splas
 
   hops = hops_of(crossing)
   behind = hops.size - @landed
-  if behind < 0 or (behind > most_hops_behind and not crossing.is_complete()) {
+
+  // Undo and calling back may remove hops that have been shown, or put them in another order.
+  is_rewritten = behind < 0 or not hops.starts_with(@hops.first_items(@landed))
+  if is_rewritten or (behind > most_hops_behind and not crossing.is_complete()) {
     self = Motion.settled(crossing)
   }
 
+  @hops = copy hops
   @flight += seconds * hops_a_second
   var landings = List<Splash>()
   while @flight >= 1.0 and @landed < hops.size {

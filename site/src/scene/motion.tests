@@ -28,3 +28,10 @@ test "an Undo in the middle of a walk leaves the picture as the rules have it" {
   expect motion.advance(after([]), 0.02).is_empty()
   expect motion == Motion.settled(after([]))
 }
+
+test "when a call back is undone, nobody else is shown walking their words again" {
+  before = after([move(:bear, stand), move(:wolf, coats)])
+  var motion = Motion.settled(after([]))
+  _ = motion.advance(after([move(:wolf, coats)]), each(0.5, 60.0))
+  expect motion.advance(before, 0.02).is_empty() and motion == Motion.settled(before)
+}

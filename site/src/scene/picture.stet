@@ -6,13 +6,13 @@ import ../rules/party { Traveler }
 import ./berths { far_berth, near_berth }
 import ./figures { Figure, draw_figure, draw_weight, stance }
 import ./layout { Layout }
-import ./motion { Hop, Motion, Splash }
+import ./motion { Hop, Motion, Splash, hops_of }
 import ./point { Point }
 import ./scenery { draw_scenery, draw_snowfall }
 import ./shapes { Pen, stroke, trace_line }
 import ./slabs { Role, SlabLook, draw_lettering, draw_slab }
 import ./splashes { draw_loss, draw_wash }
-import ./trails { draw_trail }
+import ./trails { draw_trail, mark_trail }
 
 pub data Scene {
   layout: Layout,
@@ -21,6 +21,8 @@ pub data Scene {
   motion: Motion,
   // Whose trail is picked out from the rest.
   spotlight: Traveler?,
+  // The words that are about to go, which are always the end of a trail.
+  marked: List<Move> = [],
   // This is in seconds, and only moves the weather.
   time: F64,
 }
@@ -33,6 +35,7 @@ pub fn Scene.paint(self, pen: Pen) {
   for (center, splash) in @splashes() { draw_wash(pen, @layout, center, splash) }
   for look in looks { draw_slab(pen, @layout, look) }
   @draw_trails(pen)
+  @draw_marks(pen)
   @draw_draft(pen)
   for look in looks { draw_lettering(pen, @layout, look) }
   @draw_party(pen)
@@ -73,12 +76,21 @@ fn Scene.role(self, slab: Int, thickness: Int, has_caught_up: Bool) -> Role {
 fn Scene.draw_trails(self, pen: Pen) {
   for traveler in Traveler.all.sorted_by(it => it == @spotlight) {
     boldness = match @spotlight {
+      _ if not @marked.is_empty() => 0.0
       some(picked) => if picked == traveler { 1.0 } else { 0.0 }
       none if @draft?.traveler == traveler => 0.4
       none => @motion.finale
     }
 
     draw_trail(pen, @layout, @crossing.bridge, @motion.journey(@crossing, traveler).done, boldness)
+  }
+}
+
+fn Scene.draw_marks(self, pen: Pen) {
+  for traveler in Traveler.all.filter(it => @marked.any(move => move.traveler == it)) {
+    kept = @crossing.moves.filter(move => move.traveler == traveler and not @marked.has(move))
+    hops = hops_of(@crossing).filter(hop => hop.traveler == traveler)
+    mark_trail(pen, @layout, @crossing.bridge, hops, kept.sum(move => Int(move.path.size)))
   }
 }
 

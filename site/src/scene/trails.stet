@@ -53,6 +53,16 @@ pub fn draw_trail(pen: Pen, layout: Layout, bridge: Bridge, hops: [Hop], boldnes
   pen.global_alpha = 1
 }
 
+// Marks a trail from the bead of the word that starts after `kept` hops, to its end.
+pub fn mark_trail(pen: Pen, layout: Layout, bridge: Bridge, hops: [Hop], kept: Int) {
+  traveler = hops.get(kept)?.traveler else return
+  points = trail_points(layout, bridge, traveler, hops)
+  trace_curve(pen, [points[kept].toward(points[kept + 1], 0.5)] + points[kept + 1..])
+  stroke(pen, portraits.outline_color, 0.4 * layout.radius)
+  stroke(pen, "white", 0.32 * layout.radius)
+  stroke(pen, portraits.color(traveler), 0.2 * layout.radius)
+}
+
 // A line through the points, with its corners rounded off.
 fn trace_curve(pen: Pen, points: [Point]) {
   pen.begin_path()
