@@ -28,6 +28,7 @@ test "the first screen says what to do, and the rules are a click away" {
   tab.click("How to play")
   expect tab.texts(css(".lineup li")) == ["Hare 1", "Fox 2", "Wolf 3", "Reindeer 4", "Bear 5"]
   expect tab.has_text(css("dialog"), "A word has 3 to 7 letters")
+  expect tab.has_text(css("dialog"), "Press Call back and pick any word")
   tab.press("escape")
   expect tab.count(css("dialog")) == 0
 }

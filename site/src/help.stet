@@ -34,6 +34,12 @@ pub view Help(on.close) {
         "A slab’s number is its thickness. Each step takes away the traveler’s weight, and a slab "
         "won’t hold anyone who weighs more than it has left."
       </li>
+      <li>
+        <b>"Change your mind. "</b>
+        "Press Call back and pick any word, to bring its traveler back to just before it. That word "
+        "and their later ones go, and the ice returns. The others keep their routes, unless that "
+        "would leave two on the ice. Undo reverses the last word or call back."
+      </li>
     </ol>
     <p>
       "Every bridge can be crossed by all five with everyday words, and par is how many of those "

@@ -28,7 +28,8 @@ test "a stranded traveler is pointed out, and a hint says how far to go back" {
   drag(tab, [21, 25, 22])
   drag(tab, [18, 21, 24])
   expect tab.texts(css(".reindeer .whereabouts")) == ["Stranded"]
-  expect prompt(tab) == "No chain of words is left that gets Reindeer across. Undo, or take a hint."
+  expect prompt(tab)
+    == "No chain of words is left that gets Reindeer across. Undo, call someone back, or take a hint."
 
   // TAN was the mistake, since the narrows had just enough ice for the rest before it.
   drag(tab, [23, 27, 28])

@@ -37,7 +37,7 @@ test "nobody else can go while someone is on the ice, and nobody goes twice" {
   tab = open_game()
   drag(tab, grit)
   tab.click(css(".hare"))
-  expect prompt(tab) == "Bear has to get across first, or be taken back with Undo."
+  expect prompt(tab) == "Bear has to get across first, or go back by Undo or Call back."
   drag(tab, altar)
   tab.click(css(".bear"))
   expect prompt(tab) == "Bear is already across."

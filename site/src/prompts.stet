@@ -16,7 +16,7 @@ pub fn prompt(crossing: Crossing, draft: Move, notice: Notice?, stranded: [Trave
     some(:unavailable(traveler)) if crossing.is_across(traveler) =>
       "{traveler.title} is already across."
     some(:unavailable(_)) =>
-      "{draft.traveler.title} has to get across first, or be taken back with Undo."
+      "{draft.traveler.title} has to get across first, or go back by Undo or Call back."
     some(:hinted_start(letters)) => "Try a word of {letters} letters. Ask again for the rest."
     some(:hinted_word) => "Everyone can still get across if you walk this."
     some(:hinted_retreat(_)) => "The hints can’t find a way from here."
@@ -44,7 +44,8 @@ fn progress(crossing: Crossing, draft: Move, stranded: [Traveler]) -> Text {
 
 fn invitation(crossing: Crossing, draft: Move, stranded: [Traveler]) -> Text {
   if stranded.last() is some(heaviest) {
-    return "No chain of words is left that gets {heaviest.title} across. Undo, or take a hint."
+    return "No chain of words is left that gets {heaviest.title} across. "
+      + "Undo, call someone back, or take a hint."
   }
 
   title = draft.traveler.title
