@@ -46,6 +46,7 @@ body { margin: 0; background: var(--night); }
 
 .dock {
   grid-area: dock;
+  position: relative;
   display: flex;
   gap: 0.5rem 1rem;
   align-items: center;
@@ -53,6 +54,8 @@ body { margin: 0; background: var(--night); }
   padding: 0.65rem 1rem 0.4rem;
   background: var(--panel);
   border-top: 1px solid var(--edge);
+  --word-height: 2.4rem;
+  --prompt-size: 0.95rem;
 }
 .spelling { flex: 1; min-width: 0; }
 .controls { display: flex; gap: 0.5rem; }
@@ -62,7 +65,8 @@ body { margin: 0; background: var(--night); }
 .controls button.primary:hover:enabled { background: #ffe5ad; }
 .controls button:disabled { color: var(--haze); background: #162a4d; opacity: 0.55; }
 
-.word { display: flex; gap: 0.25rem; height: 2.4rem; margin: 0 0 0.25rem; }
+.word { display: flex; flex: none; gap: 0.25rem; height: var(--word-height); margin: 0 0 0.25rem; }
+.word:empty { flex: initial; overflow: hidden; }
 .word span, .word:empty::before {
   display: grid;
   place-items: center;
@@ -78,8 +82,17 @@ body { margin: 0; background: var(--night); }
 .word.ready span { color: #3d2600; background: var(--lamp); }
 .word span.off-ice { font-size: 1.1rem; color: #ffb9a8; background: none; border: 2px dashed #ff7a5c; }
 
-/* The height is fixed, so that a longer sentence never moves the slabs under a finger. */
-.prompt { height: 2.5em; overflow-y: auto; margin: 0; font-size: 0.95rem; line-height: 1.25; color: var(--haze); }
+/* The height is fixed, so that a longer sentence never moves the slabs under a finger. One that
+   names many words takes an empty word's room, and then rises over the edge of the picture. */
+.dock:not(.ending) .spelling {
+  display: flex;
+  flex-direction: column;
+  justify-content: flex-end;
+  height: calc(var(--word-height) + 0.25rem + 2.5 * var(--prompt-size));
+}
+.word, .prompt { background: var(--panel); box-shadow: 0 0 0 0.25rem var(--panel); }
+.prompt { flex: none; min-height: 2.5em; margin: 0; font-size: var(--prompt-size); line-height: 1.25; color: var(--haze); }
+.ending .prompt { position: absolute; inset: auto 0 100%; min-height: 0; padding: 0.2rem 1rem; color: var(--frost); box-shadow: none; }
 .prompt .link { font-weight: 700; color: var(--lamp); text-decoration: underline; }
 .prompt.refused { color: #ffb9a8; }
 
@@ -215,8 +228,7 @@ body { margin: 0; background: var(--night); }
     --dock-height: 5.75rem;
   }
   .game > header { padding: 0 0.25rem 0 0.75rem; }
-  .dock { min-height: 0; padding: 0.5rem 0.75rem 0.25rem; }
-  .word { height: 2rem; }
+  .dock { min-height: 0; padding: 0.5rem 0.75rem 0.25rem; --word-height: 2rem; }
   .game .toasts { --toasts-inset: 3.5rem 0.75rem auto auto; }
   .party { border: 0; }
   .party ul { grid-template-columns: repeat(auto-fill, minmax(15rem, 1fr)); }
@@ -231,11 +243,10 @@ body { margin: 0; background: var(--night); }
   .game > header button { min-height: 2.75rem; padding-inline: 0.7rem; }
   .game > header button span { position: absolute; width: 1px; overflow: hidden; clip-path: inset(50%); }
 
-  .dock { display: grid; gap: 0.2rem; padding-bottom: 0.5rem; }
+  .dock { display: grid; gap: 0.2rem; padding-bottom: 0.5rem; --prompt-size: 0.8rem; }
   .dock .controls button { flex: 1; min-width: auto; padding-inline: 0.2rem; }
   .game.calling-back dialog.confirm { grid-template: "title" auto "detail" 1fr "buttons" auto / 1fr; padding: 0.5rem 0.75rem; }
   .game.calling-back dialog.confirm p { font-size: 0.85rem; }
-  .prompt { font-size: 0.8rem; }
   .ending h2 { font-size: 1.3rem; }
   .stars { gap: 0.2rem 0.7rem; font-size: 0.85rem; }
 }

@@ -5,6 +5,7 @@ import widgets/toasts
 import ./address
 import ./call_back { CallBackButton }
 import ./game
+import ./prompts { who_wore }
 import ./rules/score { Star }
 import ./stage
 
@@ -41,6 +42,9 @@ pub view Ending(on.next) {
           </li>
         }
       </ul>
+      if game.notice is some(:blocked(slab, _)) {
+        <p class="prompt">"That slab has sunk. {who_wore(game.crossing, slab)}"</p>
+      }
     </div>
     <div class="controls">
       <button on.click={game.undo()}><Icon name={icons.undo_2}/>"Undo"</button>

@@ -32,7 +32,8 @@ pub view Help(on.close) {
       <li>
         <b>"Mind the ice. "</b>
         "A slab’s number is its thickness. Each step takes away the traveler’s weight, and a slab "
-        "won’t hold anyone who weighs more than it has left."
+        "won’t hold anyone who weighs more than it has left. Press one that’s too thin, to see "
+        "which words wore it."
       </li>
       <li>
         <b>"Change your mind. "</b>

@@ -1,8 +1,10 @@
-import test_tabs { css }
+import test_tabs { BrowserTab, css }
 import ./player {
   altar, center_of, coastals, drag, first_bridge, grit, has_walked, look_of, open_game, point_at,
-  prompt, settle, tap, word,
+  open_saved, prompt, settle, tap, totals, word,
 }
+import ./rules/crossing { replay }
+import ./rules/puzzle { BridgeName, build }
 
 with test_tabs
 
@@ -51,7 +53,8 @@ test "each mistake is explained" {
   tap(tab, [1])
   expect prompt(tab) == "No word in the list starts with GC."
   tap(tab, [6, 11, 16])
-  expect word(tab) == "GCRA" and prompt(tab) == "That slab has 4 left, and Bear weighs 5."
+  expect word(tab) == "GCRA"
+    and prompt(tab) == "That slab has 4 left, and Bear weighs 5. Nobody has stepped there."
 }
 
 test "a slab that's worn out sinks, and Undo brings it back" {
@@ -120,4 +123,48 @@ test "a straight drag from a slab to its neighbor catches no other on the way" {
       expect caught == [from, to]
     }
   }
+}
+
+const jaws_8 = BridgeName { strait: :jaws, number: 8 }
+const jaws_8_routes = build(jaws_8).solution
+
+fn open_jaws_8(words: Int) -> BrowserTab {
+  played = replay(jaws_8_routes.bridge, jaws_8_routes.moves.first_items(words))
+  open_saved(jaws_8, played, "/?strait=jaws&bridge=8")
+}
+
+// Presses the first slab in a column that a screen reader would call this, such as "R 0".
+fn press_in_column(tab: BrowserTab, column: Int, name: Str) {
+  bridge = jaws_8_routes.bridge
+  names = tab.texts(css(".columns-of-ice li"))[column].split_text(", ").list()
+  slabs = bridge.all_slabs().filter(slab => bridge.slabs[slab].cell.column == column)
+  box = tab.bounding_box(css("canvas"))
+  center = Layout(bridge, box.width, box.height).center(bridge, slabs[names.find(name) else -1])
+  tab.point_at(css("canvas"), center.x, center.y)
+  tab.pointer_down()
+  tab.pointer_up()
+}
+
+test "a slab that's sunk or too thin says who wore it, even if it's out of reach" {
+  tab = open_jaws_8(8)
+  (width, height) = each((375, 667), (1280, 800))
+  tab.resize(width, height)
+  (canvas, undo) = (tab.bounding_box(css("canvas")), tab.bounding_box("Undo"))
+  press_in_column(tab, 3, "R 0")
+  expect prompt(tab).ends_with(". Worn by Bear’s ERROR and Wolf’s STAIR.")
+  press_in_column(tab, 4, "T 1")
+  expect prompt(tab).ends_with(". Worn by Bear’s TRY and Wolf’s TERRACE.")
+  expect tab.bounding_box(css("canvas")) == canvas and tab.bounding_box("Undo") == undo
+  press_in_column(tab, 0, "E 1")
+  expect prompt(tab).ends_with(". Nobody has stepped there.")
+  expect totals(tab) == (8, 211) and tab.texts(css(".hints dd")) == ["0"]
+}
+
+test "a sunk slab says who wore it at the ending too" {
+  tab = open_jaws_8(99)
+  press_in_column(tab, 3, "R 0")
+  expect tab.is_visible("Everyone is across!")
+  expect prompt(tab) == "That slab has sunk. Worn by Bear’s ERROR and Wolf’s STAIR."
+  press_in_column(tab, 0, "S 3")
+  expect prompt(tab) == ""
 }

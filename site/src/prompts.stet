@@ -9,7 +9,9 @@ import ./rules/play { Notice }
 pub fn prompt(crossing: Crossing, draft: Move, notice: Notice?, stranded: [Traveler]) -> Text {
   word = crossing.bridge.word(draft.path)
   match notice {
-    some(:blocked(obstacle)) => explain(crossing, draft, obstacle)
+    some(:blocked(slab, obstacle)) if not crossing.can_carry(slab, draft.traveler) =>
+      "{explain(crossing, draft, obstacle)} {who_wore(crossing, slab)}"
+    some(:blocked(_, obstacle)) => explain(crossing, draft, obstacle)
     some(:not_a_word) if word.size < shortest_word =>
       "A word needs {shortest_word} letters or more."
     some(:not_a_word) => "{word} isn’t in the word list."
@@ -84,6 +86,12 @@ fn explain(crossing: Crossing, draft: Move, obstacle: Obstacle) -> Text {
     :too_thin(slab) =>
       "That slab has {crossing.ice[slab]} left, and {title} weighs {draft.traveler.weight}."
   }
+}
+
+pub fn who_wore(crossing: Crossing, slab: Int) -> Text {
+  moves = crossing.moves_over(slab)
+  if moves.is_empty() { return "Nobody has stepped there." }
+  "Worn by {name_words(crossing, moves)}."
 }
 
 // The first of the words that a call back loses is the one that was picked.

@@ -125,6 +125,11 @@ pub fn Crossing.words_of(self, traveler: Traveler) -> List<Text> {
   @moves.filter(move => move.traveler == traveler).map(move => @bridge.word(move.path))
 }
 
+// The words that have worn a slab, in the order in which they were walked.
+pub fn Crossing.moves_over(self, slab: Int) -> List<Move> {
+  @moves.filter(move => move.path.has(slab))
+}
+
 // Why this move can't be walked, or none if it can.
 pub fn Crossing.refusal(self, move: Move) -> Refusal? {
   claim (result is none) == @allows(move)

@@ -16,7 +16,7 @@ part proofs/hinting
 
 // The answer to the last thing that the player tried. It lasts until the word changes.
 pub type Notice =
-  | blocked(Obstacle)
+  | blocked(slab: Int, obstacle: Obstacle)
   | has_other_paths
   | not_a_word
   | unavailable(Traveler)
@@ -153,9 +153,13 @@ pub fn Play.press(edit self, slab: Int) -> Bool {
   claim @is_same_game(old self) and @off_ice.is_empty()
 
   @off_ice = []
-  move = @draft() else return false
+  move = @draft() else {
+    @notice = if @crossing.ice.get(slab) == 0 { :blocked(slab, :too_thin(slab)) } else { none }
+    return false
+  }
+
   pressed = after_press(@crossing, move, slab) catch obstacle {
-    @notice = :blocked(obstacle)
+    @notice = :blocked(slab, obstacle)
     return false
   }
 
