@@ -3,7 +3,7 @@ import icons { Icon }
 import ./call_back { CallBackButton }
 import ./game
 import ./keyboard
-import ./prompts { explain_off_ice, prompt }
+import ./prompts { explain_off_ice, offer, prompt }
 import ./rules/crossing { Move }
 
 // Once the whole word has been given away, Enter should walk it.
@@ -33,11 +33,9 @@ pub view Dock(draft: Move) {
         } else {
           {prompt(game.crossing, draft, game.notice, game.stranded)}
         }
-        if game.notice is some(:hinted_retreat(words)) {
+        if game.notice is some(:hinted_retreat(way)) {
           " "
-          <button class="link" on.click={for _ in 0..words { game.undo() }}>
-            "Take back {words.with_noun("word", "words")}"
-          </button>
+          <button class="link" on.click={game.follow_hint_back()}>{offer(game.crossing, way)}</button>
         }
       </p>
     </div>

@@ -98,6 +98,10 @@ pub fn call_back(place: Int) {
   save()
 }
 
+pub fn follow_hint_back() {
+  if @current.follow_hint_back() { save() }
+}
+
 pub fn undo() {
   if @current.undo() { save() }
 }

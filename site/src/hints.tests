@@ -34,9 +34,16 @@ test "a stranded traveler is pointed out, and a hint says how far to go back" {
   // TAN was the mistake, since the narrows had just enough ice for the rest before it.
   drag(tab, [23, 27, 28])
   tab.double_click("Hint")
-  expect prompt(tab) == "The hints can’t find a way from here. Take back 2 words"
+  expect prompt(tab)
+    == "The hints can’t find a way from here. Going back loses Wolf’s TAN and GET. Take back 2 words"
   tab.click("Take back 2 words")
   expect tab.texts(css(".wolf .words")) == ["WEST · ALE"] and not tab.is_visible("Stranded")
+
+  // It's one change, like a call back.
+  tab.reload()
+  tab.click("Undo")
+  expect tab.texts(css(".wolf .words")) == ["WEST · ALE · TAN · GET"]
+  expect tab.texts(css(".hints dd")) == ["1"]
 }
 
 test "following the hints from a word of one's own gets everyone over" {

@@ -5,6 +5,7 @@ import ./rules/dictionary { longest_word, shortest_word }
 import ./rules/draft { Obstacle, slabs_sunk, verdict }
 import ./rules/party { Traveler }
 import ./rules/play { Notice }
+import ./rules/way_back { WayBack, words_lost }
 
 pub fn prompt(crossing: Crossing, draft: Move, notice: Notice?, stranded: [Traveler]) -> Text {
   word = crossing.bridge.word(draft.path)
@@ -21,9 +22,18 @@ pub fn prompt(crossing: Crossing, draft: Move, notice: Notice?, stranded: [Trave
       "{draft.traveler.title} has to get across first, or go back by Undo or Call back."
     some(:hinted_start(letters)) => "Try a word of {letters} letters. Ask again for the rest."
     some(:hinted_word) => "Everyone can still get across if you walk this."
-    some(:hinted_retreat(_)) => "The hints can’t find a way from here."
+    some(:hinted_retreat(way)) => "The hints can’t find a way from here. "
+      + "Going back loses {name_words(crossing, words_lost(crossing, way))}."
     some(:has_other_paths) => "{progress(crossing, draft, stranded)} Press → for another path."
     none => progress(crossing, draft, stranded)
+  }
+}
+
+// The label of the button that goes back as a hint says.
+pub fn offer(crossing: Crossing, way: WayBack) -> Text {
+  match way {
+    :take_back(place) => "Take back {(crossing.moves.size - place).with_noun("word", "words")}"
+    :call_back(place) => "Call {crossing.moves[place].traveler.title} back"
   }
 }
 

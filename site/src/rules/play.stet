@@ -22,7 +22,7 @@ pub type Notice =
   | unavailable(Traveler)
   | hinted_start(letters: Int)
   | hinted_word
-  | hinted_retreat(words: Int)
+  | hinted_retreat(WayBack)
 
 // A first hint gives away this many letters.
 const hinted_letters = 2
@@ -54,9 +54,9 @@ pub type Play {
     some(:hinted_start(letters)) => hinted_move(@crossing, @chosen, @plan) is some(next)
       and @path == next.path[..2]
       and letters == next.path.size
-    some(:hinted_retreat(words)) => 1 <= words <= @crossing.moves.size
+    some(:hinted_retreat(way)) => way.fits(@crossing)
       and gets_all_over(@crossing.bridge, @plan)
-      and @plan.starts_with(@crossing.moves[..@crossing.moves.size - words])
+      and @plan.starts_with(go_back(@crossing, way).moves)
     else => true
   }
 
@@ -273,6 +273,13 @@ pub fn Play.go_back(edit self, way: WayBack) {
   @notice = none
 }
 
+// Goes back as the hint that's showing says. Returns false if there's no such hint.
+pub fn Play.follow_hint_back(edit self) -> Bool {
+  some(:hinted_retreat(way)) = @notice else return false
+  @go_back(copy way)
+  true
+}
+
 pub fn Play.can_undo(self) -> Bool { not (@crossing.moves.is_empty() and @history.is_empty()) }
 
 // Reverses the last change. Returns false if there's none.
@@ -304,8 +311,8 @@ pub fn Play.hint(edit self, puzzle: Puzzle, atlas: Atlas) -> Bool {
   }
 
   // The player isn't told to take back a word that followed the last plan or the built-in routes.
-  claim if result and @notice is some(:hinted_retreat(words)) {
-    every count in @crossing.moves.size - words + 1..=@crossing.moves.size {
+  claim if result and @notice is some(:hinted_retreat(way)) {
+    every count in way.place() + 1..=@crossing.moves.size {
       not follows(@crossing, count, old @plan)
         and not follows(@crossing, count, puzzle.solution.moves)
     }
@@ -317,7 +324,7 @@ pub fn Play.hint(edit self, puzzle: Puzzle, atlas: Atlas) -> Bool {
   advice = advise(puzzle, atlas, @crossing, @plan, move.traveler)
   @plan = advice.plan.moves
   if advice.kept < @crossing.moves.size {
-    @notice = :hinted_retreat(@crossing.moves.size - advice.kept)
+    @notice = :hinted_retreat(:take_back(advice.kept))
     return true
   }
 

@@ -57,20 +57,12 @@ pub fn goes_on_after_typing_its_word(shown: Play, puzzle: Puzzle, atlas: Atlas) 
   play.walk() and hint_goes_on(play, puzzle, atlas)
 }
 
-// Taking back as many words as a hint says is enough.
+// Going back as a hint says is enough.
 pub fn goes_on_after_a_retreat(shown: Play, puzzle: Puzzle, atlas: Atlas) -> Bool {
   claim if shown.notice is some(:hinted_retreat(_)) { result }
 
-  some(:hinted_retreat(words)) = shown.notice else return false
   var play = shown
-  for count in 0..words {
-    invariant play.crossing.moves == shown.crossing.moves[..shown.crossing.moves.size - count]
-    invariant count == 0 or play.notice is none
-
-    if not play.undo() { return false }
-  }
-
-  hint_goes_on(play, puzzle, atlas)
+  play.follow_hint_back() and hint_goes_on(play, puzzle, atlas)
 }
 
 // Whether the next hint gives some letters, unless nobody is left to move.
