@@ -1,13 +1,15 @@
 // Plays random games, and holds each hint up against the solver.
 import random
-import /site/src/rules/advice { advise }
+import /site/src/rules/advice { advise, keep_first_words }
 import /site/src/rules/atlas { Atlas, first_slabs }
 import /site/src/rules/crossing { Crossing, Move, replay }
 import /site/src/rules/party { Traveler }
 import /site/src/rules/puzzle { BridgeName, build }
+import /site/src/rules/way_back { go_back, words_lost }
 import ./solver { outlook }
 
-// What the solver makes of a hint. Only `went_on` takes nothing back.
+// What the solver makes of a hint's first search, which leaves out call backs. Only `went_on` takes
+// nothing back.
 pub type Grade = went_on | was_right | missed | went_too_far | unsettled
 
 // Each word is the one that gets furthest, of four that are drawn at random. The game stops short
@@ -32,7 +34,7 @@ pub fn grades(name: BridgeName) -> List<Grade> {
   atlas = Atlas(puzzle.bridge())
   moves = random_game(atlas, name.number)
   games = List.filled_by(moves.size + 1, count => replay(atlas.bridge, moves[..count]))
-  kept = games.map(game => Int(advise(puzzle, atlas, game, [], :bear).kept))
+  kept = games.map(game => Int(keep_first_words(puzzle, atlas, game, [], :bear).kept))
 
   // The first `good` words can all be kept, and the first `bad` can't.
   var good = kept.max() else 0, bad = games.size
@@ -56,4 +58,34 @@ fn grade(words: Int, kept: Int, good: Int, bad: Int) -> Grade {
   if words <= good { return :missed }
   if kept < good { return :went_too_far }
   if kept + 1 == bad { :was_right } else { :unsettled }
+}
+
+// How many words a hint would lose without call backs, how many it does, and the fewest that the
+// solver finds among the call backs that it passed over.
+pub data Loss { before: Int, after: Int, fewest: Int }
+
+// One for each hint that goes back, in the same game that `grades` plays.
+pub fn losses(name: BridgeName) -> List<Loss> {
+  puzzle = build(name)
+  atlas = Atlas(puzzle.bridge())
+  moves = random_game(atlas, name.number)
+  var found = List<Loss>()
+  for count in 1..=moves.size {
+    game = replay(atlas.bridge, moves[..count])
+    way = advise(puzzle, atlas, game, [], :bear).way_back else continue
+    after = Int(words_lost(game, way).size)
+    var fewest = after
+    for place in 0..count {
+      left = go_back(game, :call_back(place))
+      lost = count - left.moves.size
+      if lost < fewest and lost < count - place and outlook(atlas, left) == :crossable {
+        fewest = lost
+      }
+    }
+
+    before = count - keep_first_words(puzzle, atlas, game, [], :bear).kept
+    found.push(Loss { before, after, fewest })
+  }
+
+  found
 }

@@ -1,5 +1,10 @@
-import test_tabs { css, open_tab }
-import ./player { altar, drag, grit, open_game, prompt, type_word, word }
+import test_tabs { BrowserTab, css, open_tab }
+import ./player {
+  altar, drag, grit, open_game, open_saved, prompt, routes, totals, type_word, word,
+}
+import ./rules/crossing { Move, replay }
+import ./rules/puzzle { BridgeName, build }
+import ./rules/samples { move }
 
 with test_tabs
 
@@ -111,4 +116,65 @@ test "a hint takes back no words where the way on is hard to find" {
   }
 
   expect tab.has_text(css(".bear .words"), walked)
+}
+
+const sound_2 = BridgeName { strait: :sound, number: 2 }
+
+// ESTATE strands the hare, and seven words are walked after it.
+fn open_with_hare_stranded() -> BrowserTab {
+  moves: List<Move> = [
+    move(:bear, [3, 8, 14, 18, 22, 25]),
+    move(:bear, [24, 29, 30, 36]),
+    move(:bear, [35, 34, 39, 38]),
+    move(:reindeer, [2, 7, 13, 17, 21]),
+    move(:reindeer, [20, 23, 28, 27, 32, 38]),
+    move(:wolf, [1, 7, 13, 17, 16]),
+    move(:wolf, [12, 16, 20]),
+    move(:wolf, [23, 27, 32]),
+    move(:wolf, [33, 34, 40]),
+    move(:fox, [0, 5, 6, 12, 16]),
+    move(:fox, [17, 21, 23, 28, 33]),
+    move(:fox, [27, 32, 38]),
+  ]
+
+  tab = open_saved(sound_2, replay(build(sound_2).bridge(), moves), "/?strait=sound&bridge=2")
+  tab.set_frame_rate(1)
+  tab
+}
+
+test "a hint calls one traveler back where that loses fewer words, and goes on from there" {
+  set_time_limit(120s)
+  tab = open_with_hare_stranded()
+  expect tab.texts(css(".hare .whereabouts")) == ["Stranded"]
+  expect tab.texts(css(".tally dd"))[1..3] == ["229 of 411", "5"]
+  tab.click("Hint")
+  expect prompt(tab)
+    == "The hints can’t find a way from here. Going back loses Reindeer’s ESTATE. Call Reindeer back"
+  tab.click("Call Reindeer back")
+  expect totals(tab) == (11, 253) and tab.texts(css(".tally dd"))[2..] == ["3", "1"]
+  expect not tab.is_visible("Stranded")
+
+  tab.reload()
+  kept = routes(tab)
+  while not tab.is_visible("Everyone is across!") {
+    tab.press("?")
+    tab.press("?")
+    expect prompt(tab) == "Everyone can still get across if you walk this."
+    tab.press("enter")
+  }
+
+  expect [1, 2, 4].all(i => routes(tab)[i] == kept[i]) and routes(tab)[3].starts_with("PASTA · ")
+}
+
+test "a hint's call back is in sight on a phone, and one Undo reverses it" {
+  tab = open_with_hare_stranded()
+  tab.resize(375, 667)
+  (before, undo) = (routes(tab), tab.bounding_box("Undo"))
+  tab.tap("Hint")
+  offer = tab.bounding_box("Call Reindeer back")
+  expect offer.y + offer.height <= undo.y and tab.bounding_box("Undo") == undo
+  tab.tap("Call Reindeer back")
+  expect routes(tab)[3] == "PASTA"
+  tab.tap("Undo")
+  expect routes(tab) == before and totals(tab) == (12, 229)
 }

@@ -9,11 +9,12 @@ import ./crossing {
 import ./party { Traveler }
 import ./planner { Patience }
 import ./puzzle { Puzzle }
+import ./way_back { WayBack, go_back, words_lost }
 
 part proofs/reordering
 
-// `plan` keeps the first `kept` of the player's moves, and the rest have to be taken back.
-pub data Advice { kept: Size, plan: Crossing }
+// `plan` goes on from the player's words, once they've gone back if they have to.
+pub data Advice { way_back: WayBack?, plan: Crossing }
 
 // `last_plan` is tried before anything new, so that one hint doesn't contradict the one before it.
 // If the choice of traveler is open, the plan goes on with `next`.
@@ -24,6 +25,52 @@ pub fn advise(
   last_plan: [Move],
   next: Traveler,
 ) -> Advice {
+  proved require crossing.bridge == puzzle.bridge()
+
+  Outset { kept, plan } = keep_first_words(puzzle, atlas, crossing, last_plan, next)
+  if kept == crossing.moves.size { return Advice { way_back: none, plan } }
+
+  // Call backs get patience of their own, so that trying them never makes a hint worse.
+  var patience = Patience.for_call_backs()
+  followed =
+    max(count_followed(crossing, last_plan), count_followed(crossing, puzzle.solution.moves))
+  for place in call_backs_to_try(crossing, followed, crossing.moves.size - kept) {
+    if not patience.allows_a_call_back() { break }
+    start = go_back(crossing, :call_back(place))
+    if find_plan(puzzle, atlas, start, last_plan, next, edit patience) is some(found) {
+      return Advice { way_back: :call_back(place), plan: found }
+    }
+  }
+
+  Advice { way_back: :take_back(kept), plan }
+}
+
+// How many of the first words are from these routes, in whatever order the travelers went.
+fn count_followed(crossing: Crossing, routes: [Move]) -> Int {
+  crossing.moves.find_where(move => not routes.has(move)) else crossing.moves.size
+}
+
+// The places from `first` on where a call back loses fewer words than `limit`, best first. One that
+// loses just the last words is left out, since taking those back has been tried.
+fn call_backs_to_try(crossing: Crossing, first: Int, limit: Int) -> List<Int> {
+  losses = List.filled_by(crossing.moves.size, it => Int(words_lost(crossing, :call_back(it)).size))
+  List
+    .filled_by(losses.size, place => place)
+    .filter(place => first <= place and losses[place] < min(limit, losses.size - place))
+    .sorted_by(place => (losses[place], -place))
+}
+
+// `plan` keeps the first `kept` of the player's moves, and the rest have to be taken back.
+pub data Outset { kept: Size, plan: Crossing }
+
+// The best that a hint can do without a call back.
+pub fn keep_first_words(
+  puzzle: Puzzle,
+  atlas: Atlas,
+  crossing: Crossing,
+  last_plan: [Move],
+  next: Traveler,
+) -> Outset {
   proved require crossing.bridge == puzzle.bridge()
   claim result.plan.is_complete() and result.plan.bridge == puzzle.bridge()
   claim result.kept <= crossing.moves.size
@@ -41,13 +88,24 @@ pub fn advise(
   for kept in reverse 0..=crossing.moves.size {
     prove keeps_rules(crossing.bridge, crossing.moves[..kept])
     start = replay(puzzle.bridge(), crossing.moves[..kept])
-    found = finish(start, last_plan, next)
-      else finish(start, puzzle.solution.moves, next)
-      else finish(start, unwalked_routes(atlas, start, edit patience), next)
-    if found is some(plan) and start.moves.size == kept { return Advice { kept, plan } }
+    found = find_plan(puzzle, atlas, start, last_plan, next, edit patience)
+    if found is some(plan) and start.moves.size == kept { return Outset { kept, plan } }
   }
 
-  Advice { kept: 0, plan: puzzle.solution }
+  Outset { kept: 0, plan: puzzle.solution }
+}
+
+fn find_plan(
+  puzzle: Puzzle,
+  atlas: Atlas,
+  start: Crossing,
+  last_plan: [Move],
+  next: Traveler,
+  edit patience: Patience,
+) -> Crossing? {
+  finish(start, last_plan, next)
+    else finish(start, puzzle.solution.moves, next)
+    else finish(start, unwalked_routes(atlas, start, edit patience), next)
 }
 
 // Whether the first `count` moves are the start of these routes, and those get everyone over.

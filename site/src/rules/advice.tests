@@ -1,5 +1,6 @@
 import random { Rng }
 import /slow/grading { grades }
+import /slow/solver { outlook }
 import ./atlas { first_slabs }
 import ./dictionary
 import ./puzzle { BridgeName, build }
@@ -24,11 +25,11 @@ test "after any start, following the hints gets everyone over, and only goes bac
   wander(atlas, edit crossing, each(0, 2, 7, 20), edit rng)
 
   var advice = advise(puzzle, atlas, crossing, [], :bear)
-  while crossing.moves.size > advice.kept { crossing.take_back() }
+  if advice.way_back is some(way) { crossing = go_back(crossing, way) }
   while not crossing.is_complete() {
     advice = advise(puzzle, atlas, crossing, advice.plan.moves, :wolf)
-    expect advice.kept == crossing.moves.size
-    crossing.walk(advice.plan.moves[advice.kept])
+    expect advice.way_back is none
+    crossing.walk(advice.plan.moves[crossing.moves.size])
   }
 }
 
@@ -45,7 +46,7 @@ test "a player's own first word isn't taken back where there's ice to spare" {
   atlas = Atlas(puzzle.bridge())
   var crossing = Crossing(puzzle.bridge()), rng = random.new(1)
   wander(atlas, edit crossing, 1, edit rng)
-  expect advise(puzzle, atlas, crossing, [], :bear).kept == 1
+  expect crossing.moves.size == 1 and advise(puzzle, atlas, crossing, [], :bear).way_back is none
 }
 
 // The proof only covers the order in which the builder laid the routes, which a player can't know.
@@ -56,7 +57,7 @@ test "a player on the built-in routes isn't sent back, whatever order the travel
   for traveler in rng.sample(Traveler.all, Traveler.all.size) {
     for move in puzzle.solution.moves.filter(it => it.traveler == traveler) {
       advice = advise(puzzle, atlas, crossing, [], traveler)
-      expect advice.kept == crossing.moves.size and advice.plan.moves[advice.kept] == move
+      expect advice.way_back is none and advice.plan.moves[crossing.moves.size] == move
       crossing.walk(move)
     }
   }
@@ -66,7 +67,7 @@ test "the same game gets the same hint when it's asked for again" {
   puzzle = build(BridgeName { strait: :jaws, number: each(1..=4) })
   atlas = Atlas(puzzle.bridge())
   var crossing = Crossing(puzzle.bridge()), rng = random.new(1)
-  wander(atlas, edit crossing, 5, edit rng)
+  wander(atlas, edit crossing, each(5, 12), edit rng)
   advice = advise(puzzle, atlas, crossing, [], :bear)
   expect advise(puzzle, atlas, crossing, each<List<Move>>([], advice.plan.moves), :bear) == advice
 }
@@ -76,4 +77,41 @@ test "in random games, hints take back just the words that a slow solver says ha
   set_time_limit(120s)
   found = grades(BridgeName { strait: each(Strait.all), number: each(1..=8) })
   expect found.filter(grade => grade is :missed | :went_too_far) == []
+}
+
+// The model tries every way back, in the order that breaks ties, and asks the solver about each.
+test "a hint goes back the way that loses fewest words, and then by taking back, and then latest" {
+  set_time_limit(120s)
+  var call_backs = 0
+  for number in 1..=20 {
+    puzzle = build(BridgeName { strait: :sound, number })
+    atlas = Atlas(puzzle.bridge())
+    var crossing = Crossing(puzzle.bridge()), rng = random.new(number)
+    wander(atlas, edit crossing, 10 + number % 5, edit rng)
+    way = advise(puzzle, atlas, crossing, [], :bear).way_back else continue
+    places = List.filled_by(crossing.moves.size, place => place).reversed()
+    ways = places.map(it => WayBack.take_back(it)) + places.map(it => WayBack.call_back(it))
+    best = ways
+      .sorted_by(it => words_lost(crossing, it).size)
+      .first_where(it => outlook(atlas, go_back(crossing, it)) == :crossable)
+
+    expect way == best
+    if way is :call_back(_) { call_backs += 1 }
+  }
+
+  expect call_backs >= 3
+}
+
+test "words from the built-in routes or the last plan aren't called back, in any order of travelers" {
+  set_time_limit(120s)
+  puzzle = build(BridgeName { strait: :sound, number: each(1..=12) })
+  atlas = Atlas(puzzle.bridge())
+  var rng = random.new(puzzle.par()), opening = Crossing(puzzle.bridge())
+  wander(atlas, edit opening, 1, edit rng)
+  last_plan = advise(puzzle, atlas, opening, [], :bear).plan.moves
+  routes = if each(false, true) { last_plan } else { puzzle.solution.moves }
+  followed = [Traveler.bear, :reindeer].flat_map(it => routes.filter(move => move.traveler == it))
+  var crossing = replay(puzzle.bridge(), followed)
+  wander(atlas, edit crossing, 20, edit rng)
+  expect advise(puzzle, atlas, crossing, last_plan, :bear).plan.moves.starts_with(followed)
 }

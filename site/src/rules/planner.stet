@@ -13,11 +13,19 @@ const quick_rounds = 40
 // This takes about half a second in a desktop browser.
 const full_patience = 1_500_000
 
-// How many more words one hint may price after the quick rounds, over all of its searches. It isn't
-// a time, so the same game always gets the same hint.
-pub type Patience { words: Size }
+// A long game has many call backs to try, so there's a limit that counts the quick rounds too.
+const most_priced_for_call_backs = 1_600_000
+
+// `words` is how many more one hint may price after the quick rounds, over all of its searches, and
+// `priced` is how many it has in any round. They aren't times, so the same game always gets the same
+// hint.
+pub type Patience { words: Size, priced: Int = 0 }
 
 pub fn Patience.new() -> Patience { Patience { words: full_patience } }
+
+pub fn Patience.for_call_backs() -> Patience { Patience { words: full_patience / 2 } }
+
+pub fn Patience.allows_a_call_back(self) -> Bool { @priced < most_priced_for_call_backs }
 
 // A rare word makes a poor hint, so it's only used to get out of trouble.
 const everyday_price = 10
@@ -45,6 +53,7 @@ pub fn find_routes(atlas: Atlas, crossing: Crossing, edit patience: Patience) ->
   // again with fewer of the player's words.
   round_cost = 1 + open_words.sum(by_slab => by_slab.size + by_slab.sum(words => words.size))
   for round in 0..quick_rounds + patience.words / 4 / round_cost {
+    patience.priced += round_cost
     if round >= quick_rounds { patience.words -= round_cost }
     for i, traveler in travelers {
       routes[i].words = []

@@ -323,12 +323,12 @@ pub fn Play.hint(edit self, puzzle: Puzzle, atlas: Atlas) -> Bool {
   if @notice is some(:hinted_word | :hinted_retreat(_)) { return false }
   advice = advise(puzzle, atlas, @crossing, @plan, move.traveler)
   @plan = advice.plan.moves
-  if advice.kept < @crossing.moves.size {
-    @notice = :hinted_retreat(:take_back(advice.kept))
+  if advice.way_back is some(way) {
+    @notice = :hinted_retreat(way)
     return true
   }
 
-  next = @plan[advice.kept]
+  next = @plan[@crossing.moves.size]
   proof allows_next(@crossing, @plan)
   start = next.path[..hinted_letters]
   has_started = @path.starts_with(start)
