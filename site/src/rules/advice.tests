@@ -102,9 +102,10 @@ test "a hint goes back the way that loses fewest words, and then by taking back,
   expect call_backs >= 3
 }
 
+// On each of these bridges, calling back one of those words would sometimes lose fewer.
 test "words from the built-in routes or the last plan aren't called back, in any order of travelers" {
   set_time_limit(120s)
-  puzzle = build(BridgeName { strait: :sound, number: each(1..=12) })
+  puzzle = build(BridgeName { strait: :sound, number: each(14, 16, 21, 40, 50) })
   atlas = Atlas(puzzle.bridge())
   var rng = random.new(puzzle.par()), opening = Crossing(puzzle.bridge())
   wander(atlas, edit opening, 1, edit rng)
