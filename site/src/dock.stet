@@ -35,7 +35,9 @@ pub view Dock(draft: Move) {
         }
         if game.notice is some(:hinted_retreat(way)) {
           " "
-          <button class="link" on.click={game.follow_hint_back()}>{offer(game.crossing, way)}</button>
+          <button class="link" on.click={game.follow_hint_back()}>
+            {offer(game.crossing, way)}
+          </button>
         }
       </p>
     </div>

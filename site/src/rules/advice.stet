@@ -26,6 +26,19 @@ pub fn advise(
   next: Traveler,
 ) -> Advice {
   proved require crossing.bridge == puzzle.bridge()
+  claim result.plan.is_complete() and result.plan.bridge == puzzle.bridge()
+  claim if result.way_back is some(way) {
+    way.fits(crossing) and result.plan.moves.starts_with(way.keeps(crossing))
+  } else {
+    result.plan.moves.starts_with(crossing.moves)
+  }
+
+  // No word is given up that followed the last plan, or the routes that the bridge was built from.
+  claim every count in 0..=crossing.moves.size {
+    if follows(crossing, count, last_plan) or follows(crossing, count, puzzle.solution.moves) {
+      if result.way_back is some(way) { way.place() >= count }
+    }
+  }
 
   Outset { kept, plan } = keep_first_words(puzzle, atlas, crossing, last_plan, next)
   if kept == crossing.moves.size { return Advice { way_back: none, plan } }
@@ -47,12 +60,18 @@ pub fn advise(
 
 // How many of the first words are from these routes, in whatever order the travelers went.
 fn count_followed(crossing: Crossing, routes: [Move]) -> Int {
+  claim every count in 0..=crossing.moves.size {
+    if follows(crossing, count, routes) { result >= count }
+  }
+
   crossing.moves.find_where(move => not routes.has(move)) else crossing.moves.size
 }
 
 // The places from `first` on where a call back loses fewer words than `limit`, best first. One that
 // loses just the last words is left out, since taking those back has been tried.
 fn call_backs_to_try(crossing: Crossing, first: Int, limit: Int) -> List<Int> {
+  claim every place in result { first <= place and 0 <= place < crossing.moves.size }
+
   losses = List.filled_by(crossing.moves.size, it => Int(words_lost(crossing, :call_back(it)).size))
   List
     .filled_by(losses.size, place => place)

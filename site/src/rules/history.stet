@@ -8,19 +8,48 @@ const most_call_backs = 20
 data CallBack { before: Crossing, kept: Size }
 
 // The latest is last.
-pub type History { call_backs: List<CallBack> = [] }
+pub type History { call_backs: List<CallBack> }
+  claim @call_backs.size <= 20
+  claim every i in 1..@call_backs.size { @call_backs[i - 1].leads_to(@call_backs[i].before) }
 
-pub fn History.new() -> History { History {} }
+spec fn CallBack.leads_to(self, later: Crossing) -> Bool {
+  @before.bridge == later.bridge and @kept <= later.moves.size
+}
+
+// Whether this can be the history of a game that has come to `now`.
+pub spec fn History.leads_to(self, now: Crossing) -> Bool {
+  if @call_backs.last() is some(latest) { latest.leads_to(now) }
+}
+
+// The crossing from before the last change, if that was a call back.
+pub spec fn History.before_call_back(self, now: Crossing) -> Crossing? {
+  latest = try @call_backs.last()
+  if latest.kept == now.moves.size { latest.before } else { none }
+}
 
 pub fn History.is_empty(self) -> Bool { @call_backs.is_empty() }
 
 pub fn History.record(edit self, before: Crossing, after: Crossing) {
+  proved require @leads_to(before) and before.bridge == after.bridge
+  claim @leads_to(after) and @before_call_back(after) == before
+
+  // Only the oldest of 20 is forgotten.
+  claim @call_backs[..@call_backs.size - 1] == (old @call_backs).last_items(19)
+
   @call_backs =
     @call_backs.last_items(most_call_backs - 1) + [CallBack { before, kept: after.moves.size }]
 }
 
 // Returns the crossing from before the last change, if that was a call back, and forgets it.
 pub fn History.undo(edit self, now: Crossing) -> Crossing? {
+  proved require @leads_to(now)
+  claim result == (old self).before_call_back(now)
+  claim if result is some(before) {
+    @leads_to(before) and @call_backs == (old @call_backs)[..old @call_backs.size - 1]
+  } else {
+    self == old self
+  }
+
   if @call_backs.last()?.kept != now.moves.size { return none }
   @call_backs.pop()?.before
 }
@@ -43,6 +72,8 @@ pub fn History.to_save(self, now: Crossing) -> List<SavedCallBack> {
 
 // This goes back from the latest, and stops at one that's damaged or that the rules refuse.
 pub fn History.from_save(saved: [SavedCallBack], now: Crossing) -> History {
+  claim result.leads_to(now)
+
   var call_backs = List<CallBack>()
   for entry in reverse saved.last_items(most_call_backs) {
     call_back = entry.read(call_backs.first()?.before else now) else break

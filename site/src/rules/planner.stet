@@ -17,8 +17,8 @@ const full_patience = 1_500_000
 const most_priced_for_call_backs = 1_600_000
 
 // `words` is how many more one hint may price after the quick rounds, over all of its searches, and
-// `priced` is how many it has in any round. They aren't times, so the same game always gets the same
-// hint.
+// `priced` is how many it has in any round. They aren't times, so the same game always gets the
+// same hint.
 pub type Patience { words: Size, priced: Int = 0 }
 
 pub fn Patience.new() -> Patience { Patience { words: full_patience } }

@@ -13,6 +13,7 @@ import ./way_back { WayBack, go_back }
 
 part proofs/entering
 part proofs/hinting
+part proofs/undoing
 
 // The answer to the last thing that the player tried. It lasts until the word changes.
 pub type Notice =
@@ -45,6 +46,7 @@ pub type Play {
   claim if whose_turn(@crossing, @chosen) is some(traveler) {
     is_open_path(@crossing, traveler, @path)
   }
+  claim @history.leads_to(@crossing)
   // Nothing else is said while a letter is off the ice.
   claim @off_ice.is_empty() or @notice is none
   // A hint that's showing is about the plan as it stands now, whatever the player has done since.
@@ -56,7 +58,7 @@ pub type Play {
       and letters == next.path.size
     some(:hinted_retreat(way)) => way.fits(@crossing)
       and gets_all_over(@crossing.bridge, @plan)
-      and @plan.starts_with(go_back(@crossing, way).moves)
+      and @plan.starts_with(way.keeps(@crossing))
     else => true
   }
 
@@ -240,6 +242,8 @@ pub fn Play.walk(edit self) -> Bool {
     @crossing == old @crossing
   }
 
+  claim @history == old @history
+
   // What's walked is the whole word, and a word that's refused stays as it is.
   claim if result {
     @crossing.moves.last() is some(move)
@@ -263,6 +267,16 @@ pub fn Play.walk(edit self) -> Bool {
 
 pub fn Play.go_back(edit self, way: WayBack) {
   require way.fits(@crossing)
+  spec called = (old @crossing).moves[way.place()].traveler
+  claim @crossing.moves == way.keeps(old @crossing)
+  claim @crossing.bridge == old @crossing.bridge and @plan == old @plan
+  claim @word().is_empty() and @notice is none
+  claim @history.before_call_back(@crossing) == old @crossing
+
+  // Whoever is on the ice has the turn, and otherwise it's the traveler who has gone back.
+  claim if way is :call_back(_) {
+    whose_turn(@crossing, @chosen) == (@crossing.walker()?.traveler else called)
+  }
 
   left = go_back(@crossing, way)
   @history.record(@crossing, left)
@@ -275,6 +289,14 @@ pub fn Play.go_back(edit self, way: WayBack) {
 
 // Goes back as the hint that's showing says. Returns false if there's no such hint.
 pub fn Play.follow_hint_back(edit self) -> Bool {
+  claim if old @notice is some(:hinted_retreat(way)) {
+    result
+      and @crossing.moves == way.keeps(old @crossing)
+      and @history.before_call_back(@crossing) == old @crossing
+  } else {
+    not result and self == old self
+  }
+
   some(:hinted_retreat(way)) = @notice else return false
   @go_back(copy way)
   true
@@ -284,7 +306,15 @@ pub fn Play.can_undo(self) -> Bool { not (@crossing.moves.is_empty() and @histor
 
 // Reverses the last change. Returns false if there's none.
 pub fn Play.undo(edit self) -> Bool {
-  claim @off_ice.is_empty()
+  claim result == (old self).can_undo()
+  claim if (old @history).before_call_back(old @crossing) is some(before) {
+    @crossing == before
+  } else {
+    @crossing.moves == (old @crossing.moves)[..max(old @crossing.moves.size - 1, 0)]
+      and @history == old @history
+  }
+
+  claim @crossing.bridge == old @crossing.bridge and @plan == old @plan and @off_ice.is_empty()
 
   @off_ice = []
   if @history.undo(@crossing) is some(before) {
@@ -302,7 +332,7 @@ pub fn Play.undo(edit self) -> Bool {
 // Returns false if there's nothing more to tell.
 pub fn Play.hint(edit self, puzzle: Puzzle, atlas: Atlas) -> Bool {
   require puzzle.bridge() == @crossing.bridge
-  claim @crossing == old @crossing and @off_ice.is_empty()
+  claim @crossing == old @crossing and @history == old @history and @off_ice.is_empty()
   claim result
     == ((old self).draft() is not none
       and old @notice is not some(:hinted_word | :hinted_retreat(_)))
@@ -310,7 +340,7 @@ pub fn Play.hint(edit self, puzzle: Puzzle, atlas: Atlas) -> Bool {
     @notice is some(:hinted_start(_) | :hinted_word)
   }
 
-  // The player isn't told to take back a word that followed the last plan or the built-in routes.
+  // The player isn't told to give up a word that followed the last plan or the built-in routes.
   claim if result and @notice is some(:hinted_retreat(way)) {
     every count in way.place() + 1..=@crossing.moves.size {
       not follows(@crossing, count, old @plan)
