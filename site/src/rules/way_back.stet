@@ -70,7 +70,6 @@ pub fn go_back(crossing: Crossing, way: WayBack) -> Crossing {
   }
 
   prove keeps_rules(crossing.bridge, kept)
-  proof no_word_twice(crossing)
   proof across_or_walking(crossing)
   proof walked_in_a_row(crossing, way.place())
   replay(crossing.bridge, kept)

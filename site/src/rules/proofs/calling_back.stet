@@ -15,12 +15,6 @@ spec fn routes_of(crossing: Crossing, travelers: [Traveler], count: Int) -> [Mov
   crossing.moves[..count].filter(move => travelers.has(move.traveler))
 }
 
-proof fn one_more(bridge: Bridge, moves: [Move], move: Move) {
-  require is_chain(bridge, moves)
-  require is_walkable_word(bridge, move.path) and carries_on(bridge, moves, move)
-  claim is_chain(bridge, moves + [move])
-}
-
 // Any of the travelers' routes can follow those of others who have landed.
 proof fn follow_on(crossing: Crossing, landed: [Move], travelers: [Traveler], count: Int) {
   require 0 <= count <= crossing.moves.size
@@ -50,9 +44,6 @@ proof fn follow_on(crossing: Crossing, landed: [Move], travelers: [Traveler], co
     prove every other in landed { bridge.letters(other.path) != bridge.letters(move.path) }
     prove every other in earlier { bridge.letters(other.path) != bridge.letters(move.path) }
     prove carries_on(bridge, earlier, move)
-    one_more(bridge, earlier, move)
-  } else {
-    prove joined == earlier
   }
 }
 
@@ -67,7 +58,6 @@ proof fn routes_keep_rules(crossing: Crossing, staying: [Traveler], called: Trav
   claim keeps_rules(crossing.bridge, others + own)
 
   size = crossing.moves.size
-  prove routes_of(crossing, staying, size) == others
   prove routes_of(crossing, [called], place) == own
   follow_on(crossing, [], staying, size)
   if own.size > 0 {
