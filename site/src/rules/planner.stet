@@ -14,7 +14,7 @@ const quick_rounds = 40
 const full_patience = 1_500_000
 
 // A long game has many call backs to try, so there's a limit that counts the quick rounds too.
-const most_priced_for_call_backs = 1_600_000
+const most_priced_for_call_backs = 1_100_000
 
 // `words` is how many more one hint may price after the quick rounds, over all of its searches, and
 // `priced` is how many it has in any round. They aren't times, so the same game always gets the
@@ -23,7 +23,7 @@ pub type Patience { words: Size, priced: Int = 0 }
 
 pub fn Patience.new() -> Patience { Patience { words: full_patience } }
 
-pub fn Patience.for_call_backs() -> Patience { Patience { words: full_patience / 2 } }
+pub fn Patience.for_call_backs() -> Patience { Patience { words: full_patience / 3 } }
 
 pub fn Patience.allows_a_call_back(self) -> Bool { @priced < most_priced_for_call_backs }
 
