@@ -27,14 +27,16 @@ pub spec fn History.before_call_back(self, now: Crossing) -> Crossing? {
   if latest.kept == now.moves.size { latest.before } else { none }
 }
 
+// Whether this has one more call back, and has forgotten none but the oldest of 20.
+pub spec fn History.adds_one_to(self, earlier: History) -> Bool {
+  @call_backs.size > 0 and @call_backs[..@call_backs.size - 1] == earlier.call_backs.last_items(19)
+}
+
 pub fn History.is_empty(self) -> Bool { @call_backs.is_empty() }
 
 pub fn History.record(edit self, before: Crossing, after: Crossing) {
   proved require @leads_to(before) and before.bridge == after.bridge
-  claim @leads_to(after) and @before_call_back(after) == before
-
-  // Only the oldest of 20 is forgotten.
-  claim @call_backs[..@call_backs.size - 1] == (old @call_backs).last_items(19)
+  claim @leads_to(after) and @before_call_back(after) == before and @adds_one_to(old self)
 
   @call_backs =
     @call_backs.last_items(most_call_backs - 1) + [CallBack { before, kept: after.moves.size }]

@@ -271,7 +271,7 @@ pub fn Play.go_back(edit self, way: WayBack) {
   claim @crossing.moves == way.keeps(old @crossing)
   claim @crossing.bridge == old @crossing.bridge and @plan == old @plan
   claim @word().is_empty() and @notice is none
-  claim @history.before_call_back(@crossing) == old @crossing
+  claim @history.before_call_back(@crossing) == old @crossing and @history.adds_one_to(old @history)
 
   // Whoever is on the ice has the turn, and otherwise it's the traveler who has gone back.
   claim if way is :call_back(_) {
@@ -293,6 +293,7 @@ pub fn Play.follow_hint_back(edit self) -> Bool {
     result
       and @crossing.moves == way.keeps(old @crossing)
       and @history.before_call_back(@crossing) == old @crossing
+      and @history.adds_one_to(old @history)
   } else {
     not result and self == old self
   }
@@ -308,7 +309,7 @@ pub fn Play.can_undo(self) -> Bool { not (@crossing.moves.is_empty() and @histor
 pub fn Play.undo(edit self) -> Bool {
   claim result == (old self).can_undo()
   claim if (old @history).before_call_back(old @crossing) is some(before) {
-    @crossing == before
+    @crossing == before and (old @history).adds_one_to(@history)
   } else {
     @crossing.moves == (old @crossing.moves)[..max(old @crossing.moves.size - 1, 0)]
       and @history == old @history
