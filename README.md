@@ -12,7 +12,7 @@ It's written in Stet, whose pages are experimental. It has only been tried in Ch
     stet release        # writes the site to site/dist
 
     stet run slow/every_bridge.stet --release    # builds and compares every bridge, in 2 minutes
-    stet run slow/hint_misses.stet --release     # measures how often hints miss, in 1 minute
+    stet run slow/hint_misses.stet --release     # measures what hints miss and lose, in 3 minutes
 
 **The word list's license hasn't been checked.** It comes from Vim's spelling list, so check that
 before publishing.
@@ -41,8 +41,9 @@ letters and press **Walk**, or type it and press Enter. Chain words until one en
   that loses the fewest words. A tie goes to taking back, and then to the word walked latest. It
   names the words, one press does it, and one Undo reverses it, as one of the 20. The same game
   always gets the same hint.
-- A hint never takes the words at the start of a game that follow the last hint's plan or the
-  built-in routes, even where calling one of those back would lose fewer.
+- A hint never gives up the words at the start of a game that follow the last hint's plan or the
+  built-in routes, even where calling one of those back would lose fewer. A plan includes your own
+  words, as far as that hint kept them.
 - **Bridges** has three straits, each with a bridge for today and random ones. Each bridge has its
   own address, and the browser remembers your games on the last 100.
 - The bare address opens the last game if it's half done, and otherwise today's Still Sound. Once
@@ -84,9 +85,18 @@ Where the brief is silent:
 **Proved** (in site/src/rules, with the longer proofs in its proofs/ folder):
 
 - **The rules.** Every state of a game keeps rules 1, 2, 3, 5, 6 and 7, including one that comes
-  from Undo or from a save. A word is accepted exactly when those rules allow it, and one that's
-  refused changes neither the ice nor the words. Undo removes just the last word. Nobody gets across
-  without stepping in every column, and the turns run out exactly when all five are over.
+  from a call back, from Undo or from a save. A word is accepted exactly when those rules allow it,
+  and one that's refused changes neither the ice nor the words. Nobody gets across without stepping
+  in every column, and the turns run out exactly when all five are over.
+- **Calling back** removes exactly the words that rule 8 says, and those are the ones that the page
+  is given to name. Every other word stays on its slabs, in the same order except that a traveler
+  with words left goes last, and the ice is just what those words leave. The turn goes as rule 8
+  says. Putting the words in a sentence, marking them, and passing on which one was picked are only
+  tested.
+- **Undo,** straight after a word or a call back, gives exactly the words, order and ice from before
+  it. Spelling, choosing and hints don't change what it will do, and until you start over, a call
+  back is only forgotten when it's the oldest of 20. Long runs of Undo, and keeping call backs over a
+  reload, are only tested, against a model that remembers every game.
 - **The words.** Looking one up finds exactly those in the list, and each has 3 to 7 letters. Reading
   the list from its file is only tested.
 - **Saves.** Saved moves are walked again up to the first that the rules refuse, so on the same
@@ -100,23 +110,25 @@ Where the brief is silent:
   and → changes none. What's walked is all of the word's letters and no others, so never while one
   is off the ice. Showing and marking them is only tested.
 - **Stranded.** Someone who's found to be stranded can't get across, however the game goes on,
-  unless a word is taken back. That everyone with no chain of words left is found is only tested,
-  against a slow search.
+  unless a word is taken or called back. That everyone with no chain of words left is found is only
+  tested, against a slow search.
 - **Hints.** While a hint is giving a whole word, that word is the next in a crossing that keeps the
   rules, starts with your words and gets everyone over. A hint's two letters start such a word. A
-  hint never takes back words that followed the last hint's plan or the built-in routes, slab for
-  slab and in their order. So after you walk a hinted word, or take back as many as it says, the
+  hint never takes or calls back words that followed the last hint's plan or the built-in routes,
+  slab for slab and in their order. After you walk a hinted word, or go back as a hint offers, the
   next hint goes on from there. That holds if you type the word yourself too, since typing keeps to
   the hint's slabs. Following the built-in routes with the travelers in another order is only tested.
-  After words of your own it relies on a search, which is only tested. That can miss a way that
-  exists, so a hint may send you further back than you need to go. How often is measured below.
-- **Starting over** only happens once the page's question has been answered yes, which is claimed in
-  app.stet. That a double click isn't a yes, and the count of words, are only tested.
+  After words of your own it relies on a search, which is only tested, as is choosing the way back
+  that loses fewest. The search can miss a way that exists, so a hint may send you further back than
+  you need to go. How often is measured below.
+- **Starting over, and calling back to a word that you picked,** only happen once the page's question
+  has been answered yes, which is claimed in app.stet. That a double click isn't a yes, and what the
+  question says, are only tested.
 - **The picture.** Until everyone is over, its hops are never more than 16 behind the rules, which is
   two of the longest words. Painting the ice from those hops is only tested.
 
 Apart from entering a word, these are about calls that return, and don't rule out a panic or a hang.
-Only the proof about starting over covers the views, or how game.stet joins them to the rules.
+Only the proofs about those two questions cover the views, or how game.stet joins them to the rules.
 
 **Checked as it runs:**
 
@@ -131,9 +143,10 @@ Only the proof about starting over covers the views, or how game.stet joins them
   strait (the first 365, and a spread of the rest), both word lists, and a save from the first
   release. The other bridges are pinned by slow/every_bridge.stet, which `stet test` doesn't run.
 - The use of everyday words in the built-in routes, that a hint is for the traveler you chose, the
-  totals and stars, addresses, the sentences on the page, the notes, and the drawing. The tests read
-  slabs, travelers and trails back from the canvas by their colors. They check the letters and
-  numbers that are handed to it, and that sunk letters stand out at the end, but not their shapes.
+  totals and stars, addresses, who wore a slab, the sentences on the page, the notes, and the
+  drawing. The tests read slabs, travelers, trails and marks back from the canvas by their colors.
+  They check the letters and numbers that are handed to it, and that sunk letters stand out at the
+  end, but not their shapes.
 
 **Neither:** how it sounds, and how it works in a real screen reader.
 
@@ -141,11 +154,25 @@ Only the proof about starting over covers the views, or how game.stet joins them
 
 slow/hint_misses.stet plays 900 random games, 300 in each strait, until someone would be stranded,
 and asks for a hint after each word. A slow solver then settles which words could have been kept.
-Of 6,710 hints, 1,988 took words back:
+Of 6,710 hints, 1,988 go back. These are the words that they lose, before and after hints could
+call a traveler back:
 
-- **3 came where everyone could still get over,** which is 0.15%.
+| Strait      | Hints that go back | Words lost before | Words lost after | Call backs |
+|-------------|-------------------:|------------------:|-----------------:|-----------:|
+| Still Sound |                346 |             1,121 |              818 |        116 |
+| Gray Reach  |                650 |             2,091 |            1,755 |        136 |
+| The Jaws    |                992 |             3,599 |            3,465 |         66 |
+| **All**     |          **1,988** |         **6,811** |        **6,038** |    **318** |
+
+For 10 of those hints the solver found a call back that loses fewer, by 18 words in all. A hint first
+looks for how many of the last words to take back, which is the "before" column. In that search:
+
+- **3 went back where everyone could still get over,** which is 0.15%.
 - 26 more were right to go back, but went further than they had to.
 - 1,892 were exactly right, and the solver couldn't settle the other 67.
+
+Searching harder takes up to about half a second on a desktop, and trying call backs up to about as
+long again. Only a hint that would take back two words or more tries them. No phone has been timed.
 
 ## The code
 
@@ -154,9 +181,10 @@ Of 6,710 hints, 1,988 took words back:
 - site/src/scene paints the canvas.
 - site/src/game.stet has the state, and the files beside it have the views and the input.
 
-It uses Stet's look, icons, dialog, toasts and shortcuts. It leaves out tooltips, since each
-control has a label, apart from the header's three icons on a phone, where nothing hovers. It also
-leaves out extra/undo, since taking back a word is one of the proved rules, and works after a reload.
+It uses Stet's look, icons, dialog, toasts, shortcuts and list_keys. It leaves out tooltips, since
+each control has a label, apart from the header's three icons on a phone, where nothing hovers. It
+leaves out extra/undo, since Undo is one of the proved rules, and works after a reload. The words to
+call back to are in a dialog and not a menu, since a row for each traveler fits far more on a phone.
 
 The 27,972 accepted words are taken from the American English spelling list that comes with Vim,
 less names, most abbreviations, and some slurs and crude words. The 2,933 everyday words that bridges
