@@ -17,6 +17,10 @@ It's written in Stet, whose pages are experimental. It has only been tried in Ch
 **The word list's license hasn't been checked.** It comes from Vim's spelling list, so check that
 before publishing.
 
+**An open question for the owner:** what should Walk again do when an old word has since been spent,
+or its ice is now too thin? Rules 2 and 6 forbid walking it. For now the page offers the words before
+that one, and says why it stops there. The other choice is to offer nothing unless all can be walked.
+
 ## How to play
 
 Choose a traveler, and spell a word from a gold-edged slab: drag through it and let go, tap its
@@ -34,6 +38,17 @@ letters and press **Walk**, or type it and press Enter. Chain words until one en
 - **Undo** reverses the last change, whether a word or a call back, and never lowers the count of
   hints. The last 20 call backs on each bridge can be undone, after a reload too. Past those, it
   takes back words, last first.
+- **Walk again**, or the = key, walks the rest of a traveler's old route, on its old slabs, with no
+  question. Their old route is the words that they had just before the latest call back that cost
+  them any, and a hint's way back counts as one. Only those that Undo can still reverse count, so
+  old routes survive a reload, and starting over forgets them.
+  - It's offered on their turn, if they have no words or just that route's first words, slab for
+    slab, and the page names the words. It isn't offered while that call back is the last change,
+    and it's hidden while a word is being spelled or a hint is showing.
+  - It stops before a word that has since been spent, or whose ice is now too thin. The page names
+    just the words before that one, and says why. If there are none, there's no offer.
+  - It costs no hint or star, and Undo takes the words back one at a time. A double click, or a key
+    that's held down, walks only one traveler's route.
 - Pressing a slab that's sunk, or too thin for whoever's turn it is, names the words that wore it,
   even if it's out of reach. At the ending that goes for sunk slabs.
 - **Hint** gives two letters, and then the word. If it finds no way on, it searches harder, and only
