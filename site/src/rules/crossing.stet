@@ -121,8 +121,12 @@ pub fn Crossing.is_spent(self, letters: [u8]) -> Bool {
   @moves.any(move => @bridge.letters(move.path) == letters)
 }
 
+pub fn Crossing.route_of(self, traveler: Traveler) -> List<Move> {
+  @moves.filter(move => move.traveler == traveler)
+}
+
 pub fn Crossing.words_of(self, traveler: Traveler) -> List<Text> {
-  @moves.filter(move => move.traveler == traveler).map(move => @bridge.word(move.path))
+  @route_of(traveler).map(move => @bridge.word(move.path))
 }
 
 // The words that have worn a slab, in the order in which they were walked.

@@ -1,5 +1,6 @@
 // The call backs that Undo can reverse. A hint's taking back of words counts as one too.
 import ./crossing { Crossing, Move, replay }
+import ./party { Traveler }
 
 const most_call_backs = 20
 
@@ -56,14 +57,33 @@ pub fn History.undo(edit self, now: Crossing) -> Crossing? {
   @call_backs.pop()?.before
 }
 
+// The words that a traveler had just before the latest call back that cost them any. There are none
+// while that's the last change, since Undo brings them back.
+pub fn History.old_route(self, now: Crossing, traveler: Traveler) -> List<Move> {
+  proved require @leads_to(now)
+
+  latest = List.filled_by(@call_backs.size, i => i).last_where(i => {
+    kept = @words_kept(i, now)
+    @call_backs[i].before.route_of(traveler).any(move => not kept.has(move))
+  }) else return []
+
+  if latest == @call_backs.size - 1 and @call_backs[latest].kept == now.moves.size { return [] }
+  @call_backs[latest].before.route_of(traveler)
+}
+
+// What a call back left is how the game still began at the next one, or begins now.
+fn History.words_kept(self, i: Int, now: Crossing) -> List<Move> {
+  later = @call_backs.get(i + 1)?.before else now
+  later.moves[..@call_backs[i].kept]
+}
+
 // A browser keeps up to 2,000 of these, and rewrites them at each word. So the words that were kept
 // aren't repeated: `order` has the game from before, as places in those and then in `lost`.
 pub data SavedCallBack { kept: Int, lost: List<Move>, order: List<Int> }
 
 pub fn History.to_save(self, now: Crossing) -> List<SavedCallBack> {
   List.filled_by(@call_backs.size, i => {
-    later = @call_backs.get(i + 1)?.before else now
-    kept = later.moves[..@call_backs[i].kept]
+    kept = @words_kept(i, now)
     moves = @call_backs[i].before.moves
     lost = moves.filter(move => not kept.has(move))
     words = kept + lost

@@ -9,6 +9,7 @@ import ./draft {
 import ./history { History, SavedCallBack }
 import ./party { Traveler }
 import ./puzzle { Puzzle }
+import ./rewalk { Rewalk, rest_of_route }
 import ./way_back { WayBack, go_back }
 
 part proofs/entering
@@ -300,6 +301,21 @@ pub fn Play.follow_hint_back(edit self) -> Bool {
 
   some(:hinted_retreat(way)) = @notice else return false
   @go_back(copy way)
+  true
+}
+
+// What Walk again would walk, if it's on offer.
+pub fn Play.rewalk(self) -> Rewalk? {
+  traveler = try @draft()?.traveler
+  if not @word().is_empty() or @notice is some(:hinted_retreat(_)) { return none }
+  rest_of_route(@crossing, traveler, @history.old_route(@crossing, traveler))
+}
+
+// Returns false if it isn't on offer.
+pub fn Play.walk_again(edit self) -> Bool {
+  offer = @rewalk() else return false
+  @crossing = replay(@crossing.bridge, @crossing.moves + offer.words)
+  @notice = none
   true
 }
 
