@@ -3,7 +3,7 @@ import icons { Icon }
 import ./call_back { CallBackButton }
 import ./game
 import ./keyboard
-import ./prompts { explain_off_ice, offer, prompt }
+import ./prompts { explain_off_ice, name_rewalk, offer, prompt }
 import ./rules/crossing { Move }
 
 // Once the whole word has been given away, Enter should walk it.
@@ -21,13 +21,28 @@ pub view Dock(draft: Move) {
   }
 
   <section class="dock" aria-label="Your word">
-    <div class="spelling">
+    <div class="spelling" class.offering={game.rewalk is not none}>
+      // The key gives each traveler a new button, so a double click never walks the next one too.
+      if game.rewalk is not none {
+        <button
+          key={draft.traveler}
+          class="walk-again"
+          aria-describedby="old-route"
+          on.click={game.walk_again()}
+        >
+          "Walk again"
+        </button>
+      }
       <p class="word" class.ready={game.is_ready}>
         for place, letter in game.word key place {
           <span class.off-ice={place >= draft.path.size}>"{letter}"</span>
         }
       </p>
       <p class="prompt" class.refused={@is_bad_news} role="status">
+        if game.rewalk is some(rewalk) {
+          <span id="old-route">{name_rewalk(game.crossing, rewalk)}</span>
+          " "
+        }
         if game.off_ice.first() is some(letter) {
           {explain_off_ice(game.crossing, draft, letter)}
         } else {

@@ -23,6 +23,7 @@ pub live word = @current.word()
 pub live off_ice = @current.off_ice
 pub live is_ready = @current.is_ready()
 pub live can_undo = @current.can_undo()
+pub live rewalk = @current.rewalk()
 
 // Both of these are none once everyone is over.
 pub live draft = @current.draft()
@@ -91,6 +92,10 @@ pub fn try_other_path() { @current.try_other_path() }
 
 pub fn walk() {
   if @current.walk() { save() }
+}
+
+pub fn walk_again() {
+  if @current.walk_again() { save() }
 }
 
 pub fn call_back(place: Int) {

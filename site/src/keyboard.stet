@@ -6,7 +6,7 @@ import ./call_back
 import ./game
 import ./rules/party { Traveler }
 
-pub type Action = walk | rub_out | clear | other_path | choose(Traveler) | hint | call_back | undo
+pub type Action = walk | walk_again | rub_out | clear | other_path | choose(Traveler) | hint | call_back | undo
 
 pub const commands: List<Command<Action>> = [
   Command { id: Action.walk, label: "Walk the word", keys: "enter" },
@@ -15,6 +15,7 @@ pub const commands: List<Command<Action>> = [
   Command { id: Action.clear, label: "Clear the word", keys: "escape" },
   Command { id: Action.hint, label: "Take a hint", keys: "?" },
   Command { id: Action.call_back, label: "Call a traveler back", keys: "-" },
+  Command { id: Action.walk_again, label: "Walk an old route again", keys: "=" },
   Command { id: Action.undo, label: "Undo the last word or call back", keys: "mod+z" },
 ]
 
@@ -30,6 +31,8 @@ var listener = shortcuts.Listener()
 pub fn press(event: KeyEvent) {
   if event.key == "Enter" and document.active_element?.tag_name == "BUTTON" { return }
   if @listener.press(event, commands + choices) is some(command) {
+    // A key that's held down would walk the next traveler's route before it could be read.
+    if command == :walk_again and event.repeat { return }
     run(command)
   } else if letter_of(event) is some(letter) {
     event.prevent_default()
@@ -60,6 +63,7 @@ fn letter_of(event: KeyEvent) -> Char? {
 fn run(command: Action) {
   match command {
     :walk => game.walk()
+    :walk_again => game.walk_again()
     :rub_out => game.rub_out()
     :clear => game.clear()
     :other_path => game.try_other_path()

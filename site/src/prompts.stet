@@ -5,6 +5,7 @@ import ./rules/dictionary { longest_word, shortest_word }
 import ./rules/draft { Obstacle, slabs_sunk, verdict }
 import ./rules/party { Traveler }
 import ./rules/play { Notice }
+import ./rules/rewalk { Rewalk }
 import ./rules/way_back { WayBack, words_lost }
 
 pub fn prompt(crossing: Crossing, draft: Move, notice: Notice?, stranded: [Traveler]) -> Text {
@@ -35,6 +36,18 @@ pub fn offer(crossing: Crossing, way: WayBack) -> Text {
     :take_back(place) => "Take back {(crossing.moves.size - place).with_noun("word", "words")}"
     :call_back(place) => "Call {crossing.moves[place].traveler.title} back"
   }
+}
+
+// A word that can't be walked isn't named, so that Walk again walks all that are.
+pub fn name_rewalk(crossing: Crossing, rewalk: Rewalk) -> Text {
+  extent = match rewalk.stopped_by {
+    none => ""
+    some(:spent) => ", up to a spent word"
+    some(_) => ", as far as the ice holds"
+  }
+
+  words = rewalk.words.map(move => crossing.bridge.word(move.path))
+  "{rewalk.words[0].traveler.title}’s old route{extent}: {listed(words, " and ")}."
 }
 
 // Why this letter, which was typed after the draft's, is off the ice.
