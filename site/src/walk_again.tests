@@ -1,7 +1,7 @@
 import test_tabs { BrowserTab, css, wait }
 import ./player {
   altar, call_back, chosen, coastals, drag, grit, open_game, open_game_after, open_saved, prompt,
-  routes, swipe, totals, type_word,
+  routes, swipe, totals,
 }
 import ./rules/crossing { Move, replay }
 import ./rules/puzzle { BridgeName, build }
@@ -136,9 +136,15 @@ test "the old route is from the latest call back, and starting over forgets it" 
   expect totals(tab) == (1, 361) and offer(tab) == ""
 }
 
+fn open_jaws(moves: [Move]) -> BrowserTab {
+  name = BridgeName { strait: :jaws, number: 1 }
+  tab = open_saved(name, replay(build(name).bridge(), moves), "/?strait=jaws&bridge=1")
+  tab.set_frame_rate(1)
+  tab
+}
+
 test "the words that a hint took back can be walked again, by each traveler in turn" {
   set_time_limit(120s)
-  jaws = BridgeName { strait: :jaws, number: 1 }
   moves: List<Move> = [
     move(:wolf, [0, 1, 6, 12, 15, 18]),
     move(:wolf, [22, 28, 34, 35, 40, 44]),
@@ -147,8 +153,7 @@ test "the words that a hint took back can be walked again, by each traveler in t
     move(:reindeer, [24, 30, 31]),
   ]
 
-  tab = open_saved(jaws, replay(build(jaws).bridge(), moves), "/?strait=jaws&bridge=1")
-  tab.set_frame_rate(1)
+  tab = open_jaws(moves)
   tab.click("Hint")
   tab.click("Take back 5 words")
   expect totals(tab).1 == 331
@@ -174,4 +179,104 @@ test "the words that a hint took back can be walked again, by each traveler in t
   expect prompt(tab).starts_with("The hints can’t find a way") and offer(tab) == ""
   tab.press("escape")
   expect offer(tab) == "Reindeer’s old route: OIL."
+}
+
+test "the page names, and walks, only the words before one that's spent or on thin ice" {
+  set_time_limit(120s)
+  (wolfs_paths, named) = each<(List<List<Int>>, Text)>(
+    ([[2, 8, 13, 18], altar], "Bear’s old route, up to a spent word: GRIT."),
+    (
+      [[2, 8, 13, 18], [21, 24, 28], [33, 39, 38]],
+      "Bear’s old route, as far as the ice holds: GRIT.",
+    ),
+  )
+
+  tab = open_game()
+  tab.set_frame_rate(1)
+  drag(tab, grit)
+  drag(tab, [21, 25, 28, 33, 39])
+  call_back(tab, "Bear’s GRIT")
+  tab.click(css(".wolf"))
+  for path in wolfs_paths { drag(tab, path) }
+  wolfs = routes(tab)[2]
+  expect offer(tab) == named
+  tab.click("Walk again")
+  expect routes(tab) == ["", "", wolfs, "", "GRIT"] and offer(tab) == ""
+  expect whereabouts(tab, "bear") == "On the ice"
+}
+
+test "a double tap, or a key that's held down, walks one route and presses nothing else" {
+  set_time_limit(120s)
+  tab = open_with_two_called_back()
+  tab.resize(375, 667)
+  tab.press("5")
+  input = each(Input.all)
+
+  // Under the second press there's first the hare's offer, and then the ending.
+  for expected in [(9, 228), (12, 215)] {
+    wait(1s)
+    if input == :keys {
+      tab.key_down("=")
+      tab.key_repeat("=")
+      tab.key_up("=")
+    } else if input == :mouse {
+      tab.double_click("Walk again")
+    } else {
+      box = tab.bounding_box("Walk again")
+      for _ in 0..2 {
+        corner = tab.bounding_box(css("html"))
+        tab.finger_down(css("html"), box.x - corner.x + 20.0, box.y - corner.y + 20.0)
+        tab.finger_up()
+        wait(150ms)
+      }
+    }
+
+    expect totals(tab) == expected and tab.count(css("dialog")) == 0
+  }
+
+  expect tab.count(css(".stars .earned")) == 3
+}
+
+test "the button can be tabbed to, and another tab sees what it walked" {
+  set_time_limit(120s)
+  (first, second) = (open_with_two_called_back(), open_game())
+  second.press("5")
+  expect offer(second) == "Bear’s old route: GRIT and ALTAR."
+  press_keys(first, "5 tab tab tab tab tab tab")  // The five cards come first.
+  expect first.is_focused("Walk again")
+  press_keys(first, "enter enter")
+  expect totals(first) == (9, 228) and totals(second) == (9, 228)
+  expect offer(second) == "Hare’s old route: VESSEL, FOLD and ARM."
+  press_keys(first, "v e s s e l enter")
+  expect offer(second) == "Hare’s old route: FOLD and ARM."
+}
+
+// The hare wanders about The Jaws, for longer than the word bar has room to name.
+const long_way: List<List<Int>> = [
+  [4, 5, 10, 9], [8, 13, 12], [16, 15, 11], [6, 7, 13, 17], [19, 17, 20], [24, 20, 25],
+  [26, 32, 37], [31, 30, 25], [24, 19, 17], [14, 8, 9], [3, 8, 13, 7], [13, 8, 7], [13, 7, 6],
+  [12, 13, 8], [13, 17, 20, 21], [20, 17, 14], [17, 19, 23], [29, 23, 28], [33, 38, 39],
+  [40, 36, 35], [30, 35, 39], [38, 39, 43], [42, 38, 33], [28, 34, 39, 40], [39, 38, 33],
+  [28, 34, 33], [34, 28, 33], [38, 42, 46], [47, 46, 50], [56, 55, 49], [45, 50, 56, 51],
+]
+
+test "a long route is all named, and moves neither the slabs nor the buttons" {
+  set_time_limit(120s)
+  tab = open_jaws(long_way.map(path => move(:hare, path)))
+  (width, height) = each((375, 667), (961, 700))
+  tab.resize(width, height)
+  walked = routes(tab)[0]
+  call_back(tab, "Hare’s ORB")
+  (canvas, undo) = (tab.bounding_box(css("canvas")), tab.bounding_box("Undo"))
+  press_keys(tab, "o r b enter")
+  expect offer(tab).starts_with("Hare’s old route: TEN, MERE, ")
+  expect offer(tab).ends_with(" SEA and MUSH.") and offer(tab).words().list().size == 33
+  expect tab.bounding_box(css("canvas")) == canvas and tab.bounding_box("Undo") == undo
+
+  // The button keeps off the picture, where a second press would start a word.
+  button = tab.bounding_box("Walk again")
+  expect button.height >= 44.0 and not button.overlaps(canvas) and not button.overlaps(undo)
+  expect tab.bounding_box(css(".prompt")).y >= canvas.y + canvas.height - 20.0
+  tab.click("Walk again")
+  expect routes(tab)[0] == walked
 }

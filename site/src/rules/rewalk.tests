@@ -4,7 +4,6 @@ import ./draft { next_slabs }
 import ./play { Play }
 import ./puzzle { BridgeName, build }
 import ./samples { after, coats, cot, end, hot, move, stand }
-import ./way_back { WayBack }
 
 const first_puzzle = build(BridgeName { strait: :sound, number: 1 })
 const finished = first_puzzle.solution
