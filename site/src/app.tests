@@ -29,6 +29,7 @@ test "the first screen says what to do, and the rules are a click away" {
   expect tab.texts(css(".lineup li")) == ["Hare 1", "Fox 2", "Wolf 3", "Reindeer 4", "Bear 5"]
   expect tab.has_text(css("dialog"), "A word has 3 to 7 letters")
   expect tab.has_text(css("dialog"), "Press Call back and pick any word")
+  expect tab.has_text(css("dialog"), "One press walks the named words on their old slabs")
   tab.press("escape")
   expect tab.count(css("dialog")) == 0
 }

@@ -41,6 +41,13 @@ pub view Help(on.close) {
         "and their later ones go, and the ice returns. The others keep their routes, unless that "
         "would leave two on the ice. Undo reverses the last word or call back."
       </li>
+      <li>
+        <b>"Walk again. "</b>
+        "Once you’ve moved on from a call back or a hint’s way back, whoever lost words by it is "
+        "offered the rest of their old route on their turn, so long as they haven’t left it. One "
+        "press walks the named words on their old slabs, and costs no hint or star. It stops before "
+        "a word that’s been spent, or whose ice is now too thin."
+      </li>
     </ol>
     <p>
       "Every bridge can be crossed by all five with everyday words, and par is how many of those "
