@@ -6,7 +6,16 @@ import ./call_back
 import ./game
 import ./rules/party { Traveler }
 
-pub type Action = walk | walk_again | rub_out | clear | other_path | choose(Traveler) | hint | call_back | undo
+pub type Action =
+  | walk
+  | walk_again
+  | rub_out
+  | clear
+  | other_path
+  | choose(Traveler)
+  | hint
+  | call_back
+  | undo
 
 pub const commands: List<Command<Action>> = [
   Command { id: Action.walk, label: "Walk the word", keys: "enter" },

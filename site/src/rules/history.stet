@@ -33,6 +33,14 @@ pub spec fn History.adds_one_to(self, earlier: History) -> Bool {
   @call_backs.size > 0 and @call_backs[..@call_backs.size - 1] == earlier.call_backs.last_items(19)
 }
 
+// Whether a word of this traveler's isn't among those that the call back at `i` left.
+spec fn History.costs(self, i: Int, traveler: Traveler, now: Crossing) -> Bool {
+  later = if i == @call_backs.size - 1 { now } else { @call_backs[i + 1].before }
+  any move in @call_backs[i].before.moves {
+    move.traveler == traveler and not later.moves[..@call_backs[i].kept].has(move)
+  }
+}
+
 pub fn History.is_empty(self) -> Bool { @call_backs.is_empty() }
 
 pub fn History.record(edit self, before: Crossing, after: Crossing) {
@@ -61,6 +69,19 @@ pub fn History.undo(edit self, now: Crossing) -> Crossing? {
 // while that's the last change, since Undo brings them back.
 pub fn History.old_route(self, now: Crossing, traveler: Traveler) -> List<Move> {
   proved require @leads_to(now)
+  claim every i, call_back in @call_backs {
+    if @costs(i, traveler, now)
+        and every later in i + 1..@call_backs.size { not @costs(later, traveler, now) } {
+      if i == @call_backs.size - 1 and @before_call_back(now) is not none {
+        result.is_empty()
+      } else {
+        result == call_back.before.moves.filter(move => move.traveler == traveler)
+      }
+    }
+  }
+
+  claim result.is_empty() or any i in 0..@call_backs.size { @costs(i, traveler, now) }
+  claim every move in result { move.traveler == traveler }
 
   latest = List.filled_by(@call_backs.size, i => i).last_where(i => {
     kept = @words_kept(i, now)

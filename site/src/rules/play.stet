@@ -306,6 +306,14 @@ pub fn Play.follow_hint_back(edit self) -> Bool {
 
 // What Walk again would walk, if it's on offer.
 pub fn Play.rewalk(self) -> Rewalk? {
+  spec is_hidden =
+    not @word().is_empty() or @notice is some(:hinted_start(_) | :hinted_word | :hinted_retreat(_))
+  claim if not is_hidden and whose_turn(@crossing, @chosen) is some(turn) {
+    result == rest_of_route(@crossing, turn, @history.old_route(@crossing, turn))
+  } else {
+    result is none
+  }
+
   traveler = try @draft()?.traveler
   if not @word().is_empty() or @notice is some(:hinted_retreat(_)) { return none }
   rest_of_route(@crossing, traveler, @history.old_route(@crossing, traveler))
@@ -313,6 +321,22 @@ pub fn Play.rewalk(self) -> Rewalk? {
 
 // Returns false if it isn't on offer.
 pub fn Play.walk_again(edit self) -> Bool {
+  claim if (old self).rewalk() is some(offer) {
+    result and @crossing.moves == old @crossing.moves + offer.words
+  } else {
+    not result and self == old self
+  }
+
+  claim @crossing.bridge == old @crossing.bridge and @plan == old @plan and @history == old @history
+
+  // Nobody but the traveler whose turn it was gains or loses a word.
+  claim every other: Traveler {
+    if whose_turn(old @crossing, old @chosen) != other {
+      @crossing.moves.filter(move => move.traveler == other)
+        == (old @crossing).moves.filter(move => move.traveler == other)
+    }
+  }
+
   offer = @rewalk() else return false
   @crossing = replay(@crossing.bridge, @crossing.moves + offer.words)
   @notice = none

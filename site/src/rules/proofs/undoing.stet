@@ -22,3 +22,22 @@ pub fn undoes_a_word(before: Play) -> Bool {
     and play.crossing == before.crossing
     and play.history == before.history
 }
+
+// Each Undo takes back just one of the words that Walk again walked, until the game is as it was.
+pub fn undoes_a_walk_again(before: Play) -> Bool {
+  claim if before.rewalk() is not none { result }
+
+  offer = before.rewalk() else return false
+  var play = before
+  if not play.walk_again() { return false }
+  walked = copy play.crossing.moves
+  for count in 0..offer.words.size {
+    invariant play.crossing.moves == walked[..walked.size - count]
+      and play.crossing.bridge == before.crossing.bridge
+      and play.history == before.history
+
+    if not play.undo() or play.crossing.moves != walked[..walked.size - count - 1] { return false }
+  }
+
+  play.crossing == before.crossing and play.history == before.history
+}
