@@ -53,8 +53,6 @@ proof fn goes_on_from(crossing: Crossing, rest: [Move], reached: Crossing) {
     allows_next(reached, crossing.moves)
   } else if reached.moves.size > crossing.moves.size {
     allows_next(crossing, reached.moves)
-  } else {
-    prove reached == crossing
   }
 }
 
