@@ -49,6 +49,8 @@ letters and press **Walk**, or type it and press Enter. Chain words until one en
     just the words before that one, and says why. If there are none, there's no offer.
   - It costs no hint or star, and Undo takes the words back one at a time. A double click, or a key
     that's held down, walks only one traveler's route.
+  - A list of more than three lines scrolls. A walk of more than 16 hops is shown all at once, unless
+    it ends the game.
 - Pressing a slab that's sunk, or too thin for whoever's turn it is, names the words that wore it,
   even if it's out of reach. At the ending that goes for sunk slabs.
 - **Hint** gives two letters, and then the word. If it finds no way on, it searches harder, and only
@@ -100,7 +102,7 @@ Where the brief is silent:
 **Proved** (in site/src/rules, with the longer proofs in its proofs/ folder):
 
 - **The rules.** Every state of a game keeps rules 1, 2, 3, 5, 6 and 7, including one that comes
-  from a call back, from Undo or from a save. A word is accepted exactly when those rules allow it,
+  from a call back, Walk again, Undo or a save. A word is accepted exactly when those rules allow it,
   and one that's refused changes neither the ice nor the words. Nobody gets across without stepping
   in every column, and the turns run out exactly when all five are over.
 - **Calling back** removes exactly the words that rule 8 says, and those are the ones that the page
@@ -112,6 +114,13 @@ Where the brief is silent:
   it. Spelling, choosing and hints don't change what it will do, and until you start over, a call
   back is only forgotten when it's the oldest of 20. Long runs of Undo, and keeping call backs over a
   reload, are only tested, against a model that remembers every game.
+- **Walk again** walks exactly the words that the page is given to name, in order and on their old
+  slabs. It changes nobody else's words, nor the hints' plan, and each Undo takes back one of them.
+  They're the next words of the old route, as far as the rules allow, and they're offered just when
+  "How to play" above says. The old route comes from the latest of the kept call backs that left out
+  a word of theirs. That those record what each call back left, through later words, Undos and
+  reloads, is only tested, against a model that remembers every game. So are the sentence, its reason
+  for stopping short, the count of hints, and that a double press walks only once.
 - **The words.** Looking one up finds exactly those in the list, and each has 3 to 7 letters. Reading
   the list from its file is only tested.
 - **Saves.** Saved moves are walked again up to the first that the rules refuse, so on the same
