@@ -105,26 +105,24 @@ Where the brief is silent:
   from a call back, Walk again, Undo or a save. A word is accepted exactly when those rules allow it,
   and one that's refused changes neither the ice nor the words. Nobody gets across without stepping
   in every column, and the turns run out exactly when all five are over.
-- **Calling back** removes exactly the words that rule 8 says, and those are the ones that the page
-  is given to name. Every other word stays on its slabs, in the same order except that a traveler
-  with words left goes last, and the ice is just what those words leave. The turn goes as rule 8
-  says. Putting the words in a sentence, marking them, and passing on which one was picked are only
+- **Calling back** removes exactly the words that rule 8 says, and the page is given just those to
+  name. Every other word stays on its slabs, and the ice is just what those words leave. The order
+  and the turn go as rule 8 says. Marking the words, and passing on which one you picked, are only
   tested.
 - **Undo,** straight after a word or a call back, gives exactly the words, order and ice from before
-  it. Spelling, choosing and hints don't change what it will do, and until you start over, a call
-  back is only forgotten when it's the oldest of 20. Long runs of Undo, and keeping call backs over a
-  reload, are only tested, against a model that remembers every game.
+  it. Spelling, choosing and hints don't change what it will do. A new call back only pushes out an
+  earlier one when there are already 20. Long runs of Undo are only tested.
 - **Walk again** walks exactly the words that the page is given to name, in order and on their old
-  slabs. It changes nobody else's words, nor the hints' plan, and each Undo takes back one of them.
-  They're the next words of the old route, as far as the rules allow, and they're offered just when
-  "How to play" above says. The old route comes from the latest of the kept call backs that left out
-  a word of theirs. That those record what each call back left, through later words, Undos and
-  reloads, is only tested, against a model that remembers every game. So are the sentence, its reason
-  for stopping short, the count of hints, and that a double press walks only once.
+  slabs. It changes nobody else's words, and each Undo takes back one of its own. They're the next
+  words of the old route, as far as the rules allow, and they're offered just when "How to play"
+  above says. That the old route stays right through a long run of words, call backs and Undos is
+  only tested. So are the reason that's given for stopping short, that it costs no hint, and that a
+  double click or a held key walks only one route.
 - **The words.** Looking one up finds exactly those in the list, and each has 3 to 7 letters. Reading
   the list from its file is only tested.
-- **Saves.** Saved moves are walked again up to the first that the rules refuse, so on the same
-  bridge a real game loses none. Writing them to the browser and reading them back is only tested.
+- **Saves.** Saved words are walked again up to the first that the rules refuse, so on the same
+  bridge a real game loses none. Writing to the browser and reading back is only tested, and so is
+  keeping call backs, old routes and a hint's plan over a reload.
 - **Entering a word.** From any state of a game, every word that the rules allow can be entered and
   walked on each of its paths: by tapping, by dragging, and by typing it and pressing →. Spelling,
   rubbing out and choosing a traveler change neither the ice, the words nor the hints' plan. The
@@ -136,23 +134,26 @@ Where the brief is silent:
 - **Stranded.** Someone who's found to be stranded can't get across, however the game goes on,
   unless a word is taken or called back. That everyone with no chain of words left is found is only
   tested, against a slow search.
-- **Hints.** While a hint is giving a whole word, that word is the next in a crossing that keeps the
-  rules, starts with your words and gets everyone over. A hint's two letters start such a word. A
-  hint never takes or calls back words that followed the last hint's plan or the built-in routes,
-  slab for slab and in their order. After you walk a hinted word, or go back as a hint offers, the
-  next hint goes on from there. That holds if you type the word yourself too, since typing keeps to
-  the hint's slabs. Following the built-in routes with the travelers in another order is only tested.
-  After words of your own it relies on a search, which is only tested, as is choosing the way back
-  that loses fewest. The search can miss a way that exists, so a hint may send you further back than
-  you need to go. How often is measured below.
+- **Hints.** Each hinted word is the next in a plan, which is a crossing that keeps the rules, starts
+  with your words and gets everyone over. A hint's two letters start such a word. After you walk a
+  hinted word, or go back as a hint offers, the next hint goes on from there. That holds if you type
+  the word yourself too, since typing keeps to the hint's slabs.
+- **How far a hint sends you back.** If your game begins as the remembered plan or the built-in
+  routes do, slab for slab and in order, a hint never takes or calls back that beginning. Any word
+  after it may go, even one from those routes. That the plan is still remembered after a word of
+  your own is neither proved nor tested. Following the built-in routes with the travelers in another
+  order is only tested. So are the search for a way on after your own words, and choosing the way
+  back that loses fewest. The search can miss a way, so a hint may send you further back than you
+  need to go. How often is measured below.
 - **Starting over, and calling back to a word that you picked,** only happen once the page's question
   has been answered yes, which is claimed in app.stet. That a double click isn't a yes, and what the
   question says, are only tested.
-- **The picture.** Until everyone is over, its hops are never more than 16 behind the rules, which is
-  two of the longest words. Painting the ice from those hops is only tested.
+- **The picture.** Until everyone is over, it's never more than 16 hops behind the game, which is two
+  of the longest words. Turning words into hops, and painting the ice from them, are only tested.
 
-Apart from entering a word, these are about calls that return, and don't rule out a panic or a hang.
-Only the proofs about those two questions cover the views, or how game.stet joins them to the rules.
+Two gaps run through these. Apart from entering a word, no proof rules out a panic or a hang. And
+apart from the two questions, the proofs stop at the rules: that each button and key does what it
+should, and that the page shows what the rules give it, is only tested.
 
 **Checked as it runs:**
 
