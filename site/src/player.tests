@@ -37,22 +37,24 @@ pub fn open_game() -> BrowserTab {
   tab
 }
 
-pub fn layout_of(tab: BrowserTab) -> Layout {
+pub fn layout_of(tab: BrowserTab, bridge: Bridge = first_bridge) -> Layout {
   box = tab.bounding_box(css("canvas"))
-  Layout(first_bridge, box.width, box.height)
+  Layout(bridge, box.width, box.height)
 }
 
-pub fn center_of(tab: BrowserTab, slab: Int) -> Point { layout_of(tab).center(first_bridge, slab) }
+pub fn center_of(tab: BrowserTab, slab: Int, bridge: Bridge = first_bridge) -> Point {
+  layout_of(tab, bridge: bridge).center(bridge, slab)
+}
 
-pub fn point_at(tab: BrowserTab, slab: Int) {
-  center = center_of(tab, slab)
+pub fn point_at(tab: BrowserTab, slab: Int, bridge: Bridge = first_bridge) {
+  center = center_of(tab, slab, bridge: bridge)
   tab.point_at(css("canvas"), center.x, center.y)
 }
 
 // Presses on the first slab, moves through the rest, and lets go.
-pub fn drag(tab: BrowserTab, path: [Int]) {
+pub fn drag(tab: BrowserTab, path: [Int], bridge: Bridge = first_bridge) {
   for i, slab in path {
-    point_at(tab, slab)
+    point_at(tab, slab, bridge: bridge)
     if i == 0 { tab.pointer_down() }
   }
 
@@ -60,9 +62,9 @@ pub fn drag(tab: BrowserTab, path: [Int]) {
 }
 
 // The same with a finger, which unlike a mouse doesn't move the focus.
-pub fn swipe(tab: BrowserTab, path: [Int]) {
+pub fn swipe(tab: BrowserTab, path: [Int], bridge: Bridge = first_bridge) {
   for i, slab in path {
-    Point { x, y } = center_of(tab, slab)
+    Point { x, y } = center_of(tab, slab, bridge: bridge)
     if i == 0 { tab.finger_down(css("canvas"), x, y) } else { tab.finger_move(css("canvas"), x, y) }
   }
 

@@ -1,7 +1,7 @@
-import test_tabs { BrowserTab, css }
+import test_tabs { BrowserTab, css, open_tab }
 import ./player {
   altar, center_of, coastals, drag, first_bridge, grit, has_walked, look_of, open_game, point_at,
-  open_saved, prompt, settle, tap, totals, word,
+  open_saved, prompt, routes, settle, swipe, tap, totals, word,
 }
 import ./rules/crossing { replay }
 import ./rules/puzzle { BridgeName, build }
@@ -123,6 +123,61 @@ test "a straight drag from a slab to its neighbor catches no other on the way" {
       expect caught == [from, to]
     }
   }
+}
+
+const sound_9 = build(BridgeName { strait: :sound, number: 9 }).solution.bridge
+
+fn drag_on_sound_9(tab: BrowserTab, path: [Int], is_touch: Bool) {
+  if is_touch { swipe(tab, path, bridge: sound_9) } else { drag(tab, path, bridge: sound_9) }
+}
+
+// These slabs spell LEARN, and the R is slab 5.
+test "a drag stops at a slab that's too thin, and goes on once it's back on the last letter" {
+  tab = open_tab("/?strait=sound&bridge=9")
+  tab.set_frame_rate(1)
+  is_touch = each(false, true)
+  drag_on_sound_9(tab, [1, 0, 6, 5, 11], is_touch)
+  expect word(tab) == "LEA" and totals(tab) == (0, 453)
+  expect prompt(tab) == "That slab has 4 left, and Bear weighs 5."
+  tab.click("Clear")
+  drag_on_sound_9(tab, [1, 0, 6, 5, 6, 11], is_touch)
+  expect routes(tab)[4] == "LEAN" and totals(tab) == (1, 433)
+  tab.click("Undo")
+  tab.click(css(".reindeer"))
+  drag_on_sound_9(tab, [1, 0, 6, 5, 11], is_touch)
+  expect routes(tab)[3] == "LEARN" and totals(tab) == (1, 433)
+}
+
+test "a drag that's let go while it's stopped says why, and leaves its letters for Walk" {
+  tab = open_game()
+  drag(tab, [1, 7, 6, 1])
+  expect word(tab) == "CAR" and prompt(tab) == "A word can’t use a slab twice."
+  drag(tab, coastals[0] + [28])
+  expect word(tab) == "COASTAL" and prompt(tab) == "A word has 7 letters at most."
+  drag(tab, grit + [25])
+  expect word(tab) == "GRIT" and prompt(tab) == "Each letter has to touch the one before it."
+  expect totals(tab) == (0, 381)
+  tab.click("Walk")
+  expect routes(tab)[4] == "GRIT" and totals(tab) == (1, 361)
+}
+
+// The arrow moves COASTAL to its other S, and the hint finishes GRIT.
+test "a drag walks nothing once a key has changed its word" {
+  tab = open_game()
+  (path, key, left) = each<(List<Int>, Text, Text)>(
+    (coastals[0], "right", "COASTAL"),
+    ([0, 6], "?", "GRIT"),
+    ([1, 7, 6], "t", "CART"),
+  )
+
+  for i, slab in path {
+    point_at(tab, slab)
+    if i == 0 { tab.pointer_down() }
+  }
+
+  tab.press(key)
+  tab.pointer_up()
+  expect word(tab) == left and totals(tab) == (0, 381)
 }
 
 const jaws_8 = BridgeName { strait: :jaws, number: 8 }
