@@ -134,10 +134,10 @@ pub fn look_of(tab: BrowserTab, slab: Int) -> Look {
 pub const coastals: List<List<Int>> = [[4, 9, 14, 13, 18, 21, 25], [4, 9, 14, 19, 18, 21, 25]]
 
 // Whether the one word that's been walked took this path.
-pub fn has_walked(tab: BrowserTab, path: [Int]) -> Bool {
+pub fn has_walked(tab: BrowserTab, path: [Int], traveler: Traveler = :bear) -> Bool {
   slabs = path.map(slab => "{slab}").join(",")
   saved = tab.stored(:local, "melting-crossing") else return false
-  saved.contains(`"moves":[{"traveler":"bear","path":[` + slabs + "]}]")
+  saved.contains(`"moves":[{"traveler":"` + traveler.name + `","path":[` + slabs + "]}]")
 }
 
 // The words of each traveler, from the hare to the bear.

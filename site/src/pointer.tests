@@ -1,10 +1,15 @@
+import random
 import test_tabs { BrowserTab, css, open_tab }
 import ./player {
   altar, center_of, coastals, drag, first_bridge, grit, has_walked, look_of, open_game, point_at,
   open_saved, prompt, routes, settle, swipe, tap, totals, word,
 }
-import ./rules/crossing { replay }
+import ./rules/atlas { Atlas }
+import ./rules/crossing { Crossing, replay }
+import ./rules/dictionary
+import ./rules/party { Traveler }
 import ./rules/puzzle { BridgeName, build }
+import ./rules/bridge { Bridge }
 
 with test_tabs
 
@@ -159,6 +164,74 @@ test "a drag that's let go while it's stopped says why, and leaves its letters f
   expect totals(tab) == (0, 381)
   tab.click("Walk")
   expect routes(tab)[4] == "GRIT" and totals(tab) == (1, 361)
+}
+
+// The letters that a first drag leaves, and whether it's stopped, in the words of README.md.
+fn modeled_drag(bridge: Bridge, traveler: Traveler, slabs: [Int]) -> (List<Int>, Bool) {
+  var path = slabs[..1].list(), is_stopped = false
+  for slab in slabs[1..] {
+    last = path[path.size - 1]
+    if is_stopped or slab == last {
+      is_stopped = slab != last
+    } else if path.get(path.size - 2) == slab {
+      _ = path.pop()
+    } else if bridge.slabs[slab].thickness < traveler.weight
+        or path.has(slab)
+        or not bridge.are_neighbors(last, slab)
+        or path.size == 7 {
+      is_stopped = true
+    } else {
+      path.push(slab)
+    }
+  }
+
+  (path, is_stopped)
+}
+
+// The hand means to drag this path. It strays, goes back over the word, and may not return.
+fn unsteady(atlas: Atlas, path: [Int], edit rng: random.Rng) -> List<Int> {
+  var slabs = List<Int>()
+  for count, slab in path {
+    slabs.push(slab)
+    if rng.chance(0.6) { continue }
+    for _ in 0..rng.between(1, 2) {
+      strays = atlas.neighbors[slab] + path[..count] + [rng.below(atlas.neighbors.size)]
+      slabs.push(strays[rng.below(strays.size)])
+    }
+
+    if rng.chance(0.6) { slabs.push(slab) }
+  }
+
+  slabs
+}
+
+test "letting go walks just the slabs that were dragged through and kept, or else nothing" {
+  set_time_limit(120s)
+  tab = open_tab("/?strait=sound&bridge=9")
+  tab.set_frame_rate(1)
+  (seed, is_touch) = each((1, false), (2, true), (3, false))
+  atlas = Atlas(sound_9)
+  var rng = random.new(seed), walked = 0, stopped = 0
+  for _ in 0..25 {
+    traveler = [Traveler.wolf, :bear][rng.below(2)]
+    tab.press("{traveler.weight}")
+    meant = atlas.words_from[rng.below(5)].filter(it => sound_9.slabs[it.path[0]].thickness >= 5)
+    slabs = unsteady(atlas, (rng.choice(meant) else continue).path, edit rng)
+    (path, is_stopped) = modeled_drag(sound_9, traveler, slabs)
+    drag_on_sound_9(tab, slabs, is_touch)
+    if is_stopped or not dictionary.is_word(sound_9.letters(path)) {
+      expect word(tab) == sound_9.word(path) and totals(tab).0 == 0
+      expect tab.count(css(".prompt.refused")) == Int(is_stopped)
+      stopped += Int(is_stopped)
+      tab.press("escape")
+    } else {
+      expect has_walked(tab, path, traveler: traveler)
+      walked += 1
+      tab.press("ctrl+z")
+    }
+  }
+
+  expect walked >= 3 and stopped >= 3
 }
 
 // The arrow moves COASTAL to its other S, and the hint finishes GRIT.

@@ -174,6 +174,9 @@ pub fn Play.press(edit self, slab: Int) -> Bool {
 pub fn Play.drag_to(edit self, slab: Int) -> Bool {
   claim @is_same_game(old self)
 
+  // No slab is passed over in silence.
+  claim @crossing.is_complete() or @path.last() == slab or @notice is not none
+
   move = @draft() else return false
   dragged = after_drag(@crossing, move, slab)
   if dragged == move.path { return false }
