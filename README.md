@@ -26,6 +26,12 @@ that one, and says why it stops there. The other choice is to offer nothing unle
 Choose a traveler, and spell a word from a gold-edged slab: drag through it and let go, tap its
 letters and press **Walk**, or type it and press Enter. Chain words until one ends by the far shore.
 
+- A drag stops at any slab that can't be the next letter: sunk, too thin, already in the word, not
+  touching the last, or an eighth. The page says why, and no letter is added or rubbed out until the
+  drag returns to the word's last slab. Letting go while it's stopped walks nothing, and leaves the
+  letters. Otherwise, going back one slab rubs out a letter, and a drag can cut a corner.
+- A drag can carry on a word that's already begun, and letting go then walks all of it. If anything
+  else changes the word or its traveler during a drag, that drag walks nothing.
 - A typed letter that can't be stepped on, or an eighth, is marked as off the ice, and so are those
   after it. The word holds ten letters, and takes no more. Nothing can be walked while one is off
   the ice. Backspace rubs them out one by one, and → leaves them. Pressing a slab, choosing a
@@ -128,6 +134,10 @@ Where the brief is silent:
   rubbing out and choosing a traveler change neither the ice, the words nor the hints' plan. The
   proof starts from which slab or letter was pressed. Working that out from the pointer or a key,
   and walking when a drag is let go, are only tested.
+- **Dragging.** Each slab that a drag comes to ends the word, by being added or gone back to, or else
+  the drag stops with a reason. A stopped drag changes no slab of the word, and goes on just when
+  it's back on the last one. Which reason is given, and that letting go of a stopped drag walks
+  nothing, are only tested.
 - **Typing.** Each typed letter is added to the word, up to ten, Backspace removes just the last,
   and → changes none. What's walked is all of the word's letters and no others, so never while one
   is off the ice. Showing and marking them is only tested.

@@ -3,7 +3,7 @@ import ./address
 import ./rules/atlas { Atlas }
 import ./rules/crossing { Crossing, replay }
 import ./rules/party { Traveler }
-import ./rules/play { Play }
+import ./rules/play { Gesture, Play }
 import ./rules/puzzle { BridgeName, Puzzle, build }
 import ./rules/score { Score }
 import ./saves { SavedGame }
@@ -86,7 +86,7 @@ pub fn clear() { @current.clear() }
 pub fn rub_out() { @current.rub_out() }
 pub fn choose(next: Traveler) { @current.choose(next) }
 pub fn press(slab: Int) -> Bool { @current.press(slab) }
-pub fn drag_to(slab: Int) -> Bool { @current.drag_to(slab) }
+pub fn drag_to(slab: Int, gesture: Gesture) -> Gesture { @current.drag_to(slab, gesture) }
 pub fn type_letter(letter: Char) { @current.type_letter(letter) }
 pub fn try_other_path() { @current.try_other_path() }
 

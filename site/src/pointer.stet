@@ -1,5 +1,7 @@
 // Spelling with a mouse or a finger, by dragging through the slabs or by tapping them in turn.
 import ./game
+import ./rules/crossing { Move }
+import ./rules/play { Gesture }
 import ./scene/berths { traveler_at }
 import ./scene/layout { Layout }
 import ./scene/point { Point }
@@ -8,11 +10,9 @@ import ./scene/point { Point }
 const drag_reach = 0.68
 const press_reach = 1.0
 
-// What letting go will do. A second tap on a word's last letter walks it, or else rubs that out.
-type Gesture = tap | second_tap | drag
-
-// The one pointer that's spelling. Any other finger is ignored until it lifts.
-data Hold { id: Int, gesture: Gesture }
+// The one pointer that's spelling, and the word as it left it. Any other finger is ignored until it
+// lifts, and it does no more itself if a key, a button or another tab changes that word.
+data Hold { id: Int, gesture: Gesture, draft: Move? }
 
 var hold: Hold? = none
 
@@ -41,20 +41,24 @@ pub fn press(event: PointerEvent) {
   // A tap that drops letters that were off the ice mustn't also walk what's left, which isn't the
   // word that was typed.
   gesture: Gesture = if is_last and game.is_ready == was_ready { :second_tap } else { :tap }
-  @hold = Hold { id: event.id, gesture }
+  @hold = Hold { id: event.id, gesture, draft: game.draft }
 }
 
 pub fn move(event: PointerEvent) {
-  if @hold?.id != event.id { return }
+  held = @hold else return
+  if held.id != event.id or held.draft != game.draft { return }
   slab = slab_under(event, drag_reach) else return
-  if game.drag_to(slab) { @hold = Hold { id: event.id, gesture: :drag } }
+  gesture = game.drag_to(slab, held.gesture)
+  @hold = Hold { id: event.id, gesture, draft: game.draft }
 }
 
+// A second tap on a word's last letter walks it, or else rubs that out.
 pub fn release(event: PointerEvent) {
   if @hold?.id != event.id { return }
-  gesture = @hold.take()?.gesture else return
-  match gesture {
-    :tap => {}
+  held = @hold.take() else return
+  if held.draft != game.draft { return }
+  match held.gesture {
+    :tap | :stopped => {}
     :second_tap | :drag if game.is_ready => game.walk()
     :second_tap => game.rub_out()
     :drag => {}

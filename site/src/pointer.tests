@@ -205,20 +205,20 @@ fn unsteady(atlas: Atlas, path: [Int], edit rng: random.Rng) -> List<Int> {
   slabs
 }
 
+// This uses the mouse, which can jump. A test's finger slides, over slabs that the model can't see.
 test "letting go walks just the slabs that were dragged through and kept, or else nothing" {
   set_time_limit(120s)
   tab = open_tab("/?strait=sound&bridge=9")
   tab.set_frame_rate(1)
-  (seed, is_touch) = each((1, false), (2, true), (3, false))
   atlas = Atlas(sound_9)
-  var rng = random.new(seed), walked = 0, stopped = 0
+  var rng = random.new(each(1..=3)), walked = 0, stopped = 0
   for _ in 0..25 {
     traveler = [Traveler.wolf, :bear][rng.below(2)]
     tab.press("{traveler.weight}")
     meant = atlas.words_from[rng.below(5)].filter(it => sound_9.slabs[it.path[0]].thickness >= 5)
     slabs = unsteady(atlas, (rng.choice(meant) else continue).path, edit rng)
     (path, is_stopped) = modeled_drag(sound_9, traveler, slabs)
-    drag_on_sound_9(tab, slabs, is_touch)
+    drag(tab, slabs, bridge: sound_9)
     if is_stopped or not dictionary.is_word(sound_9.letters(path)) {
       expect word(tab) == sound_9.word(path) and totals(tab).0 == 0
       expect tab.count(css(".prompt.refused")) == Int(is_stopped)

@@ -13,7 +13,7 @@ pub fn prompt(crossing: Crossing, draft: Move, notice: Notice?, stranded: [Trave
   match notice {
     some(:blocked(slab, obstacle)) if not crossing.can_carry(slab, draft.traveler) =>
       "{explain(crossing, draft, obstacle)} {who_wore(crossing, slab)}"
-    some(:blocked(_, obstacle)) => explain(crossing, draft, obstacle)
+    some(:blocked(_, obstacle) | :stopped(obstacle)) => explain(crossing, draft, obstacle)
     some(:not_a_word) if word.size < shortest_word =>
       "A word needs {shortest_word} letters or more."
     some(:not_a_word) => "{word} isn’t in the word list."
@@ -103,6 +103,7 @@ fn explain(crossing: Crossing, draft: Move, obstacle: Obstacle) -> Text {
     :out_of_reach if crossing.walker() is none =>
       "A first word starts by the shore where {title} is waiting."
     :out_of_reach => "Each word starts next to where the last one ended."
+    :repeated => "A word can’t use a slab twice."
     :not_adjacent => "Each letter has to touch the one before it."
     :too_long => "A word has {longest_word} letters at most."
     :too_thin(slab) if crossing.ice[slab] == 0 => "That slab has sunk."

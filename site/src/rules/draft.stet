@@ -14,7 +14,7 @@ pub spec fn is_open_path(crossing: Crossing, traveler: Traveler, path: [Int]) ->
 }
 
 // Why a slab can't be the next letter.
-pub type Obstacle = out_of_reach | not_adjacent | too_long | too_thin(slab: Int)
+pub type Obstacle = out_of_reach | repeated | not_adjacent | too_long | too_thin(slab: Int)
 
 pub fn obstacle(crossing: Crossing, draft: Move, slab: Int) -> Obstacle? {
   claim if is_open_path(crossing, draft.traveler, draft.path) {
@@ -22,9 +22,8 @@ pub fn obstacle(crossing: Crossing, draft: Move, slab: Int) -> Obstacle? {
   }
 
   if draft.path.last() is some(last) {
-    if draft.path.has(slab) or not crossing.bridge.are_neighbors(last, slab) {
-      return :not_adjacent
-    }
+    if draft.path.has(slab) { return :repeated }
+    if not crossing.bridge.are_neighbors(last, slab) { return :not_adjacent }
   } else if not crossing.is_in_reach(slab) {
     return :out_of_reach
   }
@@ -69,20 +68,21 @@ pub fn after_press(crossing: Crossing, draft: Move, slab: Int) -> List<Int> {
 // The path after the pointer is dragged onto a slab. Going back one slab rubs out the last letter.
 pub fn after_drag(crossing: Crossing, draft: Move, slab: Int) -> List<Int> {
   proved require is_open_path(crossing, draft.traveler, draft.path)
-  claim is_open_path(crossing, draft.traveler, result)
+  claim if succeeds { is_open_path(crossing, draft.traveler, result) }
   claim if is_open_path(crossing, draft.traveler, draft.path + [slab]) {
-    result == draft.path + [slab]
+    succeeds and result == draft.path + [slab]
   } else if draft.path.get(draft.path.size - 2) == slab {
-    result == draft.path[..draft.path.size - 1]
+    succeeds and result == draft.path[..draft.path.size - 1]
   } else {
-    result == draft.path
+    fails
   }
 
   if draft.path is [.., previous, _] and previous == slab {
     return draft.path[..draft.path.size - 1]
   }
 
-  if obstacle(crossing, draft, slab) is none { draft.path + [slab] } else { draft.path }
+  if obstacle(crossing, draft, slab) is some(reason) { fail reason }
+  draft.path + [slab]
 }
 
 pub spec fn spells(crossing: Crossing, traveler: Traveler, path: [Int], letters: [u8]) -> Bool {

@@ -22,12 +22,12 @@ test "a press that can't be taken says why" {
   expect after_press(crossing, move(:fox, [0, 1, 2, 4, 3, 5, 6]), 8) fails Obstacle.too_long
 }
 
-test "a drag rubs out one letter at a time, and ignores what it can't reach" {
+test "a drag rubs out one letter at a time, and says why a slab can't be next" {
   crossing = after([])
   expect after_drag(crossing, move(:fox, hot), 6) == hot + [6]
   expect after_drag(crossing, move(:fox, hot), 4) == [2, 4]
-  expect after_drag(crossing, move(:fox, hot), 2) == hot
-  expect after_drag(crossing, move(:fox, hot), 12) == hot
+  expect after_drag(crossing, move(:fox, hot), 2) fails Obstacle.repeated
+  expect after_drag(crossing, move(:fox, hot), 12) fails Obstacle.not_adjacent
 }
 
 test "a draft is judged as it's spelled" {

@@ -19,12 +19,17 @@ part proofs/undoing
 // The answer to the last thing that the player tried. It lasts until the word changes.
 pub type Notice =
   | blocked(slab: Int, obstacle: Obstacle)
+  | stopped(Obstacle)
   | has_other_paths
   | not_a_word
   | unavailable(Traveler)
   | hinted_start(letters: Int)
   | hinted_word
   | hinted_retreat(WayBack)
+
+// What a pointer that's down on the ice has done so far. A drag is stopped by a slab that can't be
+// the next letter, until it's back on the word's last slab.
+pub type Gesture = tap | second_tap | drag | stopped
 
 // A first hint gives away this many letters.
 const hinted_letters = 2
@@ -170,18 +175,39 @@ pub fn Play.press(edit self, slab: Int) -> Bool {
   true
 }
 
-// Returns false if that leaves the word as it was.
-pub fn Play.drag_to(edit self, slab: Int) -> Bool {
+// Returns what the gesture has become.
+pub fn Play.drag_to(edit self, slab: Int, gesture: Gesture) -> Gesture {
   claim @is_same_game(old self)
 
-  // No slab is passed over in silence.
-  claim @crossing.is_complete() or @path.last() == slab or @notice is not none
+  // No slab is passed over in silence: the word ends on it, or the drag stops and says why.
+  claim if not @crossing.is_complete() {
+    (result == :stopped) == (@path.last() != slab)
+      and if result == :stopped and gesture != :stopped { @notice is some(:stopped(_)) }
+  }
 
-  move = @draft() else return false
-  dragged = after_drag(@crossing, move, slab)
-  if dragged == move.path { return false }
+  // A stopped drag adds and rubs out nothing, and any other just adds this slab or goes back to it.
+  claim if gesture == :stopped or result == :stopped or old @path.last() == slab {
+    @path == old @path
+  } else {
+    @path == old @path + [slab] or @path == (old @path)[..old @path.size - 1]
+  }
+
+  move = @draft() else return :stopped
+  if @path.last() == slab {
+    if gesture != :stopped { return gesture }
+    @notice = none
+    return :drag
+  }
+
+  if gesture == :stopped { return :stopped }
+  dragged = after_drag(@crossing, move, slab) catch obstacle {
+    @off_ice = []
+    @notice = :stopped(obstacle)
+    return :stopped
+  }
+
   @spell(dragged)
-  true
+  :drag
 }
 
 pub fn Play.type_letter(edit self, letter: Char) {

@@ -22,7 +22,7 @@ test "a hinted word's promise is withdrawn once the word or its traveler changes
     1 => play.clear()
     2 => play.choose(:bear)
     3 => _ = play.press(8)
-    4 => _ = play.drag_to(22)
+    4 => _ = play.drag_to(22, :tap)
     else => _ = play.walk()
   }
 

@@ -32,10 +32,10 @@ pub fn can_be_dragged(before: Play, move: Move) -> Bool {
     }
 
     proof if before.crossing.allows(move) { next_step_is_open(before.crossing, move, count) }
-    was_taken = if count == 0 { play.press(slab) } else { play.drag_to(slab) }
+    was_taken = if count == 0 { play.press(slab) } else { play.drag_to(slab, :drag) == :drag }
 
     // The pointer goes on moving while it's over a slab.
-    if not was_taken or play.drag_to(slab) { return false }
+    if not was_taken or play.drag_to(slab, :drag) != :drag { return false }
   }
 
   walks(play, before.crossing, move)
