@@ -178,3 +178,64 @@ test "a hint's call back is in sight on a phone, and one Undo reverses it" {
   tab.tap("Undo")
   expect routes(tab) == before and totals(tab) == (12, 229)
 }
+
+const sound_1225 = BridgeName { strait: :sound, number: 1225 }
+const jaws_1274 = BridgeName { strait: :jaws, number: 1274 }
+
+fn open_played(name: BridgeName, moves: [Move]) -> BrowserTab {
+  address = "/?strait={name.strait.name}&bridge={name.number}"
+  tab = open_saved(name, replay(build(name).bridge(), moves), address)
+  tab.set_frame_rate(1)
+  tab
+}
+
+const reindeer_and_bear: List<Move> = [
+  move(:reindeer, [4, 9, 14, 13]),
+  move(:reindeer, [17, 16, 20, 21, 24, 25, 26]),
+  move(:reindeer, [25, 22, 26, 31, 37, 42]),
+  move(:bear, [2, 8, 14, 15]),
+  move(:bear, [10, 9, 8]),
+  move(:bear, [7, 6, 11]),
+  move(:bear, [6, 12, 17]),
+]
+
+const call_reindeer_back = "The hints can’t find a way from here. "
+  + "Going back loses Reindeer’s BREW, PARENTS and TISSUE. Call Reindeer back"
+
+test "a hint offers the same way back after Escape, a press, a reload, and taking it and Undo" {
+  set_time_limit(120s)
+  tab = open_played(sound_1225, reindeer_and_bear)
+  tab.press("?")
+  expect totals(tab) == (7, 254) and prompt(tab) == call_reindeer_back
+  for interruption in 0..4 {
+    match interruption {
+      0 => tab.press("escape")
+      1 => drag(tab, [0], bridge: build(sound_1225).bridge())
+      2 => tab.reload()
+      else => for button in ["Call Reindeer back", "Undo"] { tab.click(button) }
+    }
+
+    expect prompt(tab) != call_reindeer_back
+    tab.press("?")
+    expect prompt(tab) == call_reindeer_back
+  }
+}
+
+test "a hint doesn't offer a way back, and then go on from the same words" {
+  set_time_limit(120s)
+  tab = open_played(jaws_1274, [
+    move(:reindeer, [1, 7, 12, 16, 19]),
+    move(:reindeer, [25, 31, 36, 39]),
+    move(:reindeer, [42, 45, 51, 52, 58]),
+    move(:bear, [3, 9, 14, 13, 16, 19]),
+    move(:bear, [25, 31, 37]),
+    move(:bear, [40, 44, 48, 47, 52, 57]),
+    move(:wolf, [0, 6, 11, 15, 18]),
+  ])
+
+  tab.press("?")
+  first = (word(tab), prompt(tab))
+  tab.press("escape")
+  tab.press("?")
+  expect totals(tab).0 == 7 and (word(tab), prompt(tab)) == first
+}
