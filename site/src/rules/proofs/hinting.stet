@@ -75,3 +75,38 @@ fn hint_goes_on(take play: Play, puzzle: Puzzle, atlas: Atlas) -> Bool {
   play.draft() is none
     or (play.hint(puzzle, atlas) and play.notice is some(:hinted_start(_) | :hinted_word))
 }
+
+// What may come between two hints on the same words.
+pub type Interruption = escape | press(slab: Int) | reload | going_back_and_undoing
+
+// With the same traveler chosen, asking again gets the same word or the same way back.
+pub fn gives_the_same_hint(
+  before: Play,
+  puzzle: Puzzle,
+  atlas: Atlas,
+  between: Interruption,
+) -> Bool {
+  claim result
+
+  var play = before
+  play.clear()
+  if not play.hint(puzzle, atlas) { return true }
+  first = copy play
+  match between {
+    :escape => play.clear()
+    :press(slab) => _ = play.press(slab)
+    :reload => play = Play(first.crossing, plan: first.plan)
+    :going_back_and_undoing => if play.follow_hint_back() { _ = play.undo() }
+  }
+
+  play.clear()
+  play.choose(first.draft()?.traveler else return false)
+  play.hint(puzzle, atlas) and play.answer() == first.answer()
+}
+
+type Answer = word(Move?) | way_back(WayBack)
+
+fn Play.answer(self) -> Answer {
+  if @notice is some(:hinted_retreat(way)) { return :way_back(way) }
+  :word(@plan.get(@crossing.moves.size))
+}
