@@ -62,8 +62,10 @@ letters and press **Walk**, or type it and press Enter. Chain words until one en
 - **Hint** gives two letters, and then the word. If it finds no way on, it searches harder, and only
   then offers a way back: taking back the last words, or one call back. It offers whichever it finds
   that loses the fewest words. A tie goes to taking back, and then to the word walked latest. It
-  names the words, one press does it, and one Undo reverses it, as one of the 20. The same game
-  always gets the same hint.
+  names the words, one press does it, and one Undo reverses it, as one of the 20.
+- The same game always gets the same hint, after Escape, a press, a reload, or taking its offer and
+  Undo. A game is its words, who's chosen, and what the hints remember: their last plan, and their
+  last 20 ways back. A hint on other words may change the plan, and a reload forgets who was chosen.
 - A hint never gives up the words at the start of a game that follow the last hint's plan or the
   built-in routes, even where calling one of those back would lose fewer. A plan includes your own
   words, as far as that hint kept them.
@@ -128,7 +130,7 @@ Where the brief is silent:
   the list from its file is only tested.
 - **Saves.** Saved words are walked again up to the first that the rules refuse, so on the same
   bridge a real game loses none. Writing to the browser and reading back is only tested, and so is
-  keeping call backs, old routes and a hint's plan over a reload.
+  keeping call backs, old routes and what the hints remember over a reload.
 - **Entering a word.** From any state of a game, every word that the rules allow can be entered and
   walked on each of its paths: by tapping, by dragging, and by typing it and pressing →. Spelling,
   rubbing out and choosing a traveler change neither the ice, the words nor the hints' plan. The
@@ -148,6 +150,9 @@ Where the brief is silent:
   with your words and gets everyone over. A hint's two letters start such a word. After you walk a
   hinted word, or go back as a hint offers, the next hint goes on from there. That holds if you type
   the word yourself too, since typing keeps to the hint's slabs.
+- **Asking again** gets the same word or the same way back, if the same traveler is chosen: after
+  clearing the word, pressing a slab, going back as offered and Undo, or starting from the same
+  words, plan and ways back, as a reload does. With more than that in between, it's only tested.
 - **How far a hint sends you back.** If your game begins as the remembered plan or the built-in
   routes do, slab for slab and in order, a hint never takes or calls back that beginning. Any word
   after it may go, even one from those routes. That the plan is still remembered after a word of
@@ -189,22 +194,22 @@ should, and that the page shows what the rules give it, is only tested.
 
 slow/hint_misses.stet plays 900 random games, 300 in each strait, until someone would be stranded,
 and asks for a hint after each word. A slow solver then settles which words could have been kept.
-Of 6,710 hints, 1,988 go back. These are the words that they lose, before and after hints could
+Of 6,710 hints, 1,987 go back. These are the words that they lose, before and after hints could
 call a traveler back:
 
 | Strait      | Hints that go back | Words lost before | Words lost after | Call backs |
 |-------------|-------------------:|------------------:|-----------------:|-----------:|
 | Still Sound |                346 |             1,121 |              818 |        116 |
 | Gray Reach  |                650 |             2,091 |            1,755 |        136 |
-| The Jaws    |                992 |             3,599 |            3,465 |         66 |
-| **All**     |          **1,988** |         **6,811** |        **6,038** |    **318** |
+| The Jaws    |                991 |             3,595 |            3,462 |         65 |
+| **All**     |          **1,987** |         **6,807** |        **6,035** |    **317** |
 
 For 10 of those hints the solver found a call back that loses fewer, by 18 words in all. A hint first
 looks for how many of the last words to take back, which is the "before" column. In that search:
 
-- **3 went back where everyone could still get over,** which is 0.15%.
-- 26 more were right to go back, but went further than they had to.
-- 1,892 were exactly right, and the solver couldn't settle the other 67.
+- **2 went back where everyone could still get over,** which is 0.1%.
+- 23 more were right to go back, but went further than they had to.
+- 1,895 were exactly right, and the solver couldn't settle the other 67.
 
 Searching harder takes up to about half a second on a desktop, and trying call backs up to about as
 long again. Only a hint that would take back two words or more tries them. No phone has been timed.

@@ -57,7 +57,12 @@ fn restore() {
 
 fn resumed(puzzle: Puzzle, saved: SavedGame?) -> Play {
   played = replay(puzzle.bridge(), saved?.moves else [])
-  Play(played, plan: saved?.plan else [], call_backs: saved?.call_backs else [])
+  Play(
+    played,
+    plan: saved?.plan else [],
+    offers: saved?.offers else [],
+    call_backs: saved?.call_backs else [],
+  )
 }
 
 fn to_save() -> SavedGame {
@@ -67,6 +72,7 @@ fn to_save() -> SavedGame {
     hints: @hints_taken,
     is_complete: @crossing.is_complete(),
     plan: @current.plan,
+    offers: @current.offers,
     call_backs: @current.history.to_save(@crossing),
   }
 }

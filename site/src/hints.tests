@@ -221,6 +221,18 @@ test "a hint offers the same way back after Escape, a press, a reload, and takin
   }
 }
 
+test "a way back is offered again once it's undone, even after other hints" {
+  set_time_limit(120s)
+  tab = open_played(sound_1225, reindeer_and_bear)
+  tab.press("?")
+  tab.click("Call Reindeer back")
+  for key in ["?", "?", "enter", "?"] { tab.press(key) }
+  expect totals(tab).0 == 5 and word(tab).size == 2
+  tab.reload()
+  for key in ["ctrl+z", "ctrl+z", "?"] { tab.press(key) }
+  expect prompt(tab) == call_reindeer_back
+}
+
 test "a hint doesn't offer a way back, and then go on from the same words" {
   set_time_limit(120s)
   tab = open_played(jaws_1274, [

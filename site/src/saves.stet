@@ -2,6 +2,7 @@
 // rules before they're used, so a damaged save can't break a game.
 import json { Json }
 import storage
+import ./rules/advice { Offer }
 import ./rules/crossing { Move }
 import ./rules/history { SavedCallBack }
 import ./rules/puzzle { BridgeName }
@@ -16,6 +17,7 @@ pub data SavedGame {
   // The crossing that the last hint came from, which a new search might not find again.
   plan: List<Move> = [],
   call_backs: List<SavedCallBack> = [],
+  offers: List<Offer> = [],
 }
 
 SavedGame is Json

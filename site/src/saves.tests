@@ -136,7 +136,7 @@ test "a dropped word isn't walked, and a save that used it has only the words be
 fn save_of(number: Int) -> Text {
   `{"name":{"strait":"jaws","number":`
     + "{number}"
-    + `},"moves":[],"hints":3,"is_complete":false,"plan":[],"call_backs":[]}`
+    + `},"moves":[],"hints":3,"is_complete":false,"plan":[],"call_backs":[],"offers":[]}`
 }
 
 test "the last hundred bridges are remembered, and the one before them is let go" {

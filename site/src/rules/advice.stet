@@ -4,17 +4,47 @@ import ./atlas { Atlas }
 import ./bridge { Bridge }
 import ./crossing {
   Crossing, Move, allows_next, carries_on, ends_ashore, gets_all_over, is_walkable_word,
-  keeps_rules, lands_once, replay, wear,
+  keeps_rules, lands_later, lands_once, replay, wear,
 }
 import ./party { Traveler }
 import ./planner { Patience }
 import ./puzzle { Puzzle }
-import ./way_back { WayBack, go_back, words_lost }
+import ./way_back { WayBack, go_back }
 
 part proofs/reordering
 
 // `plan` goes on from the player's words, once they've gone back if they have to.
 pub data Advice { way_back: WayBack?, plan: Crossing }
+
+// A way back that a hint has offered, and the words that the game had then. A hint's plan steers
+// the next search, so searching again needn't find the same way.
+pub data Offer { moves: List<Move>, way: WayBack }
+
+// It can be offered again if the plan, as it is now, goes on from there, and it gives up no word
+// that followed that plan or the built-in routes.
+pub spec fn Offer.is_sound(self, puzzle: Puzzle, crossing: Crossing, plan: [Move]) -> Bool {
+  @moves == crossing.moves
+    and @way.fits(crossing)
+    and gets_all_over(crossing.bridge, plan)
+    and @way.keeps(crossing).size <= plan.size
+    and plan.starts_with(@way.keeps(crossing))
+    and not plan.starts_with(@moves[..@way.place() + 1])
+    and not puzzle.solution.moves.starts_with(@moves[..@way.place() + 1])
+}
+
+// The offer and the plan may both come from a damaged save.
+pub fn Offer.stands(self, puzzle: Puzzle, crossing: Crossing, plan: [Move]) -> Bool {
+  claim result == @is_sound(puzzle, crossing, plan)
+
+  if @moves != crossing.moves or not @way.fits(crossing) { return false }
+  whole = replay(crossing.bridge, plan)
+  up_to_loss = @moves[..@way.place() + 1]
+  whole.moves == plan
+    and whole.is_complete()
+    and plan.starts_with(go_back(crossing, @way).moves)
+    and not plan.starts_with(up_to_loss)
+    and not puzzle.solution.moves.starts_with(up_to_loss)
+}
 
 // `last_plan` is tried before anything new, so that one hint doesn't contradict the one before it.
 // If the choice of traveler is open, the plan goes on with `next`.
@@ -28,9 +58,14 @@ pub fn advise(
   proved require crossing.bridge == puzzle.bridge()
   claim result.plan.is_complete() and result.plan.bridge == puzzle.bridge()
   claim if result.way_back is some(way) {
-    way.fits(crossing) and result.plan.moves.starts_with(way.keeps(crossing))
+    Offer { moves: crossing.moves, way }.is_sound(puzzle, crossing, result.plan.moves)
   } else {
     result.plan.moves.starts_with(crossing.moves)
+  }
+
+  // A plan that's being followed keeps its next word.
+  claim if goes_on_with(crossing, last_plan, next) {
+    result.plan.moves.get(crossing.moves.size) == last_plan[crossing.moves.size]
   }
 
   // No word is given up that followed the last plan, or the routes that the bridge was built from.
@@ -42,6 +77,8 @@ pub fn advise(
 
   Outset { kept, plan } = keep_first_words(puzzle, atlas, crossing, last_plan, next)
   if kept == crossing.moves.size { return Advice { way_back: none, plan } }
+  prove gets_all_over(crossing.bridge, puzzle.solution.moves)
+  prove not follows(crossing, kept + 1, puzzle.solution.moves)
 
   // Call backs get patience of their own, so that trying them never makes a hint worse.
   var patience = Patience.for_call_backs()
@@ -51,6 +88,8 @@ pub fn advise(
     if not patience.allows_a_call_back() { break }
     start = go_back(crossing, :call_back(place))
     if find_plan(puzzle, atlas, start, last_plan, next, edit patience) is some(found) {
+      prove not follows(crossing, place + 1, puzzle.solution.moves)
+      prove found.moves[place] == start.moves[place] and not start.moves.has(crossing.moves[place])
       return Advice { way_back: :call_back(place), plan: found }
     }
   }
@@ -71,16 +110,29 @@ fn count_followed(crossing: Crossing, routes: [Move]) -> Int {
 // loses just the last words is left out, since taking those back has been tried.
 fn call_backs_to_try(crossing: Crossing, first: Int, limit: Int) -> List<Int> {
   claim every place in result { first <= place and 0 <= place < crossing.moves.size }
+  claim every place in result { place < WayBack.call_back(place).keeps(crossing).size }
 
-  losses = List.filled_by(crossing.moves.size, it => Int(words_lost(crossing, :call_back(it)).size))
+  left =
+    List.filled_by(crossing.moves.size, it => Int(go_back(crossing, :call_back(it)).moves.size))
   List
-    .filled_by(losses.size, place => place)
-    .filter(place => first <= place and losses[place] < min(limit, losses.size - place))
-    .sorted_by(place => (losses[place], -place))
+    .filled_by(left.size, place => place)
+    .filter(place => first <= place and left[place] > max(left.size - limit, place))
+    .sorted_by(place => (-left[place], -place))
 }
 
 // `plan` keeps the first `kept` of the player's moves, and the rest have to be taken back.
 pub data Outset { kept: Size, plan: Crossing }
+
+spec fn Outset.fits(self, crossing: Crossing) -> Bool {
+  @plan.is_complete()
+    and @plan.bridge == crossing.bridge
+    and @kept <= crossing.moves.size
+    and @plan.moves.starts_with(crossing.moves[..@kept])
+}
+
+spec fn Outset.keeps_all_it_can(self, crossing: Crossing) -> Bool {
+  @kept == crossing.moves.size or not @plan.moves.starts_with(crossing.moves[..@kept + 1])
+}
 
 // The best that a hint can do without a call back.
 pub fn keep_first_words(
@@ -91,9 +143,10 @@ pub fn keep_first_words(
   next: Traveler,
 ) -> Outset {
   proved require crossing.bridge == puzzle.bridge()
-  claim result.plan.is_complete() and result.plan.bridge == puzzle.bridge()
-  claim result.kept <= crossing.moves.size
-  claim result.plan.moves.starts_with(crossing.moves[..result.kept])
+  claim result.fits(crossing) and result.keeps_all_it_can(crossing)
+  claim if goes_on_with(crossing, last_plan, next) {
+    result.plan.moves.get(crossing.moves.size) == last_plan[crossing.moves.size]
+  }
 
   // No word is taken back that followed the last plan, or the routes that the bridge was built
   // from.
@@ -105,13 +158,40 @@ pub fn keep_first_words(
 
   var patience = Patience()
   for kept in reverse 0..=crossing.moves.size {
+    invariant every count in kept + 1..=crossing.moves.size {
+      not follows(crossing, count, last_plan)
+        and not follows(crossing, count, puzzle.solution.moves)
+    }
+
     prove keeps_rules(crossing.bridge, crossing.moves[..kept])
     start = replay(puzzle.bridge(), crossing.moves[..kept])
     found = find_plan(puzzle, atlas, start, last_plan, next, edit patience)
-    if found is some(plan) and start.moves.size == kept { return Outset { kept, plan } }
+    if found is some(plan) and start.moves.size == kept {
+      return keep_more(Outset { kept, plan }, crossing, next)
+    }
   }
 
-  Outset { kept: 0, plan: puzzle.solution }
+  keep_more(Outset { kept: 0, plan: puzzle.solution }, crossing, next)
+}
+
+// A search from further back may come upon the player's own next words, which then needn't go.
+fn keep_more(found: Outset, crossing: Crossing, next: Traveler) -> Outset {
+  proved require found.fits(crossing)
+  claim result.fits(crossing) and result.keeps_all_it_can(crossing) and result.kept >= found.kept
+  claim if found.kept == crossing.moves.size { result == found }
+
+  var outset = found
+  while outset.kept < crossing.moves.size {
+    invariant outset.fits(crossing) and outset.kept >= found.kept
+    invariant if found.kept == crossing.moves.size { outset == found }
+
+    prove keeps_rules(crossing.bridge, crossing.moves[..outset.kept + 1])
+    start = replay(crossing.bridge, crossing.moves[..outset.kept + 1])
+    plan = finish(start, outset.plan.moves, next) else break
+    outset = Outset { kept: outset.kept + 1, plan }
+  }
+
+  outset
 }
 
 fn find_plan(
@@ -132,6 +212,12 @@ pub spec fn follows(crossing: Crossing, count: Int, routes: [Move]) -> Bool {
   gets_all_over(crossing.bridge, routes) and routes.starts_with(crossing.moves.first_items(count))
 }
 
+// Whether the whole game follows these routes, and their next word is this traveler's.
+pub spec fn goes_on_with(crossing: Crossing, routes: [Move], next: Traveler) -> Bool {
+  follows(crossing, crossing.moves.size, routes)
+    and routes.get(crossing.moves.size)?.traveler == next
+}
+
 fn unwalked_routes(atlas: Atlas, start: Crossing, edit patience: Patience) -> List<Move> {
   start.moves + (planner.find_routes(atlas, start, edit patience) else [])
 }
@@ -144,6 +230,9 @@ fn finish(start: Crossing, routes: [Move], next: Traveler) -> Crossing? {
 
   spec is_on_course = gets_all_over(start.bridge, routes) and routes.starts_with(start.moves)
   claim if is_on_course { result is not none }
+  claim if goes_on_with(start, routes, next) and result is some(plan) {
+    plan.moves.get(start.moves.size) == routes[start.moves.size]
+  }
 
   var plan = start
   left = moves_left(start, routes, next)
@@ -158,6 +247,7 @@ fn finish(start: Crossing, routes: [Move], next: Traveler) -> Crossing? {
 fn moves_left(start: Crossing, routes: [Move], next: Traveler) -> List<Move> {
   spec is_on_course = gets_all_over(start.bridge, routes) and routes.starts_with(start.moves)
   claim if is_on_course { gets_all_over(start.bridge, start.moves + result) }
+  claim if goes_on_with(start, routes, next) { result.first() == routes[start.moves.size] }
 
   proof if is_on_course { rest_is_unwalked(start, routes) }
   left = routes
@@ -167,6 +257,8 @@ fn moves_left(start: Crossing, routes: [Move], next: Traveler) -> List<Move> {
     sorted_rest_is_in_turn(start, next, routes, left)
     any_order_works(start, next, routes, start.moves + left)
   }
+
+  proof if goes_on_with(start, routes, next) { next_word_stays_first(start, next, routes, left) }
 
   left
 }

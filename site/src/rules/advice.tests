@@ -5,6 +5,7 @@ import ./atlas { first_slabs }
 import ./dictionary
 import ./puzzle { BridgeName, build }
 import ./strait { Strait }
+import ./way_back { words_lost }
 
 // Walks up to `count` words at random, lightest traveler first, as a careless player might.
 fn wander(atlas: Atlas, edit crossing: Crossing, count: Int, edit rng: Rng) {

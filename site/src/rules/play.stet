@@ -1,6 +1,6 @@
 // A game as the player sees it: the crossing, the word that's being spelled, and what they've just
 // been told. These are one value so that claims can tie them together.
-import ./advice { advise, follows }
+import ./advice { Offer, advise, follows, goes_on_with }
 import ./atlas { Atlas }
 import ./crossing { Crossing, Move, allows_next, gets_all_over, replay, someone_may_move }
 import ./draft {
@@ -34,6 +34,9 @@ pub type Gesture = tap | second_tap | drag | stopped
 // A first hint gives away this many letters.
 const hinted_letters = 2
 
+// This many of the hints' ways back are remembered, which is as many as Undo can reverse.
+const most_offers = 20
+
 // Typing stops at this many letters, on the ice and off it.
 const most_letters = 10
 
@@ -46,6 +49,8 @@ pub type Play {
   pub readonly off_ice: List<Char> = [],
   // The crossing that the last hint came from.
   pub readonly plan: List<Move>,
+  // The latest is first.
+  pub readonly offers: List<Offer>,
   pub readonly history: History,
 }
   // The word that's being spelled is always on a path that would hold whoever's turn it is.
@@ -77,9 +82,16 @@ spec fn hinted_move(crossing: Crossing, chosen: Traveler, plan: [Move]) -> Move?
   if is_way_on and whose_turn(crossing, chosen) == next.traveler { next } else { none }
 }
 
-// `plan` can be any moves at all, since a hint walks them under the rules before it uses them.
-pub fn Play.new(crossing: Crossing, plan: [Move] = [], call_backs: [SavedCallBack] = []) -> Play {
-  Play { crossing, plan, history: History.from_save(call_backs, crossing) }
+// `plan` and `offers` can be anything at all, since a hint checks them before it uses them.
+pub fn Play.new(
+  crossing: Crossing,
+  plan: [Move] = [],
+  offers: [Offer] = [],
+  call_backs: [SavedCallBack] = [],
+) -> Play {
+  claim result.crossing == crossing and result.plan == plan and result.offers == offers
+
+  Play { crossing, plan, offers, history: History.from_save(call_backs, crossing) }
 }
 
 // Whose turn it is. Unless the player says otherwise that's the heaviest, who needs the best ice.
@@ -111,10 +123,14 @@ fn letters_on(crossing: Crossing, path: [Int]) -> List<Char> {
   crossing.bridge.letters(path).map(letter => Char(letter))
 }
 
-// Spelling and choosing cost nothing: not a word, not any ice, not an Undo, and not the hints'
-// plan.
+// Spelling and choosing cost nothing: not a word, not any ice, not an Undo, and nothing that the
+// hints remember.
 spec fn Play.is_same_game(self, before: Play) -> Bool {
-  @crossing == before.crossing and @plan == before.plan and @history == before.history
+  @crossing == before.crossing and @history == before.history and @remembers_hints_of(before)
+}
+
+spec fn Play.remembers_hints_of(self, before: Play) -> Bool {
+  @plan == before.plan and @offers == before.offers
 }
 
 fn Play.spell(edit self, slabs: [Int]) {
@@ -299,7 +315,7 @@ pub fn Play.go_back(edit self, way: WayBack) {
   require way.fits(@crossing)
   spec called = (old @crossing).moves[way.place()].traveler
   claim @crossing.moves == way.keeps(old @crossing)
-  claim @crossing.bridge == old @crossing.bridge and @plan == old @plan
+  claim @crossing.bridge == old @crossing.bridge and @remembers_hints_of(old self)
   claim @word().is_empty() and @notice is none
   claim @history.before_call_back(@crossing) == old @crossing and @history.adds_one_to(old @history)
 
@@ -324,6 +340,7 @@ pub fn Play.follow_hint_back(edit self) -> Bool {
       and @crossing.moves == way.keeps(old @crossing)
       and @history.before_call_back(@crossing) == old @crossing
       and @history.adds_one_to(old @history)
+      and @remembers_hints_of(old self)
   } else {
     not result and self == old self
   }
@@ -356,7 +373,9 @@ pub fn Play.walk_again(edit self) -> Bool {
     not result and self == old self
   }
 
-  claim @crossing.bridge == old @crossing.bridge and @plan == old @plan and @history == old @history
+  claim @crossing.bridge == old @crossing.bridge
+    and @remembers_hints_of(old self)
+    and @history == old @history
 
   // Nobody but the traveler whose turn it was gains or loses a word.
   claim every other: Traveler {
@@ -384,7 +403,9 @@ pub fn Play.undo(edit self) -> Bool {
       and @history == old @history
   }
 
-  claim @crossing.bridge == old @crossing.bridge and @plan == old @plan and @off_ice.is_empty()
+  claim @crossing.bridge == old @crossing.bridge
+    and @remembers_hints_of(old self)
+    and @off_ice.is_empty()
 
   @off_ice = []
   if @history.undo(@crossing) is some(before) {
@@ -418,12 +439,35 @@ pub fn Play.hint(edit self, puzzle: Puzzle, atlas: Atlas) -> Bool {
     }
   }
 
+  // A plan that's being followed keeps its next word, and a way back is offered while it stands.
+  claim if result
+      and (old self).draft() is some(move)
+      and goes_on_with(@crossing, old @plan, move.traveler) {
+    @plan.get(@crossing.moves.size) == (old @plan)[@crossing.moves.size]
+  }
+
+  claim if result and (old self).standing_offer(puzzle) is some(way) {
+    @notice == :hinted_retreat(way)
+  }
+
+  claim if result and @notice is some(:hinted_retreat(way)) { @standing_offer(puzzle) == way }
+  claim if result {
+    @notice is some(:hinted_start(_) | :hinted_word | :hinted_retreat(_))
+  }
+
   @off_ice = []
   move = @draft() else return false
   if @notice is some(:hinted_word | :hinted_retreat(_)) { return false }
+  if @offers.first_where(it => it.stands(puzzle, @crossing, @plan)) is some(offer) {
+    @notice = :hinted_retreat(offer.way)
+    return true
+  }
+
   advice = advise(puzzle, atlas, @crossing, @plan, move.traveler)
   @plan = advice.plan.moves
   if advice.way_back is some(way) {
+    @offers = [Offer { moves: @crossing.moves, way }] + @offers.first_items(most_offers - 1)
+    prove @offers[0].is_sound(puzzle, @crossing, @plan)
     @notice = :hinted_retreat(way)
     return true
   }
@@ -436,4 +480,8 @@ pub fn Play.hint(edit self, puzzle: Puzzle, atlas: Atlas) -> Bool {
   @path = if has_started { next.path } else { start }
   @notice = if has_started { :hinted_word } else { :hinted_start(next.path.size) }
   true
+}
+
+spec fn Play.standing_offer(self, puzzle: Puzzle) -> WayBack? {
+  @offers.first_where(it => it.is_sound(puzzle, @crossing, @plan))?.way
 }

@@ -74,6 +74,14 @@ test "a saved plan that's been damaged is passed over" (plan: List<Move>) {
   expect play.hint(first_puzzle, Atlas(first_puzzle.bridge())) and word(play) == "WE"
 }
 
+test "a saved way back that's been damaged is passed over" (way: WayBack, plan: List<Move>) {
+  played = replay(first_puzzle.bridge(), first_puzzle.solution.moves[..2])
+  offer = Offer { moves: played.moves, way }
+  var play =
+    Play(played, plan: each<List<Move>>(plan, first_puzzle.solution.moves), offers: [offer])
+  expect play.hint(first_puzzle, Atlas(first_puzzle.bridge())) and word(play) == "CA"
+}
+
 // The typist means to follow the built-in routes, and makes slips and corrections on the way.
 test "a typed word is walked just when the letters that are left spell an allowed one" (seed: Int) {
   var play = Play(Crossing(first_puzzle.bridge())), rng = random.new(seed), typed = ""

@@ -31,7 +31,7 @@ pub proof fn ends_ashore(bridge: Bridge, routes: [Move]) {
 }
 
 // With nobody on the ice, whoever has set out is over.
-proof fn lands_later(crossing: Crossing, i: Int) {
+pub proof fn lands_later(crossing: Crossing, i: Int) {
   require crossing.walker() is none and 0 <= i < crossing.moves.size
   claim crossing.is_across(crossing.moves[i].traveler)
   decreases crossing.moves.size - i

@@ -61,6 +61,32 @@ proof fn sorted_rest_is_in_turn(start: Crossing, next: Traveler, routes: [Move],
   prove is_in_turn(start, next, routes, left)
 }
 
+proof fn next_word_stays_first(start: Crossing, next: Traveler, routes: [Move], left: [Move]) {
+  require goes_on_with(start, routes, next)
+  require is_permutation(left, routes[start.moves.size..])
+  require is_in_turn(start, next, routes, start.moves + left)
+  claim left.first() == routes[start.moves.size]
+
+  count = start.moves.size
+  has_one_place(start.bridge, routes)
+  rest_is_unwalked(start, routes)
+  at = place(left, routes[count])
+  prove 0 <= at < left.size and left[at] == routes[count]
+  prove routes[count..].has(left[0])
+  first = place(routes, left[0])
+  prove count <= first < routes.size and routes[first] == left[0]
+  prove not start.is_across(left[0].traveler)
+  prove carries_on(start.bridge, start.moves, routes[count])
+  if start.walker() is none {
+    prove every i in 0..count { start.is_across(start.moves[i].traveler) } by {
+      lands_later(start, i)
+    }
+  }
+
+  prove turn(start, next, next) <= turn(start, next, left[0].traveler)
+  prove (start.moves + left)[count] == left[0] and (start.moves + left)[count + at] == left[at]
+}
+
 proof fn any_order_works(start: Crossing, next: Traveler, routes: [Move], moves: [Move]) {
   require gets_all_over(start.bridge, routes)
   require is_permutation(moves, routes) and is_in_turn(start, next, routes, moves)
