@@ -155,8 +155,8 @@ Where the brief is silent:
   words, plan and ways back, as a reload does. With more than that in between, it's only tested.
 - **How far a hint sends you back.** If your game begins as the remembered plan or the built-in
   routes do, slab for slab and in order, a hint never takes or calls back that beginning. Any word
-  after it may go, even one from those routes. That the plan is still remembered after a word of
-  your own is neither proved nor tested. Following the built-in routes with the travelers in another
+  after it may go, even one from those routes. The plan is still remembered after a word of your
+  own, a call back, Walk again or Undo. Following the built-in routes with the travelers in another
   order is only tested. So are the search for a way on after your own words, and choosing the way
   back that loses fewest. The search can miss a way, so a hint may send you further back than you
   need to go. How often is measured below.

@@ -77,6 +77,18 @@ test "a player who has followed a hint isn't sent back after a reload" {
   expect prompt(tab) == "Everyone can still get across if you walk this." and word(tab) == "DEAL"
 }
 
+test "the plan is remembered after a word of the player's own, and its Undo" {
+  set_time_limit(120s)
+  tab = open_tab("/?strait=jaws&bridge=12")
+  tab.set_frame_rate(1)
+  for key in ["1", "p", "a", "r", "enter", "?", "?", "enter"] { tab.press(key) }
+  drag(tab, [11, 7, 6], bridge: build(BridgeName { strait: :jaws, number: 12 }).bridge())
+  expect routes(tab)[0] == "PAR · ACE · FUR"
+  if each(false, true) { tab.reload() }
+  for key in ["ctrl+z", "?", "?"] { tab.press(key) }
+  expect routes(tab)[0] == "PAR · ACE" and word(tab) == "DEAL"
+}
+
 // FALL can be spelled on two paths from the hinted FA, and the hints only have a way on from one.
 test "a player who types the rest of a hinted word isn't sent back" {
   tab = open_tab("/?strait=jaws&bridge=116")

@@ -288,7 +288,8 @@ pub fn Play.walk(edit self) -> Bool {
     @crossing == old @crossing
   }
 
-  claim @history == old @history
+  // The plan outlasts a word of the player's own, since they may undo it.
+  claim @history == old @history and @remembers_hints_of(old self)
 
   // What's walked is the whole word, and a word that's refused stays as it is.
   claim if result {
