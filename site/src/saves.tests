@@ -1,5 +1,6 @@
-import test_tabs { BrowserTab, css, open_tab, wait }
-import ./player { altar, drag, grit, ice_left, look_of, open_game, prompt, type_word, word }
+import test_tabs { BrowserTab, css, open_blank_tab, open_tab, wait }
+import ./player { altar, drag, grit, ice_left, look_of, open_game, prompt, totals, type_word, word }
+import ./rules/puzzle { build }
 
 with test_tabs
 
@@ -160,4 +161,84 @@ test "starting over is saved, and doesn't forget the hints" {
   tab.click("Start over")
   tab.reload()
   expect words(tab) == "" and tab.texts(css(".hints dd")) == ["1"]
+}
+
+fn finished(name: BridgeName) -> SavedGame {
+  SavedGame { name, moves: build(name).solution.moves, hints: 0, is_complete: true }
+}
+
+const sound_1 = BridgeName { strait: :sound, number: 1 }
+
+fn stored_text(games: [Text]) -> Text { `{"games":[` + games.join(",") + "]}" }
+
+fn open_stored(text: Str, address: Str = "/?strait=sound&bridge=1") -> BrowserTab {
+  tab = open_blank_tab()
+  tab.store(:local, "melting-crossing", text)
+  tab.visit(address)
+  tab.set_frame_rate(1)
+  tab
+}
+
+const warning = "A saved game couldn’t be read."
+
+const unreadable =
+  `{"name":{"strait":"sound","number":2},"moves":[],"hints":-1,"is_complete":false}`
+
+test "a game that can't be read hides no other, and is mentioned until the player plays on" {
+  tab = open_stored(stored_text([json.encode(finished(sound_1)), unreadable]))
+  expect tab.is_visible("Everyone is across!") and totals(tab) == (12, 215)
+  expect tab.is_visible(warning)
+  tab.click("OK")
+  expect not tab.is_visible(warning)
+
+  tab.visit("/?strait=reach&bridge=1")
+  expect tab.is_visible(warning)
+  type_word(tab, "2terrace")
+  tab.press("enter")
+  expect words(tab) == "TERRACE" and not tab.is_visible(warning)
+  tab.reload()
+  expect words(tab) == "TERRACE" and not tab.is_visible(warning)
+  tab.visit("/?strait=sound&bridge=1")
+  expect tab.is_visible("Everyone is across!") and totals(tab) == (12, 215)
+}
+
+test "the page says so when no game can be read, and new words are saved" {
+  whole = json.encode(finished(sound_1))
+  text = stored_text([whole, unreadable]).first_bytes(whole.size / 2)
+  tab = open_stored(text)
+  (width, height) = each((1280, 800), (375, 667))
+  tab.resize(width, height)
+  expect words(tab) == "" and tab.is_visible(warning)
+  drag(tab, grit)
+  tab.reload()
+  expect words(tab) == "GRIT" and not tab.is_visible(warning)
+  expect tab.stored(:local, "melting-crossing.unread") == text
+}
+
+test "nothing is said of damage when nothing is stored" {
+  expect not open_game().is_visible(warning)
+}
+
+// The last slab of the last word is one that no bridge has.
+fn with_last_word_refused(take game: SavedGame) -> SavedGame {
+  edit path = game.moves[game.moves.size - 1].path
+  path[path.size - 1] = 999
+  game
+}
+
+test "a finished save with a word that's refused is half done for the bare address" {
+  tab = open_stored(
+    stored_text([json.encode(with_last_word_refused(finished(sound_1)))]),
+    address: "/",
+  )
+  expect tab.texts(css(".bridge-name")) == ["Still Sound, bridge 1"] and totals(tab) == (11, 218)
+  expect tab.texts(css(".hare .whereabouts")) == ["On the ice"] and not tab.is_visible(warning)
+}
+
+test "a finished save with a word that's refused gets no tick" {
+  todays = finished(BridgeName { strait: :sound, number: 60 })
+  (game, label) = each((todays, "Today’s ✓"), (with_last_word_refused(todays), "Today’s"))
+  tab = open_stored(stored_text([json.encode(game)]))
+  tab.click("Bridges")
+  expect tab.texts(css(".picker li button:first-child"))[0] == label
 }
