@@ -51,7 +51,7 @@ pub view BridgePicker(on.close) {
           <div class="controls">
             <button aria-label="Today’s {strait.title}" on.click={pick(strait, @today)}>
               "Today’s"
-              if saves.find(BridgeName { strait, number: @today })?.is_complete == true { " ✓" }
+              if saves.find(BridgeName { strait, number: @today })?.is_finished() == true { " ✓" }
             </button>
             <button
               aria-label="Random {strait.title}"

@@ -22,11 +22,15 @@ pub data SavedGame {
 
 SavedGame is Json
 
+pub fn SavedGame.is_finished(self) -> Bool { @is_complete }
+
 // The latest to be played is last.
 data Saves { games: List<SavedGame> = [] }
 Saves is Json
 
-live saves = storage.slot("melting-crossing", Saves {})
+live saves = storage.slot("melting-crossing", Saves {}, from_text: read_saves)
+
+fn read_saves(text: Str) -> Saves? { json.try_decode<Saves>(text) }
 
 pub fn find(name: BridgeName) -> SavedGame? {
   @saves.value.games.first_where(it => it.name == name)
@@ -35,7 +39,7 @@ pub fn find(name: BridgeName) -> SavedGame? {
 // The last bridge that was played, if it was left half done.
 pub fn unfinished() -> BridgeName? {
   last = try @saves.value.games.last()
-  if last.is_complete or last.moves.is_empty() { none } else { last.name }
+  if last.is_finished() or last.moves.is_empty() { none } else { last.name }
 }
 
 pub fn keep(game: SavedGame) {

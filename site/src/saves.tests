@@ -1,6 +1,10 @@
 import test_tabs { BrowserTab, css, open_blank_tab, open_tab, wait }
-import ./player { altar, drag, grit, ice_left, look_of, open_game, prompt, totals, type_word, word }
+import ./player {
+  altar, drag, first_bridge, grit, ice_left, look_of, open_game, prompt, totals, type_word, word,
+}
+import ./rules/crossing { replay }
 import ./rules/puzzle { build }
+import ./rules/strait { Strait }
 
 with test_tabs
 
@@ -241,4 +245,34 @@ test "a finished save with a word that's refused gets no tick" {
   tab = open_stored(stored_text([json.encode(game)]))
   tab.click("Bridges")
   expect tab.texts(css(".picker li button:first-child"))[0] == label
+}
+
+test "wherever the stored text is changed or cut off, every game that's untouched is read" {
+  games = Strait.all.map(strait => {
+    game = finished(BridgeName { strait, number: 1 })
+    SavedGame { ..game, moves: game.moves[..2], plan: game.moves[..3] }
+  })
+
+  texts = games.map(game => json.encode(game))
+  whole = stored_text(texts)
+  starts = texts.map(text => whole.find_bytes(text) else panic("it was stored"))
+  junk = each<Text?>(none, "", "x", "-", "7", ",", `"`, "[", "]", "\{", "}")
+  for at in 0..whole.size {
+    damaged = if junk is some(put) { whole[..at] + put + whole[at + 1..] } else { whole[..at] }
+    opened = read_saves(damaged) else Saves {}
+    for i, game in games {
+      is_untouched = starts[i] + texts[i].size <= at or (at < starts[i] and junk is not none)
+      expect opened.games.has(game) or not is_untouched
+    }
+  }
+}
+
+test "a save is finished just when it opens with everyone across, whatever it says" (
+  place: u8,
+  slab: Int,
+  is_complete: Bool,
+) {
+  var game = SavedGame { ..finished(sound_1), is_complete }
+  if edit game.moves.get(place) is some(move) { move.path[0] = slab }
+  expect game.is_finished() == replay(first_bridge, game.moves).is_complete()
 }
