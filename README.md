@@ -74,6 +74,11 @@ letters and press **Walk**, or type it and press Enter. Chain words until one en
 - The bare address opens the last game if it's half done, and otherwise today's Still Sound. Once
   you change the game or take a hint, the address becomes that bridge's own, so a reload keeps it.
   A half-spelled word and a hint's letters are lost in a reload.
+- A saved game that can't be read costs no other, even if the stored text is cut short. A message
+  says so until you dismiss it, and on each visit until you change a game or take a hint, which
+  drops the unreadable game.
+- A save opens with its words up to the first that the rules refuse. It only counts as finished, for
+  the bare address and the ✓ in Bridges, if those get everyone across.
 - An address with a strait or a number that names no bridge opens what the bare address would. A
   message says so, until you dismiss it, change the game, take a hint or choose a bridge.
 - **Start this bridge over**, in Bridges, asks first, and says how many words will be lost. It
@@ -130,7 +135,8 @@ Where the brief is silent:
   the list from its file is only tested.
 - **Saves.** Saved words are walked again up to the first that the rules refuse, so on the same
   bridge a real game loses none. Writing to the browser and reading back is only tested, and so is
-  keeping call backs, old routes and what the hints remember over a reload.
+  keeping call backs, old routes and what the hints remember over a reload. So are finding the whole
+  games in damaged text, and whether a save counts as finished.
 - **Entering a word.** From any state of a game, every word that the rules allow can be entered and
   walked on each of its paths: by tapping, by dragging, and by typing it and pressing →. Spelling,
   rubbing out and choosing a traveler change neither the ice, the words nor the hints' plan. The

@@ -11,6 +11,7 @@ import ./game
 import ./help { Help }
 import ./keyboard
 import ./party_list { PartyList }
+import ./saves
 import ./sound { BrowserSpeaker, Speaker }
 import ./stage { Stage }
 
@@ -25,6 +26,13 @@ task warn_of_broken_link {
   run while address.is_broken
 
   warning = "That link names no bridge, so this is {game.name.title()}."
+  _ = await toasts.show_with_button(warning, "OK", kind: :warning, duration: 0s)
+}
+
+task warn_of_damaged_save {
+  run while saves.is_damaged
+
+  warning = "A saved game couldn’t be read."
   _ = await toasts.show_with_button(warning, "OK", kind: :warning, duration: 0s)
 }
 

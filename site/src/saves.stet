@@ -3,9 +3,9 @@
 import json { Json }
 import storage
 import ./rules/advice { Offer }
-import ./rules/crossing { Move }
+import ./rules/crossing { Move, replay }
 import ./rules/history { SavedCallBack }
-import ./rules/puzzle { BridgeName }
+import ./rules/puzzle { BridgeName, build }
 
 const most_games = 100
 
@@ -13,6 +13,7 @@ pub data SavedGame {
   name: BridgeName,
   moves: List<Move>,
   hints: u32,
+  // This is only written for earlier releases, which need it. Ask `is_finished`.
   is_complete: Bool,
   // The crossing that the last hint came from, which a new search might not find again.
   plan: List<Move> = [],
@@ -22,15 +23,40 @@ pub data SavedGame {
 
 SavedGame is Json
 
-pub fn SavedGame.is_finished(self) -> Bool { @is_complete }
+// The rules may refuse one of the words, and then the game opens without it and those after it.
+pub fn SavedGame.is_finished(self) -> Bool { replay(build(@name).bridge(), @moves).is_complete() }
 
 // The latest to be played is last.
-data Saves { games: List<SavedGame> = [] }
-Saves is Json
+data Saves { games: List<SavedGame> = [], is_damaged: Bool = false }
+Saves is Json { skip is_damaged }
 
 live saves = storage.slot("melting-crossing", Saves {}, from_text: read_saves)
 
-fn read_saves(text: Str) -> Saves? { json.try_decode<Saves>(text) }
+// Whether some of what's stored couldn't be read. The next save leaves that out.
+pub live is_damaged = @saves.is_unreadable or @saves.value.is_damaged
+
+fn read_saves(text: Str) -> Saves? {
+  whole = json.try_decode<Saves>(text)
+  if whole?.games.is_empty() == false { return whole }
+  games = games_in(text)
+  if games.is_empty() { whole } else { Saves { games, is_damaged: true } }
+}
+
+// The games that are still whole, in text that may no longer be JSON. No string in a game has a
+// brace, so each is whatever lies between a pair of them.
+fn games_in(text: Str) -> List<SavedGame> {
+  var games = List<SavedGame>(), opened = List<Int>()
+  for at, byte in text.bytes {
+    if byte == '{' { opened.push(at) }
+    if byte == '}'
+        and opened.pop() is some(start)
+        and json.try_decode<SavedGame>(text[start..at + 1]) is some(game) {
+      games.push(game)
+    }
+  }
+
+  games
+}
 
 pub fn find(name: BridgeName) -> SavedGame? {
   @saves.value.games.first_where(it => it.name == name)
@@ -46,5 +72,6 @@ pub fn keep(game: SavedGame) {
   @saves.change(it => {
     others = it.games.filter(other => other.name != game.name)
     it.games = others.last_items(most_games - 1) + [game]
+    it.is_damaged = false
   })
 }

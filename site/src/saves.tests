@@ -189,7 +189,8 @@ const unreadable =
   `{"name":{"strait":"sound","number":2},"moves":[],"hints":-1,"is_complete":false}`
 
 test "a game that can't be read hides no other, and is mentioned until the player plays on" {
-  tab = open_stored(stored_text([json.encode(finished(sound_1)), unreadable]))
+  text = stored_text([json.encode(finished(sound_1)), unreadable])
+  tab = open_stored(text)
   expect tab.is_visible("Everyone is across!") and totals(tab) == (12, 215)
   expect tab.is_visible(warning)
   tab.click("OK")
@@ -204,6 +205,7 @@ test "a game that can't be read hides no other, and is mentioned until the playe
   expect words(tab) == "TERRACE" and not tab.is_visible(warning)
   tab.visit("/?strait=sound&bridge=1")
   expect tab.is_visible("Everyone is across!") and totals(tab) == (12, 215)
+  expect tab.stored(:local, "melting-crossing.replaced") == text
 }
 
 test "the page says so when no game can be read, and new words are saved" {
@@ -247,7 +249,7 @@ test "a finished save with a word that's refused gets no tick" {
   expect tab.texts(css(".picker li button:first-child"))[0] == label
 }
 
-test "wherever the stored text is changed or cut off, every game that's untouched is read" {
+test "wherever the stored text is changed or cut off, every untouched game is read, and a loss is noticed" {
   games = Strait.all.map(strait => {
     game = finished(BridgeName { strait, number: 1 })
     SavedGame { ..game, moves: game.moves[..2], plan: game.moves[..3] }
@@ -259,7 +261,8 @@ test "wherever the stored text is changed or cut off, every game that's untouche
   junk = each<Text?>(none, "", "x", "-", "7", ",", `"`, "[", "]", "\{", "}")
   for at in 0..whole.size {
     damaged = if junk is some(put) { whole[..at] + put + whole[at + 1..] } else { whole[..at] }
-    opened = read_saves(damaged) else Saves {}
+    opened = read_saves(damaged) else Saves { is_damaged: true }
+    expect opened.is_damaged or opened.games.size == games.size
     for i, game in games {
       is_untouched = starts[i] + texts[i].size <= at or (at < starts[i] and junk is not none)
       expect opened.games.has(game) or not is_untouched
