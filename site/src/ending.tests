@@ -3,7 +3,11 @@ import ./player {
   altar, arm, call_back, color_at, drag, pick, first_bridge, first_puzzle, layout_of, open_game,
   open_game_after, prompt, settle, swipe, top_of, type_word, walk_everyone_over,
 }
+import ./rules/crossing { Crossing }
 import ./rules/party { Traveler }
+import ./rules/samples { move }
+import ./rules/way_back { go_back }
+import ./scene/berths { far_berth }
 import ./scene/motion { hops_of }
 import ./scene/trails { trail_points }
 
@@ -225,4 +229,37 @@ test "Watch shows a traveler who was called back onto the ice going last" {
   var order = List<Traveler>()
   for _ in 0..14 { order += bold_trails(tab).filter(it => not order.has(it)) }
   expect order == [:reindeer, :fox, :wolf, :hare, :bear]
+}
+
+// Whether the trail's last stretch is on the canvas, and stops at that traveler's feet.
+fn ends_at_its_traveler(tab: BrowserTab, crossing: Crossing, traveler: Traveler) -> Bool {
+  layout = layout_of(tab)
+  hops = hops_of(crossing).filter(hop => hop.traveler == traveler)
+  [.., before, end] = trail_points(layout, first_bridge, traveler, hops) else return false
+  foot = far_berth(layout, crossing, traveler) else return false
+  (end - foot).length() < 0.4 * layout.radius and [0.3, 0.4, 0.5].any(share => {
+    TestColor { r, g, b, .. } = color_at(tab, before.toward(end, share))
+    (r, g, b) == trail_color(traveler)
+  })
+}
+
+test "each trail ends at its own traveler, after Watch and after a call back too" {
+  set_time_limit(120s)
+  tab = open_game_after(12)
+  tab.set_frame_rate(4)
+  (width, height) = each((1280, 800), (375, 667))
+  tab.resize(width, height)
+  var crossing = copy first_puzzle.solution
+  expect Traveler.all.all(it => ends_at_its_traveler(tab, crossing, it))
+
+  call_back(tab, "Bear’s ALTAR")
+  drag(tab, altar)
+  crossing = go_back(crossing, :call_back(6))
+  crossing.walk(move(:bear, altar))
+  settle()
+  expect Traveler.all.all(it => ends_at_its_traveler(tab, crossing, it))
+
+  tab.click("Watch")
+  wait(13s)
+  expect Traveler.all.all(it => ends_at_its_traveler(tab, crossing, it))
 }
