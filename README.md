@@ -85,6 +85,8 @@ letters and press **Walk**, or type it and press Enter. Chain words until one en
   forgets the call backs too, so it's on offer whenever there's anything to undo.
 - There's a star for getting everyone across, one for using no more words than the bridge was built
   from, and one for taking no hints. Starting a bridge over doesn't forget its hints.
+- The trail of anyone who's across follows the far shore, in front of the others, and ends at them.
+  On an upright screen they're drawn smaller there, to leave it room.
 - At the end, sunk slabs show their letters clearly, so that each word can be followed. Point at a
   traveler in the list, or tap them, to pick out their trail.
 - If the device asks for reduced motion, nothing on the canvas moves unless you press **Watch**.
@@ -191,6 +193,7 @@ should, and that the page shows what the rules give it, is only tested.
 - The use of everyday words in the built-in routes, that a hint is for the traveler you chose, the
   totals and stars, addresses, who wore a slab, the sentences on the page, the notes, and the
   drawing. The tests read slabs, travelers, trails and marks back from the canvas by their colors.
+  Where trails end, and what they keep off, is tested on random endings and window sizes.
   They check the letters and numbers that are handed to it, and that sunk letters stand out at the
   end, but not their shapes.
 

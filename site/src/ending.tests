@@ -50,7 +50,7 @@ table trail_color(traveler: Traveler) -> (Int, Int, Int) {
 // Whether a trail is drawn boldly between the second and third slabs of a traveler's route.
 fn has_trail(tab: BrowserTab, traveler: Traveler) -> Bool {
   hops = hops_of(first_puzzle.solution).filter(hop => hop.traveler == traveler)
-  points = trail_points(layout_of(tab), first_bridge, traveler, hops)
+  points = trail_points(layout_of(tab), first_puzzle.solution, traveler, hops)
   TestColor { r, g, b, .. } = color_at(tab, points[1].toward(points[2], 0.5))
   (r, g, b) == trail_color(traveler)
 }
@@ -185,7 +185,7 @@ fn stands_out(tab: BrowserTab, place: Int) -> Bool {
   moves = first_puzzle.solution.moves
   traveler = moves[place].traveler
   hops = hops_of(first_puzzle.solution).filter(hop => hop.traveler == traveler)
-  points = trail_points(layout_of(tab), first_bridge, traveler, hops)
+  points = trail_points(layout_of(tab), first_puzzle.solution, traveler, hops)
   end = moves[..place + 1].filter(it => it.traveler == traveler).sum(it => Int(it.path.size))
   TestColor { r, g, b, .. } = color_at(tab, points[end - 1].toward(points[end], 0.5))
   (r, g, b) == trail_color(traveler)
@@ -235,7 +235,7 @@ test "Watch shows a traveler who was called back onto the ice going last" {
 fn ends_at_its_traveler(tab: BrowserTab, crossing: Crossing, traveler: Traveler) -> Bool {
   layout = layout_of(tab)
   hops = hops_of(crossing).filter(hop => hop.traveler == traveler)
-  [.., before, end] = trail_points(layout, first_bridge, traveler, hops) else return false
+  [.., before, end] = trail_points(layout, crossing, traveler, hops) else return false
   foot = far_berth(layout, crossing, traveler) else return false
   (end - foot).length() < 0.4 * layout.radius and [0.3, 0.4, 0.5].any(share => {
     TestColor { r, g, b, .. } = color_at(tab, before.toward(end, share))

@@ -10,7 +10,7 @@ fn berth(layout: Layout, side: Side, place: Int) -> Point {
     return layout.ashore(side, if side == :near { 1.6 } else { 2.7 }, 1.6 * from_middle)
   }
 
-  layout.ashore(side, 2.05, 1.7 * from_middle + 1.2)
+  layout.ashore(side, if side == :near { 2.05 } else { 2.35 }, 1.7 * from_middle + 1.2)
 }
 
 // They wait in order of weight.
@@ -18,7 +18,15 @@ pub fn near_berth(layout: Layout, traveler: Traveler) -> Point {
   berth(layout, :near, Int(traveler))
 }
 
-// Each arrival takes the free place that's closest, so a trail usually ends by whoever left it.
+// On an upright screen the far shore is shallow, and full-size heads would leave no room for trails.
+pub fn far_size(layout: Layout) -> F64 { if layout.is_upright { 0.72 } else { 1.0 } }
+
+// How far inland a trail runs along the far shore, between the last slabs and the travelers.
+pub fn shore_lane(layout: Layout, traveler: Traveler) -> F64 {
+  1.12 + (if layout.is_upright { 0.08 } else { 0.12 }) * F64(Int(traveler))
+}
+
+// Each arrival takes the free place that's closest, and keeps it.
 pub fn far_berth(layout: Layout, crossing: Crossing, traveler: Traveler) -> Point? {
   var free = List.filled_by(Traveler.all.size, place => berth(layout, :far, place))
   for move in crossing.moves.filter(it => crossing.bridge.lands(it.path)) {

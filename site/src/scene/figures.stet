@@ -6,7 +6,7 @@ import ./point { Point }
 import ./portraits { Part }
 import ./shapes { Pen, dot, fill, stroke, trace_oval, write }
 
-// `size` is 1 on a shore, and less on the ice, where a traveler mustn't hide the letters.
+// `size` is 1 where there's room, and less on the ice, where a traveler mustn't hide the letters.
 // `lift` is how high they've jumped, in a portrait's units.
 pub data Figure {
   traveler: Traveler,

@@ -55,6 +55,11 @@ pub fn Layout.ashore(self, side: Side, inland: F64, across: F64) -> Point {
   @at(if side == :near { -inland } else { @span + inland }, across)
 }
 
+// The place that's as far along as one point, and as far across as another.
+pub fn Layout.corner(self, along: Point, across: Point) -> Point {
+  if @is_upright { Point { x: across.x, y: along.y } } else { Point { x: along.x, y: across.y } }
+}
+
 pub fn Layout.center(self, bridge: Bridge, slab: Int) -> Point {
   cell = bridge.slabs[slab].cell
   @at(F64(cell.column) * column_pitch, F64(cell.row) * row_pitch)

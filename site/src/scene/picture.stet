@@ -3,7 +3,7 @@ import browser
 import ../rules/crossing { Crossing, Move }
 import ../rules/draft { obstacle }
 import ../rules/party { Traveler }
-import ./berths { far_berth, near_berth }
+import ./berths { far_berth, far_size, near_berth }
 import ./figures { Figure, draw_figure, draw_weight, stance }
 import ./layout { Layout }
 import ./motion { Hop, Motion, Splash, hops_of }
@@ -82,7 +82,7 @@ fn Scene.draw_trails(self, pen: Pen) {
       none => @motion.finale
     }
 
-    draw_trail(pen, @layout, @crossing.bridge, @motion.journey(@crossing, traveler).done, boldness)
+    draw_trail(pen, @layout, @crossing, @motion.journey(@crossing, traveler).done, boldness)
   }
 }
 
@@ -90,7 +90,7 @@ fn Scene.draw_marks(self, pen: Pen) {
   for traveler in Traveler.all.filter(it => @marked.any(move => move.traveler == it)) {
     kept = @crossing.moves.filter(move => move.traveler == traveler and not @marked.has(move))
     hops = hops_of(@crossing).filter(hop => hop.traveler == traveler)
-    mark_trail(pen, @layout, @crossing.bridge, hops, kept.sum(move => Int(move.path.size)))
+    mark_trail(pen, @layout, @crossing, hops, kept.sum(move => Int(move.path.size)))
   }
 }
 
@@ -131,5 +131,5 @@ fn Scene.figure_after(self, hop: Hop) -> Figure {
   }
 
   foot = far_berth(@layout, @crossing, traveler) else panic("a hop ashore is a landing")
-  Figure { traveler, foot, size: 1.0 }
+  Figure { traveler, foot, size: far_size(@layout) }
 }

@@ -35,7 +35,7 @@ test "each traveler is drawn where they are" {
 
 // The party crosses in any order, on thick ice. All but `ways_off` of the last slabs have sunk, so
 // they may have to land together, and far from where there's room to stand.
-fn drawn_ending(strait: Strait, ways_off: Int, edit rng: random.Rng) -> Crossing? {
+fn drawn_ending(strait: Strait, ways_off: Int, edit rng: random.Rng) -> Crossing {
   built = build(BridgeName { strait, number: 1 + rng.below(1000) }).solution.bridge
   open = rng.sample(built.all_slabs().filter(it => built.is_by_far_shore(it)), ways_off)
   slabs = built.all_slabs().map(it => Slab {
@@ -45,7 +45,8 @@ fn drawn_ending(strait: Strait, ways_off: Int, edit rng: random.Rng) -> Crossing
 
   bridge = Bridge { ..built, slabs }
   var patience = Patience()
-  moves = try find_routes(Atlas(bridge), Crossing(bridge), edit patience)
+  found = find_routes(Atlas(bridge), Crossing(bridge), edit patience)
+  moves = found else return drawn_ending(strait, ways_off, edit rng)
   order = rng.sample(Traveler.all, Traveler.all.size)
   replay(bridge, order.flat_map(traveler => moves.filter(it => it.traveler == traveler)))
 }
@@ -63,7 +64,7 @@ fn touches(layout: Layout, figure: Figure, point: Point) -> Bool {
 test "in any ending and window, a trail ends at its traveler and keeps off other slabs and travelers" {
   set_time_limit(120s)
   var rng = random.new(each(1..=6))
-  crossing = drawn_ending(each(Strait.all), each(1, 2, 5), edit rng) else return
+  crossing = drawn_ending(each(Strait.all), each(1, 2, 5), edit rng)
   expect crossing.is_complete()
   for _ in 0..6 {
     (width, height) = (F64(rng.between(300, 2000)), F64(rng.between(200, 1500)))
@@ -73,7 +74,7 @@ test "in any ending and window, a trail ends at its traveler and keeps off other
     figures = Traveler.all.map(it => shown.figure(it))
     for own in figures {
       hops = motion.journey(crossing, own.traveler).done
-      points = trail_points(layout, crossing.bridge, own.traveler, hops)
+      points = trail_points(layout, crossing, own.traveler, hops)
       expect (points[points.size - 1] - own.foot).length() < 0.4 * layout.radius
       expect own.foot.x + 0.6 * layout.radius < width and own.foot.y + 0.1 * layout.radius < height
 
