@@ -273,18 +273,20 @@ fn press_in_column(tab: BrowserTab, column: Int, name: Str) {
   tab.pointer_up()
 }
 
-test "a slab that's sunk or too thin says who wore it, even if it's out of reach" {
+test "a slab that's sunk or too thin says so and who wore it, even if it's out of reach" {
   tab = open_jaws_8(8)
   (width, height) = each((375, 667), (1280, 800))
   tab.resize(width, height)
   (canvas, undo) = (tab.bounding_box(css("canvas")), tab.bounding_box("Undo"))
   press_in_column(tab, 3, "R 0")
-  expect prompt(tab).ends_with(". Worn by Bear’s ERROR and Wolf’s STAIR.")
+  expect prompt(tab) == "That slab has sunk. Worn by Bear’s ERROR and Wolf’s STAIR."
   press_in_column(tab, 4, "T 1")
   expect prompt(tab).ends_with(". Worn by Bear’s TRY and Wolf’s TERRACE.")
   expect tab.bounding_box(css("canvas")) == canvas and tab.bounding_box("Undo") == undo
   press_in_column(tab, 0, "E 1")
   expect prompt(tab).ends_with(". Nobody has stepped there.")
+  drag(tab, [35], bridge: jaws_8_routes.bridge)
+  expect prompt(tab) == "That slab has 1 left, and Wolf weighs 3. Nobody has stepped there."
   expect totals(tab) == (8, 211) and tab.texts(css(".hints dd")) == ["0"]
 }
 

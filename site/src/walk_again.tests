@@ -183,12 +183,12 @@ test "the words that a hint took back can be walked again, by each traveler in t
 
 test "the page names, and walks, only the words before one that's spent or on thin ice" {
   set_time_limit(120s)
-  (wolfs_paths, named) = each<(List<List<Int>>, Text)>(
-    ([[2, 8, 13, 18], altar], "Bear’s old route, up to a spent word: GRIT."),
-    (
-      [[2, 8, 13, 18], [21, 24, 28], [33, 39, 38]],
-      "Bear’s old route, as far as the ice holds: GRIT.",
-    ),
+
+  // In the last of these, ALTAR has been spent and its ice is too thin as well.
+  (wolfs_paths, reason, ice) = each<(List<List<Int>>, Text, Int)>(
+    ([[2, 8, 13, 18], altar], "which has been spent", 334),
+    ([[2, 8, 13, 18], [21, 24, 28], [33, 39, 38]], "whose ice is too thin", 331),
+    ([[2, 8, 13, 18], [21, 25, 28, 33, 39]], "which has been spent", 334),
   )
 
   tab = open_game()
@@ -199,10 +199,10 @@ test "the page names, and walks, only the words before one that's spent or on th
   tab.click(css(".wolf"))
   for path in wolfs_paths { drag(tab, path) }
   wolfs = routes(tab)[2]
-  expect offer(tab) == named
+  expect offer(tab) == "Bear’s old route: GRIT. It stops before ALTAR, {reason}."
   tab.click("Walk again")
   expect routes(tab) == ["", "", wolfs, "", "GRIT"] and offer(tab) == ""
-  expect whereabouts(tab, "bear") == "On the ice"
+  expect whereabouts(tab, "bear") == "On the ice" and totals(tab).1 == ice
 }
 
 test "a double tap, or a key that's held down, walks one route and presses nothing else" {
