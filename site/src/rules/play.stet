@@ -176,6 +176,11 @@ pub fn Play.choose(edit self, next: Traveler) {
 pub fn Play.press(edit self, slab: Int) -> Bool {
   claim @is_same_game(old self) and @off_ice.is_empty()
 
+  // A slab is called too thin just when it is, wherever it lies and whatever has been spelled.
+  claim if whose_turn(@crossing, @chosen) is some(turn) and @crossing.ice.get(slab) is some(left) {
+    (@notice == :blocked(slab, :too_thin(slab))) == (left < turn.weight)
+  }
+
   @off_ice = []
   move = @draft() else {
     @notice = if @crossing.ice.get(slab) == 0 { :blocked(slab, :too_thin(slab)) } else { none }
