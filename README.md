@@ -17,10 +17,6 @@ It's written in Stet, whose pages are experimental. It has only been tried in Ch
 **The word list's license hasn't been checked.** It comes from Vim's spelling list, so check that
 before publishing.
 
-**An open question for the owner:** what should Walk again do when an old word has since been spent,
-or its ice is now too thin? Rules 2 and 6 forbid walking it. For now the page offers the words before
-that one, and says why it stops there. The other choice is to offer nothing unless all can be walked.
-
 ## How to play
 
 Choose a traveler, and spell a word from a gold-edged slab: drag through it and let go, tap its
@@ -52,13 +48,14 @@ letters and press **Walk**, or type it and press Enter. Chain words until one en
     slab, and the page names the words. It isn't offered while that call back is the last change,
     and it's hidden while a word is being spelled or a hint is showing.
   - It stops before a word that has since been spent, or whose ice is now too thin. The page names
-    just the words before that one, and says why. If there are none, there's no offer.
+    the words that will be walked, and then that one and why. If both are so, it says that it's
+    spent. If there are no words before it, there's no offer.
   - It costs no hint or star, and Undo takes the words back one at a time. A double click, or a key
     that's held down, walks only one traveler's route.
   - A list of more than three lines scrolls. A walk of more than 16 hops is shown all at once, unless
     it ends the game.
-- Pressing a slab that's sunk, or too thin for whoever's turn it is, names the words that wore it,
-  even if it's out of reach. At the ending that goes for sunk slabs.
+- Pressing a slab that's sunk, or too thin for whoever's turn it is, says so and names the words
+  that wore it, wherever it is. At the ending that goes for sunk slabs.
 - **Hint** gives two letters, and then the word. If it finds no way on, it searches harder, and only
   then offers a way back: taking back the last words, or one call back. It offers whichever it finds
   that loses the fewest words. A tie goes to taking back, and then to the word walked latest. It
@@ -130,9 +127,10 @@ Where the brief is silent:
 - **Walk again** walks exactly the words that the page is given to name, in order and on their old
   slabs. It changes nobody else's words, and each Undo takes back one of its own. They're the next
   words of the old route, as far as the rules allow, and they're offered just when "How to play"
-  above says. That the old route stays right through a long run of words, call backs and Undos is
-  only tested. So are the reason that's given for stopping short, that it costs no hint, and that a
-  double click or a held key walks only one route.
+  above says. The word that stops them is the route's next, and is called spent just when it is.
+  That the old route stays right through a long run of words, call backs and Undos is only tested.
+  So are that any other such word is on thin ice, that it costs no hint, and that a double click or
+  a held key walks only one route.
 - **The words.** Looking one up finds exactly those in the list, and each has 3 to 7 letters. Reading
   the list from its file is only tested.
 - **Saves.** Saved words are walked again up to the first that the rules refuse, so on the same
@@ -144,6 +142,8 @@ Where the brief is silent:
   rubbing out and choosing a traveler change neither the ice, the words nor the hints' plan. The
   proof starts from which slab or letter was pressed. Working that out from the pointer or a key,
   and walking when a drag is let go, are only tested.
+- **Thin slabs.** During play, a slab that's pressed is reported as sunk or too thin just when it
+  has less than the traveler's weight, wherever it is. The sentence itself is only tested.
 - **Dragging.** Each slab that a drag comes to ends the word, by being added or gone back to, or else
   the drag stops with a reason. A stopped drag changes no slab of the word, and goes on just when
   it's back on the last one. Which reason is given, and that letting go of a stopped drag walks

@@ -11,9 +11,9 @@ import ./rules/way_back { WayBack, words_lost }
 pub fn prompt(crossing: Crossing, draft: Move, notice: Notice?, stranded: [Traveler]) -> Text {
   word = crossing.bridge.word(draft.path)
   match notice {
-    some(:blocked(slab, obstacle)) if not crossing.can_carry(slab, draft.traveler) =>
-      "{explain(crossing, draft, obstacle)} {who_wore(crossing, slab)}"
-    some(:blocked(_, obstacle) | :stopped(obstacle)) => explain(crossing, draft, obstacle)
+    some(:blocked(:too_thin(slab))) =>
+      "{explain(crossing, draft, :too_thin(slab))} {who_wore(crossing, slab)}"
+    some(:blocked(obstacle) | :stopped(obstacle)) => explain(crossing, draft, obstacle)
     some(:not_a_word) if word.size < shortest_word =>
       "A word needs {shortest_word} letters or more."
     some(:not_a_word) => "{word} isn’t in the word list."
@@ -38,16 +38,13 @@ pub fn offer(crossing: Crossing, way: WayBack) -> Text {
   }
 }
 
-// A word that can't be walked isn't named, so that Walk again walks all that are.
+// The words that Walk again will walk, and then the one that stops it.
 pub fn name_rewalk(crossing: Crossing, rewalk: Rewalk) -> Text {
-  extent = match rewalk.stopped_by {
-    none => ""
-    some(:spent) => ", up to a spent word"
-    some(_) => ", as far as the ice holds"
-  }
-
   words = rewalk.words.map(move => crossing.bridge.word(move.path))
-  "{rewalk.words[0].traveler.title}’s old route{extent}: {listed(words, " and ")}."
+  route = "{rewalk.words[0].traveler.title}’s old route: {listed(words, " and ")}."
+  stop = rewalk.stopped_by else return route
+  reason = if stop.is_spent { "which has been spent" } else { "whose ice is too thin" }
+  "{route} It stops before {crossing.bridge.word(stop.word.path)}, {reason}."
 }
 
 // Why this letter, which was typed after the draft's, is off the ice.

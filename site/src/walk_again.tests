@@ -289,7 +289,7 @@ test "a long route is all named, and moves neither the slabs nor the buttons" {
 // Whoever goes first takes a route, and is called back. The others may then spend or wear it.
 test "in random games, the sentence names the words to walk, and the one that stops them and why" {
   var stops = Set<(Bool, Bool)>()
-  for number in 1..=60 {
+  for number in 1..=200 {
     bridge = build(BridgeName { strait: :sound, number }).solution.bridge
     atlas = Atlas(bridge)
     var rng = random.new(number), crossing = Crossing(bridge)
@@ -313,6 +313,7 @@ test "in random games, the sentence names the words to walk, and the one that st
       == "Bear’s old route: " + rewalk.words.map(it => bridge.word(it.path)).join(", ")
   }
 
+  // These games have spent words, thin ice, and both at once.
   expect stops.size == 3
 }
 

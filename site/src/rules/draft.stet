@@ -21,6 +21,8 @@ pub fn obstacle(crossing: Crossing, draft: Move, slab: Int) -> Obstacle? {
     (result is none) == is_open_path(crossing, draft.traveler, draft.path + [slab])
   }
 
+  // This comes first, since it's so however the word goes.
+  if not crossing.can_carry(slab, draft.traveler) { return :too_thin(slab) }
   if draft.path.last() is some(last) {
     if draft.path.has(slab) { return :repeated }
     if not crossing.bridge.are_neighbors(last, slab) { return :not_adjacent }
@@ -29,7 +31,6 @@ pub fn obstacle(crossing: Crossing, draft: Move, slab: Int) -> Obstacle? {
   }
 
   if draft.path.size >= dictionary.longest_word { return :too_long }
-  if not crossing.can_carry(slab, draft.traveler) { return :too_thin(slab) }
   none
 }
 

@@ -18,7 +18,7 @@ part proofs/undoing
 
 // The answer to the last thing that the player tried. It lasts until the word changes.
 pub type Notice =
-  | blocked(slab: Int, obstacle: Obstacle)
+  | blocked(Obstacle)
   | stopped(Obstacle)
   | has_other_paths
   | not_a_word
@@ -178,17 +178,17 @@ pub fn Play.press(edit self, slab: Int) -> Bool {
 
   // A slab is called too thin just when it is, wherever it lies and whatever has been spelled.
   claim if whose_turn(@crossing, @chosen) is some(turn) and @crossing.ice.get(slab) is some(left) {
-    (@notice == :blocked(slab, :too_thin(slab))) == (left < turn.weight)
+    (@notice == :blocked(:too_thin(slab))) == (left < turn.weight)
   }
 
   @off_ice = []
   move = @draft() else {
-    @notice = if @crossing.ice.get(slab) == 0 { :blocked(slab, :too_thin(slab)) } else { none }
+    @notice = if @crossing.ice.get(slab) == 0 { :blocked(:too_thin(slab)) } else { none }
     return false
   }
 
   pressed = after_press(@crossing, move, slab) catch obstacle {
-    @notice = :blocked(slab, obstacle)
+    @notice = :blocked(obstacle)
     return false
   }
 
@@ -392,6 +392,7 @@ pub fn Play.walk_again(edit self) -> Bool {
   }
 
   offer = @rewalk() else return false
+  prove every move in offer.words { whose_turn(@crossing, @chosen) == move.traveler }
   @crossing = replay(@crossing.bridge, @crossing.moves + offer.words)
   @notice = none
   true

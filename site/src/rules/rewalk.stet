@@ -1,10 +1,11 @@
 // How much of a traveler's old route can be walked again.
-import ./crossing { Crossing, Move, Refusal, allows_next, keeps_rules, replay }
+import ./crossing { Crossing, Move, allows_next, keeps_rules, replay }
 import ./party { Traveler }
 
-// Others may have spent a word or thinned the ice since. `stopped_by` is then why the rules refuse
-// the word after these.
-pub data Rewalk { words: List<Move>, stopped_by: Refusal? }
+pub data Rewalk { words: List<Move>, stopped_by: Stop? }
+
+// A word of the old route that others have since spent, or else whose ice they've left too thin.
+pub data Stop { word: Move, is_spent: Bool }
 
 // It's none if the traveler has left the route, or can't walk another word of it.
 pub fn rest_of_route(crossing: Crossing, traveler: Traveler, route: [Move]) -> Rewalk? {
@@ -23,6 +24,14 @@ pub fn rest_of_route(crossing: Crossing, traveler: Traveler, route: [Move]) -> R
       }
   }
 
+  // The word that stops them is the route's next, and is called spent just when it is.
+  claim if result is some(Rewalk { words, stopped_by: some(stop) }) {
+    route.get(own.size + words.size) == stop.word
+      and stop.is_spent == any move in crossing.moves + words {
+        crossing.bridge.letters(move.path) == crossing.bridge.letters(stop.word.path)
+      }
+  }
+
   walked = crossing.route_of(traveler)
   if walked.size >= route.size or not route.starts_with(walked) { return none }
   rest = route[walked.size..]
@@ -32,10 +41,9 @@ pub fn rest_of_route(crossing: Crossing, traveler: Traveler, route: [Move]) -> R
   if count == 0 { return none }
   prove reached.moves == crossing.moves + rest[..count]
   proof if count < rest.size { allows_what_keeps_rules(reached, rest[count]) }
-  Rewalk {
-    words: rest[..count],
-    stopped_by: if rest.get(count) is some(next) { reached.refusal(next) } else { none },
-  }
+  word = rest.get(count) else return Rewalk { words: rest, stopped_by: none }
+  is_spent = reached.is_spent(crossing.bridge.letters(word.path))
+  Rewalk { words: rest[..count], stopped_by: Stop { word, is_spent } }
 }
 
 // Replaying loses none of the words so far, and walks the next one just if the rules allow it.

@@ -23,16 +23,19 @@ test "the rest of a route is offered only to a traveler who has kept to its slab
 test "a route stops before a word that has been spent, or whose ice is too thin" {
   end_spent = after([move(:hare, cot), move(:hare, end)])
   expect rest_of_route(end_spent, :fox, hot_end)
-    == Rewalk { words: hot_end[..1], stopped_by: :spent }
+    == Rewalk { words: hot_end[..1], stopped_by: Stop { word: hot_end[1], is_spent: true } }
 
   // STAND leaves its D with just enough for the bear, unless the hare has been there too.
   route: List<Move> = [move(:bear, hot), move(:bear, end)]
   expect rest_of_route(after([move(:reindeer, stand)]), :bear, route)?.words == route
+
+  // If the hare went by END and not by AND, it's spent as well as too thin.
+  (hares, is_spent) = each<(List<Int>, Bool)>(([6, 8, 10], false), (end, true))
   expect rest_of_route(
-    after([move(:hare, cot), move(:hare, end), move(:reindeer, stand)]),
+    after([move(:hare, cot), move(:hare, hares), move(:reindeer, stand)]),
     :bear,
     route,
-  ) == Rewalk { words: route[..1], stopped_by: :too_thin(10) }
+  ) == Rewalk { words: route[..1], stopped_by: Stop { word: route[1], is_spent } }
 
   expect rest_of_route(after([move(:hare, stand)]), :fox, [move(:fox, stand)]) is none
   expect rest_of_route(after([move(:bear, stand)]), :reindeer, [move(:reindeer, coats)]) is none
