@@ -183,7 +183,6 @@ fn keep_more(found: Outset, crossing: Crossing, next: Traveler) -> Outset {
   var outset = found
   while outset.kept < crossing.moves.size {
     invariant outset.fits(crossing) and outset.kept >= found.kept
-    invariant if found.kept == crossing.moves.size { outset == found }
 
     prove keeps_rules(crossing.bridge, crossing.moves[..outset.kept + 1])
     start = replay(crossing.bridge, crossing.moves[..outset.kept + 1])

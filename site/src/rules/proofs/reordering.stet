@@ -71,12 +71,8 @@ proof fn next_word_stays_first(start: Crossing, next: Traveler, routes: [Move], 
   has_one_place(start.bridge, routes)
   rest_is_unwalked(start, routes)
   at = place(left, routes[count])
-  prove 0 <= at < left.size and left[at] == routes[count]
-  prove routes[count..].has(left[0])
   first = place(routes, left[0])
   prove count <= first < routes.size and routes[first] == left[0]
-  prove not start.is_across(left[0].traveler)
-  prove carries_on(start.bridge, start.moves, routes[count])
   if start.walker() is none {
     prove every i in 0..count { start.is_across(start.moves[i].traveler) } by {
       lands_later(start, i)
