@@ -1,6 +1,6 @@
 import test_tabs { BrowserTab, css, open_tab }
 import ./player {
-  altar, drag, grit, open_game, open_saved, prompt, routes, totals, type_word, word,
+  altar, chosen, drag, grit, open_game, open_saved, prompt, routes, totals, type_word, word,
 }
 import ./rules/crossing { Move, replay }
 import ./rules/puzzle { BridgeName, build }
@@ -19,6 +19,17 @@ test "a hint gives two letters, and then the word, for whoever is chosen" {
   // Asking a third time tells the player nothing, so it isn't counted.
   tab.click("Hint")
   expect tab.texts(css(".tally .hints dd")) == ["2"]
+}
+
+test "a hint is for the same traveler after a reload, until the game changes" {
+  tab = open_game()
+  for key in ["3", "?"] { tab.press(key) }
+  tab.reload()
+  tab.press("?")
+  expect word(tab) == "WE" and chosen(tab) == "Wolf"
+  for key in ["?", "enter", "ctrl+z"] { tab.press(key) }
+  tab.reload()
+  expect chosen(tab) == "Bear"
 }
 
 test "a stranded traveler is pointed out, and a hint says how far to go back" {
