@@ -79,7 +79,7 @@ fn hint_goes_on(take play: Play, puzzle: Puzzle, atlas: Atlas) -> Bool {
 // What may come between two hints on the same words.
 pub type Interruption = escape | press(slab: Int) | reload | going_back_and_undoing
 
-// With the same traveler chosen, asking again gets the same word or the same way back.
+// Asking again gets the same word or the same way back.
 pub fn gives_the_same_hint(
   before: Play,
   puzzle: Puzzle,
@@ -100,7 +100,6 @@ pub fn gives_the_same_hint(
   }
 
   play.clear()
-  play.choose(first.draft()?.traveler else return false)
   play.hint(puzzle, atlas) and play.answer() == first.answer()
 }
 
