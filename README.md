@@ -62,7 +62,8 @@ letters and press **Walk**, or type it and press Enter. Chain words until one en
   names the words, one press does it, and one Undo reverses it, as one of the 20.
 - The same game always gets the same hint, after Escape, a press, a reload, or taking its offer and
   Undo. A game is its words, who's chosen, and what the hints remember: their last plan, and their
-  last 20 ways back. A hint on other words may change the plan, and a reload forgets who was chosen.
+  last 20 ways back. A hint on other words may change the plan. A reload chooses whoever a hint has
+  given letters for, until the game changes.
 - A hint never gives up the words at the start of a game that follow the last hint's plan or the
   built-in routes, even where calling one of those back would lose fewer. A plan includes your own
   words, as far as that hint kept them.
@@ -158,9 +159,9 @@ Where the brief is silent:
   with your words and gets everyone over. A hint's two letters start such a word. After you walk a
   hinted word, or go back as a hint offers, the next hint goes on from there. That holds if you type
   the word yourself too, since typing keeps to the hint's slabs.
-- **Asking again** gets the same word or the same way back, if the same traveler is chosen: after
-  clearing the word, pressing a slab, going back as offered and Undo, or starting from the same
-  words, plan and ways back, as a reload does. With more than that in between, it's only tested.
+- **Asking again** gets the same word or the same way back: after clearing the word, pressing a
+  slab, going back as offered and Undo, or starting from what a save holds, as a reload does. With
+  more than one of those in between, or with other hints, it's only tested.
 - **How far a hint sends you back.** If your game begins as the remembered plan or the built-in
   routes do, slab for slab and in order, a hint never takes or calls back that beginning. Any word
   after it may go, even one from those routes. The plan is still remembered after a word of your

@@ -61,6 +61,7 @@ fn resumed(puzzle: Puzzle, saved: SavedGame?) -> Play {
     played,
     plan: saved?.plan else [],
     offers: saved?.offers else [],
+    hinted: saved?.hinted,
     call_backs: saved?.call_backs else [],
   )
 }
@@ -73,6 +74,7 @@ fn to_save() -> SavedGame {
     is_complete: @crossing.is_complete(),
     plan: @current.plan,
     offers: @current.offers,
+    hinted: @current.hinted(),
     call_backs: @current.history.to_save(@crossing),
   }
 }

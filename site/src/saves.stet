@@ -5,6 +5,7 @@ import storage
 import ./rules/advice { Offer }
 import ./rules/crossing { Move, replay }
 import ./rules/history { SavedCallBack }
+import ./rules/party { Traveler }
 import ./rules/puzzle { BridgeName, build }
 
 const most_games = 100
@@ -19,6 +20,7 @@ pub data SavedGame {
   plan: List<Move> = [],
   call_backs: List<SavedCallBack> = [],
   offers: List<Offer> = [],
+  hinted: Traveler? = none,
 }
 
 SavedGame is Json

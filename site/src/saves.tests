@@ -44,6 +44,13 @@ test "two tabs on one bridge play the same game" {
   expect words(first) == "GRIT · ALTAR"
 }
 
+test "a word that's begun after a hint outlasts another tab's game on another bridge" {
+  (first, second) = (open_game(), open_tab("/?strait=reach&bridge=1"))
+  for key in ["3", "?", "escape", "c"] { first.press(key) }
+  second.press("?")
+  expect word(first) == "C"
+}
+
 test "a save is only followed as far as it keeps the rules" {
   tab = open_game()
   drag(tab, grit)

@@ -43,7 +43,7 @@ const most_letters = 10
 pub type Play {
   pub readonly crossing: Crossing,
   pub readonly notice: Notice? = none,
-  chosen: Traveler = :bear,
+  chosen: Traveler,
   path: List<Int> = [],
   // The rest of a typed word, from the first letter that couldn't be stepped on.
   pub readonly off_ice: List<Char> = [],
@@ -87,11 +87,16 @@ pub fn Play.new(
   crossing: Crossing,
   plan: [Move] = [],
   offers: [Offer] = [],
+  hinted: Traveler? = none,
   call_backs: [SavedCallBack] = [],
 ) -> Play {
-  claim result.crossing == crossing and result.plan == plan and result.offers == offers
+  history = History.from_save(call_backs, crossing)
+  Play { crossing, chosen: hinted else :bear, plan, offers, history }
+}
 
-  Play { crossing, plan, offers, history: History.from_save(call_backs, crossing) }
+// Whose letters a hint is showing. A reload chooses them again, so that it gets the same hint.
+pub fn Play.hinted(self) -> Traveler? {
+  if @notice is some(:hinted_start(_) | :hinted_word) { @draft()?.traveler } else { none }
 }
 
 // Whose turn it is. Unless the player says otherwise that's the heaviest, who needs the best ice.
