@@ -17,6 +17,10 @@ It's written in Stet, whose pages are experimental. It has only been tried in Ch
 **The word list's license hasn't been checked.** It comes from Vim's spelling list, so check that
 before publishing.
 
+**An open question for the owner:** should a drag that carries on from tapped, typed or hinted
+letters walk the word when it's let go? For now it does, since the player can see those letters and
+spelled on from them. The other choice is to walk only a word that's all from the one drag.
+
 ## How to play
 
 Choose a traveler, and spell a word from a gold-edged slab: drag through it and let go, tap its
@@ -27,7 +31,7 @@ letters and press **Walk**, or type it and press Enter. Chain words until one en
   drag returns to the word's last slab. Letting go while it's stopped walks nothing, and leaves the
   letters. Otherwise, going back one slab rubs out a letter, and a drag can cut a corner.
 - A drag can carry on a word that's already begun, and letting go then walks all of it. If anything
-  else changes the word or its traveler during a drag, that drag walks nothing.
+  else changes its slabs or its traveler during a drag, that drag walks nothing.
 - A typed letter that can't be stepped on, or an eighth, is marked as off the ice, and so are those
   after it. The word holds ten letters, and takes no more. Nothing can be walked while one is off
   the ice. Backspace rubs them out one by one, and → leaves them. Pressing a slab, choosing a

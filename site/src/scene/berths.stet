@@ -18,8 +18,10 @@ pub fn near_berth(layout: Layout, traveler: Traveler) -> Point {
   berth(layout, :near, Int(traveler))
 }
 
-// On an upright screen the far shore is shallow, and full-size heads would leave no room for trails.
-pub fn far_size(layout: Layout) -> F64 { if layout.is_upright { 0.72 } else { 1.0 } }
+// An upright screen's far shore is shallow, and full-size heads would leave no room for trails.
+pub fn far_size(layout: Layout) -> F64 {
+  if layout.is_upright { 0.72 } else { 1.0 }
+}
 
 // How far inland a trail runs along the far shore, between the last slabs and the travelers.
 pub fn shore_lane(layout: Layout, traveler: Traveler) -> F64 {

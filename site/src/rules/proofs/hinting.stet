@@ -95,7 +95,8 @@ pub fn gives_the_same_hint(
   match between {
     :escape => play.clear()
     :press(slab) => _ = play.press(slab)
-    :reload => play = Play(first.crossing, plan: first.plan, offers: first.offers, hinted: first.hinted())
+    :reload =>
+      play = Play(first.crossing, plan: first.plan, offers: first.offers, hinted: first.hinted())
     :going_back_and_undoing => if play.follow_hint_back() { _ = play.undo() }
   }
 
