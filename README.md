@@ -17,10 +17,6 @@ It's written in Stet, whose pages are experimental. It has only been tried in Ch
 **The word list's license hasn't been checked.** It comes from Vim's spelling list, so check that
 before publishing.
 
-**An open question for the owner:** should a drag that carries on from tapped, typed or hinted
-letters walk the word when it's let go? For now it does, since the player can see those letters and
-spelled on from them. The other choice is to walk only a word that's all from the one drag.
-
 ## How to play
 
 Choose a traveler, and spell a word from a gold-edged slab: drag through it and let go, tap its
@@ -227,6 +223,11 @@ looks for how many of the last words to take back, which is the "before" column.
 
 Searching harder takes up to about half a second on a desktop, and trying call backs up to about as
 long again. Only a hint that would take back two words or more tries them. No phone has been timed.
+
+## Known limits
+
+- Enter and Backspace do nothing while Shift is held.
+- Two tabs that save at the same instant can lose words, even on different bridges.
 
 ## The code
 
