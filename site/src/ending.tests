@@ -1,11 +1,11 @@
 import test_tabs { BrowserTab, TestColor, css, wait }
 import ./player {
-  altar, arm, call_back, color_at, drag, pick, first_bridge, first_puzzle, layout_of, open_game,
-  open_game_after, prompt, settle, swipe, top_of, type_word, walk_everyone_over,
+  altar, arm, call_back, color_at, drag, layout_of, open_game, open_game_after, pick, prompt,
+  settle, swipe, top_of, type_word, walk_everyone_over,
 }
 import ./rules/crossing { Crossing }
 import ./rules/party { Traveler }
-import ./rules/samples { move }
+import ./rules/samples { first_bridge, first_routes, move }
 import ./rules/way_back { go_back }
 import ./scene/berths { far_berth }
 import ./scene/motion { hops_of }
@@ -49,8 +49,8 @@ table trail_color(traveler: Traveler) -> (Int, Int, Int) {
 
 // Whether a trail is drawn boldly between the second and third slabs of a traveler's route.
 fn has_trail(tab: BrowserTab, traveler: Traveler) -> Bool {
-  hops = hops_of(first_puzzle.solution).filter(hop => hop.traveler == traveler)
-  points = trail_points(layout_of(tab), first_puzzle.solution, traveler, hops)
+  hops = hops_of(first_routes).filter(hop => hop.traveler == traveler)
+  points = trail_points(layout_of(tab), first_routes, traveler, hops)
   TestColor { r, g, b, .. } = color_at(tab, points[1].toward(points[2], 0.5))
   (r, g, b) == trail_color(traveler)
 }
@@ -182,10 +182,10 @@ test "in a window of any size, no other button takes the place of Undo as a game
 
 // Whether a word's trail is in its traveler's full color, between its last two slabs.
 fn stands_out(tab: BrowserTab, place: Int) -> Bool {
-  moves = first_puzzle.solution.moves
+  moves = first_routes.moves
   traveler = moves[place].traveler
-  hops = hops_of(first_puzzle.solution).filter(hop => hop.traveler == traveler)
-  points = trail_points(layout_of(tab), first_puzzle.solution, traveler, hops)
+  hops = hops_of(first_routes).filter(hop => hop.traveler == traveler)
+  points = trail_points(layout_of(tab), first_routes, traveler, hops)
   end = moves[..place + 1].filter(it => it.traveler == traveler).sum(it => Int(it.path.size))
   TestColor { r, g, b, .. } = color_at(tab, points[end - 1].toward(points[end], 0.5))
   (r, g, b) == trail_color(traveler)
@@ -195,7 +195,7 @@ fn marked_words(tab: BrowserTab, count: Int) -> List<Text> {
   List
     .filled_by(count, place => place)
     .filter(place => stands_out(tab, place))
-    .map(place => first_bridge.word(first_puzzle.solution.moves[place].path))
+    .map(place => first_bridge.word(first_routes.moves[place].path))
 }
 
 test "the question marks just the stretches of trail that will go, until it's answered" {
@@ -249,7 +249,7 @@ test "each trail ends at its own traveler, after Watch and after a call back too
   tab.set_frame_rate(4)
   (width, height) = each((1280, 800), (375, 667))
   tab.resize(width, height)
-  var crossing = copy first_puzzle.solution
+  var crossing = copy first_routes
   expect Traveler.all.all(it => ends_at_its_traveler(tab, crossing, it))
 
   call_back(tab, "Bear’s ALTAR")

@@ -1,8 +1,8 @@
 import test_tabs { BrowserTab, css, open_tab }
 import ./player {
-  altar, chosen, drag, grit, open_game, open_saved, prompt, routes, totals, type_word, word,
+  altar, chosen, drag, grit, open_game, open_played, prompt, routes, totals, type_word, word,
 }
-import ./rules/crossing { Move, replay }
+import ./rules/crossing { Move }
 import ./rules/puzzle { BridgeName, build }
 import ./rules/samples { move }
 
@@ -160,7 +160,7 @@ fn open_with_hare_stranded() -> BrowserTab {
     move(:fox, [27, 32, 38]),
   ]
 
-  tab = open_saved(sound_2, replay(build(sound_2).bridge(), moves), "/?strait=sound&bridge=2")
+  tab = open_played(sound_2, moves)
   tab.set_frame_rate(1)
   tab
 }
@@ -205,13 +205,6 @@ test "a hint's call back is in sight on a phone, and one Undo reverses it" {
 const sound_1225 = BridgeName { strait: :sound, number: 1225 }
 const jaws_1274 = BridgeName { strait: :jaws, number: 1274 }
 
-fn open_played(name: BridgeName, moves: [Move]) -> BrowserTab {
-  address = "/?strait={name.strait.name}&bridge={name.number}"
-  tab = open_saved(name, replay(build(name).bridge(), moves), address)
-  tab.set_frame_rate(1)
-  tab
-}
-
 const reindeer_and_bear: List<Move> = [
   move(:reindeer, [4, 9, 14, 13]),
   move(:reindeer, [17, 16, 20, 21, 24, 25, 26]),
@@ -228,6 +221,7 @@ const call_reindeer_back = "The hints can’t find a way from here. "
 test "a hint offers the same way back after Escape, a press, a reload, and taking it and Undo" {
   set_time_limit(120s)
   tab = open_played(sound_1225, reindeer_and_bear)
+  tab.set_frame_rate(1)
   tab.press("?")
   expect totals(tab) == (7, 254) and prompt(tab) == call_reindeer_back
   for interruption in 0..4 {
@@ -247,6 +241,7 @@ test "a hint offers the same way back after Escape, a press, a reload, and takin
 test "a way back is offered again once it's undone, even after other hints" {
   set_time_limit(120s)
   tab = open_played(sound_1225, reindeer_and_bear)
+  tab.set_frame_rate(1)
   tab.press("?")
   tab.click("Call Reindeer back")
   for key in ["?", "?", "enter", "?"] { tab.press(key) }
@@ -268,6 +263,7 @@ test "a hint doesn't offer a way back, and then go on from the same words" {
     move(:wolf, [0, 6, 11, 15, 18]),
   ])
 
+  tab.set_frame_rate(1)
   tab.press("?")
   first = (word(tab), prompt(tab))
   tab.press("escape")

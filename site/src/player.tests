@@ -15,15 +15,13 @@
 import json
 import test_tabs { BrowserTab, TestColor, css, open_blank_tab, open_tab, wait }
 import ./rules/bridge { Bridge }
-import ./rules/crossing { Crossing, replay }
+import ./rules/crossing { Move, replay }
 import ./rules/party { Traveler }
 import ./rules/puzzle { BridgeName, build }
+import ./rules/samples { first_bridge, first_routes, sound_1 }
 import ./saves { SavedGame }
 import ./scene/layout { Layout }
 import ./scene/point { Point }
-
-pub const first_puzzle = build(BridgeName { strait: :sound, number: 1 })
-pub const first_bridge: Bridge = first_puzzle.bridge()
 
 pub const grit: List<Int> = [0, 6, 12, 18]
 pub const altar: List<Int> = [21, 25, 28, 34, 39]
@@ -81,26 +79,36 @@ pub fn type_word(tab: BrowserTab, letters: Str) {
 
 // Follows the routes that the bridge was built from.
 pub fn walk_everyone_over(tab: BrowserTab) {
-  for move in first_puzzle.solution.moves {
+  for move in first_routes.moves {
     tab.click(css(".{move.traveler.name}"))
     drag(tab, move.path)
   }
 }
 
-// Opens a game that has had the first `count` words of those routes.
-pub fn open_game_after(count: Int, address: Str = "/?strait=sound&bridge=1") -> BrowserTab {
-  played = replay(first_bridge, first_puzzle.solution.moves[..count])
-  open_saved(BridgeName { strait: :sound, number: 1 }, played, address)
-}
+// The text that a browser has stored when it has these games, each of which is in JSON.
+pub fn stored_text(games: [Text]) -> Text { `{"games":[` + games.join(",") + "]}" }
 
-// Opens an address, in a browser that has this one game saved.
-pub fn open_saved(name: BridgeName, played: Crossing, address: Str) -> BrowserTab {
-  game = SavedGame { name, moves: played.moves, hints: 0, is_complete: played.is_complete() }
+// Opens an address, in a browser that has this text stored.
+pub fn open_stored(text: Str, address: Str = "/?strait=sound&bridge=1") -> BrowserTab {
   tab = open_blank_tab()
-  tab.store(:local, "melting-crossing", `{"games":[` + json.encode(game) + "]}")
+  tab.store(:local, "melting-crossing", text)
   tab.visit(address)
   tab.set_frame_rate(5)
   tab
+}
+
+// Opens a bridge's own address, or another, in a browser that has just these words on it saved.
+pub fn open_played(name: BridgeName, moves: [Move], address: Str? = none) -> BrowserTab {
+  played = replay(build(name).bridge(), moves)
+  expect played.moves == moves
+  game = SavedGame { name, moves, hints: 0, is_complete: played.is_complete() }
+  own_address = "/?strait={name.strait.name}&bridge={name.number}"
+  open_stored(stored_text([json.encode(game)]), address: address else own_address)
+}
+
+// Opens a game that has had the first `count` words of those routes.
+pub fn open_game_after(count: Int, address: Str? = none) -> BrowserTab {
+  open_played(sound_1, first_routes.moves[..count], address: address)
 }
 
 pub fn word(tab: BrowserTab) -> Text { tab.texts(css(".word span")).join("") }

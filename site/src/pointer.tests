@@ -1,15 +1,15 @@
 import random
 import test_tabs { BrowserTab, css, open_tab }
 import ./player {
-  altar, center_of, coastals, drag, first_bridge, grit, has_walked, look_of, open_game, point_at,
-  open_saved, prompt, routes, settle, swipe, tap, totals, word,
+  altar, center_of, coastals, drag, grit, has_walked, look_of, open_game, open_played, point_at,
+  prompt, routes, settle, swipe, tap, totals, word,
 }
 import ./rules/atlas { Atlas }
-import ./rules/crossing { Crossing, replay }
 import ./rules/dictionary
 import ./rules/party { Traveler }
 import ./rules/puzzle { BridgeName, build }
 import ./rules/bridge { Bridge }
+import ./rules/samples { first_bridge }
 
 with test_tabs
 
@@ -256,11 +256,6 @@ test "a drag walks nothing once a key has changed its word" {
 const jaws_8 = BridgeName { strait: :jaws, number: 8 }
 const jaws_8_routes = build(jaws_8).solution
 
-fn open_jaws_8(words: Int) -> BrowserTab {
-  played = replay(jaws_8_routes.bridge, jaws_8_routes.moves.first_items(words))
-  open_saved(jaws_8, played, "/?strait=jaws&bridge=8")
-}
-
 // Presses the first slab in a column that a screen reader would call this, such as "R 0".
 fn press_in_column(tab: BrowserTab, column: Int, name: Str) {
   bridge = jaws_8_routes.bridge
@@ -274,7 +269,7 @@ fn press_in_column(tab: BrowserTab, column: Int, name: Str) {
 }
 
 test "a slab that's sunk or too thin says so and who wore it, even if it's out of reach" {
-  tab = open_jaws_8(8)
+  tab = open_played(jaws_8, jaws_8_routes.moves[..8])
   (width, height) = each((375, 667), (1280, 800))
   tab.resize(width, height)
   (canvas, undo) = (tab.bounding_box(css("canvas")), tab.bounding_box("Undo"))
@@ -291,7 +286,7 @@ test "a slab that's sunk or too thin says so and who wore it, even if it's out o
 }
 
 test "a sunk slab says who wore it at the ending too" {
-  tab = open_jaws_8(99)
+  tab = open_played(jaws_8, jaws_8_routes.moves)
   press_in_column(tab, 3, "R 0")
   expect tab.is_visible("Everyone is across!")
   expect prompt(tab) == "That slab has sunk. Worn by Bear’s ERROR and Wolf’s STAIR."

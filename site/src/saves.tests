@@ -1,9 +1,11 @@
-import test_tabs { BrowserTab, css, open_blank_tab, open_tab, wait }
+import test_tabs { BrowserTab, css, open_tab, wait }
 import ./player {
-  altar, drag, first_bridge, grit, ice_left, look_of, open_game, prompt, totals, type_word, word,
+  altar, drag, grit, ice_left, look_of, open_game, open_stored, prompt, stored_text, totals,
+  type_word, word,
 }
 import ./rules/crossing { replay }
 import ./rules/puzzle { build }
+import ./rules/samples { first_bridge, sound_1 }
 import ./rules/strait { Strait }
 
 with test_tabs
@@ -154,7 +156,7 @@ fn save_of(number: Int) -> Text {
 test "the last hundred bridges are remembered, and the one before them is let go" {
   tab = open_game()
   games = List.filled_by(100, i => save_of(i + 1))
-  tab.store(:local, "melting-crossing", `{"games":[` + games.join(",") + "]}")
+  tab.store(:local, "melting-crossing", stored_text(games))
   drag(tab, grit)
   drag(tab, altar)
   saved = tab.stored(:local, "melting-crossing") else panic("the game was saved")
@@ -176,18 +178,6 @@ test "starting over is saved, and doesn't forget the hints" {
 
 fn finished(name: BridgeName) -> SavedGame {
   SavedGame { name, moves: build(name).solution.moves, hints: 0, is_complete: true }
-}
-
-const sound_1 = BridgeName { strait: :sound, number: 1 }
-
-fn stored_text(games: [Text]) -> Text { `{"games":[` + games.join(",") + "]}" }
-
-fn open_stored(text: Str, address: Str = "/?strait=sound&bridge=1") -> BrowserTab {
-  tab = open_blank_tab()
-  tab.store(:local, "melting-crossing", text)
-  tab.visit(address)
-  tab.set_frame_rate(1)
-  tab
 }
 
 const warning = "A saved game couldn’t be read."

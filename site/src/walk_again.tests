@@ -1,7 +1,7 @@
 import random
 import test_tabs { BrowserTab, css, wait }
 import ./player {
-  altar, call_back, chosen, coastals, drag, grit, open_game, open_game_after, open_saved, prompt,
+  altar, call_back, chosen, coastals, drag, grit, open_game, open_game_after, open_played, prompt,
   routes, swipe, totals,
 }
 import ./prompts { name_rewalk }
@@ -141,12 +141,7 @@ test "the old route is from the latest call back, and starting over forgets it" 
   expect totals(tab) == (1, 361) and offer(tab) == ""
 }
 
-fn open_jaws(moves: [Move]) -> BrowserTab {
-  name = BridgeName { strait: :jaws, number: 1 }
-  tab = open_saved(name, replay(build(name).bridge(), moves), "/?strait=jaws&bridge=1")
-  tab.set_frame_rate(1)
-  tab
-}
+const jaws_1 = BridgeName { strait: :jaws, number: 1 }
 
 test "the words that a hint took back can be walked again, by each traveler in turn" {
   set_time_limit(120s)
@@ -158,7 +153,8 @@ test "the words that a hint took back can be walked again, by each traveler in t
     move(:reindeer, [24, 30, 31]),
   ]
 
-  tab = open_jaws(moves)
+  tab = open_played(jaws_1, moves)
+  tab.set_frame_rate(1)
   tab.click("Hint")
   tab.click("Take back 5 words")
   expect totals(tab).1 == 331
@@ -267,7 +263,8 @@ const long_way: List<List<Int>> = [
 
 test "a long route is all named, and moves neither the slabs nor the buttons" {
   set_time_limit(120s)
-  tab = open_jaws(long_way.map(path => move(:hare, path)))
+  tab = open_played(jaws_1, long_way.map(path => move(:hare, path)))
+  tab.set_frame_rate(1)
   (width, height) = each((375, 667), (961, 700))
   tab.resize(width, height)
   walked = routes(tab)[0]

@@ -1,9 +1,6 @@
 import random
 import ./play { Play }
-import ./puzzle { BridgeName, build }
-import ./samples { after, coats, hot, move, stand }
-
-const finished = build(BridgeName { strait: :sound, number: 1 }).solution
+import ./samples { after, coats, first_bridge, first_routes, hot, move, stand }
 
 fn reloaded(play: Play) -> Play {
   Play(play.crossing, call_backs: play.history.to_save(play.crossing))
@@ -12,8 +9,9 @@ fn reloaded(play: Play) -> Play {
 // Walks the next built-in word of whoever's turn it is.
 fn walk_on(edit play: Play) {
   traveler = play.draft()?.traveler else return
-  next =
-    finished.moves.first_where(it => it.traveler == traveler and not play.crossing.moves.has(it))
+  next = first_routes.moves.first_where(
+    it => it.traveler == traveler and not play.crossing.moves.has(it)
+  )
   for slab in next?.path else [] { expect play.press(slab) }
   expect play.walk()
 }
@@ -22,7 +20,7 @@ fn walk_on(edit play: Play) {
 data Change { before: Crossing, is_call_back: Bool }
 
 test "Undo goes back through every change as far as 20 call backs, and then by words" (seed: Int) {
-  var play = Play(Crossing(finished.bridge)), rng = random.new(seed), changes = List<Change>()
+  var play = Play(Crossing(first_bridge)), rng = random.new(seed), changes = List<Change>()
   for step in 0..300 {
     before = copy play.crossing
     if step >= 170 or rng.chance(0.1) {
@@ -52,7 +50,7 @@ test "a save holds only the words that a call back lost, and the order that they
 }
 
 test "a damaged call back is forgotten with those before it, and the later ones stay" {
-  var play = Play(finished)
+  var play = Play(first_routes)
   for _ in 0..3 { play.go_back(:call_back(0)) }
   var saved = play.history.to_save(play.crossing)
   match each(0..6) {
@@ -68,7 +66,7 @@ test "a damaged call back is forgotten with those before it, and the later ones 
 }
 
 test "any saved call backs can be opened, saved again and undone" (saved: List<SavedCallBack>) {
-  var play = reloaded(Play(finished, call_backs: saved))
-  expect play.crossing == finished
+  var play = reloaded(Play(first_routes, call_backs: saved))
+  expect play.crossing == first_routes
   while play.can_undo() { expect play.undo() }
 }

@@ -1,14 +1,12 @@
 import random
-import ./puzzle { BridgeName, build }
-
-const first_puzzle = build(BridgeName { strait: :sound, number: 1 })
+import ./samples { first_bridge, first_puzzle, first_routes }
 
 fn word(play: Play) -> Text { play.crossing.bridge.word(play.path) }
 
 // Wolf has been told all of WEASEL.
 fn hinted() -> Play {
-  atlas = Atlas(first_puzzle.bridge())
-  var play = Play(Crossing(first_puzzle.bridge()))
+  atlas = Atlas(first_bridge)
+  var play = Play(Crossing(first_bridge))
   play.choose(:wolf)
   expect play.hint(first_puzzle, atlas) and play.notice == :hinted_start(6) and word(play) == "WE"
   expect play.hint(first_puzzle, atlas) and play.notice == :hinted_word and word(play) == "WEASEL"
@@ -30,15 +28,15 @@ test "a hinted word's promise is withdrawn once the word or its traveler changes
 }
 
 test "a hint finishes the word that the player has begun, and replaces any other" {
-  var play = Play(Crossing(first_puzzle.bridge()))
+  var play = Play(Crossing(first_bridge))
   play.choose(:wolf)
   (typed, shown) = each(("WEA", "WEASEL"), ("W", "WE"), ("CAR", "WE"))
   for letter in typed.chars { play.type_letter(letter) }
-  expect play.hint(first_puzzle, Atlas(first_puzzle.bridge())) and word(play) == shown
+  expect play.hint(first_puzzle, Atlas(first_bridge)) and word(play) == shown
 }
 
 test "whatever drops the letters that are off the ice then acts as if they hadn't been typed" {
-  var plain = Play(Crossing(first_puzzle.bridge()))
+  var plain = Play(Crossing(first_bridge))
   if each(false, true) {
     for letter in "GRIT".chars { plain.type_letter(letter) }
     expect plain.walk()
@@ -64,29 +62,28 @@ fn drop_by(edit play: Play, way: Int) {
     3 => play.choose(:bear)
     4 => play.clear()
     5 => _ = play.undo()
-    else => _ = play.hint(first_puzzle, Atlas(first_puzzle.bridge()))
+    else => _ = play.hint(first_puzzle, Atlas(first_bridge))
   }
 }
 
 test "a saved plan that's been damaged is passed over" (plan: List<Move>) {
-  var play = Play(Crossing(first_puzzle.bridge()), plan: plan)
+  var play = Play(Crossing(first_bridge), plan: plan)
   play.choose(:wolf)
-  expect play.hint(first_puzzle, Atlas(first_puzzle.bridge())) and word(play) == "WE"
+  expect play.hint(first_puzzle, Atlas(first_bridge)) and word(play) == "WE"
 }
 
 test "a saved way back that's been damaged is passed over" (way: WayBack, plan: List<Move>) {
-  played = replay(first_puzzle.bridge(), first_puzzle.solution.moves[..2])
+  played = replay(first_bridge, first_routes.moves[..2])
   offer = Offer { moves: played.moves, way }
-  var play =
-    Play(played, plan: each<List<Move>>(plan, first_puzzle.solution.moves), offers: [offer])
-  expect play.hint(first_puzzle, Atlas(first_puzzle.bridge())) and word(play) == "CA"
+  var play = Play(played, plan: each<List<Move>>(plan, first_routes.moves), offers: [offer])
+  expect play.hint(first_puzzle, Atlas(first_bridge)) and word(play) == "CA"
 }
 
 // The typist means to follow the built-in routes, and makes slips and corrections on the way.
 test "a typed word is walked just when the letters that are left spell an allowed one" (seed: Int) {
-  var play = Play(Crossing(first_puzzle.bridge())), rng = random.new(seed), typed = ""
-  for move in first_puzzle.solution.moves {
-    meant = first_puzzle.bridge().word(move.path)
+  var play = Play(Crossing(first_bridge)), rng = random.new(seed), typed = ""
+  for move in first_routes.moves {
+    meant = first_bridge.word(move.path)
     play.choose(move.traveler)
     while typed != meant {
       if rng.chance(0.15) {
@@ -123,7 +120,7 @@ test "a typed word is walked just when the letters that are left spell an allowe
 
 test "a traveler who's called back to the shore is chosen, unless someone is on the ice" {
   (count, turn) = each((7, Traveler.fox), (8, Traveler.wolf), (12, Traveler.fox))
-  var play = Play(replay(first_puzzle.bridge(), first_puzzle.solution.moves[..count]))
+  var play = Play(replay(first_bridge, first_routes.moves[..count]))
   play.choose(:hare)
   for letter in "VEZ".chars { play.type_letter(letter) }
   play.go_back(:call_back(3))

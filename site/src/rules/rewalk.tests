@@ -2,11 +2,9 @@ import random
 import ./atlas { Atlas }
 import ./draft { next_slabs }
 import ./play { Play }
-import ./puzzle { BridgeName, build }
-import ./samples { after, coats, cot, end, hot, move, stand }
-
-const first_puzzle = build(BridgeName { strait: :sound, number: 1 })
-const finished = first_puzzle.solution
+import ./samples {
+  after, coats, cot, end, first_bridge, first_puzzle, first_routes, hot, move, stand,
+}
 
 const hot_end: List<Move> = [move(:fox, hot), move(:fox, end)]
 
@@ -47,26 +45,26 @@ fn walk_path(edit play: Play, path: [Int]) {
 }
 
 test "an old route is forgotten with its call back, when that's the oldest of 20" {
-  var play = Play(finished)
+  var play = Play(first_routes)
   play.go_back(:call_back(0))
   for count in 1..=20 {
     play.go_back(:call_back(6))
     expect play.draft()?.traveler == :hare
-    walk_path(edit play, finished.moves[9].path)
+    walk_path(edit play, first_routes.moves[9].path)
     expect play.walk_again()
-    expect play.rewalk()?.words == (if count < 20 { finished.moves[..3] } else { none })
+    expect play.rewalk()?.words == (if count < 20 { first_routes.moves[..3] } else { none })
   }
 }
 
 test "the offer is hidden by a letter or a hint, and not by any other notice" {
-  var play = Play(finished)
+  var play = Play(first_routes)
   for _ in 0..2 { play.go_back(:call_back(0)) }
   play.choose(:reindeer)
   way = each(0..5)
   match way {
     0 => play.type_letter('C')
     1 => play.type_letter('Z')
-    2 => expect play.hint(first_puzzle, Atlas(finished.bridge))
+    2 => expect play.hint(first_puzzle, Atlas(first_bridge))
     3 => expect not play.press(42)
     else => play.choose(:bear)
   }
@@ -76,7 +74,7 @@ test "the offer is hidden by a letter or a hint, and not by any other notice" {
   if way < 3 { expect play == before } else { expect play.notice is none }
 }
 
-// The model keeps the whole game from both sides of each change, and follows the ticket's words.
+// The model keeps the whole game from both sides of each change, and follows README.md.
 data Change { before: Crossing, after: Crossing, is_call_back: Bool }
 
 fn modeled_offer(changes: [Change], now: Crossing, traveler: Traveler) -> List<Move> {
@@ -117,7 +115,7 @@ fn walk_any_word(edit play: Play, edit rng: random.Rng) -> Bool {
 test "the offer is what the model says, through any words, call backs, Undos and reloads" (
   seed: Int,
 ) {
-  var play = Play(finished), rng = random.new(seed), changes = List<Change>()
+  var play = Play(first_routes), rng = random.new(seed), changes = List<Change>()
   for _ in 0..120 {
     play.choose(Traveler.all[rng.below(5)])
     before = copy play.crossing

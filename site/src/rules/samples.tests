@@ -1,9 +1,19 @@
-// A bridge that's small enough to work out by hand, for the tests of the rules.
+// The two bridges that most tests play on: the game's first, and one that's small enough to work
+// out by hand.
 import codec
 import sha256
 import ./bridge { Bridge, Cell, Slab }
 import ./crossing { Crossing, Move, replay }
 import ./party { Traveler }
+import ./puzzle { BridgeName, build }
+
+// player.tests has a map of this bridge.
+pub const sound_1 = BridgeName { strait: :sound, number: 1 }
+pub const first_puzzle = build(sound_1)
+pub const first_bridge: Bridge = first_puzzle.bridge()
+
+// The finished crossing that it was built from.
+pub const first_routes: Crossing = first_puzzle.solution
 
 // Each slab is shown as its number, its letter and its thickness.
 //

@@ -1,9 +1,7 @@
 import ./party { Traveler }
 import ./puzzle { BridgeName, build }
-import ./samples { after, coats, end, hot, move, stand }
+import ./samples { after, coats, end, first_bridge, first_routes, hot, move, stand }
 import ./strait { Strait }
-
-const finished = build(BridgeName { strait: :sound, number: 1 }).solution
 
 fn words(crossing: Crossing, moves: [Move]) -> Text {
   moves.map(move => crossing.bridge.word(move.path)).join(" ")
@@ -15,14 +13,14 @@ fn before(crossing: Crossing, word: Str) -> WayBack {
 }
 
 test "a traveler with words left is on the ice where they end, as the last to set out" {
-  left = go_back(finished, before(finished, "ALTAR"))
-  expect words(finished, words_lost(finished, before(finished, "ALTAR"))) == "ALTAR"
+  left = go_back(first_routes, before(first_routes, "ALTAR"))
+  expect words(first_routes, words_lost(first_routes, before(first_routes, "ALTAR"))) == "ALTAR"
   expect words(left, left.moves) == "COASTAL FLAT CAT CARAVAN GEAR WEASEL NEST VESSEL FOLD ARM GRIT"
   expect left.walker()?.slab == 18 and left.ice.sum() == 240
 }
 
 test "whoever is on the ice stays there, unless the traveler who's called back is on it too" {
-  played = replay(finished.bridge, finished.moves[..8])
+  played = replay(first_bridge, first_routes.moves[..8])
   (word, lost, walker, ice) =
     each(("GRIT", "GRIT ALTAR", Traveler.wolf, 285), ("ALTAR", "ALTAR WEASEL", Traveler.bear, 283))
 

@@ -1,22 +1,19 @@
 import test_tabs { BrowserTab, TestColor, css, wait }
-import ../player { open_saved }
+import ../player { layout_of, open_played }
 import ../rules/crossing { Crossing }
 import ../rules/puzzle { BridgeName, build }
 import ../rules/strait { Strait }
 
 with test_tabs
 
-// A page that shows a bridge after its built-in routes, with the snow standing still.
+// A page that shows a finished crossing, with the snow standing still.
 data Ending { tab: BrowserTab, crossing: Crossing, layout: Layout }
 
-fn open_ending(name: BridgeName, width: Int, height: Int) -> Ending {
-  crossing = build(name).solution
-  tab = open_saved(name, crossing, "/?strait={name.strait.name}&bridge={name.number}")
+fn Ending.new(tab: BrowserTab, crossing: Crossing, width: Int, height: Int) -> Ending {
   tab.set_reduced_motion(true)
   tab.resize(width, height)
   wait(250ms)
-  box = tab.bounding_box(css("canvas"))
-  Ending { tab, crossing, layout: Layout(crossing.bridge, box.width, box.height) }
+  Ending { tab, crossing, layout: layout_of(tab, bridge: crossing.bridge) }
 }
 
 fn Ending.sunk(self) -> List<Int> {
@@ -48,7 +45,9 @@ fn Ending.is_readable(self, slab: Int) -> Bool {
 test "at the end each sunk slab's letter can be read, and it has no ice and no thickness" {
   set_time_limit(120s)
   (width, height) = each((1280, 800), (375, 667))
-  ending = open_ending(BridgeName { strait: :jaws, number: 8 }, width, height)
+  name = BridgeName { strait: :jaws, number: 8 }
+  crossing = build(name).solution
+  ending = Ending(open_played(name, crossing.moves), crossing, width, height)
   expect ending.sunk().size == 12
   expect ending.sunk().filter(slab => not ending.is_readable(slab)) == []
   expect ending.sunk().filter(slab => ending.row(slab, -0.41).any(is_pale)) == []
@@ -58,7 +57,9 @@ test "sunk letters can be read in each strait, in a small window, and with a tra
   set_time_limit(120s)
   (strait, number, width, height) =
     each((Strait.sound, 5, 700, 360), (Strait.reach, 2, 320, 568), (Strait.jaws, 3, 390, 800))
-  ending = open_ending(BridgeName { strait, number }, width, height)
+  name = BridgeName { strait, number }
+  crossing = build(name).solution
+  ending = Ending(open_played(name, crossing.moves), crossing, width, height)
   expect not ending.sunk().is_empty()
   expect ending.sunk().filter(slab => not ending.is_readable(slab)) == []
   ending.tab.focus(css(".bear"))
