@@ -1,5 +1,5 @@
 import test_tabs { css }
-import ./player { color_at, drag, grit, layout_of, look_of, open_game, prompt, settle }
+import ./player { color_at, drag, grit, layout_of, look_of, open_game, prompt, routes, settle }
 
 with test_tabs
 
@@ -46,7 +46,7 @@ test "on a phone the bridge runs down the screen, and the word's buttons stay in
   tab.resize(360, 660)
   before = tab.bounding_box(css("canvas"))
   drag(tab, grit)
-  expect layout_of(tab).is_upright and tab.texts(css(".bear .words")) == ["GRIT"]
+  expect layout_of(tab).is_upright and routes(tab).bear == "GRIT"
   expect tab.bounding_box(css("canvas")) == before and not tab.overflows_horizontally(css("html"))
   walk = tab.bounding_box("Walk")
   expect walk.y + walk.height <= 660.0

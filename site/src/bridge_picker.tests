@@ -1,6 +1,9 @@
 import random
 import test_tabs { BrowserTab, css, open_blank_tab, open_tab, wait }
-import ./player { altar, arm, drag, grit, ice_left, open_game, open_game_after, type_word, word }
+import ./player {
+  altar, arm, drag, grit, open_game, open_game_after, press_keys, tally, type_word, word,
+}
+import ./rules/score { Score }
 import ./rules/strait { Strait }
 
 with test_tabs
@@ -85,7 +88,7 @@ test "a bridge can be started over, and keys don't spell behind the dialog" {
   expect word(tab) == ""
   tab.click("Start this bridge over")
   tab.click("Start over")
-  expect tab.texts(css(".tally dd"))[..2] == ["0 par 12", "381 of 381"]
+  expect tally(tab) is Score { words: 0, par: 12, ice_left: 381, ice_at_first: 381, .. }
 }
 
 test "starting over asks first, and says how many words will be lost" {
@@ -99,7 +102,8 @@ test "starting over asks first, and says how many words will be lost" {
   tab.click("Bridges")
   tab.click("Start this bridge over")
   tab.click("Start over")
-  expect tab.texts(css(".words")).join("") == "" and ice_left(tab) == "381 of 381"
+  expect tab.texts(css(".words")).join("") == ""
+    and tally(tab) is Score { ice_left: 381, ice_at_first: 381, .. }
   expect tab.count(css("dialog")) == 0
 }
 
@@ -132,12 +136,11 @@ test "the question goes if another tab changes the game, since its count would b
   first.click("Start this bridge over")
   expect first.is_visible("Start over")
   drag(second, altar)
-  expect not first.is_visible("Start over") and ice_left(first) == "336 of 381"
+  expect not first.is_visible("Start over")
+    and tally(first) is Score { ice_left: 336, ice_at_first: 381, .. }
 }
 
-fn walk_a_hinted_word(tab: BrowserTab) {
-  for key in ["?", "?", "enter"] { tab.press(key) }
-}
+fn walk_a_hinted_word(tab: BrowserTab) { press_keys(tab, "? ? enter") }
 
 test "Back returns to a game that was played at the bare address, even after a reload" {
   tab = open_tab("/")
@@ -211,12 +214,12 @@ test "after any change to a game a reload shows the same bridge, wherever the pl
     }
   }
 
-  totals = tab.texts(css(".tally dd"))
+  before = tally(tab)
   other = open_tab("/?strait=jaws&bridge=5")
   other.set_frame_rate(1)
   walk_a_hinted_word(other)
   tab.reload()
-  expect bridge_name(tab) == "Still Sound, bridge 1" and tab.texts(css(".tally dd")) == totals
+  expect bridge_name(tab) == "Still Sound, bridge 1" and tally(tab) == before
   tab.visit("/")
   expect bridge_name(tab) == "The Jaws, bridge 5"
 }

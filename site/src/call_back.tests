@@ -1,26 +1,11 @@
 import test_tabs { BoundingBox, BrowserTab, css, wait }
 import ./player {
-  agree, altar, call_back, center_of, chosen, drag, grit, layout_of, open_game, open_game_after,
-  pick, question, routes, swipe, totals, type_word, word,
+  Cards, Input, agree, all_across, altar, call_back, center_of, chosen, drag, grit, layout_of,
+  open_game, open_game_after, pick, pick_altar, press_keys, question, routes, swipe, tally, totals,
+  type_word, use, whereabouts, word,
 }
 
 with test_tabs
-
-type Input = mouse | keys | touch
-
-fn pick_altar(tab: BrowserTab, input: Input) {
-  match input {
-    :mouse => pick(tab, "Bear’s ALTAR")
-    :keys => for key in [
-      "-", "tab", "right", "right", "right", "down", "down", "down", "up", "enter",
-    ] {
-      tab.press(key)
-    }
-    :touch => for button in ["Call back", "Bear’s ALTAR"] { tab.tap(button) }
-  }
-}
-
-fn whereabouts(tab: BrowserTab) -> List<Text> { tab.texts(css(".whereabouts")) }
 
 test "one word of a finished game can be called back and walked again, by mouse, keys or touch" {
   set_time_limit(120s)
@@ -34,17 +19,12 @@ test "one word of a finished game can be called back and walked again, by mouse,
   expect tab.screen() == ending and tab.stored(:local, "melting-crossing") == saved
 
   pick_altar(tab, input)
-  match input {
-    :mouse => agree(tab)
-    :keys => for key in ["tab", "enter"] { tab.press(key) }
-    :touch => tab.tap("Call Bear back")
-  }
-
-  expect whereabouts(tab) == ["Across", "Across", "Across", "Across", "On the ice"]
-  expect routes(tab)[4] == "GRIT" and totals(tab) == (11, 240)
+  use(tab, input, "Call Bear back", "tab enter")
+  expect whereabouts(tab) == Cards { ..all_across, bear: "On the ice" }
+  expect routes(tab).bear == "GRIT" and totals(tab) == (11, 240)
   match input {
     :mouse => drag(tab, altar)
-    :keys => for key in ["a", "l", "t", "a", "r", "enter"] { tab.press(key) }
+    :keys => press_keys(tab, "a l t a r enter")
     :touch => swipe(tab, altar)
   }
 
@@ -58,39 +38,41 @@ test "Undo goes back through words and call backs in turn, after a reload too" {
   tab = open_game_after(12)
   finished = tab.screen()
   call_back(tab, "Bear’s GRIT")
-  expect whereabouts(tab)[4] == "Waiting" and chosen(tab) == "Bear" and totals(tab) == (10, 260)
+  expect whereabouts(tab).bear == "Waiting" and chosen(tab) == "Bear" and totals(tab) == (10, 260)
   pick(tab, "Hare’s VESSEL")
   expect question(tab) == "You’ll lose Hare’s VESSEL, FOLD and ARM."
   agree(tab)
-  expect whereabouts(tab)[0] == "Waiting" and chosen(tab) == "Hare" and totals(tab) == (7, 273)
+  expect whereabouts(tab).hare == "Waiting" and chosen(tab) == "Hare" and totals(tab) == (7, 273)
   drag(tab, grit)
-  expect routes(tab)[0] == "GRIT" and totals(tab) == (8, 269)
+  expect routes(tab).hare == "GRIT" and totals(tab) == (8, 269)
 
   tab.reload()
   for ice in [273, 260, 215] {
     tab.click("Undo")
-    expect totals(tab).1 == ice
+    expect tally(tab).ice_left == ice
   }
 
   expect tab.screen() == finished
   tab.click("Undo")
-  expect totals(tab) == (11, 218) and routes(tab)[0] == "VESSEL · FOLD"
+  expect totals(tab) == (11, 218) and routes(tab).hare == "VESSEL · FOLD"
 }
 
 test "whoever is on the ice keeps the turn, unless someone is called back onto it" {
   tab = open_game_after(8)
   call_back(tab, "Bear’s GRIT")
-  expect whereabouts(tab) == ["Waiting", "Across", "On the ice", "Across", "Waiting"]
-  expect routes(tab)[2] == "WEASEL" and chosen(tab) == "Wolf" and totals(tab) == (6, 285)
+  expect whereabouts(tab)
+    == Cards { ..all_across, hare: "Waiting", wolf: "On the ice", bear: "Waiting" }
+  expect routes(tab).wolf == "WEASEL" and chosen(tab) == "Wolf" and totals(tab) == (6, 285)
   tab.click("Undo")
   pick(tab, "Bear’s ALTAR")
   expect question(tab)
     == "You’ll lose Bear’s ALTAR and Wolf’s WEASEL. They cross one at a time, so Wolf returns to the near shore."
   agree(tab)
-  expect whereabouts(tab) == ["Waiting", "Across", "Waiting", "Across", "On the ice"]
-  expect routes(tab)[4] == "GRIT" and chosen(tab) == "Bear" and totals(tab) == (6, 283)
+  expect whereabouts(tab)
+    == Cards { ..all_across, hare: "Waiting", wolf: "Waiting", bear: "On the ice" }
+  expect routes(tab).bear == "GRIT" and chosen(tab) == "Bear" and totals(tab) == (6, 283)
   tab.click("Undo")
-  expect whereabouts(tab)[2] == "On the ice" and chosen(tab) == "Wolf" and totals(tab) == (8, 240)
+  expect whereabouts(tab).wolf == "On the ice" and chosen(tab) == "Wolf" and totals(tab) == (8, 240)
 }
 
 test "a call back that left no words can be undone, until the bridge is started over" {
@@ -104,8 +86,8 @@ test "a call back that left no words can be undone, until the bridge is started 
   tab.click("Hint")
   tab.reload()
   tab.click("Undo")
-  expect routes(tab)[4] == "GRIT · ALTAR" and whereabouts(tab)[4] == "Across"
-  expect totals(tab) == (2, 336) and tab.texts(css(".hints dd")) == ["1"]
+  expect routes(tab).bear == "GRIT · ALTAR" and whereabouts(tab).bear == "Across"
+  expect totals(tab) == (2, 336) and tally(tab).hints == 1
 
   (picked, warning) = each(
     ("Bear’s ALTAR", "1 word will be lost."),
@@ -135,7 +117,8 @@ test "the last 20 call backs can be undone, and past those Undo takes back words
   tab.reload()
   for press in 1..=42 {
     tab.press("ctrl+z")
-    expect totals(tab).1 == (if press == 42 { 381 } else if press % 2 == 1 { 361 } else { 336 })
+    expect tally(tab).ice_left
+      == (if press == 42 { 381 } else if press % 2 == 1 { 361 } else { 336 })
   }
 
   expect tab.is_disabled("Undo")
@@ -149,10 +132,10 @@ test "declining keeps the word that's being spelled, and agreeing clears it" {
   pick(tab, "Fox’s GEAR")
   tab.click("Cancel")
   tab.press("enter")
-  expect routes(tab)[2] == "WEASEL · NEST"
+  expect routes(tab).wolf == "WEASEL · NEST"
   type_word(tab, "vez")
   call_back(tab, "Fox’s CARAVAN")
-  expect word(tab) == "" and tab.texts(css(".hints dd")) == ["0"]
+  expect word(tab) == "" and tally(tab).hints == 0
 }
 
 test "the question goes if another tab changes the game, and either tab can undo a call back" {
@@ -204,7 +187,7 @@ test "a double click or tap isn't a yes, and doesn't press what's under the ques
   press_twice(tab, "Hare’s FOLD", yes, is_touch)
   expect question(tab) == "You’ll lose Hare’s FOLD." and totals(tab) == (11, 218)
   press_twice(tab, "Call Hare back", walk, is_touch)
-  expect totals(tab) == (10, 222) and tab.texts(css(".hints dd")) == ["0"]
+  expect totals(tab) == (10, 222) and tally(tab).hints == 0
 }
 
 test "the buttons fit a phone, and the question leaves the whole bridge in sight" {

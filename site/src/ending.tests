@@ -1,7 +1,7 @@
 import test_tabs { BrowserTab, TestColor, css, wait }
 import ./player {
   altar, arm, call_back, color_at, drag, layout_of, open_game, open_game_after, pick, prompt,
-  settle, swipe, top_of, type_word, walk_everyone_over,
+  routes, settle, swipe, tally, top_of, type_word, walk_everyone_over,
 }
 import ./rules/crossing { Crossing }
 import ./rules/party { Traveler }
@@ -159,7 +159,7 @@ test "pressing twice where the ending has Undo takes back two words, and no hint
     wait(1s)
   }
 
-  expect tab.texts(css(".hints dd")) == ["0"] and tab.texts(css(".hare .words")) == ["VESSEL"]
+  expect tally(tab).hints == 0 and routes(tab).hare == "VESSEL"
 }
 
 // It's the one button that people press again and again without looking.

@@ -1,10 +1,12 @@
 import test_tabs { BrowserTab, css, open_tab }
 import ./player {
-  altar, chosen, drag, grit, open_game, open_played, prompt, routes, totals, type_word, word,
+  altar, chosen, drag, grit, open_game, open_played, press_keys, prompt, routes, tally, totals,
+  type_word, whereabouts, word,
 }
 import ./rules/crossing { Move }
 import ./rules/puzzle { BridgeName, build }
 import ./rules/samples { move }
+import ./rules/score { Score }
 
 with test_tabs
 
@@ -18,16 +20,16 @@ test "a hint gives two letters, and then the word, for whoever is chosen" {
 
   // Asking a third time tells the player nothing, so it isn't counted.
   tab.click("Hint")
-  expect tab.texts(css(".tally .hints dd")) == ["2"]
+  expect tally(tab).hints == 2
 }
 
 test "a hint is for the same traveler after a reload, until the game changes" {
   tab = open_game()
-  for key in ["3", "?"] { tab.press(key) }
+  press_keys(tab, "3 ?")
   tab.reload()
   tab.press("?")
   expect word(tab) == "WE" and chosen(tab) == "Wolf"
-  for key in ["?", "enter", "ctrl+z"] { tab.press(key) }
+  press_keys(tab, "? enter ctrl+z")
   tab.reload()
   expect chosen(tab) == "Bear"
 }
@@ -43,7 +45,7 @@ test "a stranded traveler is pointed out, and a hint says how far to go back" {
   drag(tab, [2, 8, 13, 18])
   drag(tab, [21, 25, 22])
   drag(tab, [18, 21, 24])
-  expect tab.texts(css(".reindeer .whereabouts")) == ["Stranded"]
+  expect whereabouts(tab).reindeer == "Stranded"
   expect prompt(tab)
     == "No chain of words is left that gets Reindeer across. Undo, call someone back, or take a hint."
 
@@ -53,13 +55,13 @@ test "a stranded traveler is pointed out, and a hint says how far to go back" {
   expect prompt(tab)
     == "The hints can’t find a way from here. Going back loses Wolf’s TAN and GET. Take back 2 words"
   tab.click("Take back 2 words")
-  expect tab.texts(css(".wolf .words")) == ["WEST · ALE"] and not tab.is_visible("Stranded")
+  expect routes(tab).wolf == "WEST · ALE" and not tab.is_visible("Stranded")
 
   // It's one change, like a call back.
   tab.reload()
   tab.click("Undo")
-  expect tab.texts(css(".wolf .words")) == ["WEST · ALE · TAN · GET"]
-  expect tab.texts(css(".hints dd")) == ["1"]
+  expect routes(tab).wolf == "WEST · ALE · TAN · GET"
+  expect tally(tab).hints == 1
 }
 
 test "following the hints from a word of one's own gets everyone over" {
@@ -81,8 +83,8 @@ test "following the hints from a word of one's own gets everyone over" {
 test "a player who has followed a hint isn't sent back after a reload" {
   tab = open_tab("/?strait=jaws&bridge=12")
   tab.set_frame_rate(1)
-  for key in ["1", "p", "a", "r", "enter", "?", "?", "enter"] { tab.press(key) }
-  expect tab.texts(css(".hare .words")) == ["PAR · ACE"]
+  press_keys(tab, "1 p a r enter ? ? enter")
+  expect routes(tab).hare == "PAR · ACE"
   tab.reload()
   tab.double_click("Hint")
   expect prompt(tab) == "Everyone can still get across if you walk this." and word(tab) == "DEAL"
@@ -92,12 +94,12 @@ test "the plan is remembered after a word of the player's own, and its Undo" {
   set_time_limit(120s)
   tab = open_tab("/?strait=jaws&bridge=12")
   tab.set_frame_rate(1)
-  for key in ["1", "p", "a", "r", "enter", "?", "?", "enter"] { tab.press(key) }
+  press_keys(tab, "1 p a r enter ? ? enter")
   drag(tab, [11, 7, 6], bridge: build(BridgeName { strait: :jaws, number: 12 }).bridge())
-  expect routes(tab)[0] == "PAR · ACE · FUR"
+  expect routes(tab).hare == "PAR · ACE · FUR"
   if each(false, true) { tab.reload() }
-  for key in ["ctrl+z", "?", "?"] { tab.press(key) }
-  expect routes(tab)[0] == "PAR · ACE" and word(tab) == "DEAL"
+  press_keys(tab, "ctrl+z ? ?")
+  expect routes(tab).hare == "PAR · ACE" and word(tab) == "DEAL"
 }
 
 // FALL can be spelled on two paths from the hinted FA, and the hints only have a way on from one.
@@ -106,8 +108,8 @@ test "a player who types the rest of a hinted word isn't sent back" {
   tab.set_frame_rate(1)
   tab.press("?")
   expect word(tab) == "FA"
-  for key in ["l", "l", "enter", "?", "?"] { tab.press(key) }
-  expect tab.texts(css(".bear .words")) == ["FALL"]
+  press_keys(tab, "l l enter ? ?")
+  expect routes(tab).bear == "FALL"
   expect prompt(tab) == "Everyone can still get across if you walk this."
 }
 
@@ -127,10 +129,10 @@ test "a hint takes back no words where the way on is hard to find" {
   }
 
   walked = typed.upper_ascii().replace(" ", " · ")
-  expect tab.texts(css(".bear .words")) == [walked]
+  expect routes(tab).bear == walked
   tab.press("?")
   expect prompt(tab).starts_with("Try a word") and word(tab).size == 2
-  expect tab.texts(css("[aria-pressed=true] .name")) == ["Bear"]
+  expect chosen(tab) == "Bear"
   while not tab.is_visible("Everyone is across!") {
     tab.press("?")
     tab.press("?")
@@ -168,13 +170,13 @@ fn open_with_hare_stranded() -> BrowserTab {
 test "a hint calls one traveler back where that loses fewer words, and goes on from there" {
   set_time_limit(120s)
   tab = open_with_hare_stranded()
-  expect tab.texts(css(".hare .whereabouts")) == ["Stranded"]
-  expect tab.texts(css(".tally dd"))[1..3] == ["229 of 411", "5"]
+  expect whereabouts(tab).hare == "Stranded"
+  expect tally(tab) is Score { ice_left: 229, ice_at_first: 411, slabs_sunk: 5, .. }
   tab.click("Hint")
   expect prompt(tab)
     == "The hints can’t find a way from here. Going back loses Reindeer’s ESTATE. Call Reindeer back"
   tab.click("Call Reindeer back")
-  expect totals(tab) == (11, 253) and tab.texts(css(".tally dd"))[2..] == ["3", "1"]
+  expect totals(tab) == (11, 253) and tally(tab) is Score { slabs_sunk: 3, hints: 1, .. }
   expect not tab.is_visible("Stranded")
 
   tab.reload()
@@ -186,7 +188,9 @@ test "a hint calls one traveler back where that loses fewer words, and goes on f
     tab.press("enter")
   }
 
-  expect [1, 2, 4].all(i => routes(tab)[i] == kept[i]) and routes(tab)[3].starts_with("PASTA · ")
+  finished = routes(tab)
+  expect (finished.fox, finished.wolf, finished.bear) == (kept.fox, kept.wolf, kept.bear)
+  expect finished.reindeer.starts_with("PASTA · ")
 }
 
 test "a hint's call back is in sight on a phone, and one Undo reverses it" {
@@ -197,7 +201,7 @@ test "a hint's call back is in sight on a phone, and one Undo reverses it" {
   offer = tab.bounding_box("Call Reindeer back")
   expect offer.y + offer.height <= undo.y and tab.bounding_box("Undo") == undo
   tab.tap("Call Reindeer back")
-  expect routes(tab)[3] == "PASTA"
+  expect routes(tab).reindeer == "PASTA"
   tab.tap("Undo")
   expect routes(tab) == before and totals(tab) == (12, 229)
 }
@@ -244,10 +248,10 @@ test "a way back is offered again once it's undone, even after other hints" {
   tab.set_frame_rate(1)
   tab.press("?")
   tab.click("Call Reindeer back")
-  for key in ["?", "?", "enter", "?"] { tab.press(key) }
-  expect totals(tab).0 == 5 and word(tab).size == 2
+  press_keys(tab, "? ? enter ?")
+  expect tally(tab).words == 5 and word(tab).size == 2
   tab.reload()
-  for key in ["ctrl+z", "ctrl+z", "?"] { tab.press(key) }
+  press_keys(tab, "ctrl+z ctrl+z ?")
   expect prompt(tab) == call_reindeer_back
 }
 
@@ -268,5 +272,5 @@ test "a hint doesn't offer a way back, and then go on from the same words" {
   first = (word(tab), prompt(tab))
   tab.press("escape")
   tab.press("?")
-  expect totals(tab).0 == 7 and (word(tab), prompt(tab)) == first
+  expect tally(tab).words == 7 and (word(tab), prompt(tab)) == first
 }

@@ -1,7 +1,9 @@
 import test_tabs { css }
 import ./player {
-  coastals, has_walked, ice_left, look_of, off_ice, open_game, prompt, tap, type_word, word,
+  coastals, has_walked, look_of, off_ice, open_game, press_keys, prompt, routes, tally, tap,
+  type_word, word,
 }
+import ./rules/score { Score }
 
 with test_tabs
 
@@ -15,7 +17,7 @@ test "a word can be typed, corrected, walked and undone" {
   type_word(tab, "st")
   tab.press("enter")
   tab.press("enter")
-  expect tab.texts(css(".wolf .words")) == ["WEST"]
+  expect routes(tab).wolf == "WEST"
   tab.press("ctrl+z")
   expect tab.is_disabled("Undo") and word(tab) == ""
 }
@@ -54,7 +56,7 @@ test "Enter walks a word however it was spelled, unless a button has been tabbed
   tab.click(css(".fox"))
   tap(tab, [1, 7, 6])
   tab.press("enter")
-  expect tab.texts(css(".fox .words")) == ["CAR"]
+  expect routes(tab).fox == "CAR"
   type_word(tab, "at")
   tab.press_in("Clear", "enter")
   expect word(tab) == ""
@@ -67,7 +69,7 @@ test "Enter walks a typed word after a click on who's to walk it" {
   type_word(tab, "car")
   tab.click(css(".fox"))
   tab.press("enter")
-  expect tab.texts(css(".fox .words")) == ["CAR"]
+  expect routes(tab).fox == "CAR"
 }
 
 test "Enter walks the word after any clicks or taps that leave it showing" {
@@ -132,9 +134,11 @@ test "a word that runs off the ice isn't walked until those letters are rubbed o
   tab = open_game()
   type_word(tab, "gritty")
   tab.press("enter")
-  expect word(tab) == "GRITTY" and off_ice(tab) == "TY" and ice_left(tab) == "381 of 381"
-  for key in ["backspace", "backspace", "enter"] { tab.press(key) }
-  expect tab.texts(css(".bear .words")) == ["GRIT"] and ice_left(tab) == "361 of 381"
+  expect word(tab) == "GRITTY"
+    and off_ice(tab) == "TY"
+    and tally(tab) is Score { ice_left: 381, ice_at_first: 381, .. }
+  press_keys(tab, "backspace backspace enter")
+  expect routes(tab).bear == "GRIT" and tally(tab) is Score { ice_left: 361, ice_at_first: 381, .. }
 }
 
 test "the letters after a slip are off the ice too, and so is an eighth" {
@@ -147,9 +151,11 @@ test "the letters after a slip are off the ice too, and so is an eighth" {
   type_word(tab, "coastals")
   tab.press("enter")
   expect word(tab) == "COASTALS" and off_ice(tab) == "S" and tab.is_disabled("Walk")
-  expect prompt(tab) == "A word has 7 letters at most." and ice_left(tab) == "381 of 381"
-  for key in ["backspace", "enter"] { tab.press(key) }
-  expect tab.texts(css(".bear .words")) == ["COASTAL"] and ice_left(tab) == "346 of 381"
+  expect prompt(tab) == "A word has 7 letters at most."
+    and tally(tab) is Score { ice_left: 381, ice_at_first: 381, .. }
+  press_keys(tab, "backspace enter")
+  expect routes(tab).bear == "COASTAL"
+    and tally(tab) is Score { ice_left: 346, ice_at_first: 381, .. }
 }
 
 test "a letter that no bridge has stays in the word, and other signs aren't letters" {
@@ -183,9 +189,9 @@ test "a tap on the last slab drops the letters after it, and it takes another to
   tab = open_game()
   type_word(tab, "gritty")
   tap(tab, [18])
-  expect word(tab) == "GRIT" and ice_left(tab) == "381 of 381"
+  expect word(tab) == "GRIT" and tally(tab) is Score { ice_left: 381, ice_at_first: 381, .. }
   tap(tab, [18])
-  expect tab.texts(css(".bear .words")) == ["GRIT"]
+  expect routes(tab).bear == "GRIT"
 
   // What's left of this isn't a word, so the tap rubs out its last letter as usual.
   type_word(tab, "altz")

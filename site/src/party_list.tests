@@ -1,6 +1,7 @@
 import test_tabs { TestColor, css }
 import ./player {
-  altar, color_at, drag, grit, layout_of, look_of, open_game, prompt, settle, tap, word,
+  altar, chosen, color_at, drag, grit, layout_of, look_of, open_game, prompt, routes, settle, tap,
+  word,
 }
 import ./scene/berths { near_berth }
 import ./scene/point { Point }
@@ -16,8 +17,7 @@ test "the list shows each traveler's weight, whereabouts and words" {
   expect tab.texts(css(".name")) == ["Hare", "Fox", "Wolf", "Reindeer", "Bear"]
   expect tab.texts(css(".weight")) == ["weighs 1", "weighs 2", "weighs 3", "weighs 4", "weighs 5"]
   expect tab.texts(css(".whereabouts")) == ["Waiting", "On the ice", "Waiting", "Waiting", "Across"]
-  expect tab.texts(css(".fox .words")) == ["CAR"]
-    and tab.texts(css(".bear .words")) == ["GRIT · ALTAR"]
+  expect routes(tab).fox == "CAR" and routes(tab).bear == "GRIT · ALTAR"
 }
 
 test "a lighter traveler can use thinner ice" {
@@ -41,7 +41,7 @@ test "nobody else can go while someone is on the ice, and nobody goes twice" {
   drag(tab, altar)
   tab.click(css(".bear"))
   expect prompt(tab) == "Bear is already across."
-  expect tab.texts(css("[aria-pressed=true] .name")) == ["Reindeer"]
+  expect chosen(tab) == "Reindeer"
 }
 
 test "taking back a traveler's first word leaves them chosen" {
@@ -51,7 +51,7 @@ test "taking back a traveler's first word leaves them chosen" {
   tab.click(css(".fox"))
   tab.click("Undo")
   tab.click("Undo")
-  expect tab.texts(css("[aria-pressed=true] .name")) == ["Bear"]
+  expect chosen(tab) == "Bear"
 }
 
 const fox_fur = TestColor { r: 245, g: 132, b: 54, a: 255 }
@@ -69,7 +69,7 @@ test "a traveler can be chosen on the shore, and is drawn on the side that they'
   tab.pointer_up()
   drag(tab, grit)
   drag(tab, altar)
-  expect tab.texts(css(".fox .whereabouts")) == ["Across"]
+  expect player.whereabouts(tab).fox == "Across"
   settle()
   expect color_at(tab, near) != fox_fur and color_at(tab, far) == fox_fur
 }

@@ -19,6 +19,7 @@ import ./rules/crossing { Move, replay }
 import ./rules/party { Traveler }
 import ./rules/puzzle { BridgeName, build }
 import ./rules/samples { first_bridge, first_routes, sound_1 }
+import ./rules/score { Score }
 import ./saves { SavedGame }
 import ./scene/layout { Layout }
 import ./scene/point { Point }
@@ -49,17 +50,20 @@ pub fn point_at(tab: BrowserTab, slab: Int, bridge: Bridge = first_bridge) {
   tab.point_at(css("canvas"), center.x, center.y)
 }
 
-// Presses on the first slab, moves through the rest, and lets go.
-pub fn drag(tab: BrowserTab, path: [Int], bridge: Bridge = first_bridge) {
+// Presses on the first slab, and moves through the rest.
+pub fn drag_and_hold(tab: BrowserTab, path: [Int], bridge: Bridge = first_bridge) {
   for i, slab in path {
     point_at(tab, slab, bridge: bridge)
     if i == 0 { tab.pointer_down() }
   }
+}
 
+pub fn drag(tab: BrowserTab, path: [Int], bridge: Bridge = first_bridge) {
+  drag_and_hold(tab, path, bridge: bridge)
   tab.pointer_up()
 }
 
-// The same with a finger, which unlike a mouse doesn't move the focus.
+// A drag with a finger, which unlike a mouse doesn't move the focus.
 pub fn swipe(tab: BrowserTab, path: [Int], bridge: Bridge = first_bridge) {
   for i, slab in path {
     Point { x, y } = center_of(tab, slab, bridge: bridge)
@@ -69,12 +73,27 @@ pub fn swipe(tab: BrowserTab, path: [Int], bridge: Bridge = first_bridge) {
   tab.finger_up()
 }
 
-pub fn tap(tab: BrowserTab, slabs: [Int]) {
-  for slab in slabs { drag(tab, [slab]) }
+pub fn tap(tab: BrowserTab, slabs: [Int], bridge: Bridge = first_bridge) {
+  for slab in slabs { drag(tab, [slab], bridge: bridge) }
 }
 
 pub fn type_word(tab: BrowserTab, letters: Str) {
   for letter in letters.chars { tab.press("{letter}") }
+}
+
+pub fn press_keys(tab: BrowserTab, keys: Str) {
+  for key in keys.words() { tab.press(key) }
+}
+
+pub type Input = mouse | keys | touch
+
+// Presses a button, or the keys that do the same.
+pub fn use(tab: BrowserTab, input: Input, button: Str, keys: Str) {
+  match input {
+    :mouse => tab.click(button)
+    :keys => press_keys(tab, keys)
+    :touch => tab.tap(button)
+  }
 }
 
 // Follows the routes that the bridge was built from.
@@ -114,7 +133,6 @@ pub fn open_game_after(count: Int, address: Str? = none) -> BrowserTab {
 pub fn word(tab: BrowserTab) -> Text { tab.texts(css(".word span")).join("") }
 pub fn off_ice(tab: BrowserTab) -> Text { tab.texts(css(".word .off-ice")).join("") }
 pub fn prompt(tab: BrowserTab) -> Text { tab.texts(css(".prompt")).join("") }
-pub fn ice_left(tab: BrowserTab) -> Text { tab.texts(css(".tally dd"))[1] }
 
 // Waits for the travelers to walk a few words, and for the splashes to fade.
 pub fn settle() { wait(4s) }
@@ -148,15 +166,44 @@ pub fn has_walked(tab: BrowserTab, path: [Int], traveler: Traveler = :bear) -> B
   saved.contains(`"moves":[{"traveler":"` + traveler.name + `","path":[` + slabs + "]}]")
 }
 
-// The words of each traveler, from the hare to the bear.
-pub fn routes(tab: BrowserTab) -> List<Text> {
-  Traveler.all.map(traveler => tab.texts(css(".{traveler.name} .words")).join(""))
+// One line from each traveler's card in the list.
+pub data Cards {
+  hare: Text = "",
+  fox: Text = "",
+  wolf: Text = "",
+  reindeer: Text = "",
+  bear: Text = "",
 }
 
-// How many words there are, and how much ice.
+fn cards(tab: BrowserTab, line: Str) -> Cards {
+  texts = Traveler.all.map(traveler => tab.texts(css(".{traveler.name} {line}")).join(""))
+  [hare, fox, wolf, reindeer, bear] = texts else panic("there are five travelers")
+  Cards { hare, fox, wolf, reindeer, bear }
+}
+
+pub fn routes(tab: BrowserTab) -> Cards { cards(tab, ".words") }
+pub fn whereabouts(tab: BrowserTab) -> Cards { cards(tab, ".whereabouts") }
+
+pub const all_across = Cards {
+  hare: "Across",
+  fox: "Across",
+  wolf: "Across",
+  reindeer: "Across",
+  bear: "Across",
+}
+
+// The figures under the party.
+pub fn tally(tab: BrowserTab) -> Score {
+  shown = tab.texts(css(".tally dd")).join(" ")
+  numbers = shown.words().list().filter_map(it => it.to_int())
+  [words, par, ice_left, ice_at_first, slabs_sunk, hints] = numbers else panic("it shows {shown}")
+  Score { words, par, ice_left, ice_at_first, slabs_sunk, hints }
+}
+
+// The two figures that most tests ask about: how many words there are, and how much ice.
 pub fn totals(tab: BrowserTab) -> (Int, Int) {
-  numbers = tab.texts(css(".tally dd")).filter_map(text => text.cut(' ').0.to_int())
-  (numbers[0], numbers[1])
+  shown = tally(tab)
+  (shown.words, shown.ice_left)
 }
 
 pub fn chosen(tab: BrowserTab) -> Text { tab.texts(css("[aria-pressed=true] .name")).join("") }
@@ -165,6 +212,12 @@ pub fn chosen(tab: BrowserTab) -> Text { tab.texts(css("[aria-pressed=true] .nam
 pub fn pick(tab: BrowserTab, whose_word: Str) {
   tab.click("Call back")
   tab.click(whose_word)
+}
+
+// Picks Bear’s ALTAR from the built-in routes. By keys it goes past that word, and comes back.
+pub fn pick_altar(tab: BrowserTab, input: Input) {
+  use(tab, input, "Call back", "-")
+  use(tab, input, "Bear’s ALTAR", "tab right right right down down down up enter")
 }
 
 pub fn question(tab: BrowserTab) -> Text { tab.texts(css("dialog.confirm p")).join("") }

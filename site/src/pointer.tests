@@ -1,8 +1,8 @@
 import random
 import test_tabs { BrowserTab, css, open_tab }
 import ./player {
-  altar, center_of, coastals, drag, grit, has_walked, look_of, open_game, open_played, point_at,
-  prompt, routes, settle, swipe, tap, totals, word,
+  altar, center_of, coastals, drag, drag_and_hold, grit, has_walked, look_of, open_game,
+  open_played, point_at, prompt, routes, settle, swipe, tally, tap, totals, word,
 }
 import ./rules/atlas { Atlas }
 import ./rules/dictionary
@@ -146,11 +146,11 @@ test "a drag stops at a slab that's too thin, and goes on once it's back on the 
   expect prompt(tab) == "That slab has 4 left, and Bear weighs 5."
   tab.click("Clear")
   drag_on_sound_9(tab, [1, 0, 6, 5, 6, 11], is_touch)
-  expect routes(tab)[4] == "LEAN" and totals(tab) == (1, 433)
+  expect routes(tab).bear == "LEAN" and totals(tab) == (1, 433)
   tab.click("Undo")
   tab.click(css(".reindeer"))
   drag_on_sound_9(tab, [1, 0, 6, 5, 11], is_touch)
-  expect routes(tab)[3] == "LEARN" and totals(tab) == (1, 433)
+  expect routes(tab).reindeer == "LEARN" and totals(tab) == (1, 433)
 }
 
 test "a drag that's let go while it's stopped says why, and leaves its letters for Walk" {
@@ -163,7 +163,7 @@ test "a drag that's let go while it's stopped says why, and leaves its letters f
   expect word(tab) == "GRIT" and prompt(tab) == "Each letter has to touch the one before it."
   expect totals(tab) == (0, 381)
   tab.click("Walk")
-  expect routes(tab)[4] == "GRIT" and totals(tab) == (1, 361)
+  expect routes(tab).bear == "GRIT" and totals(tab) == (1, 361)
 }
 
 // The letters that a first drag leaves, and whether it's stopped, in the words of README.md.
@@ -220,7 +220,7 @@ test "letting go walks just the slabs that were dragged through and kept, or els
     (path, is_stopped) = modeled_drag(sound_9, traveler, slabs)
     drag(tab, slabs, bridge: sound_9)
     if is_stopped or not dictionary.is_word(sound_9.letters(path)) {
-      expect word(tab) == sound_9.word(path) and totals(tab).0 == 0
+      expect word(tab) == sound_9.word(path) and tally(tab).words == 0
       expect tab.count(css(".prompt.refused")) == Int(is_stopped)
       stopped += Int(is_stopped)
       tab.press("escape")
@@ -243,11 +243,7 @@ test "a drag walks nothing once a key has changed its word" {
     ([1, 7, 6], "t", "CART"),
   )
 
-  for i, slab in path {
-    point_at(tab, slab)
-    if i == 0 { tab.pointer_down() }
-  }
-
+  drag_and_hold(tab, path)
   tab.press(key)
   tab.pointer_up()
   expect word(tab) == left and totals(tab) == (0, 381)
@@ -261,11 +257,7 @@ fn press_in_column(tab: BrowserTab, column: Int, name: Str) {
   bridge = jaws_8_routes.bridge
   names = tab.texts(css(".columns-of-ice li"))[column].split_text(", ").list()
   slabs = bridge.all_slabs().filter(slab => bridge.slabs[slab].cell.column == column)
-  box = tab.bounding_box(css("canvas"))
-  center = Layout(bridge, box.width, box.height).center(bridge, slabs[names.find(name) else -1])
-  tab.point_at(css("canvas"), center.x, center.y)
-  tab.pointer_down()
-  tab.pointer_up()
+  tap(tab, [slabs[names.find(name) else -1]], bridge: bridge)
 }
 
 test "a slab that's sunk or too thin says so and who wore it, even if it's out of reach" {
@@ -282,7 +274,7 @@ test "a slab that's sunk or too thin says so and who wore it, even if it's out o
   expect prompt(tab).ends_with(". Nobody has stepped there.")
   drag(tab, [35], bridge: jaws_8_routes.bridge)
   expect prompt(tab) == "That slab has 1 left, and Wolf weighs 3. Nobody has stepped there."
-  expect totals(tab) == (8, 211) and tab.texts(css(".hints dd")) == ["0"]
+  expect totals(tab) == (8, 211) and tally(tab).hints == 0
 }
 
 test "a sunk slab says who wore it at the ending too" {

@@ -1,11 +1,12 @@
 import test_tabs { BrowserTab, css, open_tab, wait }
 import ./player {
-  altar, drag, grit, ice_left, look_of, open_game, open_stored, prompt, stored_text, totals,
-  type_word, word,
+  altar, drag, grit, look_of, open_game, open_stored, press_keys, prompt, stored_text, tally,
+  totals, type_word, whereabouts, word,
 }
 import ./rules/crossing { replay }
 import ./rules/puzzle { build }
 import ./rules/samples { first_bridge, sound_1 }
+import ./rules/score { Score }
 import ./rules/strait { Strait }
 
 with test_tabs
@@ -18,7 +19,7 @@ test "words and hints outlast a reload, and so does an Undo" {
   drag(tab, altar)
   tab.click("Hint")
   tab.reload()
-  expect words(tab) == "GRIT · ALTAR" and tab.texts(css(".hints dd")) == ["1"]
+  expect words(tab) == "GRIT · ALTAR" and tally(tab).hints == 1
   tab.click("Undo")
   tab.reload()
   expect words(tab) == "GRIT"
@@ -48,7 +49,7 @@ test "two tabs on one bridge play the same game" {
 
 test "a word that's begun after a hint outlasts another tab's game on another bridge" {
   (first, second) = (open_game(), open_tab("/?strait=reach&bridge=1"))
-  for key in ["3", "?", "escape", "c"] { first.press(key) }
+  press_keys(first, "3 ? escape c")
   second.press("?")
   expect word(first) == "C"
 }
@@ -71,7 +72,7 @@ test "hints still work in a save whose count of them is as high as it can go" {
   saved = tab.stored(:local, "melting-crossing") else panic("the game was saved")
   tab.store(:local, "melting-crossing", saved.replace(`"hints":0`, `"hints":4294967295`))
   tab.click("Hint")
-  expect word(tab) == "AL" and tab.texts(css(".hints dd")) == ["4294967295"]
+  expect word(tab) == "AL" and tally(tab).hints == 4294967295
 }
 
 test "the game goes on when nothing can be saved" {
@@ -86,9 +87,7 @@ test "the picker ticks a bridge of today's once it's been crossed" {
   set_time_limit(120s)
   tab = open_tab("/")
   tab.set_frame_rate(1)
-  while not tab.is_visible("Next bridge") {
-    for key in ["?", "?", "enter"] { tab.press(key) }
-  }
+  while not tab.is_visible("Next bridge") { press_keys(tab, "? ? enter") }
 
   tab.click("Next bridge")
   expect tab.texts(css(".picker li button:first-child")) == ["Today’s ✓", "Today’s", "Today’s"]
@@ -100,10 +99,10 @@ test "a bridge that's returned to has its own hints, and its ice as it was left"
   tab.click("Hint")
   tab.click("Bridges")
   tab.click("Today’s Gray Reach")
-  expect tab.texts(css(".hints dd")) == ["0"]
+  expect tally(tab).hints == 0
   wait(1s)
   tab.back()
-  expect tab.texts(css(".hints dd")) == ["1"] and look_of(tab, 10) == :water
+  expect tally(tab).hints == 1 and look_of(tab, 10) == :water
 }
 
 // This was saved by the first release. The other tests of bridges run as native code, and this one
@@ -116,7 +115,7 @@ test "a game that the first release saved opens on the same ice" {
   tab.store(:local, "melting-crossing", old_save)
   tab.visit("/")
   expect tab.texts(css(".bridge-name")) == ["Gray Reach, bridge 1"]
-  expect words(tab) == "TERRACE" and tab.texts(css(".hints dd")) == ["2"]
+  expect words(tab) == "TERRACE" and tally(tab).hints == 2
   expect tab.texts(css(".columns-of-ice li")) == [
     "B 8, C 6, T 2, E 2, S 6, L 5",
     "S 4, A 12, E 2, R 1, C 7, O 3, A 3",
@@ -144,7 +143,7 @@ test "a dropped word isn't walked, and a save that used it has only the words be
   // These moves are CRAP and ROAM.
   tab.store(:local, "melting-crossing", crude_save)
   tab.reload()
-  expect words(tab) == "" and ice_left(tab) == "415 of 415"
+  expect words(tab) == "" and tally(tab) is Score { ice_left: 415, ice_at_first: 415, .. }
 }
 
 fn save_of(number: Int) -> Text {
@@ -173,7 +172,7 @@ test "starting over is saved, and doesn't forget the hints" {
   tab.click("Start this bridge over")
   tab.click("Start over")
   tab.reload()
-  expect words(tab) == "" and tab.texts(css(".hints dd")) == ["1"]
+  expect words(tab) == "" and tally(tab).hints == 1
 }
 
 fn finished(name: BridgeName) -> SavedGame {
@@ -235,7 +234,7 @@ test "a finished save with a word that's refused is half done for the bare addre
     address: "/",
   )
   expect tab.texts(css(".bridge-name")) == ["Still Sound, bridge 1"] and totals(tab) == (11, 218)
-  expect tab.texts(css(".hare .whereabouts")) == ["On the ice"] and not tab.is_visible(warning)
+  expect whereabouts(tab).hare == "On the ice" and not tab.is_visible(warning)
 }
 
 test "a finished save with a word that's refused gets no tick" {

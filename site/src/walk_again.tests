@@ -1,8 +1,8 @@
 import random
 import test_tabs { BrowserTab, css, wait }
 import ./player {
-  altar, call_back, chosen, coastals, drag, grit, open_game, open_game_after, open_played, prompt,
-  routes, swipe, totals,
+  Cards, Input, altar, call_back, chosen, coastals, drag, grit, open_game, open_game_after,
+  open_played, pick_altar, press_keys, prompt, routes, swipe, tally, totals, use, whereabouts,
 }
 import ./prompts { name_rewalk }
 import ./rules/atlas { Atlas, first_slabs }
@@ -21,39 +21,13 @@ fn offer(tab: BrowserTab) -> Text {
   named
 }
 
-fn hints(tab: BrowserTab) -> Text { tab.texts(css(".hints dd")).join("") }
-
-fn whereabouts(tab: BrowserTab, name: Str) -> Text {
-  tab.texts(css(".{name} .whereabouts")).join("")
-}
-
-type Input = mouse | keys | touch
-
-fn press_keys(tab: BrowserTab, keys: Str) {
-  for key in keys.words() { tab.press(key) }
-}
-
-// Presses a button, or the keys that do the same.
-fn use(tab: BrowserTab, input: Input, button: Str, keys: Str) {
-  match input {
-    :mouse => tab.click(button)
-    :keys => press_keys(tab, keys)
-    :touch => tab.tap(button)
-  }
-}
-
-fn call_back_altar(tab: BrowserTab, input: Input) {
-  use(tab, input, "Call back", "-")
-  use(tab, input, "Bear’s ALTAR", "tab right right right right right enter")
-  use(tab, input, "Call Bear back", "tab enter")
-}
-
 test "a traveler who was sent ashore walks again in one press, by mouse, keys or touch" {
   set_time_limit(120s)
   tab = open_game_after(11)
   input = each(Input.all)
   if input == :touch { tab.resize(375, 667) }
-  call_back_altar(tab, input)
+  pick_altar(tab, input)
+  use(tab, input, "Call Bear back", "tab enter")
   expect totals(tab) == (8, 253) and offer(tab) == ""
   match input {
     :mouse => drag(tab, altar)
@@ -62,22 +36,22 @@ test "a traveler who was sent ashore walks again in one press, by mouse, keys or
   }
 
   both = "Hare’s old route: VESSEL and FOLD."
-  expect totals(tab).1 == 228 and chosen(tab) == "Hare" and offer(tab) == both
+  expect tally(tab).ice_left == 228 and chosen(tab) == "Hare" and offer(tab) == both
   if input == :touch { swipe(tab, [3]) } else { tab.press("v") }
   expect offer(tab) == ""
   use(tab, input, "Clear", "backspace")
   expect offer(tab) == both
 
   use(tab, input, "Walk again", "=")
-  expect whereabouts(tab, "hare") == "On the ice" and routes(tab)[0] == "VESSEL · FOLD"
-  expect totals(tab) == (11, 218) and hints(tab) == "0" and offer(tab) == ""
+  expect whereabouts(tab).hare == "On the ice" and routes(tab).hare == "VESSEL · FOLD"
+  expect totals(tab) == (11, 218) and tally(tab).hints == 0 and offer(tab) == ""
 
   // These are the neighbors of the D of FOLD.
   expect tab.texts(css("#next-letters")) == ["Next letters: O 6, L 4, A 5, C 6, M 7, A 4."]
   use(tab, input, "Undo", "ctrl+z")
-  expect totals(tab).1 == 222 and offer(tab) == "Hare’s old route: FOLD."
+  expect tally(tab).ice_left == 222 and offer(tab) == "Hare’s old route: FOLD."
   use(tab, input, "Undo", "ctrl+z")
-  expect totals(tab).1 == 228 and offer(tab) == both
+  expect tally(tab).ice_left == 228 and offer(tab) == both
 }
 
 // Bear and Hare both have an offer waiting, once Bear is chosen.
@@ -97,8 +71,8 @@ test "old routes survive a reload, and a double click walks only one of them" {
   tab.click(css(".bear"))
   expect offer(tab) == "Bear’s old route: GRIT and ALTAR."
   tab.double_click("Walk again")
-  expect whereabouts(tab, "bear") == "Across" and totals(tab) == (9, 228)
-  expect whereabouts(tab, "hare") == "Waiting"
+  expect whereabouts(tab).bear == "Across" and totals(tab) == (9, 228)
+  expect whereabouts(tab).hare == "Waiting"
   expect offer(tab) == "Hare’s old route: VESSEL, FOLD and ARM."
   wait(1s)
   tab.click("Walk again")
@@ -111,14 +85,14 @@ test "the same word on other slabs isn't the start of the old route" {
   set_time_limit(120s)
   tab = open_game_after(12)
   call_back(tab, "Reindeer’s COASTAL")
-  expect totals(tab).1 == 271
+  expect tally(tab).ice_left == 271
   drag(tab, coastals[1])
-  expect routes(tab)[3] == "COASTAL" and offer(tab) == ""
+  expect routes(tab).reindeer == "COASTAL" and offer(tab) == ""
   tab.click("Undo")
   drag(tab, coastals[0])
-  expect totals(tab).1 == 243 and offer(tab) == "Reindeer’s old route: FLAT and CAT."
+  expect tally(tab).ice_left == 243 and offer(tab) == "Reindeer’s old route: FLAT and CAT."
   tab.click("Walk again")
-  expect tab.is_visible("Everyone is across!") and totals(tab).1 == 215
+  expect tab.is_visible("Everyone is across!") and tally(tab).ice_left == 215
 }
 
 test "the old route is from the latest call back, and starting over forgets it" {
@@ -134,7 +108,7 @@ test "the old route is from the latest call back, and starting over forgets it" 
   tab.click("Walk again")
 
   // This column is slabs 32 to 37.
-  expect totals(tab).1 == 336
+  expect tally(tab).ice_left == 336
   expect tab.texts(css(".columns-of-ice li"))[7] == "S 7, A 2, A 10, D 7, C 10, T 10"
   for button in ["Bridges", "Start this bridge over", "Start over"] { tab.click(button) }
   drag(tab, grit)
@@ -157,7 +131,7 @@ test "the words that a hint took back can be walked again, by each traveler in t
   tab.set_frame_rate(1)
   tab.click("Hint")
   tab.click("Take back 5 words")
-  expect totals(tab).1 == 331
+  expect tally(tab).ice_left == 331
   for key in ["1", "2", "4", "5", "3"] {
     tab.press(key)
     expect offer(tab) == ""
@@ -166,12 +140,12 @@ test "the words that a hint took back can be walked again, by each traveler in t
   press_keys(tab, "l u m b e r enter")
   expect offer(tab) == "Wolf’s old route: SPONGE and ECHO."
   tab.click("Walk again")
-  expect whereabouts(tab, "wolf") == "Across" and totals(tab).1 == 283
+  expect whereabouts(tab).wolf == "Across" and tally(tab).ice_left == 283
   expect chosen(tab) == "Bear" and offer(tab) == ""
   tab.click(css(".reindeer"))
   expect offer(tab) == "Reindeer’s old route: KERNEL and OIL."
   tab.click("Walk again")
-  expect totals(tab) == (5, 247) and hints(tab) == "1"
+  expect totals(tab) == (5, 247) and tally(tab).hints == 1
 
   // The same hint comes again, and hides the offer while it's showing.
   tab.click("Undo")
@@ -199,11 +173,11 @@ test "the page names, and walks, only the words before one that's spent or on th
   call_back(tab, "Bear’s GRIT")
   tab.click(css(".wolf"))
   for path in wolfs_paths { drag(tab, path) }
-  wolfs = routes(tab)[2]
+  wolfs = routes(tab).wolf
   expect offer(tab) == "Bear’s old route: GRIT. It stops before ALTAR, {reason}."
   tab.click("Walk again")
-  expect routes(tab) == ["", "", wolfs, "", "GRIT"] and offer(tab) == ""
-  expect whereabouts(tab, "bear") == "On the ice" and totals(tab).1 == ice
+  expect routes(tab) == Cards { wolf: wolfs, bear: "GRIT" } and offer(tab) == ""
+  expect whereabouts(tab).bear == "On the ice" and tally(tab).ice_left == ice
 }
 
 test "a double tap, or a key that's held down, walks one route and presses nothing else" {
@@ -267,7 +241,7 @@ test "a long route is all named, and moves neither the slabs nor the buttons" {
   tab.set_frame_rate(1)
   (width, height) = each((375, 667), (961, 700))
   tab.resize(width, height)
-  walked = routes(tab)[0]
+  walked = routes(tab).hare
   call_back(tab, "Hare’s ORB")
   (canvas, undo) = (tab.bounding_box(css("canvas")), tab.bounding_box("Undo"))
   press_keys(tab, "o r b enter")
@@ -280,7 +254,7 @@ test "a long route is all named, and moves neither the slabs nor the buttons" {
   expect button.height >= 44.0 and not button.overlaps(canvas) and not button.overlaps(undo)
   expect tab.bounding_box(css(".prompt")).y >= canvas.y + canvas.height - 20.0
   tab.click("Walk again")
-  expect routes(tab)[0] == walked
+  expect routes(tab).hare == walked
 }
 
 // Whoever goes first takes a route, and is called back. The others may then spend or wear it.
