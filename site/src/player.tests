@@ -130,6 +130,7 @@ pub fn open_game_after(count: Int, address: Str? = none) -> BrowserTab {
   open_played(sound_1, first_routes.moves[..count], address: address)
 }
 
+pub fn bridge_name(tab: BrowserTab) -> Text { tab.texts(css(".bridge-name")).join("") }
 pub fn word(tab: BrowserTab) -> Text { tab.texts(css(".word span")).join("") }
 pub fn off_ice(tab: BrowserTab) -> Text { tab.texts(css(".word .off-ice")).join("") }
 pub fn prompt(tab: BrowserTab) -> Text { tab.texts(css(".prompt")).join("") }

@@ -1,7 +1,7 @@
 import test_tabs { BrowserTab, css, open_tab, wait }
 import ./player {
-  altar, drag, grit, look_of, open_game, open_stored, press_keys, prompt, stored_text, tally,
-  totals, type_word, whereabouts, word,
+  altar, bridge_name, drag, grit, look_of, open_game, open_stored, press_keys, prompt, stored_text,
+  tally, totals, type_word, whereabouts, word,
 }
 import ./rules/crossing { replay }
 import ./rules/puzzle { build }
@@ -114,7 +114,7 @@ test "a game that the first release saved opens on the same ice" {
   tab = open_tab("/?strait=sound&bridge=1")
   tab.store(:local, "melting-crossing", old_save)
   tab.visit("/")
-  expect tab.texts(css(".bridge-name")) == ["Gray Reach, bridge 1"]
+  expect bridge_name(tab) == "Gray Reach, bridge 1"
   expect words(tab) == "TERRACE" and tally(tab).hints == 2
   expect tab.texts(css(".columns-of-ice li")) == [
     "B 8, C 6, T 2, E 2, S 6, L 5",
@@ -233,7 +233,7 @@ test "a finished save with a word that's refused is half done for the bare addre
     stored_text([json.encode(with_last_word_refused(finished(sound_1)))]),
     address: "/",
   )
-  expect tab.texts(css(".bridge-name")) == ["Still Sound, bridge 1"] and totals(tab) == (11, 218)
+  expect bridge_name(tab) == "Still Sound, bridge 1" and totals(tab) == (11, 218)
   expect whereabouts(tab).hare == "On the ice" and not tab.is_visible(warning)
 }
 
