@@ -39,6 +39,18 @@ test "the ending comes once all five are over, and Undo goes back to the game" {
   expect prompt(tab) == "Start the next word on a slab beside Hare."
 }
 
+test "a hint and a word over par each cost their star, and Share says so" {
+  tab = open_game_after(11)
+  tab.click("Hint")
+  tab.press("escape")
+  drag(tab, [29, 30, 35])
+  drag(tab, arm)
+  expect routes(tab).hare == "VESSEL · FOLD · OLD · ARM"
+  expect tab.texts(css(".stars .earned")) == ["All across"]
+  tab.click("Share")
+  expect (tab.copied() else "").lines()[1] == "★☆☆ 13 words (par 12), with 212 of 381 ice left"
+}
+
 table trail_color(traveler: Traveler) -> (Int, Int, Int) {
   :hare     => (255, 111, 181)
   :fox      => (255, 194, 31)

@@ -1,7 +1,7 @@
 import test_tabs { BrowserTab, css, open_tab }
 import ./player {
-  altar, chosen, drag, grit, open_game, open_played, press_keys, prompt, routes, tally, totals,
-  type_word, whereabouts, word,
+  Cards, altar, chosen, drag, grit, open_game, open_played, press_keys, prompt, routes, tally,
+  totals, type_word, whereabouts, word,
 }
 import ./rules/crossing { Move }
 import ./rules/puzzle { BridgeName, build }
@@ -32,6 +32,27 @@ test "a hint is for the same traveler after a reload, until the game changes" {
   press_keys(tab, "? enter ctrl+z")
   tab.reload()
   expect chosen(tab) == "Bear"
+}
+
+test "a reload chooses whoever the last hint was for, whoever has been chosen since" {
+  tab = open_game()
+  tab.click(css(".wolf"))
+  tab.click("Hint")
+  expect word(tab) == "WE"
+  tab.press("escape")
+  tab.click(css(".hare"))
+  tab.reload()
+  expect chosen(tab) == "Wolf" and word(tab) == ""
+
+  tab.click(css(".hare"))
+  tab.click("Hint")
+  expect word(tab) == "VE"
+  tab.reload()
+  expect chosen(tab) == "Hare"
+
+  // A hint leaves nothing to undo.
+  tab.click("Bridges")
+  expect tab.is_disabled("Start this bridge over")
 }
 
 test "a stranded traveler is pointed out, and a hint says how far to go back" {
@@ -79,6 +100,8 @@ test "following the hints from a word of one's own gets everyone over" {
   expect tab.name_of(css(".stars li:last-child")) == "No hints: missed"
 }
 
+const jaws_12 = build(BridgeName { strait: :jaws, number: 12 }).solution.bridge
+
 // The hint that gave ACE goes on with DEAL. A new search needn't find a way, and here it gives FER.
 test "a player who has followed a hint isn't sent back after a reload" {
   tab = open_tab("/?strait=jaws&bridge=12")
@@ -95,11 +118,29 @@ test "the plan is remembered after a word of the player's own, and its Undo" {
   tab = open_tab("/?strait=jaws&bridge=12")
   tab.set_frame_rate(1)
   press_keys(tab, "1 p a r enter ? ? enter")
-  drag(tab, [11, 7, 6], bridge: build(BridgeName { strait: :jaws, number: 12 }).bridge())
+  drag(tab, [11, 7, 6], bridge: jaws_12)
   expect routes(tab).hare == "PAR · ACE · FUR"
   if each(false, true) { tab.reload() }
   press_keys(tab, "ctrl+z ? ?")
   expect routes(tab).hare == "PAR · ACE" and word(tab) == "DEAL"
+}
+
+test "starting over forgets the plan, and goes on counting the hints" {
+  set_time_limit(120s)
+  tab = open_tab("/?strait=jaws&bridge=12")
+  tab.set_frame_rate(1)
+  tab.click(css(".hare"))
+  drag(tab, [2, 8, 13], bridge: jaws_12)
+  press_keys(tab, "? ? enter")
+  expect routes(tab) == Cards { hare: "PAR · ACE" }
+  for button in ["Bridges", "Start this bridge over", "Start over"] { tab.click(button) }
+  expect totals(tab) == (0, 348) and tally(tab).hints == 2
+
+  tab.click(css(".hare"))
+  drag(tab, [2, 8, 13], bridge: jaws_12)
+  drag(tab, [8, 12, 16], bridge: jaws_12)
+  press_keys(tab, "? ?")
+  expect routes(tab) == Cards { hare: "PAR · ACE" } and word(tab) == "FER" and tally(tab).hints == 4
 }
 
 // FALL can be spelled on two paths from the hinted FA, and the hints only have a way on from one.

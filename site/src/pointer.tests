@@ -1,8 +1,8 @@
 import random
 import test_tabs { BrowserTab, css, open_tab }
 import ./player {
-  altar, center_of, coastals, drag, drag_and_hold, grit, has_walked, look_of, open_game,
-  open_played, point_at, prompt, routes, settle, swipe, tally, tap, totals, word,
+  Cards, altar, center_of, coastals, drag, drag_and_hold, grit, has_walked, look_of, open_game,
+  open_played, point_at, press_keys, prompt, routes, settle, swipe, tally, tap, totals, word,
 }
 import ./rules/atlas { Atlas }
 import ./rules/dictionary
@@ -247,6 +247,46 @@ test "a drag walks nothing once a key has changed its word" {
   tab.press(key)
   tab.pointer_up()
   expect word(tab) == left and totals(tab) == (0, 381)
+}
+
+test "a drag walks nothing once another tab has walked a word" {
+  (first, second) = (open_game(), open_game())
+  drag_and_hold(first, [1, 7, 6])
+  expect word(first) == "CAR"
+  drag(second, grit)
+  for slab in [12, 13] { point_at(first, slab) }
+  first.pointer_up()
+  expect word(first) == "" and routes(first) == Cards { bear: "GRIT" } and totals(first) == (1, 361)
+}
+
+test "a drag that carries on from tapped, typed or hinted letters walks the whole word" {
+  tab = open_game()
+  (tapped, keys, dragged) = each<(List<Int>, Text, List<Int>)>(
+    ([0, 6], "", [12, 18]),
+    ([], "g r", [6, 12, 18]),
+    ([], "?", [12, 18]),
+    ([], "g r z", [12, 18]),
+  )
+
+  tap(tab, tapped)
+  press_keys(tab, keys)
+  drag(tab, dragged)
+  expect routes(tab) == Cards { bear: "GRIT" } and totals(tab) == (1, 361)
+}
+
+test "a press on a sunk or thin slab says who wore it, and a drag onto one doesn't" {
+  tab = open_game()
+  drag(tab, [4, 9, 10])
+  expect routes(tab).bear == "CON" and totals(tab) == (1, 366)
+  drag(tab, [15, 10])
+  expect word(tab) == "S" and prompt(tab) == "That slab has sunk."
+  tab.click("Clear")
+  tap(tab, [10])
+  expect prompt(tab) == "That slab has sunk. Worn by Bear’s CON."
+  tap(tab, [9])
+  expect prompt(tab) == "That slab has 3 left, and Bear weighs 5. Worn by Bear’s CON."
+  drag(tab, [15, 9])
+  expect prompt(tab) == "That slab has 3 left, and Bear weighs 5."
 }
 
 const jaws_8 = BridgeName { strait: :jaws, number: 8 }

@@ -1,7 +1,7 @@
 import test_tabs { BrowserTab, css, open_tab, wait }
 import ./player {
-  altar, bridge_name, drag, grit, look_of, open_game, open_stored, press_keys, prompt, stored_text,
-  tally, totals, type_word, whereabouts, word,
+  Cards, altar, bridge_name, chosen, drag, grit, look_of, open_game, open_stored, press_keys,
+  prompt, routes, stored_text, tally, totals, type_word, whereabouts, word,
 }
 import ./rules/crossing { replay }
 import ./rules/puzzle { build }
@@ -23,6 +23,18 @@ test "words and hints outlast a reload, and so does an Undo" {
   tab.click("Undo")
   tab.reload()
   expect words(tab) == "GRIT"
+}
+
+// README.md gives this crossing as its example.
+test "a first word is stored as exactly this text, and a second gets the bear across" {
+  tab = open_game()
+  press_keys(tab, "g r i t enter")
+  expect tab.stored(:local, "melting-crossing")
+    == `{"games":[{"name":{"strait":"sound","number":1},`
+      + `"moves":[{"traveler":"bear","path":[0,6,12,18]}],"hints":0,"is_complete":false,`
+      + `"plan":[],"call_backs":[],"offers":[]}]}`
+  press_keys(tab, "a l t a r enter")
+  expect whereabouts(tab).bear == "Across" and chosen(tab) == "Reindeer" and totals(tab) == (2, 336)
 }
 
 test "each bridge has its own game, and the bare address returns to one that's half done" {
@@ -215,6 +227,19 @@ test "the page says so when no game can be read, and new words are saved" {
   tab.reload()
   expect words(tab) == "GRIT" and not tab.is_visible(warning)
   expect tab.stored(:local, "melting-crossing.unread") == text
+}
+
+test "a damaged save and a broken link are both mentioned, until a hint is taken" {
+  whole = `{"name":{"strait":"sound","number":1},`
+    + `"moves":[{"traveler":"reindeer","path":[4,9,14,13,18,21,25]}],"hints":0,"is_complete":false}`
+  broken_link = "That link names no bridge, so this is Still Sound, bridge 1."
+  tab = open_stored(`{"games":[` + whole + `,{"name":{"str`, address: "/?strait=moat")
+  expect routes(tab) == Cards { reindeer: "COASTAL" } and totals(tab) == (1, 353)
+  expect tab.is_visible(warning) and tab.is_visible(broken_link)
+  tab.click("Hint")
+  expect word(tab) == "FL" and not tab.is_visible(warning) and not tab.is_visible(broken_link)
+  tab.reload()
+  expect routes(tab) == Cards { reindeer: "COASTAL" } and not tab.is_visible(warning)
 }
 
 test "nothing is said of damage when nothing is stored" {
