@@ -98,8 +98,8 @@ body { margin: 0; background: var(--night); }
 
 /* Walk again is only offered while the word is empty, so it has the word's room. A route that's too
    long for that scrolls, and doesn't cover the slabs. */
-.offering { position: relative; padding-left: 4.25rem; }
-.offering .word { display: none; }
+.with-rewalk { position: relative; padding-left: 4.25rem; }
+.with-rewalk .word { display: none; }
 .walk-again { position: absolute; bottom: 0.25rem; left: 0; width: 3.75rem; height: 3.25rem; padding: 0; font-size: 0.9rem; font-weight: 700; line-height: 1.1; white-space: normal; color: #3d2600; background: var(--lamp); }
 .walk-again:hover { background: #ffe5ad; }
 #old-route { display: block; max-height: 4.4em; overflow-y: auto; color: var(--lamp); }
@@ -219,7 +219,7 @@ body { margin: 0; background: var(--night); }
 
 /* Five buttons only leave room for the prompt if their icons go on top. */
 @media (max-width: 75rem) {
-  .offering .prompt { font-size: 0.8rem; }
+  .with-rewalk .prompt { font-size: 0.8rem; }
   .dock .controls { gap: 0.35rem; }
   .dock .controls button { flex-direction: column; gap: 0.1rem; min-width: 3.5rem; padding: 0.2rem 0.45rem; font-size: 0.8rem; line-height: 1.1; white-space: nowrap; }
   .ending .controls button.primary { width: min-content; white-space: normal; }

@@ -3,7 +3,7 @@ import icons { Icon }
 import ./call_back { CallBackButton }
 import ./game
 import ./keyboard
-import ./prompts { explain_off_ice, name_rewalk, offer, prompt }
+import ./prompts { explain_off_ice, name_rewalk, prompt, way_back_label }
 import ./rules/crossing { Move }
 
 // Once the whole word has been given away, Enter should walk it.
@@ -21,7 +21,7 @@ pub view Dock(draft: Move) {
   }
 
   <section class="dock" aria-label="Your word">
-    <div class="spelling" class.offering={game.rewalk is not none}>
+    <div class="spelling" class.with-rewalk={game.rewalk is not none}>
       // The key gives each traveler a new button, so a double click never walks the next one too.
       if game.rewalk is not none {
         <button
@@ -48,10 +48,10 @@ pub view Dock(draft: Move) {
         } else {
           {prompt(game.crossing, draft, game.notice, game.stranded)}
         }
-        if game.notice is some(:hinted_retreat(way)) {
+        if game.notice is some(:hinted_way_back(way)) {
           " "
           <button class="link" on.click={game.follow_hint_back()}>
-            {offer(game.crossing, way)}
+            {way_back_label(game.crossing, way)}
           </button>
         }
       </p>

@@ -42,7 +42,7 @@ pub view Ending(on.next) {
           </li>
         }
       </ul>
-      if game.notice is some(:blocked(:too_thin(slab))) {
+      if game.notice is some(:refused_press(:too_thin(slab))) {
         <p class="prompt">"That slab has sunk. {who_wore(game.crossing, slab)}"</p>
       }
     </div>

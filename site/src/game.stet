@@ -62,7 +62,7 @@ fn resumed(puzzle: Puzzle, saved: SavedGame?) -> Play {
     plan: saved?.plan else [],
     offers: saved?.offers else [],
     hinted: saved?.hinted,
-    call_backs: saved?.call_backs else [],
+    ways_back: saved?.ways_back else [],
   )
 }
 
@@ -75,7 +75,7 @@ fn to_save() -> SavedGame {
     plan: @current.plan,
     offers: @current.offers,
     hinted: @current.hinted(),
-    call_backs: @current.history.to_save(@crossing),
+    ways_back: @current.history.to_save(@crossing),
   }
 }
 

@@ -239,8 +239,8 @@ test "a hint's call back is in sight on a phone, and one Undo reverses it" {
   tab.resize(375, 667)
   (before, undo) = (routes(tab), tab.bounding_box("Undo"))
   tab.tap("Hint")
-  offer = tab.bounding_box("Call Reindeer back")
-  expect offer.y + offer.height <= undo.y and tab.bounding_box("Undo") == undo
+  button = tab.bounding_box("Call Reindeer back")
+  expect button.y + button.height <= undo.y and tab.bounding_box("Undo") == undo
   tab.tap("Call Reindeer back")
   expect routes(tab).reindeer == "PASTA"
   tab.tap("Undo")

@@ -11,9 +11,9 @@ import ./rules/way_back { WayBack, words_lost }
 pub fn prompt(crossing: Crossing, draft: Move, notice: Notice?, stranded: [Traveler]) -> Text {
   word = crossing.bridge.word(draft.path)
   match notice {
-    some(:blocked(:too_thin(slab))) =>
+    some(:refused_press(:too_thin(slab))) =>
       "{explain(crossing, draft, :too_thin(slab))} {who_wore(crossing, slab)}"
-    some(:blocked(obstacle) | :stopped(obstacle)) => explain(crossing, draft, obstacle)
+    some(:refused_press(obstacle) | :stopped_drag(obstacle)) => explain(crossing, draft, obstacle)
     some(:not_a_word) if word.size < shortest_word =>
       "A word needs {shortest_word} letters or more."
     some(:not_a_word) => "{word} isn’t in the word list."
@@ -23,7 +23,7 @@ pub fn prompt(crossing: Crossing, draft: Move, notice: Notice?, stranded: [Trave
       "{draft.traveler.title} has to get across first, or go back by Undo or Call back."
     some(:hinted_start(letters)) => "Try a word of {letters} letters. Ask again for the rest."
     some(:hinted_word) => "Everyone can still get across if you walk this."
-    some(:hinted_retreat(way)) => "The hints can’t find a way from here. "
+    some(:hinted_way_back(way)) => "The hints can’t find a way from here. "
       + "Going back loses {name_words(crossing, words_lost(crossing, way))}."
     some(:has_other_paths) => "{progress(crossing, draft, stranded)} Press → for another path."
     none => progress(crossing, draft, stranded)
@@ -31,7 +31,7 @@ pub fn prompt(crossing: Crossing, draft: Move, notice: Notice?, stranded: [Trave
 }
 
 // The label of the button that goes back as a hint says.
-pub fn offer(crossing: Crossing, way: WayBack) -> Text {
+pub fn way_back_label(crossing: Crossing, way: WayBack) -> Text {
   match way {
     :take_back(place) => "Take back {(crossing.moves.size - place).with_noun("word", "words")}"
     :call_back(place) => "Call {crossing.moves[place].traveler.title} back"

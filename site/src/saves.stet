@@ -4,7 +4,7 @@ import json { Json }
 import storage
 import ./rules/advice { Offer }
 import ./rules/crossing { Move, replay }
-import ./rules/history { SavedCallBack }
+import ./rules/history { SavedWayBack }
 import ./rules/party { Traveler }
 import ./rules/puzzle { BridgeName, build }
 
@@ -18,12 +18,12 @@ pub data SavedGame {
   is_complete: Bool,
   // The crossing that the last hint came from, which a new search might not find again.
   plan: List<Move> = [],
-  call_backs: List<SavedCallBack> = [],
+  ways_back: List<SavedWayBack> = [],
   offers: List<Offer> = [],
   hinted: Traveler? = none,
 }
 
-SavedGame is Json
+SavedGame is Json { ways_back as "call_backs" }
 
 // The rules may refuse one of the words, and then the game opens without it and those after it.
 pub fn SavedGame.is_finished(self) -> Bool { replay(build(@name).bridge(), @moves).is_complete() }

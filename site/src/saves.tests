@@ -143,6 +143,35 @@ test "a game that the first release saved opens on the same ice" {
   ]
 }
 
+const four_words =
+  `{"traveler":"bear","path":[0,6,12,18]},{"traveler":"bear","path":[21,25,28,34,39]},`
+    + `{"traveler":"wolf","path":[2,8,13,18]},{"traveler":"wolf","path":[21,25,22]}`
+
+const tan = `{"traveler":"wolf","path":[18,21,24]}`
+
+// Wolf has walked TAN, taken it back as a hint offered, and been given FO.
+const save_with_every_field = `{"games":[{"name":{"strait":"sound","number":1},"moves":[`
+  + four_words
+  + `],"hints":2,"is_complete":false,"plan":[`
+  + four_words
+  + `,{"traveler":"wolf","path":[26,29,34,40]},`
+  + `{"traveler":"reindeer","path":[1,7,6,11,17,21,24]},{"traveler":"reindeer","path":[23,27,33,39]},`
+  + `{"traveler":"fox","path":[4,9,14,13,18,21,25]},{"traveler":"fox","path":[29,34,39]},`
+  + `{"traveler":"hare","path":[2,8,14,19,22,25]},{"traveler":"hare","path":[28,27,32,38]}],`
+  + `"call_backs":[{"kept":4,"lost":[`
+  + tan
+  + `],"order":[0,1,2,3,4]}],"offers":[{"moves":[`
+  + "{four_words},{tan}"
+  + `],"way":{"take_back":4}}],"hinted":"wolf"}]}`
+
+test "every field of a save is read and written under the name that it has always had" {
+  tab = open_stored(save_with_every_field.replace(`"hints":2`, `"hints":1`))
+  tab.click("Hint")
+  expect word(tab) == "FO" and tab.stored(:local, "melting-crossing") == save_with_every_field
+  tab.click("Undo")
+  expect routes(tab).wolf == "WEST · ALE · TAN"
+}
+
 const crude_save = `{"games":[{"name":{"strait":"sound","number":68},"hints":0,"is_complete":false,`
   + `"moves":[{"traveler":"bear","path":[3,9,10,4]},{"traveler":"bear","path":[9,14,13,16]}]}]}`
 

@@ -15,7 +15,7 @@ import ./rules/samples { move }
 with test_tabs
 
 // The words that the page names, which it does just while it has the button.
-fn offer(tab: BrowserTab) -> Text {
+fn old_route(tab: BrowserTab) -> Text {
   named = tab.texts(css("#old-route")).join("")
   expect tab.is_visible("Walk again") == (named != "")
   named
@@ -28,7 +28,7 @@ test "a traveler who was sent ashore walks again in one press, by mouse, keys or
   if input == :touch { tab.resize(375, 667) }
   pick_altar(tab, input)
   use(tab, input, "Call Bear back", "tab enter")
-  expect totals(tab) == (8, 253) and offer(tab) == ""
+  expect totals(tab) == (8, 253) and old_route(tab) == ""
   match input {
     :mouse => drag(tab, altar)
     :keys => press_keys(tab, "a l t a r right enter")  // Typing alone takes the A on slab 33.
@@ -36,25 +36,25 @@ test "a traveler who was sent ashore walks again in one press, by mouse, keys or
   }
 
   both = "Hare’s old route: VESSEL and FOLD."
-  expect tally(tab).ice_left == 228 and chosen(tab) == "Hare" and offer(tab) == both
+  expect tally(tab).ice_left == 228 and chosen(tab) == "Hare" and old_route(tab) == both
   if input == :touch { swipe(tab, [3]) } else { tab.press("v") }
-  expect offer(tab) == ""
+  expect old_route(tab) == ""
   use(tab, input, "Clear", "backspace")
-  expect offer(tab) == both
+  expect old_route(tab) == both
 
   use(tab, input, "Walk again", "=")
   expect whereabouts(tab).hare == "On the ice" and routes(tab).hare == "VESSEL · FOLD"
-  expect totals(tab) == (11, 218) and tally(tab).hints == 0 and offer(tab) == ""
+  expect totals(tab) == (11, 218) and tally(tab).hints == 0 and old_route(tab) == ""
 
   // These are the neighbors of the D of FOLD.
   expect tab.texts(css("#next-letters")) == ["Next letters: O 6, L 4, A 5, C 6, M 7, A 4."]
   use(tab, input, "Undo", "ctrl+z")
-  expect tally(tab).ice_left == 222 and offer(tab) == "Hare’s old route: FOLD."
+  expect tally(tab).ice_left == 222 and old_route(tab) == "Hare’s old route: FOLD."
   use(tab, input, "Undo", "ctrl+z")
-  expect tally(tab).ice_left == 228 and offer(tab) == both
+  expect tally(tab).ice_left == 228 and old_route(tab) == both
 }
 
-// Bear and Hare both have an offer waiting, once Bear is chosen.
+// Bear and Hare both have an old route waiting, once Bear is chosen.
 fn open_with_two_called_back() -> BrowserTab {
   tab = open_game_after(12)
   tab.set_frame_rate(1)
@@ -66,14 +66,14 @@ fn open_with_two_called_back() -> BrowserTab {
 test "old routes survive a reload, and a double click walks only one of them" {
   set_time_limit(120s)
   tab = open_with_two_called_back()
-  expect totals(tab) == (7, 273) and chosen(tab) == "Hare" and offer(tab) == ""
+  expect totals(tab) == (7, 273) and chosen(tab) == "Hare" and old_route(tab) == ""
   tab.reload()
   tab.click(css(".bear"))
-  expect offer(tab) == "Bear’s old route: GRIT and ALTAR."
+  expect old_route(tab) == "Bear’s old route: GRIT and ALTAR."
   tab.double_click("Walk again")
   expect whereabouts(tab).bear == "Across" and totals(tab) == (9, 228)
   expect whereabouts(tab).hare == "Waiting"
-  expect offer(tab) == "Hare’s old route: VESSEL, FOLD and ARM."
+  expect old_route(tab) == "Hare’s old route: VESSEL, FOLD and ARM."
   wait(1s)
   tab.click("Walk again")
   expect totals(tab) == (12, 215) and tab.count(css(".stars .earned")) == 3
@@ -87,10 +87,10 @@ test "the same word on other slabs isn't the start of the old route" {
   call_back(tab, "Reindeer’s COASTAL")
   expect tally(tab).ice_left == 271
   drag(tab, coastals[1])
-  expect routes(tab).reindeer == "COASTAL" and offer(tab) == ""
+  expect routes(tab).reindeer == "COASTAL" and old_route(tab) == ""
   tab.click("Undo")
   drag(tab, coastals[0])
-  expect tally(tab).ice_left == 243 and offer(tab) == "Reindeer’s old route: FLAT and CAT."
+  expect tally(tab).ice_left == 243 and old_route(tab) == "Reindeer’s old route: FLAT and CAT."
   tab.click("Walk again")
   expect tab.is_visible("Everyone is across!") and tally(tab).ice_left == 215
 }
@@ -104,7 +104,7 @@ test "the old route is from the latest call back, and starting over forgets it" 
   drag(tab, [21, 25, 28, 33, 39])
   call_back(tab, "Bear’s GRIT")
   drag(tab, grit)
-  expect offer(tab) == "Bear’s old route: ALTAR."
+  expect old_route(tab) == "Bear’s old route: ALTAR."
   tab.click("Walk again")
 
   // This column is slabs 32 to 37.
@@ -112,7 +112,7 @@ test "the old route is from the latest call back, and starting over forgets it" 
   expect tab.texts(css(".columns-of-ice li"))[7] == "S 7, A 2, A 10, D 7, C 10, T 10"
   for button in ["Bridges", "Start this bridge over", "Start over"] { tab.click(button) }
   drag(tab, grit)
-  expect totals(tab) == (1, 361) and offer(tab) == ""
+  expect totals(tab) == (1, 361) and old_route(tab) == ""
 }
 
 const jaws_1 = BridgeName { strait: :jaws, number: 1 }
@@ -134,26 +134,26 @@ test "the words that a hint took back can be walked again, by each traveler in t
   expect tally(tab).ice_left == 331
   for key in ["1", "2", "4", "5", "3"] {
     tab.press(key)
-    expect offer(tab) == ""
+    expect old_route(tab) == ""
   }
 
   press_keys(tab, "l u m b e r enter")
-  expect offer(tab) == "Wolf’s old route: SPONGE and ECHO."
+  expect old_route(tab) == "Wolf’s old route: SPONGE and ECHO."
   tab.click("Walk again")
   expect whereabouts(tab).wolf == "Across" and tally(tab).ice_left == 283
-  expect chosen(tab) == "Bear" and offer(tab) == ""
+  expect chosen(tab) == "Bear" and old_route(tab) == ""
   tab.click(css(".reindeer"))
-  expect offer(tab) == "Reindeer’s old route: KERNEL and OIL."
+  expect old_route(tab) == "Reindeer’s old route: KERNEL and OIL."
   tab.click("Walk again")
   expect totals(tab) == (5, 247) and tally(tab).hints == 1
 
-  // The same hint comes again, and hides the offer while it's showing.
+  // The same hint comes again, and hides Walk again while it's showing.
   tab.click("Undo")
-  expect offer(tab) == "Reindeer’s old route: OIL."
+  expect old_route(tab) == "Reindeer’s old route: OIL."
   tab.click("Hint")
-  expect prompt(tab).starts_with("The hints can’t find a way") and offer(tab) == ""
+  expect prompt(tab).starts_with("The hints can’t find a way") and old_route(tab) == ""
   tab.press("escape")
-  expect offer(tab) == "Reindeer’s old route: OIL."
+  expect old_route(tab) == "Reindeer’s old route: OIL."
 }
 
 test "the page names, and walks, only the words before one that's spent or on thin ice" {
@@ -174,9 +174,9 @@ test "the page names, and walks, only the words before one that's spent or on th
   tab.click(css(".wolf"))
   for path in wolfs_paths { drag(tab, path) }
   wolfs = routes(tab).wolf
-  expect offer(tab) == "Bear’s old route: GRIT. It stops before ALTAR, {reason}."
+  expect old_route(tab) == "Bear’s old route: GRIT. It stops before ALTAR, {reason}."
   tab.click("Walk again")
-  expect routes(tab) == Cards { wolf: wolfs, bear: "GRIT" } and offer(tab) == ""
+  expect routes(tab) == Cards { wolf: wolfs, bear: "GRIT" } and old_route(tab) == ""
   expect whereabouts(tab).bear == "On the ice" and tally(tab).ice_left == ice
 }
 
@@ -187,7 +187,7 @@ test "a double tap, or a key that's held down, walks one route and presses nothi
   tab.press("5")
   input = each(Input.all)
 
-  // Under the second press there's first the hare's offer, and then the ending.
+  // Under the second press there's first the hare's Walk again, and then the ending.
   for expected in [(9, 228), (12, 215)] {
     wait(1s)
     if input == :keys {
@@ -216,14 +216,14 @@ test "the button can be tabbed to, and another tab sees what it walked" {
   set_time_limit(120s)
   (first, second) = (open_with_two_called_back(), open_game())
   second.press("5")
-  expect offer(second) == "Bear’s old route: GRIT and ALTAR."
+  expect old_route(second) == "Bear’s old route: GRIT and ALTAR."
   press_keys(first, "5 tab tab tab tab tab tab")  // The five cards come first.
   expect first.is_focused("Walk again")
   press_keys(first, "enter enter")
   expect totals(first) == (9, 228) and totals(second) == (9, 228)
-  expect offer(second) == "Hare’s old route: VESSEL, FOLD and ARM."
+  expect old_route(second) == "Hare’s old route: VESSEL, FOLD and ARM."
   press_keys(first, "v e s s e l enter")
-  expect offer(second) == "Hare’s old route: FOLD and ARM."
+  expect old_route(second) == "Hare’s old route: FOLD and ARM."
 }
 
 // The hare wanders about The Jaws, for longer than the word bar has room to name.
@@ -245,8 +245,8 @@ test "a long route is all named, and moves neither the slabs nor the buttons" {
   call_back(tab, "Hare’s ORB")
   (canvas, undo) = (tab.bounding_box(css("canvas")), tab.bounding_box("Undo"))
   press_keys(tab, "o r b enter")
-  expect offer(tab).starts_with("Hare’s old route: TEN, MERE, ")
-  expect offer(tab).ends_with(" SEA and MUSH.") and offer(tab).words().list().size == 33
+  expect old_route(tab).starts_with("Hare’s old route: TEN, MERE, ")
+  expect old_route(tab).ends_with(" SEA and MUSH.") and old_route(tab).words().list().size == 33
   expect tab.bounding_box(css("canvas")) == canvas and tab.bounding_box("Undo") == undo
 
   // The button keeps off the picture, where a second press would start a word.

@@ -3,7 +3,7 @@ import ./play { Play }
 import ./samples { after, coats, first_bridge, first_routes, hot, move, stand }
 
 fn reloaded(play: Play) -> Play {
-  Play(play.crossing, call_backs: play.history.to_save(play.crossing))
+  Play(play.crossing, ways_back: play.history.to_save(play.crossing))
 }
 
 // Walks the next built-in word of whoever's turn it is.
@@ -17,9 +17,9 @@ fn walk_on(edit play: Play) {
 }
 
 // The model keeps the whole game from before each change.
-data Change { before: Crossing, is_call_back: Bool }
+data Change { before: Crossing, is_way_back: Bool }
 
-test "Undo goes back through every change as far as 20 call backs, and then by words" (seed: Int) {
+test "Undo goes back through every change as far as 20 ways back, and then by words" (seed: Int) {
   var play = Play(Crossing(first_bridge)), rng = random.new(seed), changes = List<Change>()
   for step in 0..300 {
     before = copy play.crossing
@@ -31,25 +31,25 @@ test "Undo goes back through every change as far as 20 call backs, and then by w
     } else if before.is_complete() or (before.moves.size > 0 and rng.chance(0.3)) {
       place = rng.below(before.moves.size)
       play.go_back(if rng.chance(0.8) { :call_back(place) } else { :take_back(place) })
-      changes.push(Change { before, is_call_back: true })
-      while changes.count(it => it.is_call_back) > 20 { _ = changes.remove(0) }
+      changes.push(Change { before, is_way_back: true })
+      while changes.count(it => it.is_way_back) > 20 { _ = changes.remove(0) }
     } else {
       walk_on(edit play)
-      changes.push(Change { before, is_call_back: false })
+      changes.push(Change { before, is_way_back: false })
     }
 
     if rng.chance(0.1) { play = reloaded(play) }
   }
 }
 
-test "a save holds only the words that a call back lost, and the order that they all had" {
+test "a save holds only the words that a way back lost, and the order that they all had" {
   var play = Play(after([move(:bear, stand), move(:wolf, coats), move(:fox, hot)]))
   play.go_back(:call_back(0))
   expect play.history.to_save(play.crossing)
-    == [SavedCallBack { kept: 2, lost: [move(:bear, stand)], order: [2, 0, 1] }]
+    == [SavedWayBack { kept: 2, lost: [move(:bear, stand)], order: [2, 0, 1] }]
 }
 
-test "a damaged call back is forgotten with those before it, and the later ones stay" {
+test "a damaged way back is forgotten with those before it, and the later ones stay" {
   var play = Play(first_routes)
   for _ in 0..3 { play.go_back(:call_back(0)) }
   var saved = play.history.to_save(play.crossing)
@@ -62,11 +62,11 @@ test "a damaged call back is forgotten with those before it, and the later ones 
     else => saved[1].lost[0].path[0] = 42
   }
 
-  expect History.from_save(saved, play.crossing).call_backs == play.history.call_backs[2..]
+  expect History.from_save(saved, play.crossing).ways_back == play.history.ways_back[2..]
 }
 
-test "any saved call backs can be opened, saved again and undone" (saved: List<SavedCallBack>) {
-  var play = reloaded(Play(first_routes, call_backs: saved))
+test "any saved ways back can be opened, saved again and undone" (saved: List<SavedWayBack>) {
+  var play = reloaded(Play(first_routes, ways_back: saved))
   expect play.crossing == first_routes
   while play.can_undo() { expect play.undo() }
 }

@@ -6,7 +6,7 @@ import ./crossing { Crossing, Move, allows_next, gets_all_over, replay, someone_
 import ./draft {
   Obstacle, after_drag, after_press, after_typing, is_open_path, paths_spelling, spells,
 }
-import ./history { History, SavedCallBack }
+import ./history { History, SavedWayBack }
 import ./party { Traveler }
 import ./puzzle { Puzzle }
 import ./rewalk { Rewalk, rest_of_route }
@@ -18,14 +18,16 @@ part proofs/undoing
 
 // The answer to the last thing that the player tried. It lasts until the word changes.
 pub type Notice =
-  | blocked(Obstacle)
-  | stopped(Obstacle)
+  // A press that's refused is over, and may have been a question about that slab.
+  | refused_press(Obstacle)
+  // A drag that's stopped was only passing, and goes on if it returns to the word's last slab.
+  | stopped_drag(Obstacle)
   | has_other_paths
   | not_a_word
   | unavailable(Traveler)
   | hinted_start(letters: Int)
   | hinted_word
-  | hinted_retreat(WayBack)
+  | hinted_way_back(WayBack)
 
 // What a pointer that's down on the ice has done so far. A drag is stopped by a slab that can't be
 // the next letter, until it's back on the word's last slab.
@@ -67,7 +69,7 @@ pub type Play {
     some(:hinted_start(letters)) => hinted_move(@crossing, @chosen, @plan) is some(next)
       and @path == next.path[..2]
       and letters == next.path.size
-    some(:hinted_retreat(way)) => way.fits(@crossing)
+    some(:hinted_way_back(way)) => way.fits(@crossing)
       and gets_all_over(@crossing.bridge, @plan)
       and @plan.starts_with(way.keeps(@crossing))
     else => true
@@ -88,9 +90,9 @@ pub fn Play.new(
   plan: [Move] = [],
   offers: [Offer] = [],
   hinted: Traveler? = none,
-  call_backs: [SavedCallBack] = [],
+  ways_back: [SavedWayBack] = [],
 ) -> Play {
-  history = History.from_save(call_backs, crossing)
+  history = History.from_save(ways_back, crossing)
   Play { crossing, chosen: hinted else :bear, plan, offers, history }
 }
 
@@ -183,17 +185,17 @@ pub fn Play.press(edit self, slab: Int) -> Bool {
 
   // A slab is called too thin just when it is, wherever it lies and whatever has been spelled.
   claim if whose_turn(@crossing, @chosen) is some(turn) and @crossing.ice.get(slab) is some(left) {
-    (@notice == :blocked(:too_thin(slab))) == (left < turn.weight)
+    (@notice == :refused_press(:too_thin(slab))) == (left < turn.weight)
   }
 
   @off_ice = []
   move = @draft() else {
-    @notice = if @crossing.ice.get(slab) == 0 { :blocked(:too_thin(slab)) } else { none }
+    @notice = if @crossing.ice.get(slab) == 0 { :refused_press(:too_thin(slab)) } else { none }
     return false
   }
 
   pressed = after_press(@crossing, move, slab) catch obstacle {
-    @notice = :blocked(obstacle)
+    @notice = :refused_press(obstacle)
     return false
   }
 
@@ -208,7 +210,7 @@ pub fn Play.drag_to(edit self, slab: Int, gesture: Gesture) -> Gesture {
   // No slab is passed over in silence: the word ends on it, or the drag stops and says why.
   claim if not @crossing.is_complete() {
     (result == :stopped) == (@path.last() != slab)
-      and if result == :stopped and gesture != :stopped { @notice is some(:stopped(_)) }
+      and if result == :stopped and gesture != :stopped { @notice is some(:stopped_drag(_)) }
   }
 
   // A stopped drag adds and rubs out nothing, and any other just adds this slab or goes back to it.
@@ -228,7 +230,7 @@ pub fn Play.drag_to(edit self, slab: Int, gesture: Gesture) -> Gesture {
   if gesture == :stopped { return :stopped }
   dragged = after_drag(@crossing, move, slab) catch obstacle {
     @off_ice = []
-    @notice = :stopped(obstacle)
+    @notice = :stopped_drag(obstacle)
     return :stopped
   }
 
@@ -328,7 +330,7 @@ pub fn Play.go_back(edit self, way: WayBack) {
   claim @crossing.moves == way.keeps(old @crossing)
   claim @crossing.bridge == old @crossing.bridge and @remembers_hints_of(old self)
   claim @word().is_empty() and @notice is none
-  claim @history.before_call_back(@crossing) == old @crossing and @history.adds_one_to(old @history)
+  claim @history.before_way_back(@crossing) == old @crossing and @history.adds_one_to(old @history)
 
   // Whoever is on the ice has the turn, and otherwise it's the traveler who has gone back.
   claim if way is :call_back(_) {
@@ -346,25 +348,25 @@ pub fn Play.go_back(edit self, way: WayBack) {
 
 // Goes back as the hint that's showing says. Returns false if there's no such hint.
 pub fn Play.follow_hint_back(edit self) -> Bool {
-  claim if old @notice is some(:hinted_retreat(way)) {
+  claim if old @notice is some(:hinted_way_back(way)) {
     result
       and @crossing.moves == way.keeps(old @crossing)
-      and @history.before_call_back(@crossing) == old @crossing
+      and @history.before_way_back(@crossing) == old @crossing
       and @history.adds_one_to(old @history)
       and @remembers_hints_of(old self)
   } else {
     not result and self == old self
   }
 
-  some(:hinted_retreat(way)) = @notice else return false
+  some(:hinted_way_back(way)) = @notice else return false
   @go_back(copy way)
   true
 }
 
-// What Walk again would walk, if it's on offer.
+// What Walk again would walk, if it can be used.
 pub fn Play.rewalk(self) -> Rewalk? {
   spec is_hidden =
-    not @word().is_empty() or @notice is some(:hinted_start(_) | :hinted_word | :hinted_retreat(_))
+    not @word().is_empty() or @notice is some(:hinted_start(_) | :hinted_word | :hinted_way_back(_))
   claim if not is_hidden and whose_turn(@crossing, @chosen) is some(turn) {
     result == rest_of_route(@crossing, turn, @history.old_route(@crossing, turn))
   } else {
@@ -372,14 +374,14 @@ pub fn Play.rewalk(self) -> Rewalk? {
   }
 
   traveler = try @draft()?.traveler
-  if not @word().is_empty() or @notice is some(:hinted_retreat(_)) { return none }
+  if not @word().is_empty() or @notice is some(:hinted_way_back(_)) { return none }
   rest_of_route(@crossing, traveler, @history.old_route(@crossing, traveler))
 }
 
-// Returns false if it isn't on offer.
+// Returns false if there's nothing to walk.
 pub fn Play.walk_again(edit self) -> Bool {
-  claim if (old self).rewalk() is some(offer) {
-    result and @crossing.moves == old @crossing.moves + offer.words
+  claim if (old self).rewalk() is some(rewalk) {
+    result and @crossing.moves == old @crossing.moves + rewalk.words
   } else {
     not result and self == old self
   }
@@ -396,9 +398,9 @@ pub fn Play.walk_again(edit self) -> Bool {
     }
   }
 
-  offer = @rewalk() else return false
-  prove every move in offer.words { whose_turn(@crossing, @chosen) == move.traveler }
-  @crossing = replay(@crossing.bridge, @crossing.moves + offer.words)
+  rewalk = @rewalk() else return false
+  prove every move in rewalk.words { whose_turn(@crossing, @chosen) == move.traveler }
+  @crossing = replay(@crossing.bridge, @crossing.moves + rewalk.words)
   @notice = none
   true
 }
@@ -408,7 +410,7 @@ pub fn Play.can_undo(self) -> Bool { not (@crossing.moves.is_empty() and @histor
 // Reverses the last change. Returns false if there's none.
 pub fn Play.undo(edit self) -> Bool {
   claim result == (old self).can_undo()
-  claim if (old @history).before_call_back(old @crossing) is some(before) {
+  claim if (old @history).before_way_back(old @crossing) is some(before) {
     @crossing == before and (old @history).adds_one_to(@history)
   } else {
     @crossing.moves == (old @crossing.moves)[..max(old @crossing.moves.size - 1, 0)]
@@ -438,13 +440,13 @@ pub fn Play.hint(edit self, puzzle: Puzzle, atlas: Atlas) -> Bool {
   claim @crossing == old @crossing and @history == old @history and @off_ice.is_empty()
   claim result
     == ((old self).draft() is not none
-      and old @notice is not some(:hinted_word | :hinted_retreat(_)))
+      and old @notice is not some(:hinted_word | :hinted_way_back(_)))
   claim if result and follows(@crossing, @crossing.moves.size, old @plan) {
     @notice is some(:hinted_start(_) | :hinted_word)
   }
 
   // The player isn't told to give up a word that followed the last plan or the built-in routes.
-  claim if result and @notice is some(:hinted_retreat(way)) {
+  claim if result and @notice is some(:hinted_way_back(way)) {
     every count in way.place() + 1..=@crossing.moves.size {
       not follows(@crossing, count, old @plan)
         and not follows(@crossing, count, puzzle.solution.moves)
@@ -459,19 +461,19 @@ pub fn Play.hint(edit self, puzzle: Puzzle, atlas: Atlas) -> Bool {
   }
 
   claim if result and (old self).standing_offer(puzzle) is some(way) {
-    @notice == :hinted_retreat(way)
+    @notice == :hinted_way_back(way)
   }
 
-  claim if result and @notice is some(:hinted_retreat(way)) { @standing_offer(puzzle) == way }
+  claim if result and @notice is some(:hinted_way_back(way)) { @standing_offer(puzzle) == way }
   claim if result {
-    @notice is some(:hinted_start(_) | :hinted_word | :hinted_retreat(_))
+    @notice is some(:hinted_start(_) | :hinted_word | :hinted_way_back(_))
   }
 
   @off_ice = []
   move = @draft() else return false
-  if @notice is some(:hinted_word | :hinted_retreat(_)) { return false }
+  if @notice is some(:hinted_word | :hinted_way_back(_)) { return false }
   if @offers.first_where(it => it.stands(puzzle, @crossing, @plan)) is some(offer) {
-    @notice = :hinted_retreat(offer.way)
+    @notice = :hinted_way_back(offer.way)
     return true
   }
 
@@ -480,7 +482,7 @@ pub fn Play.hint(edit self, puzzle: Puzzle, atlas: Atlas) -> Bool {
   if advice.way_back is some(way) {
     @offers = [Offer { moves: @crossing.moves, way }] + @offers.first_items(most_offers - 1)
     prove @offers[0].is_sound(puzzle, @crossing, @plan)
-    @notice = :hinted_retreat(way)
+    @notice = :hinted_way_back(way)
     return true
   }
 

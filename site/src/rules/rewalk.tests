@@ -56,7 +56,7 @@ test "an old route is forgotten with its call back, when that's the oldest of 20
   }
 }
 
-test "the offer is hidden by a letter or a hint, and not by any other notice" {
+test "Walk again is hidden by a letter or a hint, and not by any other notice" {
   var play = Play(first_routes)
   for _ in 0..2 { play.go_back(:call_back(0)) }
   play.choose(:reindeer)
@@ -75,11 +75,11 @@ test "the offer is hidden by a letter or a hint, and not by any other notice" {
 }
 
 // The model keeps the whole game from both sides of each change, and follows README.md.
-data Change { before: Crossing, after: Crossing, is_call_back: Bool }
+data Change { before: Crossing, after: Crossing, is_way_back: Bool }
 
-fn modeled_offer(changes: [Change], now: Crossing, traveler: Traveler) -> List<Move> {
+fn modeled_rewalk(changes: [Change], now: Crossing, traveler: Traveler) -> List<Move> {
   latest = changes.find_last_where(it => {
-    it.is_call_back and it.after.words_of(traveler).size < it.before.words_of(traveler).size
+    it.is_way_back and it.after.words_of(traveler).size < it.before.words_of(traveler).size
   }) else return []
 
   if latest == changes.size - 1 { return [] }
@@ -112,7 +112,7 @@ fn walk_any_word(edit play: Play, edit rng: random.Rng) -> Bool {
   false
 }
 
-test "the offer is what the model says, through any words, call backs, Undos and reloads" (
+test "the rewalk is what the model says, through any words, ways back, Undos and reloads" (
   seed: Int,
 ) {
   var play = Play(first_routes), rng = random.new(seed), changes = List<Change>()
@@ -120,7 +120,7 @@ test "the offer is what the model says, through any words, call backs, Undos and
     play.choose(Traveler.all[rng.below(5)])
     before = copy play.crossing
     expected = if play.draft() is some(draft) {
-      modeled_offer(changes, before, draft.traveler)
+      modeled_rewalk(changes, before, draft.traveler)
     } else {
       []
     }
@@ -133,7 +133,7 @@ test "the offer is what the model says, through any words, call backs, Undos and
         changes.push(Change {
           before: replay(before.bridge, play.crossing.moves[..count]),
           after: replay(before.bridge, play.crossing.moves[..count + 1]),
-          is_call_back: false,
+          is_way_back: false,
         })
       }
     } else if rng.chance(0.2) and changes.pop() is some(last) {
@@ -141,14 +141,14 @@ test "the offer is what the model says, through any words, call backs, Undos and
     } else if before.moves.size > 0 and rng.chance(0.5) {
       place = rng.below(before.moves.size)
       play.go_back(if rng.chance(0.9) { :call_back(place) } else { :take_back(place) })
-      changes.push(Change { before, after: play.crossing, is_call_back: true })
-      while changes.count(it => it.is_call_back) > 20 { _ = changes.remove(0) }
+      changes.push(Change { before, after: play.crossing, is_way_back: true })
+      while changes.count(it => it.is_way_back) > 20 { _ = changes.remove(0) }
     } else if walk_any_word(edit play, edit rng) {
-      changes.push(Change { before, after: play.crossing, is_call_back: false })
+      changes.push(Change { before, after: play.crossing, is_way_back: false })
     }
 
     if rng.chance(0.1) {
-      play = Play(play.crossing, call_backs: play.history.to_save(play.crossing))
+      play = Play(play.crossing, ways_back: play.history.to_save(play.crossing))
     }
   }
 }

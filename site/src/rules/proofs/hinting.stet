@@ -58,8 +58,8 @@ pub fn goes_on_after_typing_its_word(shown: Play, puzzle: Puzzle, atlas: Atlas) 
 }
 
 // Going back as a hint says is enough.
-pub fn goes_on_after_a_retreat(shown: Play, puzzle: Puzzle, atlas: Atlas) -> Bool {
-  claim if shown.notice is some(:hinted_retreat(_)) { result }
+pub fn goes_on_after_a_way_back(shown: Play, puzzle: Puzzle, atlas: Atlas) -> Bool {
+  claim if shown.notice is some(:hinted_way_back(_)) { result }
 
   var play = shown
   play.follow_hint_back() and hint_goes_on(play, puzzle, atlas)
@@ -107,6 +107,6 @@ pub fn gives_the_same_hint(
 type Answer = word(Move?) | way_back(WayBack)
 
 fn Play.answer(self) -> Answer {
-  if @notice is some(:hinted_retreat(way)) { return :way_back(way) }
+  if @notice is some(:hinted_way_back(way)) { return :way_back(way) }
   :word(@plan.get(@crossing.moves.size))
 }

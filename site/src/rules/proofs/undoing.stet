@@ -3,7 +3,7 @@
 part of play
 
 // A crossing is its bridge, its words in order, and its ice.
-pub fn undoes_a_call_back(before: Play, way: WayBack) -> Bool {
+pub fn undoes_a_way_back(before: Play, way: WayBack) -> Bool {
   claim if way.fits(before.crossing) { result }
 
   if not way.fits(before.crossing) { return false }
@@ -27,11 +27,11 @@ pub fn undoes_a_word(before: Play) -> Bool {
 pub fn undoes_a_walk_again(before: Play) -> Bool {
   claim if before.rewalk() is not none { result }
 
-  offer = before.rewalk() else return false
+  rewalk = before.rewalk() else return false
   var play = before
   if not play.walk_again() { return false }
   walked = copy play.crossing.moves
-  for count in 0..offer.words.size {
+  for count in 0..rewalk.words.size {
     invariant play.crossing.moves == walked[..walked.size - count]
       and play.crossing.bridge == before.crossing.bridge
       and play.history == before.history
