@@ -4,7 +4,7 @@ import /site/src/rules/advice { advise, keep_first_words }
 import /site/src/rules/atlas { Atlas, first_slabs }
 import /site/src/rules/crossing { Crossing, Move, replay }
 import /site/src/rules/party { Traveler }
-import /site/src/rules/puzzle { BridgeName, build }
+import /site/src/rules/puzzle { BridgeName, Puzzle, build }
 import /site/src/rules/way_back { go_back, words_lost }
 import ./solver { outlook }
 
@@ -28,13 +28,20 @@ fn random_game(atlas: Atlas, seed: Int) -> List<Move> {
   crossing.moves[..crossing.moves.size - 1]
 }
 
+// How many of the words a first hint would keep, if it couldn't call anyone back.
+fn first_words_kept(puzzle: Puzzle, atlas: Atlas, game: Crossing) -> Int {
+  proved require game.bridge == puzzle.bridge()
+
+  keep_first_words(puzzle, atlas, game, [], :bear).way_back?.place() else game.moves.size
+}
+
 // Grades the hint that would be given after each word of a random game, if it were the first.
 pub fn grades(name: BridgeName) -> List<Grade> {
   puzzle = build(name)
   atlas = Atlas(puzzle.bridge())
   moves = random_game(atlas, name.number)
   games = List.filled_by(moves.size + 1, count => replay(atlas.bridge, moves[..count]))
-  kept = games.map(game => Int(keep_first_words(puzzle, atlas, game, [], :bear).kept))
+  kept = games.map(game => first_words_kept(puzzle, atlas, game))
 
   // The first `good` words can all be kept, and the first `bad` can't.
   var good = kept.max() else 0, bad = games.size
@@ -83,7 +90,7 @@ pub fn losses(name: BridgeName) -> List<Loss> {
       }
     }
 
-    before = count - keep_first_words(puzzle, atlas, game, [], :bear).kept
+    before = count - first_words_kept(puzzle, atlas, game)
     found.push(Loss { before, after, fewest })
   }
 

@@ -75,8 +75,8 @@ pub fn advise(
     }
   }
 
-  Outset { kept, plan } = keep_first_words(puzzle, atlas, crossing, last_plan, next)
-  if kept == crossing.moves.size { return Advice { way_back: none, plan } }
+  taking_back = keep_first_words(puzzle, atlas, crossing, last_plan, next)
+  kept = taking_back.way_back?.place() else return taking_back
   prove gets_all_over(crossing.bridge, puzzle.solution.moves)
   prove not follows(crossing, kept + 1, puzzle.solution.moves)
 
@@ -94,7 +94,7 @@ pub fn advise(
     }
   }
 
-  Advice { way_back: :take_back(kept), plan }
+  taking_back
 }
 
 // How many of the first words are from these routes, in whatever order the travelers went.
@@ -120,30 +120,37 @@ fn call_backs_to_try(crossing: Crossing, first: Int, limit: Int) -> List<Int> {
     .sorted_by(place => (-left[place], -place))
 }
 
-// `plan` keeps the first `kept` of the player's moves, and the rest have to be taken back.
-pub data Outset { kept: Size, plan: Crossing }
-
-spec fn Outset.fits(self, crossing: Crossing) -> Bool {
-  @plan.is_complete()
-    and @plan.bridge == crossing.bridge
-    and @kept <= crossing.moves.size
-    and @plan.moves.starts_with(crossing.moves[..@kept])
+// Whether this crossing gets everyone over, and starts with the first `count` of the player's
+// words.
+spec fn finishes_from(plan: Crossing, crossing: Crossing, count: Int) -> Bool {
+  plan.is_complete()
+    and plan.bridge == crossing.bridge
+    and 0 <= count <= crossing.moves.size
+    and plan.moves.starts_with(crossing.moves[..count])
 }
 
-spec fn Outset.keeps_all_it_can(self, crossing: Crossing) -> Bool {
-  @kept == crossing.moves.size or not @plan.moves.starts_with(crossing.moves[..@kept + 1])
+// Whether it takes back just the words from the first that its plan doesn't have next, if any.
+spec fn Advice.only_takes_back(self, crossing: Crossing) -> Bool {
+  match @way_back {
+    none => finishes_from(@plan, crossing, crossing.moves.size)
+    some(:take_back(place)) => place < crossing.moves.size
+      and finishes_from(@plan, crossing, place)
+      and not @plan.moves.starts_with(crossing.moves[..place + 1])
+    some(:call_back(_)) => false
+  }
 }
 
-// The best that a hint can do without a call back.
+// The best that a hint can do without a call back. The game only asks `advise`, and this is public
+// so that slow/grading.stet can measure it by itself.
 pub fn keep_first_words(
   puzzle: Puzzle,
   atlas: Atlas,
   crossing: Crossing,
   last_plan: [Move],
   next: Traveler,
-) -> Outset {
+) -> Advice {
   proved require crossing.bridge == puzzle.bridge()
-  claim result.fits(crossing) and result.keeps_all_it_can(crossing)
+  claim result.only_takes_back(crossing)
   claim if goes_on_with(crossing, last_plan, next) {
     result.plan.moves.get(crossing.moves.size) == last_plan[crossing.moves.size]
   }
@@ -152,7 +159,7 @@ pub fn keep_first_words(
   // from.
   claim every count in 0..=crossing.moves.size {
     if follows(crossing, count, last_plan) or follows(crossing, count, puzzle.solution.moves) {
-      result.kept >= count
+      if result.way_back is some(way) { way.place() >= count }
     }
   }
 
@@ -167,30 +174,30 @@ pub fn keep_first_words(
     start = replay(puzzle.bridge(), crossing.moves[..kept])
     found = find_plan(puzzle, atlas, start, last_plan, next, edit patience)
     if found is some(plan) and start.moves.size == kept {
-      return keep_more(Outset { kept, plan }, crossing, next)
+      return keep_more(plan, crossing, kept, next)
     }
   }
 
-  keep_more(Outset { kept: 0, plan: puzzle.solution }, crossing, next)
+  keep_more(puzzle.solution, crossing, 0, next)
 }
 
 // A search from further back may come upon the player's own next words, which then needn't go.
-fn keep_more(found: Outset, crossing: Crossing, next: Traveler) -> Outset {
-  proved require found.fits(crossing)
-  claim result.fits(crossing) and result.keeps_all_it_can(crossing) and result.kept >= found.kept
-  claim if found.kept == crossing.moves.size { result == found }
+fn keep_more(found: Crossing, crossing: Crossing, kept: Int, next: Traveler) -> Advice {
+  proved require finishes_from(found, crossing, kept)
+  claim result.only_takes_back(crossing)
+  claim if result.way_back is some(way) { way.place() >= kept }
+  claim if kept == crossing.moves.size { result.plan == found }
 
-  var outset = found
-  while outset.kept < crossing.moves.size {
-    invariant outset.fits(crossing) and outset.kept >= found.kept
+  var plan = found
+  for place in kept..crossing.moves.size {
+    invariant finishes_from(plan, crossing, place)
 
-    prove keeps_rules(crossing.bridge, crossing.moves[..outset.kept + 1])
-    start = replay(crossing.bridge, crossing.moves[..outset.kept + 1])
-    plan = finish(start, outset.plan.moves, next) else break
-    outset = Outset { kept: outset.kept + 1, plan }
+    prove keeps_rules(crossing.bridge, crossing.moves[..place + 1])
+    start = replay(crossing.bridge, crossing.moves[..place + 1])
+    plan = finish(start, plan.moves, next) else return Advice { way_back: :take_back(place), plan }
   }
 
-  outset
+  Advice { way_back: none, plan }
 }
 
 fn find_plan(
