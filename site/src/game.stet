@@ -1,7 +1,7 @@
 // The game that's being played, and the things that a player can do to it.
 import ./address
 import ./rules/atlas { Atlas }
-import ./rules/crossing { Crossing, replay }
+import ./rules/crossing { Crossing }
 import ./rules/party { Traveler }
 import ./rules/play { Gesture, Play }
 import ./rules/puzzle { BridgeName, Puzzle, build }
@@ -56,28 +56,10 @@ fn restore() {
 }
 
 fn resumed(puzzle: Puzzle, saved: SavedGame?) -> Play {
-  played = replay(puzzle.bridge(), saved?.moves else [])
-  Play(
-    played,
-    plan: saved?.plan else [],
-    offers: saved?.offers else [],
-    hinted: saved?.hinted,
-    ways_back: saved?.ways_back else [],
-  )
+  saved?.resumed(puzzle.bridge()) else Play(Crossing(puzzle.bridge()))
 }
 
-fn to_save() -> SavedGame {
-  SavedGame {
-    name: @name,
-    moves: @crossing.moves,
-    hints: @hints_taken,
-    is_complete: @crossing.is_complete(),
-    plan: @current.plan,
-    offers: @current.offers,
-    hinted: @current.hinted(),
-    ways_back: @current.history.to_save(@crossing),
-  }
-}
+fn to_save() -> SavedGame { SavedGame(@name, @current, @hints_taken) }
 
 fn save() {
   saves.keep(to_save())

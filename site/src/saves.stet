@@ -3,9 +3,12 @@
 import json { Json }
 import storage
 import ./rules/advice { Offer }
+import ./rules/bridge { Bridge }
 import ./rules/crossing { Move, replay }
+import ./rules/hint_memory { HintMemory, SavedHints }
 import ./rules/history { SavedWayBack }
 import ./rules/party { Traveler }
+import ./rules/play { Play }
 import ./rules/puzzle { BridgeName, build }
 
 const most_games = 100
@@ -16,7 +19,8 @@ pub data SavedGame {
   hints: u32,
   // This is only written for earlier releases, which need it. Ask `is_finished`.
   is_complete: Bool,
-  // The crossing that the last hint came from, which a new search might not find again.
+  // `plan`, `offers` and `hinted` are one SavedHints, in the places where they've always been
+  // stored.
   plan: List<Move> = [],
   ways_back: List<SavedWayBack> = [],
   offers: List<Offer> = [],
@@ -24,6 +28,25 @@ pub data SavedGame {
 }
 
 SavedGame is Json { ways_back as "call_backs" }
+
+pub fn SavedGame.new(name: BridgeName, play: Play, hints: u32) -> SavedGame {
+  SavedHints { memory, hinted } = play.hints_to_save()
+  SavedGame {
+    name,
+    moves: play.crossing.moves,
+    hints,
+    is_complete: play.crossing.is_complete(),
+    plan: memory.plan,
+    ways_back: play.history.to_save(play.crossing),
+    offers: memory.offers,
+    hinted,
+  }
+}
+
+pub fn SavedGame.resumed(self, bridge: Bridge) -> Play {
+  hints = SavedHints { memory: HintMemory { plan: @plan, offers: @offers }, hinted: @hinted }
+  Play(replay(bridge, @moves), hints: hints, ways_back: @ways_back)
+}
 
 // The rules may refuse one of the words, and then the game opens without it and those after it.
 pub fn SavedGame.is_finished(self) -> Bool { replay(build(@name).bridge(), @moves).is_complete() }

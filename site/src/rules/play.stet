@@ -1,17 +1,19 @@
 // A game as the player sees it: the crossing, the word that's being spelled, and what they've just
 // been told. These are one value so that claims can tie them together.
-import ./advice { Offer, advise, follows, goes_on_with }
+import ./advice { follows }
 import ./atlas { Atlas }
 import ./crossing { Crossing, Move, allows_next, gets_all_over, replay, someone_may_move }
 import ./draft {
   Obstacle, after_drag, after_press, after_typing, is_open_path, paths_spelling, spells,
 }
+import ./hint_memory { Hint, HintMemory, SavedHints }
 import ./history { History, SavedWayBack }
 import ./party { Traveler }
 import ./puzzle { Puzzle }
 import ./rewalk { Rewalk, rest_of_route }
 import ./way_back { WayBack, go_back }
 
+part hints
 part proofs/entering
 part proofs/hinting
 part proofs/undoing
@@ -33,12 +35,6 @@ pub type Notice =
 // the next letter, until it's back on the word's last slab.
 pub type Gesture = tap | second_tap | drag | stopped
 
-// A first hint gives away this many letters.
-const hinted_letters = 2
-
-// This many of the hints' ways back are remembered, which is as many as Undo can reverse.
-const most_offers = 20
-
 // Typing stops at this many letters, on the ice and off it.
 const most_letters = 10
 
@@ -49,10 +45,7 @@ pub type Play {
   path: List<Int> = [],
   // The rest of a typed word, from the first letter that couldn't be stepped on.
   pub readonly off_ice: List<Char> = [],
-  // The crossing that the last hint came from.
-  pub readonly plan: List<Move>,
-  // The latest is first.
-  pub readonly offers: List<Offer>,
+  pub readonly hints: HintMemory,
   pub readonly history: History,
 }
   // The word that's being spelled is always on a path that would hold whoever's turn it is.
@@ -65,40 +58,23 @@ pub type Play {
   // A hint that's showing is about the plan as it stands now, whatever the player has done since.
   claim match @notice {
     some(:hinted_word) =>
-      hinted_move(@crossing, @chosen, @plan) is some(next) and @path == next.path
-    some(:hinted_start(letters)) => hinted_move(@crossing, @chosen, @plan) is some(next)
+      hinted_move(@crossing, @chosen, @hints.plan) is some(next) and @path == next.path
+    some(:hinted_start(letters)) => hinted_move(@crossing, @chosen, @hints.plan) is some(next)
       and @path == next.path[..2]
       and letters == next.path.size
     some(:hinted_way_back(way)) => way.fits(@crossing)
-      and gets_all_over(@crossing.bridge, @plan)
-      and @plan.starts_with(way.keeps(@crossing))
+      and gets_all_over(@crossing.bridge, @hints.plan)
+      and @hints.plan.starts_with(way.keeps(@crossing))
     else => true
   }
 
-// The plan's next move, if the plan gets everyone over from here and it's that traveler's turn.
-spec fn hinted_move(crossing: Crossing, chosen: Traveler, plan: [Move]) -> Move? {
-  claim if result is some(next) { next.path.size >= 3 }
-
-  next = try plan.get(crossing.moves.size)
-  is_way_on = gets_all_over(crossing.bridge, plan) and plan.starts_with(crossing.moves)
-  if is_way_on and whose_turn(crossing, chosen) == next.traveler { next } else { none }
-}
-
-// `plan` and `offers` can be anything at all, since a hint checks them before it uses them.
 pub fn Play.new(
   crossing: Crossing,
-  plan: [Move] = [],
-  offers: [Offer] = [],
-  hinted: Traveler? = none,
+  hints: SavedHints = SavedHints {},
   ways_back: [SavedWayBack] = [],
 ) -> Play {
   history = History.from_save(ways_back, crossing)
-  Play { crossing, chosen: hinted else :bear, plan, offers, history }
-}
-
-// Whose letters a hint is showing. A reload chooses them again, so that it gets the same hint.
-pub fn Play.hinted(self) -> Traveler? {
-  if @notice is some(:hinted_start(_) | :hinted_word) { @draft()?.traveler } else { none }
+  Play { crossing, chosen: hints.hinted else :bear, hints: hints.memory, history }
 }
 
 // Whose turn it is. Unless the player says otherwise that's the heaviest, who needs the best ice.
@@ -133,11 +109,7 @@ fn letters_on(crossing: Crossing, path: [Int]) -> List<Char> {
 // Spelling and choosing cost nothing: not a word, not any ice, not an Undo, and nothing that the
 // hints remember.
 spec fn Play.is_same_game(self, before: Play) -> Bool {
-  @crossing == before.crossing and @history == before.history and @remembers_hints_of(before)
-}
-
-spec fn Play.remembers_hints_of(self, before: Play) -> Bool {
-  @plan == before.plan and @offers == before.offers
+  @crossing == before.crossing and @history == before.history and @hints == before.hints
 }
 
 fn Play.spell(edit self, slabs: [Int]) {
@@ -249,19 +221,14 @@ pub fn Play.type_letter(edit self, letter: Char) {
   if @path.size + @off_ice.size >= most_letters { return }
   if @off_ice.is_empty()
       and u8.of(u32(letter)) is some(byte)
-      and after_typing(@crossing, move, byte, hinted: @planned_path()) is some(slabs) {
+      and after_typing(@crossing, move, byte, hinted: @hints.planned_path(@crossing))
+        is some(slabs) {
     @spell(slabs)
     if @same_letters(move.traveler).size > 1 { @notice = :has_other_paths }
   } else {
     @off_ice.push(letter)
     @notice = none
   }
-}
-
-// Where the last hint's plan goes next, unless the player has left it.
-fn Play.planned_path(self) -> List<Int> {
-  if not @plan.starts_with(@crossing.moves) { return [] }
-  @plan.get(@crossing.moves.size)?.path else []
 }
 
 pub fn Play.try_other_path(edit self) {
@@ -301,7 +268,7 @@ pub fn Play.walk(edit self) -> Bool {
   }
 
   // The plan outlasts a word of the player's own, since they may undo it.
-  claim @history == old @history and @remembers_hints_of(old self)
+  claim @history == old @history and @hints == old @hints
 
   // What's walked is the whole word, and a word that's refused stays as it is.
   claim if result {
@@ -328,7 +295,7 @@ pub fn Play.go_back(edit self, way: WayBack) {
   require way.fits(@crossing)
   spec called = (old @crossing).moves[way.place()].traveler
   claim @crossing.moves == way.keeps(old @crossing)
-  claim @crossing.bridge == old @crossing.bridge and @remembers_hints_of(old self)
+  claim @crossing.bridge == old @crossing.bridge and @hints == old @hints
   claim @word().is_empty() and @notice is none
   claim @history.before_way_back(@crossing) == old @crossing and @history.adds_one_to(old @history)
 
@@ -344,23 +311,6 @@ pub fn Play.go_back(edit self, way: WayBack) {
   @path = []
   @off_ice = []
   @notice = none
-}
-
-// Goes back as the hint that's showing says. Returns false if there's no such hint.
-pub fn Play.follow_hint_back(edit self) -> Bool {
-  claim if old @notice is some(:hinted_way_back(way)) {
-    result
-      and @crossing.moves == way.keeps(old @crossing)
-      and @history.before_way_back(@crossing) == old @crossing
-      and @history.adds_one_to(old @history)
-      and @remembers_hints_of(old self)
-  } else {
-    not result and self == old self
-  }
-
-  some(:hinted_way_back(way)) = @notice else return false
-  @go_back(copy way)
-  true
 }
 
 // What Walk again would walk, if it can be used.
@@ -387,7 +337,7 @@ pub fn Play.walk_again(edit self) -> Bool {
   }
 
   claim @crossing.bridge == old @crossing.bridge
-    and @remembers_hints_of(old self)
+    and @hints == old @hints
     and @history == old @history
 
   // Nobody but the traveler whose turn it was gains or loses a word.
@@ -417,9 +367,7 @@ pub fn Play.undo(edit self) -> Bool {
       and @history == old @history
   }
 
-  claim @crossing.bridge == old @crossing.bridge
-    and @remembers_hints_of(old self)
-    and @off_ice.is_empty()
+  claim @crossing.bridge == old @crossing.bridge and @hints == old @hints and @off_ice.is_empty()
 
   @off_ice = []
   if @history.undo(@crossing) is some(before) {
@@ -432,70 +380,4 @@ pub fn Play.undo(edit self) -> Bool {
   @path = []
   @notice = none
   true
-}
-
-// Returns false if there's nothing more to tell.
-pub fn Play.hint(edit self, puzzle: Puzzle, atlas: Atlas) -> Bool {
-  require puzzle.bridge() == @crossing.bridge
-  claim @crossing == old @crossing and @history == old @history and @off_ice.is_empty()
-  claim result
-    == ((old self).draft() is not none
-      and old @notice is not some(:hinted_word | :hinted_way_back(_)))
-  claim if result and follows(@crossing, @crossing.moves.size, old @plan) {
-    @notice is some(:hinted_start(_) | :hinted_word)
-  }
-
-  // The player isn't told to give up a word that followed the last plan or the built-in routes.
-  claim if result and @notice is some(:hinted_way_back(way)) {
-    every count in way.place() + 1..=@crossing.moves.size {
-      not follows(@crossing, count, old @plan)
-        and not follows(@crossing, count, puzzle.solution.moves)
-    }
-  }
-
-  // A plan that's being followed keeps its next word, and a way back is offered while it stands.
-  claim if result
-      and (old self).draft() is some(move)
-      and goes_on_with(@crossing, old @plan, move.traveler) {
-    @plan.get(@crossing.moves.size) == (old @plan)[@crossing.moves.size]
-  }
-
-  claim if result and (old self).standing_offer(puzzle) is some(way) {
-    @notice == :hinted_way_back(way)
-  }
-
-  claim if result and @notice is some(:hinted_way_back(way)) { @standing_offer(puzzle) == way }
-  claim if result {
-    @notice is some(:hinted_start(_) | :hinted_word | :hinted_way_back(_))
-  }
-
-  @off_ice = []
-  move = @draft() else return false
-  if @notice is some(:hinted_word | :hinted_way_back(_)) { return false }
-  if @offers.first_where(it => it.stands(puzzle, @crossing, @plan)) is some(offer) {
-    @notice = :hinted_way_back(offer.way)
-    return true
-  }
-
-  advice = advise(puzzle, atlas, @crossing, @plan, move.traveler)
-  @plan = advice.plan.moves
-  if advice.way_back is some(way) {
-    @offers = [Offer { moves: @crossing.moves, way }] + @offers.first_items(most_offers - 1)
-    prove @offers[0].is_sound(puzzle, @crossing, @plan)
-    @notice = :hinted_way_back(way)
-    return true
-  }
-
-  next = @plan[@crossing.moves.size]
-  proof allows_next(@crossing, @plan)
-  start = next.path[..hinted_letters]
-  has_started = @path.starts_with(start)
-  @chosen = next.traveler
-  @path = if has_started { next.path } else { start }
-  @notice = if has_started { :hinted_word } else { :hinted_start(next.path.size) }
-  true
-}
-
-spec fn Play.standing_offer(self, puzzle: Puzzle) -> WayBack? {
-  @offers.first_where(it => it.is_sound(puzzle, @crossing, @plan))?.way
 }

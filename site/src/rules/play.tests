@@ -1,4 +1,5 @@
 import random
+import ./advice { Offer }
 import ./samples { first_bridge, first_puzzle, first_routes }
 
 fn word(play: Play) -> Text { play.crossing.bridge.word(play.path) }
@@ -51,7 +52,7 @@ test "whatever drops the letters that are off the ice then acts as if they hadn'
   drop_by(edit plain, way)
   drop_by(edit strayed, way)
   expect strayed.off_ice.is_empty() and strayed.draft() == plain.draft()
-  expect strayed.crossing == plain.crossing and strayed.plan == plain.plan
+  expect strayed.crossing == plain.crossing and strayed.hints == plain.hints
 }
 
 fn drop_by(edit play: Play, way: Int) {
@@ -67,7 +68,7 @@ fn drop_by(edit play: Play, way: Int) {
 }
 
 test "a saved plan that's been damaged is passed over" (plan: List<Move>) {
-  var play = Play(Crossing(first_bridge), plan: plan)
+  var play = Play(Crossing(first_bridge), hints: SavedHints { memory: HintMemory { plan } })
   play.choose(:wolf)
   expect play.hint(first_puzzle, Atlas(first_bridge)) and word(play) == "WE"
 }
@@ -75,7 +76,8 @@ test "a saved plan that's been damaged is passed over" (plan: List<Move>) {
 test "a saved way back that's been damaged is passed over" (way: WayBack, plan: List<Move>) {
   played = replay(first_bridge, first_routes.moves[..2])
   offer = Offer { moves: played.moves, way }
-  var play = Play(played, plan: each<List<Move>>(plan, first_routes.moves), offers: [offer])
+  memory = HintMemory { plan: each<List<Move>>(plan, first_routes.moves), offers: [offer] }
+  var play = Play(played, hints: SavedHints { memory })
   expect play.hint(first_puzzle, Atlas(first_bridge)) and word(play) == "CA"
 }
 

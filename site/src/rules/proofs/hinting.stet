@@ -7,9 +7,9 @@ pub fn keeps_its_promise(shown: Play) -> Bool {
   claim if shown.notice == :hinted_word { result }
 
   var play = shown
-  proof if shown.notice == :hinted_word { allows_next(shown.crossing, shown.plan) }
+  proof if shown.notice == :hinted_word { allows_next(shown.crossing, shown.hints.plan) }
   if not play.walk() { return false }
-  whole = replay(shown.crossing.bridge, shown.plan)
+  whole = replay(shown.crossing.bridge, shown.hints.plan)
   whole.is_complete() and whole.moves.starts_with(play.crossing.moves)
 }
 
@@ -18,7 +18,7 @@ pub fn goes_on_after_its_word(shown: Play, puzzle: Puzzle, atlas: Atlas, next: T
   claim if shown.notice == :hinted_word { result }
 
   var play = shown
-  proof if shown.notice == :hinted_word { allows_next(shown.crossing, shown.plan) }
+  proof if shown.notice == :hinted_word { allows_next(shown.crossing, shown.hints.plan) }
   if not play.walk() { return false }
   play.choose(next)
   hint_goes_on(play, puzzle, atlas)
@@ -26,19 +26,19 @@ pub fn goes_on_after_its_word(shown: Play, puzzle: Puzzle, atlas: Atlas, next: T
 
 // The next hint also goes on if the player types the rest of the word, or all of it.
 pub fn goes_on_after_typing_its_word(shown: Play, puzzle: Puzzle, atlas: Atlas) -> Bool {
-  spec has_begun = hinted_move(shown.crossing, shown.chosen, shown.plan) is some(next)
+  spec has_begun = hinted_move(shown.crossing, shown.chosen, shown.hints.plan) is some(next)
     and next.path.starts_with(shown.path)
     and shown.off_ice.is_empty()
   claim if has_begun { result }
   claim if shown.notice is some(:hinted_start(_)) { result }
 
-  move = shown.plan.get(shown.crossing.moves.size) else return false
+  move = shown.hints.plan.get(shown.crossing.moves.size) else return false
   letters = shown.crossing.bridge.letters(move.path)
   var play = shown
-  proof if has_begun { allows_next(shown.crossing, shown.plan) }
+  proof if has_begun { allows_next(shown.crossing, shown.hints.plan) }
   for count in shown.path.size..letters.size {
     invariant if has_begun {
-      play.plan == shown.plan
+      play.hints.plan == shown.hints.plan
         and play.is_spelling(shown.crossing, move.traveler, move.path[..count])
     }
 
@@ -48,7 +48,7 @@ pub fn goes_on_after_typing_its_word(shown: Play, puzzle: Puzzle, atlas: Atlas) 
 
     prove if has_begun {
       shown.crossing.bridge.letters(play.path) + [letters[count]] == letters[..count + 1]
-        and play.planned_path() == move.path
+        and play.hints.planned_path(play.crossing) == move.path
     }
 
     play.type_letter(Char(letters[count]))
@@ -67,7 +67,7 @@ pub fn goes_on_after_a_way_back(shown: Play, puzzle: Puzzle, atlas: Atlas) -> Bo
 
 // Whether the next hint gives some letters, unless nobody is left to move.
 fn hint_goes_on(take play: Play, puzzle: Puzzle, atlas: Atlas) -> Bool {
-  claim if follows((old play).crossing, (old play).crossing.moves.size, (old play).plan)
+  claim if follows((old play).crossing, (old play).crossing.moves.size, (old play).hints.plan)
       and (old play).notice is none | some(:unavailable(_)) {
     result
   }
@@ -95,8 +95,7 @@ pub fn gives_the_same_hint(
   match between {
     :escape => play.clear()
     :press(slab) => _ = play.press(slab)
-    :reload =>
-      play = Play(first.crossing, plan: first.plan, offers: first.offers, hinted: first.hinted())
+    :reload => play = Play(first.crossing, hints: first.hints_to_save())
     :going_back_and_undoing => if play.follow_hint_back() { _ = play.undo() }
   }
 
@@ -108,5 +107,5 @@ type Answer = word(Move?) | way_back(WayBack)
 
 fn Play.answer(self) -> Answer {
   if @notice is some(:hinted_way_back(way)) { return :way_back(way) }
-  :word(@plan.get(@crossing.moves.size))
+  :word(@hints.plan.get(@crossing.moves.size))
 }
