@@ -122,6 +122,7 @@ fn Play.spell(edit self, slabs: [Int]) {
   @notice = none
 }
 
+// Call this before changing the crossing, while the word still fits the ice.
 pub fn Play.clear(edit self) {
   claim @is_same_game(old self) and @word().is_empty()
 
@@ -281,13 +282,13 @@ pub fn Play.walk(edit self) -> Bool {
 
   move = @draft() else return false
   if move.path.is_empty() or not @off_ice.is_empty() { return false }
+  @clear()
   @crossing.walk(move) catch refusal {
-    @notice = if refusal == :not_a_word { :not_a_word } else { none }
+    @spell(move.path)
+    if refusal == :not_a_word { @notice = :not_a_word }
     return false
   }
 
-  @path = []
-  @notice = none
   true
 }
 
@@ -304,13 +305,11 @@ pub fn Play.go_back(edit self, way: WayBack) {
     whose_turn(@crossing, @chosen) == (@crossing.walker()?.traveler else called)
   }
 
+  @clear()
   left = go_back(@crossing, way)
   @history.record(@crossing, left)
   @chosen = left.walker()?.traveler else @crossing.moves[way.place()].traveler
   @crossing = left
-  @path = []
-  @off_ice = []
-  @notice = none
 }
 
 // What Walk again would walk, if it can be used.
@@ -369,15 +368,16 @@ pub fn Play.undo(edit self) -> Bool {
 
   claim @crossing.bridge == old @crossing.bridge and @hints == old @hints and @off_ice.is_empty()
 
+  // These go even if there's nothing to undo.
   @off_ice = []
+  if not @can_undo() { return false }
+  @clear()
   if @history.undo(@crossing) is some(before) {
     @crossing = before
   } else {
-    @chosen = @crossing.moves.last()?.traveler else return false
+    @chosen = @crossing.moves[@crossing.moves.size - 1].traveler
     @crossing.take_back()
   }
 
-  @path = []
-  @notice = none
   true
 }
