@@ -3,7 +3,7 @@ import icons { Icon }
 import ./call_back { CallBackButton }
 import ./game
 import ./keyboard
-import ./prompts { explain_off_ice, name_rewalk, prompt, way_back_label }
+import ./prompts { prompt }
 import ./rules/crossing { Move }
 
 // Once the whole word has been given away, Enter should walk it.
@@ -13,12 +13,7 @@ fn take_hint() {
 }
 
 pub view Dock(draft: Move) {
-  live is_bad_news = match game.notice {
-    some(:hinted_start(_) | :hinted_word | :has_other_paths) => false
-    some(_) => true
-    none if not game.off_ice.is_empty() => true
-    none => draft.path.is_empty() and not game.stranded.is_empty()
-  }
+  live said = prompt(game.crossing, draft, game.off_ice, game.notice, game.rewalk, game.stranded)
 
   <section class="dock" aria-label="Your word">
     <div class="spelling" class.with-rewalk={game.rewalk is not none}>
@@ -38,21 +33,15 @@ pub view Dock(draft: Move) {
           <span class.off-ice={place >= draft.path.size}>"{letter}"</span>
         }
       </p>
-      <p class="prompt" class.refused={@is_bad_news} role="status">
-        if game.rewalk is some(rewalk) {
-          <span id="old-route">{name_rewalk(game.crossing, rewalk)}</span>
+      <p class="prompt" class.refused={@said.is_bad_news} role="status">
+        if @said.old_route is some(old_route) {
+          <span id="old-route">{old_route}</span>
           " "
         }
-        if game.off_ice.first() is some(letter) {
-          {explain_off_ice(game.crossing, draft, letter)}
-        } else {
-          {prompt(game.crossing, draft, game.notice, game.stranded)}
-        }
-        if game.notice is some(:hinted_way_back(way)) {
+        {@said.sentence}
+        if @said.way_back_label is some(label) {
           " "
-          <button class="link" on.click={game.follow_hint_back()}>
-            {way_back_label(game.crossing, way)}
-          </button>
+          <button class="link" on.click={game.follow_hint_back()}>{label}</button>
         }
       </p>
     </div>

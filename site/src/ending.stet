@@ -5,7 +5,7 @@ import widgets/toasts
 import ./address
 import ./call_back { CallBackButton }
 import ./game
-import ./prompts { who_wore }
+import ./prompts { ending_prompt }
 import ./rules/score { Star }
 import ./stage
 
@@ -42,8 +42,8 @@ pub view Ending(on.next) {
           </li>
         }
       </ul>
-      if game.notice is some(:refused_press(:too_thin(slab))) {
-        <p class="prompt">"That slab has sunk. {who_wore(game.crossing, slab)}"</p>
+      if ending_prompt(game.crossing, game.notice) is some(sentence) {
+        <p class="prompt">{sentence}</p>
       }
     </div>
     <div class="controls">

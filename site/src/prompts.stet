@@ -1,5 +1,5 @@
-// The sentence under the word, which says what to do next or what's wrong, and the one in a
-// question.
+// All that's said under the word, about what to do next or what's wrong, and the warning in a call
+// back's question. The views only show what they're given.
 import ./rules/crossing { Crossing, Move }
 import ./rules/dictionary { longest_word, shortest_word }
 import ./rules/draft { Obstacle, slabs_sunk, verdict }
@@ -8,30 +8,67 @@ import ./rules/play { Notice }
 import ./rules/rewalk { Rewalk }
 import ./rules/way_back { WayBack, words_lost }
 
-pub fn prompt(crossing: Crossing, draft: Move, notice: Notice?, stranded: [Traveler]) -> Text {
+pub data Prompt {
+  // What Walk again would walk. This comes first.
+  old_route: Text? = none,
+  sentence: Text,
+  is_bad_news: Bool = false,
+  // This comes last, on a button that goes back as a hint says.
+  way_back_label: Text? = none,
+}
+
+pub fn prompt(
+  crossing: Crossing,
+  draft: Move,
+  off_ice: [Char],
+  notice: Notice?,
+  rewalk: Rewalk?,
+  stranded: [Traveler],
+) -> Prompt {
+  said = match notice {
+    some(given) => answer(crossing, draft, given, stranded)
+    none if off_ice.first() is some(letter) => bad_news(explain_off_ice(crossing, draft, letter))
+    none => progress(crossing, draft, stranded)
+  }
+
+  Prompt { ..said, old_route: rewalk.map(it => name_rewalk(crossing, it)) }
+}
+
+// Once everyone is over, there's only something to say of a sunk slab that's been pressed.
+pub fn ending_prompt(crossing: Crossing, notice: Notice?) -> Text? {
+  some(:refused_press(:too_thin(slab))) = notice else return none
+  explain_thin(crossing, none, slab, says_who_wore: true)
+}
+
+fn plain(sentence: Str) -> Prompt { Prompt { sentence } }
+fn bad_news(sentence: Str) -> Prompt { Prompt { sentence, is_bad_news: true } }
+
+fn answer(crossing: Crossing, draft: Move, notice: Notice, stranded: [Traveler]) -> Prompt {
   word = crossing.bridge.word(draft.path)
   match notice {
-    some(:refused_press(:too_thin(slab))) =>
-      "{explain(crossing, draft, :too_thin(slab))} {who_wore(crossing, slab)}"
-    some(:refused_press(obstacle) | :stopped_drag(obstacle)) => explain(crossing, draft, obstacle)
-    some(:not_a_word) if word.size < shortest_word =>
-      "A word needs {shortest_word} letters or more."
-    some(:not_a_word) => "{word} isn’t in the word list."
-    some(:unavailable(traveler)) if crossing.is_across(traveler) =>
-      "{traveler.title} is already across."
-    some(:unavailable(_)) =>
-      "{draft.traveler.title} has to get across first, or go back by Undo or Call back."
-    some(:hinted_start(letters)) => "Try a word of {letters} letters. Ask again for the rest."
-    some(:hinted_word) => "Everyone can still get across if you walk this."
-    some(:hinted_way_back(way)) => "The hints can’t find a way from here. "
-      + "Going back loses {name_words(crossing, words_lost(crossing, way))}."
-    some(:has_other_paths) => "{progress(crossing, draft, stranded)} Press → for another path."
-    none => progress(crossing, draft, stranded)
+    :refused_press(obstacle) => bad_news(explain(crossing, draft, obstacle, says_who_wore: true))
+    :stopped_drag(obstacle) => bad_news(explain(crossing, draft, obstacle))
+    :not_a_word if word.size < shortest_word =>
+      bad_news("A word needs {shortest_word} letters or more.")
+    :not_a_word => bad_news("{word} isn’t in the word list.")
+    :unavailable(traveler) if crossing.is_across(traveler) =>
+      bad_news("{traveler.title} is already across.")
+    :unavailable(_) =>
+      bad_news("{draft.traveler.title} has to get across first, or go back by Undo or Call back.")
+    :hinted_start(letters) => plain("Try a word of {letters} letters. Ask again for the rest.")
+    :hinted_word => plain("Everyone can still get across if you walk this.")
+    :hinted_way_back(way) => Prompt {
+      sentence: "The hints can’t find a way from here. "
+        + "Going back loses {name_words(crossing, words_lost(crossing, way))}.",
+      is_bad_news: true,
+      way_back_label: way_back_label(crossing, way),
+    }
+    :has_other_paths =>
+      plain("{progress(crossing, draft, stranded).sentence} Press → for another path.")
   }
 }
 
-// The label of the button that goes back as a hint says.
-pub fn way_back_label(crossing: Crossing, way: WayBack) -> Text {
+fn way_back_label(crossing: Crossing, way: WayBack) -> Text {
   match way {
     :take_back(place) => "Take back {(crossing.moves.size - place).with_noun("word", "words")}"
     :call_back(place) => "Call {crossing.moves[place].traveler.title} back"
@@ -39,7 +76,7 @@ pub fn way_back_label(crossing: Crossing, way: WayBack) -> Text {
 }
 
 // The words that Walk again will walk, and then the one that stops it.
-pub fn name_rewalk(crossing: Crossing, rewalk: Rewalk) -> Text {
+fn name_rewalk(crossing: Crossing, rewalk: Rewalk) -> Text {
   words = rewalk.words.map(move => crossing.bridge.word(move.path))
   route = "{rewalk.words[0].traveler.title}’s old route: {listed(words, " and ")}."
   stop = rewalk.stopped_by else return route
@@ -48,28 +85,27 @@ pub fn name_rewalk(crossing: Crossing, rewalk: Rewalk) -> Text {
 }
 
 // Why this letter, which was typed after the draft's, is off the ice.
-pub fn explain_off_ice(crossing: Crossing, draft: Move, letter: Char) -> Text {
+fn explain_off_ice(crossing: Crossing, draft: Move, letter: Char) -> Text {
   if draft.path.size == longest_word { return explain(crossing, draft, :too_long) }
   "There’s no {letter} that {draft.traveler.title} can step on next."
 }
 
-fn progress(crossing: Crossing, draft: Move, stranded: [Traveler]) -> Text {
+fn progress(crossing: Crossing, draft: Move, stranded: [Traveler]) -> Prompt {
   word = crossing.bridge.word(draft.path)
   match verdict(crossing, draft) {
-    :empty => invitation(crossing, draft, stranded)
-    :unfinished => "Keep spelling."
-    :dead_end => "No word in the list starts with {word}."
-    :spent => "{word} has been spent. Each word works once."
-    :ready => forecast(crossing, draft)
+    :empty if stranded.last() is some(heaviest) => bad_news(
+      "No chain of words is left that gets {heaviest.title} across. "
+        + "Undo, call someone back, or take a hint."
+    )
+    :empty => plain(invitation(crossing, draft))
+    :unfinished => plain("Keep spelling.")
+    :dead_end => plain("No word in the list starts with {word}.")
+    :spent => plain("{word} has been spent. Each word works once.")
+    :ready => plain(forecast(crossing, draft))
   }
 }
 
-fn invitation(crossing: Crossing, draft: Move, stranded: [Traveler]) -> Text {
-  if stranded.last() is some(heaviest) {
-    return "No chain of words is left that gets {heaviest.title} across. "
-      + "Undo, call someone back, or take a hint."
-  }
-
+fn invitation(crossing: Crossing, draft: Move) -> Text {
   title = draft.traveler.title
   if crossing.moves.is_empty() {
     return "Get all five across. Drag or type a word for {title}, from a gold-edged slab. "
@@ -94,7 +130,12 @@ fn forecast(crossing: Crossing, draft: Move) -> Text {
   "{cost}{sinking}.{landing}"
 }
 
-fn explain(crossing: Crossing, draft: Move, obstacle: Obstacle) -> Text {
+fn explain(
+  crossing: Crossing,
+  draft: Move,
+  obstacle: Obstacle,
+  says_who_wore: Bool = false,
+) -> Text {
   title = draft.traveler.title
   match obstacle {
     :out_of_reach if crossing.walker() is none =>
@@ -103,13 +144,22 @@ fn explain(crossing: Crossing, draft: Move, obstacle: Obstacle) -> Text {
     :repeated => "A word can’t use a slab twice."
     :not_adjacent => "Each letter has to touch the one before it."
     :too_long => "A word has {longest_word} letters at most."
-    :too_thin(slab) if crossing.ice[slab] == 0 => "That slab has sunk."
-    :too_thin(slab) =>
-      "That slab has {crossing.ice[slab]} left, and {title} weighs {draft.traveler.weight}."
+    :too_thin(slab) => explain_thin(crossing, draft.traveler, slab, says_who_wore: says_who_wore)
   }
 }
 
-pub fn who_wore(crossing: Crossing, slab: Int) -> Text {
+// `turn` is none at the ending, where no slab is too thin unless it has sunk.
+fn explain_thin(crossing: Crossing, turn: Traveler?, slab: Int, says_who_wore: Bool) -> Text {
+  why = if crossing.ice[slab] > 0 and turn is some(traveler) {
+    "That slab has {crossing.ice[slab]} left, and {traveler.title} weighs {traveler.weight}."
+  } else {
+    "That slab has sunk."
+  }
+
+  if says_who_wore { "{why} {who_wore(crossing, slab)}" } else { why }
+}
+
+fn who_wore(crossing: Crossing, slab: Int) -> Text {
   moves = crossing.moves_over(slab)
   if moves.is_empty() { return "Nobody has stepped there." }
   "Worn by {name_words(crossing, moves)}."

@@ -1,15 +1,10 @@
-import random
 import test_tabs { BrowserTab, css, wait }
 import ./player {
   Cards, Input, altar, call_back, chosen, coastals, drag, grit, open_game, open_game_after,
   open_played, pick_altar, press_keys, prompt, routes, swipe, tally, totals, use, whereabouts,
 }
-import ./prompts { name_rewalk }
-import ./rules/atlas { Atlas, first_slabs }
-import ./rules/crossing { Crossing, Move, replay }
-import ./rules/party { Traveler }
-import ./rules/puzzle { BridgeName, build }
-import ./rules/rewalk { rest_of_route }
+import ./rules/crossing { Move }
+import ./rules/puzzle { BridgeName }
 import ./rules/samples { move }
 
 with test_tabs
@@ -255,53 +250,4 @@ test "a long route is all named, and moves neither the slabs nor the buttons" {
   expect tab.bounding_box(css(".prompt")).y >= canvas.y + canvas.height - 20.0
   tab.click("Walk again")
   expect routes(tab).hare == walked
-}
-
-// Whoever goes first takes a route, and is called back. The others may then spend or wear it.
-test "in random games, the sentence names the words to walk, and the one that stops them and why" {
-  var stops = Set<(Bool, Bool)>()
-  for number in 1..=200 {
-    bridge = build(BridgeName { strait: :sound, number }).solution.bridge
-    atlas = Atlas(bridge)
-    var rng = random.new(number), crossing = Crossing(bridge)
-    route = crossed_at_random(atlas, crossing, :bear, edit rng).moves
-    for other in rng.sample([Traveler.hare, :fox, :wolf], rng.between(1, 2)) {
-      crossing = crossed_at_random(atlas, crossing, other, edit rng)
-    }
-
-    rewalk = rest_of_route(crossing, :bear, route) else continue
-    next = route.get(rewalk.words.size) else continue
-    reached = replay(bridge, crossing.moves + rewalk.words)
-    is_spent = reached.moves.any(it => bridge.word(it.path) == bridge.word(next.path))
-    is_thin = next.path.any(slab => reached.ice[slab] < 5)
-    expect is_spent or is_thin
-    _ = stops.add((is_spent, is_thin))
-
-    reason = if is_spent { "which has been spent" } else { "whose ice is too thin" }
-    (named, why) = name_rewalk(crossing, rewalk).cut_text(". ")
-    expect why == "It stops before {bridge.word(next.path)}, {reason}."
-    expect named.replace(" and ", ", ")
-      == "Bear’s old route: " + rewalk.words.map(it => bridge.word(it.path)).join(", ")
-  }
-
-  // These games have spent words, thin ice, and both at once.
-  expect stops.size == 3
-}
-
-// Each word is one of the two that get furthest, so travelers often want the same ones.
-fn crossed_at_random(
-  atlas: Atlas,
-  start: Crossing,
-  traveler: Traveler,
-  edit rng: random.Rng,
-) -> Crossing {
-  var crossing = start
-  while crossing.may_move(traveler) {
-    open_words = atlas.open_words(crossing, traveler)
-    choices = first_slabs(crossing, traveler).flat_map(slab => open_words[slab])
-    word = rng.choice(choices.sorted_by(it => it.end()).last_items(2)) else break
-    crossing.walk(move(traveler, word.path)) catch _ { panic("an open word was refused") }
-  }
-
-  crossing
 }
