@@ -1,5 +1,6 @@
-// The games that this browser remembers. Only moves are kept, and they're walked again under the
-// rules before they're used, so a damaged save can't break a game.
+// The games that this browser remembers: their words, the ways back that Undo can reverse, and what
+// the hints remember. No ice is stored. Words are walked again under the rules before they're used,
+// and a hint checks what it remembers, so a damaged save can't break a game.
 import json { Json }
 import storage
 import ./rules/advice { Offer }
@@ -16,17 +17,18 @@ const most_games = 100
 pub data SavedGame {
   name: BridgeName,
   moves: List<Move>,
+  // How many hints have been taken.
   hints: u32,
   // This is only written for earlier releases, which need it. Ask `is_finished`.
   is_complete: Bool,
-  // `plan`, `offers` and `hinted` are one SavedHints, in the places where they've always been
-  // stored.
+  // `plan`, `offers` and `hinted` are the parts of a SavedHints, which are stored apart.
   plan: List<Move> = [],
   ways_back: List<SavedWayBack> = [],
   offers: List<Offer> = [],
   hinted: Traveler? = none,
 }
 
+// Games that are already in browsers use this name.
 SavedGame is Json { ways_back as "call_backs" }
 
 pub fn SavedGame.new(name: BridgeName, play: Play, hints: u32) -> SavedGame {
@@ -51,25 +53,29 @@ pub fn SavedGame.resumed(self, bridge: Bridge) -> Play {
 // The rules may refuse one of the words, and then the game opens without it and those after it.
 pub fn SavedGame.is_finished(self) -> Bool { replay(build(@name).bridge(), @moves).is_complete() }
 
-// The latest to be played is last.
-data Saves { games: List<SavedGame> = [], is_damaged: Bool = false }
-Saves is Json { skip is_damaged }
+// The latest to be played is last. `is_salvaged` only tells how these were read.
+data Saves { games: List<SavedGame> = [], is_salvaged: Bool = false }
+Saves is Json { skip is_salvaged }
 
 live saves = storage.slot("melting-crossing", Saves {}, from_text: read_saves)
 
-// Whether some of what's stored couldn't be read. The next save leaves that out.
-pub live is_damaged = @saves.is_unreadable or @saves.value.is_damaged
+// Whether some or all of what's stored couldn't be read. The next save leaves that out, and the
+// slot sets the old text aside: as ".replaced" if games were salvaged from it, and otherwise as
+// ".unread".
+pub live is_damaged = @saves.value.is_salvaged or @saves.is_unreadable
 
+// It's none if the text is damaged, and has no game to salvage.
 fn read_saves(text: Str) -> Saves? {
-  whole = json.try_decode<Saves>(text)
-  if whole?.games.is_empty() == false { return whole }
-  games = games_in(text)
-  if games.is_empty() { whole } else { Saves { games, is_damaged: true } }
+  decoded = json.try_decode<Saves>(text)
+
+  // Text that decodes with no games may be damaged too, since a misspelled "games" is just skipped.
+  has_games = decoded is some(whole) and not whole.games.is_empty()
+  if has_games { decoded } else { salvage(text) else decoded }
 }
 
 // The games that are still whole, in text that may no longer be JSON. No string in a game has a
 // brace, so each is whatever lies between a pair of them.
-fn games_in(text: Str) -> List<SavedGame> {
+fn salvage(text: Str) -> Saves? {
   var games = List<SavedGame>(), opened = List<Int>()
   for at, byte in text.bytes {
     if byte == '{' { opened.push(at) }
@@ -80,7 +86,7 @@ fn games_in(text: Str) -> List<SavedGame> {
     }
   }
 
-  games
+  if games.is_empty() { none } else { Saves { games, is_salvaged: true } }
 }
 
 pub fn find(name: BridgeName) -> SavedGame? {
@@ -96,7 +102,6 @@ pub fn unfinished() -> BridgeName? {
 pub fn keep(game: SavedGame) {
   @saves.change(it => {
     others = it.games.filter(other => other.name != game.name)
-    it.games = others.last_items(most_games - 1) + [game]
-    it.is_damaged = false
+    it = Saves { games: others.last_items(most_games - 1) + [game] }
   })
 }

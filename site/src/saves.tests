@@ -311,8 +311,8 @@ test "wherever the stored text is changed or cut off, every untouched game is re
   junk = each<Text?>(none, "", "x", "-", "7", ",", `"`, "[", "]", "\{", "}")
   for at in 0..whole.size {
     damaged = if junk is some(put) { whole[..at] + put + whole[at + 1..] } else { whole[..at] }
-    opened = read_saves(damaged) else Saves { is_damaged: true }
-    expect opened.is_damaged or opened.games.size == games.size
+    opened = read_saves(damaged) else Saves { is_salvaged: true }
+    expect opened.is_salvaged or opened.games.size == games.size
     for i, game in games {
       is_untouched = starts[i] + texts[i].size <= at or (at < starts[i] and junk is not none)
       expect opened.games.has(game) or not is_untouched
