@@ -7,8 +7,8 @@ import ./rules/crossing { Crossing }
 import ./rules/party { Traveler }
 import ./rules/samples { first_bridge, first_routes, move }
 import ./rules/way_back { go_back }
-import ./scene/berths { far_berth }
 import ./scene/motion { hops_of }
+import ./scene/shores { far_berth }
 import ./scene/trails { trail_points }
 
 with test_tabs

@@ -3,8 +3,8 @@ import ./player {
   altar, chosen, color_at, drag, grit, layout_of, look_of, open_game, prompt, routes, settle, tap,
   word,
 }
-import ./scene/berths { near_berth }
 import ./scene/point { Point }
+import ./scene/shores { near_berth }
 
 with test_tabs
 

@@ -2,9 +2,9 @@
 import ./game
 import ./rules/crossing { Move }
 import ./rules/play { Gesture }
-import ./scene/berths { traveler_at }
 import ./scene/layout { Layout }
 import ./scene/point { Point }
+import ./scene/shores { traveler_at }
 
 // A drag has to come this near a slab's middle, in radii, so that it can cut a corner.
 const drag_reach = 0.68

@@ -6,7 +6,11 @@ import ./point { Point }
 import ./portraits { Part }
 import ./shapes { Pen, dot, fill, stroke, trace_oval, write }
 
-// `size` is 1 where there's room, and less on the ice, where a traveler mustn't hide the letters.
+// A traveler is drawn small where there's little room, as on the ice, where they mustn't hide the
+// letters.
+pub const full_size = 1.0
+pub const small_size = 0.72
+
 // `lift` is how high they've jumped, in a portrait's units.
 pub data Figure {
   traveler: Traveler,

@@ -3,13 +3,13 @@ import browser
 import ../rules/crossing { Crossing, Move }
 import ../rules/draft { obstacle }
 import ../rules/party { Traveler }
-import ./berths { far_berth, far_size, near_berth }
-import ./figures { Figure, draw_figure, draw_weight, stance }
+import ./figures { Figure, draw_figure, draw_weight, full_size, small_size, stance }
 import ./layout { Layout }
 import ./motion { Hop, Motion, Splash, hops_of }
 import ./point { Point }
 import ./scenery { draw_scenery, draw_snowfall }
 import ./shapes { Pen, stroke, trace_line }
+import ./shores { far_berth, far_size, near_berth }
 import ./slabs { Role, SlabLook, draw_lettering, draw_slab }
 import ./splashes { draw_loss, draw_wash }
 import ./trails { draw_trail, mark_trail }
@@ -117,7 +117,7 @@ fn Scene.figure(self, traveler: Traveler) -> Figure {
     @figure_after(hop)
   } else {
     is_chosen = @draft?.traveler == traveler and @crossing.is_waiting(traveler)
-    Figure { traveler, foot: near_berth(@layout, traveler), size: 1.0, is_chosen }
+    Figure { traveler, foot: near_berth(@layout, traveler), size: full_size, is_chosen }
   }
 
   hop = journey.underway else return resting
@@ -127,7 +127,7 @@ fn Scene.figure(self, traveler: Traveler) -> Figure {
 fn Scene.figure_after(self, hop: Hop) -> Figure {
   traveler = hop.traveler
   if hop.slab is some(slab) {
-    return Figure { traveler, foot: stance(@layout, @center(slab)), size: 0.72 }
+    return Figure { traveler, foot: stance(@layout, @center(slab)), size: small_size }
   }
 
   foot = far_berth(@layout, @crossing, traveler) else panic("a hop ashore is a landing")

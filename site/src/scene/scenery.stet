@@ -3,6 +3,7 @@ import browser
 import ./layout { Layout, Side }
 import ./shapes { Pen, dot, fade, fill, stroke, trace_line, trace_oval, trace_polygon }
 import ./point { Point, scatter }
+import ./shores { cabin_place, forest_edge, raggedness, water_edge }
 
 pub fn draw_scenery(pen: Pen, layout: Layout, time: F64) {
   draw_sea(pen, layout, time)
@@ -104,7 +105,7 @@ fn shore_outline(layout: Layout, side: Side) -> List<Point> {
   edge = List.filled_by(81, step => {
     across = F64(step - 40) * 0.5
     falls_away = 0.55 * max(across.abs() - 4.8, 0.0)
-    layout.ashore(side, 1.08 + 0.16 * scatter(step, Int(side)) + falls_away, across)
+    layout.ashore(side, water_edge + raggedness * scatter(step, Int(side)) + falls_away, across)
   })
 
   edge + [layout.ashore(side, 99.0, 20.0), layout.ashore(side, 99.0, -20.0)]
@@ -113,12 +114,8 @@ fn shore_outline(layout: Layout, side: Side) -> List<Point> {
 // The trees keep back from the beach, where the party stands.
 fn draw_forest(pen: Pen, layout: Layout, side: Side) {
   feet = List.filled_by(70, tree => {
-    inland = 3.05 + 11.0 * scatter(tree, 8 + Int(side)).pow(2.0)
-    layout.ashore(
-      side,
-      if layout.is_upright and side == :far { inland + 1.0 } else { inland },
-      15.0 * scatter(tree, 10 + Int(side)) - 7.5,
-    )
+    inland = forest_edge(layout, side) + 11.0 * scatter(tree, 8 + Int(side)).pow(2.0)
+    layout.ashore(side, inland, 15.0 * scatter(tree, 10 + Int(side)) - 7.5)
   })
 
   for tree, foot in feet.sorted_by(it => it.y) {
@@ -141,10 +138,6 @@ fn draw_pine(pen: Pen, foot: Point, height: F64) {
     trace_polygon(pen, [base - bough, tip, base - bough * 0.35])
     fill(pen, "#6fa0b0")
   }
-}
-
-fn cabin_place(layout: Layout) -> Point {
-  if layout.is_upright { layout.ashore(:far, 2.6, 4.5) } else { layout.ashore(:far, 2.35, -3.9) }
 }
 
 // This is where the party is headed, and it's the only warm thing in sight.

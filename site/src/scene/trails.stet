@@ -3,12 +3,12 @@
 import browser
 import ../rules/crossing { Crossing }
 import ../rules/party { Traveler }
-import ./berths { far_berth, shore_lane }
 import ./layout { Layout }
 import ./motion { Hop }
 import ./point { Point }
 import ./portraits
 import ./shapes { Pen, fill, stroke, trace_oval }
+import ./shores { far_berth, shore_lane }
 
 // Each traveler keeps to a lane, so that trails over the same slabs run side by side. This is in
 // slab radii.
